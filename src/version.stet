@@ -1,0 +1,39 @@
+// One version of a series. Its episodes are laid end to end on one timeline, so the matching works
+// on plain seconds and doesn't care where either version breaks its episodes.
+import json { Json }
+
+const max_episodes = 200
+const max_episode_length = 6 * 60 * 60
+
+pub type EpisodeLength = Int where 1 <= it <= max_episode_length
+
+pub type EpisodeLengths = List<EpisodeLength>
+  where 1 <= it.size <= max_episodes, "must list 1 to 200 episodes"
+
+// Counted from the start of a version's first episode.
+pub type Second = Int where 0 <= it <= max_episodes * max_episode_length
+
+// A time as people give it. Episodes count from 1, and seconds from 0.
+pub data Position { episode: Int, second: Int }
+pub Position is Json
+
+pub data Version { episodes: EpisodeLengths }
+
+pub fn Version.length(self) -> Second { @episodes.sum() }
+
+// Returns none if this version has no such position.
+pub fn Version.second_at(self, position: Position) -> Second? {
+  if not (1 <= position.episode <= @episodes.size) { return none }
+  if not (0 <= position.second < @episodes[position.episode - 1]) { return none }
+  @episodes[..position.episode - 1].sum() + position.second
+}
+
+pub fn Version.position_of(self, second: Second) -> Position {
+  var left = Int(second)
+  for index, length in @episodes {
+    if left < length { return Position { episode: index + 1, second: left } }
+    left -= length
+  }
+
+  panic("the second is past the last episode")
+}
