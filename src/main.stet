@@ -10,11 +10,13 @@ import server/http
 import server/members
 import server/saved_state
 import ./accounts
+import ./editors
 import ./pairings
 import ./state { admin_role, database, editor_role }
 
 fn add_routes(edit router: http.Router<Text>) {
   accounts.add_routes(edit router)
+  editors.add_routes(edit router)
   pairings.add_routes(edit router)
   router.health("/healthz", () => true)
 }

@@ -18,6 +18,11 @@ fn log_in(name: Str) -> TestClient {
 
 const ezel = `{"title":"Ezel","original":[600],"export":[250,250]}`
 
+// Returns the new pairing's path.
+fn create_pairing(editor: TestClient, body: Str = ezel) -> Text {
+  "/pairings/{editor.post("/pairings", body).text_at("id")}"
+}
+
 test "only an editor creates a pairing" with scenarios {
   with_server(() => {
     expect anonymous().post("/pairings", ezel).status() == 401
@@ -42,15 +47,49 @@ test "a pairing needs a title, and episodes of a possible length" with scenarios
   })
 }
 
+test "viewers see the pairings, a page at a time" with scenarios {
+  with_server(() => {
+    (admin, ann) = (log_in("admin"), sign_up("ann"))
+    first = create_pairing(admin)
+    _ = create_pairing(admin, ezel.replace("Ezel", "Çukur"))
+
+    page = ann.get("/pairings?limit=1")
+    expect page.int_at("pairings.size") == 1 and page.text_at("pairings.0.title") == "Ezel"
+    expect ann.get("/pairings?from={page.text_at("next")}").text_at("pairings.0.title") == "Çukur"
+    expect ann.get(first).json_at("original") == "[600]"
+    expect ann.get("/pairings/unknown").status() == 404
+  })
+}
+
+test "only the admin appoints and dismisses editors" with scenarios {
+  with_server(() => {
+    (admin, eda, ann) = (log_in("admin"), sign_up("eda"), sign_up("ann"))
+    expect admin.put("/editors/eda", "").status() == 204
+    expect eda.post("/pairings", ezel).status() == 201
+
+    expect ann.put("/editors/ann", "").status() == 403
+    expect eda.put("/editors/ann", "").status() == 403
+    expect admin.put("/editors/nobody", "").status() == 404
+    expect admin.delete("/editors/admin").status() == 403
+
+    expect admin.delete("/editors/eda").status() == 204
+    expect eda.post("/pairings", ezel).status() == 403
+  })
+}
+
 // The next two tests find each route by themselves. This gives them a viewer, and one request that
 // works for each route that they couldn't reach by chance.
 fn set_up_viewer(name: Str) -> Customer {
-  Customer { people: [sign_up(name)], staff: [log_in("admin")], staff_only: ["POST /pairings"] }
+  (admin, viewer) = (log_in("admin"), sign_up(name))
+  _ = create_pairing(admin)
+  Customer { people: [viewer], staff: [admin], staff_only: ["POST /pairings", "/editors/*"] }
 }
 
 test "a viewer can't use an editor's routes" with scenarios {
   set_time_limit(5m)
-  access_test.run(with_server, set_up_viewer)
+
+  // All viewers work on the same pairings.
+  access_test.run(with_server, set_up_viewer, [:shared("/pairings/*")])
 }
 
 test "no sequence of requests breaks a rule" (seed: request_search.Seed) with scenarios {

@@ -1,11 +1,15 @@
 // The routes for pairings, which editors set up and viewers choose from.
 import json { Json }
-import server/http { Created, Reply, Request, Response, Staff }
+import server/http { Created, Reply, Request, Response, SignedIn, Staff }
 import server/verbs { Verbs }
 import ./state { database, Pairing, Title }
 import ./version { EpisodeLengths, Version }
 
-pub fn add_routes(edit router: http.Router<Text>) { router.write("POST /pairings", create) }
+pub fn add_routes(edit router: http.Router<Text>) {
+  router.write("POST /pairings", create)
+  router.read("GET /pairings", list)
+  router.read("GET /pairings/:id", show)
+}
 
 data NewPairing is Json { title: Title, original: EpisodeLengths, export: EpisodeLengths }
 data PairingView is Json { id: Text, title: Text, original: EpisodeLengths, export: EpisodeLengths }
@@ -32,3 +36,18 @@ fn create(editor: Staff<Text>, request: Request, new: NewPairing) -> Response {
     Created(view(id, pairing)).respond()
   })
 }
+
+type PageSize = Int where 1 <= it <= 200
+data Wanted is http.Query { from: Text = "", limit: PageSize = 50 }
+
+data PairingPage { pairings: List<PairingView>, next: Text? }
+PairingPage is Json { writes_null = true }
+
+fn list(_: SignedIn<Text>, request: Request, wanted: Wanted) -> PairingPage {
+  database.read(request, state => {
+    page = state.pairings.all().page(wanted.from, wanted.limit, (id, pairing) => view(id, pairing))
+    PairingPage { pairings: page.items, next: page.next }
+  })
+}
+
+fn show(_: SignedIn<Text>, id: Str) -> PairingView { view(id, database.state().pairing(id)) }

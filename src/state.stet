@@ -1,10 +1,12 @@
 // The stored data, and the rules that it follows. Rows are kept in memory, and each change is
 // synced to a log on disk before its response is sent.
+import error
 import server/saved_state { Tx }
 import server/store
 import ./version { Version }
 
 // Anyone who signs up is a viewer. A higher role includes the lower ones.
+pub const viewer_role = 0
 pub const editor_role = 1
 pub const admin_role = 2
 
@@ -17,6 +19,8 @@ pub type State { pub pairings: store.Table<Text, Pairing> = store.Table() }
 pub State is store.Tables
 
 pub const database = saved_state.Database<State>.new()
+
+pub fn State.pairing(self, id: Str) -> Pairing { error.found(@pairings.get(id)) }
 
 pub State is saved_state.Stored {
   keeps_members = true

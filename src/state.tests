@@ -12,5 +12,5 @@ test "only an editor changes a pairing" {
   version = Version { episodes: [60] }
   pairing = Pairing { title: "Ezel", original: version, export: version }
   expect is_allowed(State {}, "eda", editor_role, state => state.pairings.put("p", pairing))
-  expect not is_allowed(State {}, "ann", 0, state => state.pairings.put("p", pairing))
+  expect not is_allowed(State {}, "ann", viewer_role, state => state.pairings.put("p", pairing))
 }

@@ -34,7 +34,12 @@ fn main() {
   var api = web.Client { site: web.site(url) }, server = start()
   token = api.post_json<Joined>("/login", json.encode(admin)).token
   api.auth = web.bearer_from_secret(copy token, url)
-  _ = api.post_json<Pairing>("/pairings", `{"title":"Ezel","original":[600],"export":[250,250]}`)
+  pairing =
+    api.post_json<Pairing>("/pairings", `{"title":"Ezel","original":[600],"export":[250,250]}`)
+
+  _ = exec.stop(server, :kill, 0s)
+  server = start()
+  if api.get_json<Pairing>("/pairings/{pairing.id}") != pairing { panic("the pairing is lost") }
 
   // On Windows, :term is a kill.
   stopped = exec.stop(server, :term, 10s)
