@@ -1,0 +1,26 @@
+// Short ways for tests to write marks and surveys.
+import ./mark { Mark, Report }
+import ./survey { Survey }
+import ./version { Second }
+
+pub fn asked(at: Second) -> Mark { Mark { at, standing: :asked } }
+
+pub fn found(at: Second, export: Second) -> Mark {
+  Mark { at, standing: :accepted(Report { viewer: "ann", answer: :found(export) }) }
+}
+
+pub fn missing(at: Second) -> Mark {
+  Mark { at, standing: :accepted(Report { viewer: "ann", answer: :missing }) }
+}
+
+pub fn disputed(at: Second, export: Second) -> Mark {
+  Mark { at, standing: :disputed([Report { viewer: "ann", answer: :found(export) }]) }
+}
+
+pub fn confirmed(at: Second, export: Second) -> Mark {
+  Mark { at, standing: :confirmed(:found(export)) }
+}
+
+pub fn survey_of(marks: [Mark], export_length: Second = 1000) -> Survey {
+  Survey { marks, export_length }
+}

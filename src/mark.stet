@@ -1,0 +1,29 @@
+// A moment of the original that has been asked about, and what viewers have said of it.
+import ./version { Second }
+
+// Where the moment appears in the export version, if it does.
+pub type Answer = found(Second) | missing
+
+pub data Report { viewer: Text, answer: Answer }
+
+pub type Standing =
+  | asked                   // Nobody has answered yet.
+  | accepted(Report)        // One viewer's answer, which kept the order of its neighbors.
+  | disputed(List<Report>)  // None of these is used until two viewers agree.
+  | confirmed(Answer)       // Two viewers agreed.
+
+pub data Mark { at: Second, standing: Standing }
+
+// The answer that the map may rely on.
+pub fn Standing.in_use(self) -> Answer? {
+  match self {
+    :accepted(report) => report.answer
+    :confirmed(answer) => answer
+    :asked | :disputed(_) => none
+  }
+}
+
+// Where the answer in use puts this moment in the export version.
+pub fn Standing.found(self) -> Second? {
+  if @in_use() is some(:found(second)) { second } else { none }
+}

@@ -1,0 +1,70 @@
+// Reads a survey as a row of pieces that cover the original: each mark, and each gap between two.
+// Both the viewers' questions and the editors' map come from these.
+import json { Json }
+import ./mark { Mark }
+import ./span { Span }
+import ./survey { Survey }
+
+// A removed stretch is searched until no kept scene of this many seconds could hide in it.
+const shortest_scene = 10
+
+// Why a moment is asked about, with the most urgent first. The search for hidden scenes comes last,
+// since finding a cut's ends usually shows that the export has no room for one.
+pub type Reason = second_opinion | sample | cut | hidden_scene
+pub Reason is Json
+
+pub type Finding =
+  | matched(shift: Int)  // Adding the shift to one of its seconds gives the export's.
+  | removed
+  | open(Reason)  // Its middle should be asked about.
+  | waiting       // It's a gap beside an open mark.
+
+// `window` is where the piece would be in the export version if it kept its neighbors' order.
+pub data Piece { span: Span, finding: Finding, window: Span }
+
+fn finding_at(mark: Mark) -> Finding {
+  match mark.standing.in_use() {
+    some(:found(second)) => :matched(second - mark.at)
+    some(:missing) => :removed
+    none => :open(if mark.standing is :asked { :sample } else { :second_opinion })
+  }
+}
+
+fn finding_between(left: Mark, right: Mark, gap: Span, window: Span) -> Finding {
+  match (finding_at(left), finding_at(right)) {
+    (:open(_) | :waiting, _) | (_, :open(_) | :waiting) => :waiting
+    (:matched(shift), :matched(next)) => if shift == next { :matched(shift) } else { :open(:cut) }
+    (:matched(_), :removed) | (:removed, :matched(_)) => :open(:cut)
+    (:removed, :removed) => if may_hide_scene(gap, window) {
+      :open(:hidden_scene)
+    } else {
+      :removed
+    }
+  }
+}
+
+// Two missing moments may lie in different cuts, with a kept scene between them. That takes room in
+// both versions. A window that's out of order doesn't say how much the export has.
+fn may_hide_scene(gap: Span, window: Span) -> Bool {
+  gap.length() >= shortest_scene and not (0 <= window.length() < shortest_scene)
+}
+
+pub fn of(survey: Survey) -> List<Piece> {
+  windows = survey.windows()
+  var pieces = List<Piece>()
+  for i, mark in survey.marks {
+    window = windows[i]
+    if i > 0 {
+      left = survey.marks[i - 1]
+      gap = Span { start: left.at + 1, end: mark.at }
+      if not gap.is_empty() {
+        pieces.push(Piece { span: gap, finding: finding_between(left, mark, gap, window), window })
+      }
+    }
+
+    moment = Span { start: mark.at, end: mark.at + 1 }
+    pieces.push(Piece { span: moment, finding: finding_at(mark), window })
+  }
+
+  pieces
+}

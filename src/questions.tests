@@ -1,0 +1,31 @@
+import ./examples { asked, confirmed, disputed, found, missing, survey_of }
+import ./mark { Mark }
+
+fn asks(marks: [Mark]) -> List<(Second, Reason)> {
+  of(survey_of(marks)).map(question => (question.at, question.reason))
+}
+
+test "neighbors with different shifts get a question between them" {
+  expect asks([found(0, 10), found(100, 110)]) == []
+  expect asks([found(0, 10), found(100, 109)]) == [(50, :cut)]
+  expect asks([found(0, 10), found(2, 50)]) == [(1, :cut)]
+  expect asks([found(0, 10), found(1, 50)]) == []
+}
+
+test "both ends of a missing stretch are looked for" {
+  expect asks([found(0, 0), missing(100), found(200, 150)]) == [(50, :cut), (150, :cut)]
+}
+
+test "a gap waits for the answers at its ends, and second opinions come first" {
+  expect asks([found(0, 0), found(100, 90), asked(200), disputed(300, 5)])
+    == [(300, :second_opinion), (200, :sample), (50, :cut)]
+}
+
+test "a missing stretch is searched only if a scene could hide in it" {
+  expect asks([found(0, 0), missing(1), missing(99), found(100, 10)]) == []
+  expect asks([found(0, 0), missing(1), missing(99), found(100, 11)]) == [(50, :hidden_scene)]
+  expect asks([found(0, 0), missing(1), missing(11), found(12, 500)]) == []
+  expect asks([found(0, 0), missing(1), missing(12), found(13, 500)]) == [(7, :hidden_scene)]
+  expect asks([confirmed(0, 9), missing(1), missing(99), confirmed(100, 3)])
+    == [(50, :hidden_scene)]
+}

@@ -1,0 +1,42 @@
+// All the marks of one pairing, in the order of the original.
+import ./mark { Mark }
+import ./span { Span }
+import ./version { Second, Version }
+
+const sample_spacing = 5 * 60
+
+pub data Survey { marks: List<Mark>, export_length: Second }
+  where every i in 1..marks.size { marks[i - 1].at < marks[i].at }
+
+// The moments to ask about first: both ends of each episode, and regular samples between them.
+pub fn samples(original: Version) -> List<Second> {
+  var seconds = List<Second>(), start = 0
+  for length in original.episodes {
+    last = start + length - 1
+    for second in start..last by sample_spacing { seconds.push(second) }
+    seconds.push(last)
+    start += length
+  }
+
+  seconds
+}
+
+// Item i is the part of the export version where a moment just before mark i would keep the order
+// of its neighbors, which are the nearest moments on each side that were found. If those two are
+// out of order themselves, it ends before it starts. A last item follows the last mark.
+pub fn Survey.windows(self) -> List<Span> {
+  var windows = List.filled(@marks.size + 1, Span { start: 0, end: @export_length })
+  for i, mark in @marks {
+    windows[i + 1].start = if mark.standing.found() is some(second) {
+      second + 1
+    } else {
+      windows[i].start
+    }
+  }
+
+  for i, mark in reverse @marks {
+    windows[i].end = mark.standing.found() else windows[i + 1].end
+  }
+
+  windows
+}
