@@ -27,3 +27,19 @@ pub fn Standing.in_use(self) -> Answer? {
 pub fn Standing.found(self) -> Second? {
   if @in_use() is some(:found(second)) { second } else { none }
 }
+
+pub fn Standing.has_heard(self, viewer: Str) -> Bool {
+  self is :disputed(reports) and reports.any(report => report.viewer == viewer)
+}
+
+pub fn Standing.with_report(self, report: Report, keeps_order: Bool) -> Standing {
+  match self {
+    :asked => if keeps_order { :accepted(report) } else { :disputed([report]) }
+    :disputed(reports) => {
+      is_seconded =
+        reports.any(other => other.viewer != report.viewer and other.answer == report.answer)
+      if is_seconded { :confirmed(report.answer) } else { :disputed(reports + [report]) }
+    }
+    :accepted(_) | :confirmed(_) => panic("a moment whose answer is in use isn't asked about")
+  }
+}

@@ -1,5 +1,5 @@
 // All the marks of one pairing, in the order of the original.
-import ./mark { Mark }
+import ./mark { Mark, Standing }
 import ./span { Span }
 import ./version { Second, Version }
 
@@ -19,6 +19,11 @@ pub fn samples(original: Version) -> List<Second> {
   }
 
   seconds
+}
+
+// A question in the middle of a gap has no mark until it's answered.
+pub fn Survey.standing_at(self, at: Second) -> Standing {
+  @marks.first_where(mark => mark.at == at)?.standing else :asked
 }
 
 // Item i is the part of the export version where a moment just before mark i would keep the order

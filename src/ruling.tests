@@ -1,0 +1,36 @@
+import ./examples { asked, confirmed, disputed, found, missing, survey_of }
+
+fn says(viewer: Str, second: Second) -> Report { Report { viewer, answer: :found(second) } }
+
+test "an answer that keeps the order is used at once" {
+  survey = survey_of([found(0, 10), asked(50), found(100, 90)])
+  report = each(says("bo", 11), says("bo", 89), Report { viewer: "bo", answer: :missing })
+  expect on(survey, each(50, 60), report) == Ruling { standing: :accepted(report), doubted: [] }
+}
+
+test "an answer that passes or ties with a neighbor is held, even across missing moments" {
+  survey = survey_of([found(0, 10), missing(20), disputed(70, 3), found(100, 90)])
+  report = says("bo", each(0, 10, 90, 500))
+  expect on(survey, 50, report) == Ruling { standing: :disputed([report]), doubted: [] }
+}
+
+test "a held answer needs the same answer from someone else" {
+  survey = survey_of([found(0, 10), disputed(50, 5), found(100, 90)])
+  report =
+    each(says("ann", 5), says("bo", 6), says("bo", 60), Report { viewer: "bo", answer: :missing })
+  expect on(survey, 50, report)
+    == Ruling { standing: :disputed([says("ann", 5), report]), doubted: [] }
+}
+
+test "a third viewer can side with the second" {
+  split = Mark { at: 50, standing: :disputed([says("ann", 5), says("bo", 60)]) }
+  expect on(survey_of([found(0, 10), split]), 50, says("cem", 60))
+    == Ruling { standing: :confirmed(:found(60)), doubted: [] }
+}
+
+test "a confirmed answer puts the neighbor that it crosses in doubt, unless that's confirmed too" {
+  expect on(survey_of([found(0, 10), disputed(50, 5), found(100, 90)]), 50, says("bo", 5))
+    == Ruling { standing: :confirmed(:found(5)), doubted: [disputed(0, 10)] }
+  expect on(survey_of([confirmed(0, 10), disputed(50, 5)]), 50, says("bo", 5))
+    == Ruling { standing: :confirmed(:found(5)), doubted: [] }
+}
