@@ -22,6 +22,11 @@ pub type Finding =
 // `window` is where the piece would be in the export version if it kept its neighbors' order.
 pub data Piece { span: Span, finding: Finding, window: Span }
 
+// Where to look for an unresolved piece. If its neighbors are out of order, that's anywhere.
+pub fn Piece.whereabouts(self, export_length: Int) -> Span {
+  if @window.start <= @window.end { @window } else { Span { start: 0, end: export_length } }
+}
+
 fn finding_at(mark: Mark) -> Finding {
   match mark.standing.in_use() {
     some(:found(second)) => :matched(second - mark.at)

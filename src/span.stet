@@ -5,3 +5,16 @@ pub fn Span.has(self, second: Int) -> Bool { @start <= second < @end }
 pub fn Span.length(self) -> Int { @end - @start }
 pub fn Span.is_empty(self) -> Bool { @end <= @start }
 pub fn Span.middle(self) -> Int { @start + @length() / 2 }
+
+// The parts of 0..length that none of the spans has. They may be unsorted, and may overlap.
+pub fn uncovered(spans: [Span], length: Int) -> List<Span> {
+  var holes = List<Span>(), reached = 0
+  for span in spans.sorted_by(span => span.start) {
+    if span.is_empty() { continue }
+    if reached < span.start { holes.push(Span { start: reached, end: span.start }) }
+    reached = max(reached, span.end)
+  }
+
+  if reached < length { holes.push(Span { start: reached, end: length }) }
+  holes
+}

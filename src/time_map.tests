@@ -1,0 +1,59 @@
+import ./examples { asked, confirmed, disputed, found, missing, survey_of }
+
+test "equal shifts match everything between them, in both directions" {
+  map = of(survey_of([found(0, 10), found(100, 110)]))
+  expect map.to_export(40) == :matched(50) and map.to_original(50) == :matched(40)
+  expect map.to_original(each(9, 111)) == :added
+}
+
+test "a gap between different shifts is uncertain in both versions" {
+  map = of(survey_of([found(0, 10), found(100, 80)]))
+  expect map.to_export(100) == :matched(80)
+  expect map.to_export(each(1, 99)) == :uncertain and map.to_original(each(11, 79)) == :uncertain
+}
+
+test "an open or held moment makes the gap around it uncertain, even between equal shifts" {
+  map = of(survey_of([found(0, 10), each(asked(50), disputed(50, 3)), found(100, 110)]))
+  for second in 1..100 {
+    expect map.to_export(second) == :uncertain and map.to_original(second + 10) == :uncertain
+  }
+}
+
+test "a cut that's found to the second is removed" {
+  map = of(survey_of([found(0, 0), missing(1), missing(60), found(61, 1)]))
+  expect map.to_export(each(1, 30, 60)) == :removed
+  expect map.to_original(1) == :matched(61)
+}
+
+test "a stretch that may hide a kept scene isn't called removed" {
+  map = of(survey_of([found(0, 0), missing(1), missing(60), found(61, 30)]))
+  expect map.to_export(30) == :uncertain and map.to_original(15) == :uncertain
+}
+
+test "while a moved scene's edge is open, nothing is called added" {
+  map = of(survey_of([confirmed(0, 500), confirmed(100, 20)]))
+  expect map.to_original(each(0, 19, 21, 499, 501, 999)) == :uncertain
+}
+
+test "only the seconds that two stretches share are uncertain" {
+  map = of(survey_of([found(0, 0), confirmed(100, 100), confirmed(101, 40), found(110, 49)]))
+  expect map.to_export(39) == :matched(39) and map.to_export(50) == :matched(50)
+  expect map.to_export(each(40, 49, 101, 110)) == :uncertain
+  expect map.to_original(45) == :uncertain
+}
+
+type Edge = Int where 0 <= it <= 12
+
+test "a second stays matched just when exactly one match has it" (edges: List<(Edge, Edge)>) {
+  matches = List.filled_by(edges.size, i => Match {
+    export: Span { start: edges[i].0, end: edges[i].1 },
+    shift: i,
+  })
+
+  kept = unshared(matches)
+  for second in 0..12 {
+    shifts = matches.filter(m => m.export.has(second)).map(m => m.shift)
+    expect kept.filter(m => m.export.has(second)).map(m => m.shift)
+      == if shifts.size == 1 { shifts } else { [] }
+  }
+}
