@@ -1,0 +1,134 @@
+// Viewers work through the whole queue for a recut that the test knows, and the map that comes out
+// is compared with that recut, second by second.
+import random
+import ./examples { asked, survey_of }
+import ./mark { Answer, Mark, Report }
+import ./questions
+import ./ruling
+import ./survey { Survey, samples }
+import ./time_map
+import ./version { Second, Version }
+
+type KeptLength = Int where 10 <= it <= 400
+type CutLength = Int where 1 <= it <= 400
+type AddedLength = Int where 3 <= it <= 90
+type Scene = kept(KeptLength) | cut(CutLength) | added(AddedLength)
+
+// `truth` has the right answer for each second of the original.
+data Recut { truth: List<Answer>, export_length: Second }
+
+fn recut_of(scenes: [Scene]) -> Recut {
+  var truth = List<Answer>(), export_length = 0
+  for scene in scenes {
+    match scene {
+      :kept(length) => {
+        for i in 0..length { truth.push(:found(export_length + i)) }
+        export_length += length
+      }
+      :cut(length) => truth.grow_by(length, :missing)
+      :added(length) => export_length += length
+    }
+  }
+
+  Recut { truth, export_length }
+}
+
+// Whether cuts and additions cancel out exactly, which sampling can't be sure to see (NOTES.md).
+fn has_even_swap(scenes: [Scene]) -> Bool {
+  var shift = 0, shifts = List<Int>()
+  for i, scene in scenes {
+    match scene {
+      :kept(_) => if i == 0 or scenes[i - 1] is not :kept(_) { shifts.push(shift) }
+      :cut(length) => shift -= length
+      :added(length) => shift += length
+    }
+  }
+
+  Set.of(shifts).size < shifts.size
+}
+
+data Outcome { survey: Survey, answers: Int }
+
+// Answers one of the first few questions, as viewers who work side by side would, until none is
+// left. Ann is off by each of `slips` in turn, and the other viewers are always right.
+fn work_through(recut: Recut, seed: u64, slips: [Int] = []) -> Outcome {
+  opening = samples(Version { episodes: [recut.truth.size] })
+  var marks = opening.map(at => asked(at)), rng = random.new(seed)
+  for answers in 0..10_000 {
+    survey = survey_of(marks, recut.export_length)
+    queue = questions.of(survey)
+    if queue.is_empty() { return Outcome { survey, answers } }
+
+    at = queue[rng.below(min(queue.size, 3))].at
+    viewer = ["ann", "bo", "cem"].first_where(name => not survey.standing_at(at).has_heard(name))
+      else panic("two of three viewers are right, so they agree")
+
+    var answer = recut.truth[at]
+    if viewer == "ann" and slips.get(answers) is some(slip) and recut.truth[at] is :found(second) {
+      answer = :found((second + slip).floor_mod(recut.export_length))
+    }
+
+    ruled = ruling.on(survey, at, Report { viewer, answer })
+    for changed in ruled.doubted + [Mark { at, standing: ruled.standing }] {
+      marks.retain(mark => mark.at != changed.at)
+      marks.insert(marks.partition_point(mark => mark.at < changed.at), changed)
+    }
+  }
+
+  panic("the queue never emptied")
+}
+
+fn expect_exact_map(recut: Recut, survey: Survey) {
+  map = time_map.of(survey)
+  var back = List.filled(recut.export_length, time_map.Conversion.added)
+  for at, answer in recut.truth {
+    match answer {
+      :found(second) => {
+        expect map.to_export(at) == :matched(second)
+        back[second] = :matched(at)
+      }
+      :missing => expect map.to_export(at) == :removed
+    }
+  }
+
+  for second, expected in back { expect map.to_original(second) == expected }
+}
+
+type FewScenes = List<Scene> where it.size <= 10
+
+test "careful viewers find every cut to the second" (scenes: FewScenes, seed: u64) {
+  recut = recut_of(scenes)
+  if recut.truth.is_empty() or recut.export_length == 0 or has_even_swap(scenes) { return }
+  expect_exact_map(recut, work_through(recut, seed).survey)
+}
+
+test "a kept scene is found between two cuts that both have a sample" {
+  recut = recut_of([:kept(250), :cut(100), :kept(10), :cut(260), :kept(200)])
+  expect_exact_map(recut, work_through(recut, 1).survey)
+}
+
+test "one cut in a two-hour episode takes its 25 samples and about 20 more answers" {
+  half = List.filled(10, Scene.kept(350))
+  recut = recut_of(half + [:cut(200)] + half)
+  outcome = work_through(recut, 1)
+  expect_exact_map(recut, outcome.survey)
+  expect outcome.answers <= 50
+}
+
+test "a moved scene is matched where the export has it" (seed: u64) {
+  truth = List.filled_by(900, at => Answer.found(match at {
+    200..=349 => at + 350
+    350..=699 => at - 150
+    else => at
+  }))
+
+  recut = Recut { truth, export_length: 900 }
+  expect_exact_map(recut, work_through(recut, seed).survey)
+}
+
+type Slip = Int where -200 <= it <= 200
+
+test "a careless viewer's wrong times are all put right" (slips: List<Slip>, seed: u64) {
+  recut = recut_of([:kept(350), :cut(120), :kept(400), :cut(7), :kept(300)])
+  expect_exact_map(recut, work_through(recut, seed, slips.map(slip => Int(slip))).survey)
+}
