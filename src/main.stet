@@ -12,12 +12,14 @@ import server/saved_state
 import ./accounts
 import ./editors
 import ./pairings
+import ./queue
 import ./state { admin_role, database, editor_role }
 
 fn add_routes(edit router: http.Router<Text>) {
   accounts.add_routes(edit router)
   editors.add_routes(edit router)
   pairings.add_routes(edit router)
+  queue.add_routes(edit router)
   router.health("/healthz", () => true)
 }
 

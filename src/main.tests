@@ -1,7 +1,9 @@
 // These tests run the real server on a simulated network, disk and clock.
+import json
 import server/access_test { Customer }
 import server/request_search
 import server/scenarios { TestClient, anonymous, as_user, day, wait }
+import ./version { Position }
 
 fn with_server(scenario: fn()) {
   scenarios.run(main, settings: ["ADMIN_NAME=admin", "ADMIN_PASSWORD=admin password"], scenario)
@@ -22,6 +24,8 @@ const ezel = `{"title":"Ezel","original":[600],"export":[250,250]}`
 fn create_pairing(editor: TestClient, body: Str = ezel) -> Text {
   "/pairings/{editor.post("/pairings", body).text_at("id")}"
 }
+
+fn position(episode: Int, second: Int) -> Text { json.encode(Position { episode, second }) }
 
 test "only an editor creates a pairing" with scenarios {
   with_server(() => {
@@ -74,6 +78,19 @@ test "only the admin appoints and dismisses editors" with scenarios {
 
     expect admin.delete("/editors/eda").status() == 204
     expect eda.post("/pairings", ezel).status() == 403
+  })
+}
+
+test "a new pairing starts with samples in its queue" with scenarios {
+  with_server(() => {
+    (pairing, ann) = (create_pairing(log_in("admin")), sign_up("ann"))
+    page = ann.get("{pairing}/questions?skip=1&limit=1")
+    expect page.int_at("open") == 3 and page.int_at("questions.size") == 1
+    expect page.json_at("questions.0.original") == position(1, 300)
+    expect page.text_at("questions.0.reason") == "sample"
+    expect page.json_at("questions.0.look_in.last") == position(2, 249)
+    expect ann.get("{pairing}/questions?skip=9").int_at("questions.size") == 0
+    expect ann.get("/pairings/unknown/questions").status() == 404
   })
 }
 

@@ -32,12 +32,12 @@ fn create(editor: Staff<Text>, request: Request, new: NewPairing) -> Response {
 
   database.write(request, editor, (state, tx) => {
     id = tx.new_id()
-    state.pairings.insert(id, pairing)
+    state.add_pairing(id, pairing)
     Created(view(id, pairing)).respond()
   })
 }
 
-type PageSize = Int where 1 <= it <= 200
+pub type PageSize = Int where 1 <= it <= 200
 data Wanted is http.Query { from: Text = "", limit: PageSize = 50 }
 
 data PairingPage { pairings: List<PairingView>, next: Text? }

@@ -4,13 +4,22 @@ import ./span { Span }
 import ./survey { Survey }
 import ./version { Second }
 
-pub data Question { at: Second, reason: Reason, window: Span }
+pub data Question { at: Second, reason: Reason, look_in: Span }
 
 // The most urgent come first, and otherwise the earliest.
 pub fn of(survey: Survey) -> List<Question> {
   var questions = pieces.of(survey).filter_map(piece => {
     :open(reason) = piece.finding else return none
-    some(Question { at: piece.span.middle(), reason, window: piece.window })
+
+    // A second viewer shouldn't be steered toward the neighbors, which may be the ones at fault.
+    anywhere = Span { start: 0, end: survey.export_length }
+    look_in = if reason is :second_opinion {
+      anywhere
+    } else {
+      piece.whereabouts(survey.export_length)
+    }
+
+    some(Question { at: piece.span.middle(), reason, look_in })
   })
 
   questions.sort_by(question => Int(question.reason))
