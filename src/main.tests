@@ -1,5 +1,6 @@
 // These tests run the real server on a simulated network, disk and clock.
 import json
+import tasks
 import server/access_test { Customer }
 import server/request_search
 import server/scenarios { TestClient, anonymous, as_user, day, wait }
@@ -94,11 +95,62 @@ test "a new pairing starts with samples in its queue" with scenarios {
   })
 }
 
+// Returns the position that the viewer is given.
+fn claim_next(viewer: TestClient, pairing: Str) -> Text {
+  viewer.post("{pairing}/claim", "").json_at("question.original")
+}
+
+test "viewers who claim at the same time get different moments" with scenarios {
+  with_server(() => {
+    pairing = create_pairing(log_in("admin"))
+    viewers = ["ann", "bo", "cem"].map(name => sign_up(name))
+    moments = simulate(only: [], () => tasks.map_index(3, i => claim_next(viewers[i], pairing)))
+    expect moments.sorted() == [position(1, 0), position(1, 300), position(1, 599)]
+    expect sign_up("deniz").post("{pairing}/claim", "").status() == 204
+  })
+}
+
+test "a viewer can choose a free question, and holds one at a time" with scenarios {
+  with_server(() => {
+    (pairing, ann, bo) = (create_pairing(log_in("admin")), sign_up("ann"), sign_up("bo"))
+    expect claim_next(ann, pairing) == position(1, 0)
+    expect ann.put("{pairing}/claim", position(1, 300)).status() == 200
+    expect claim_next(ann, pairing) == position(1, 300)
+
+    expect claim_next(bo, pairing) == position(1, 0)
+    expect bo.put("{pairing}/claim", position(1, 300)).text_at("error") == "claimed"
+    expect bo.put("{pairing}/claim", position(1, 301)).text_at("error") == "not_asked"
+    expect bo.put("{pairing}/claim", position(2, 0)).text_at("error") == "no_such_time"
+    expect ann.put("{pairing}/claim", position(1, 0)).text_at("error") == "claimed"
+  })
+}
+
+test "a moment is free again once its claim expires, is released or loses its viewer"
+    with scenarios {
+  with_server(() => {
+    (pairing, ann, bo) = (create_pairing(log_in("admin")), sign_up("ann"), sign_up("bo"))
+    first = claim_next(ann, pairing)
+    wait(29m)
+    expect bo.put("{pairing}/claim", first).status() == 409
+    wait(1m)
+    expect claim_next(bo, pairing) == first
+
+    expect ann.delete("{pairing}/claim").status() == 404
+    expect bo.delete("{pairing}/claim").status() == 204
+    expect claim_next(ann, pairing) == first
+
+    expect ann.call("DELETE", "/me", `{"password":"ann password"}`).status() == 204
+    wait(1m)
+    expect claim_next(bo, pairing) == first
+  })
+}
+
 // The next two tests find each route by themselves. This gives them a viewer, and one request that
 // works for each route that they couldn't reach by chance.
 fn set_up_viewer(name: Str) -> Customer {
   (admin, viewer) = (log_in("admin"), sign_up(name))
-  _ = create_pairing(admin)
+  pairing = create_pairing(admin)
+  _ = viewer.put("{pairing}/claim", position(1, 300))
   Customer { people: [viewer], staff: [admin], staff_only: ["POST /pairings", "/editors/*"] }
 }
 

@@ -1,14 +1,21 @@
 // The routes for pairings, which editors set up and viewers choose from.
+import error
 import json { Json }
 import server/http { Created, Reply, Request, Response, SignedIn, Staff }
 import server/verbs { Verbs }
 import ./state { database, Pairing, Title }
-import ./version { EpisodeLengths, Version }
+import ./version { EpisodeLengths, Position, Second, Version }
 
 pub fn add_routes(edit router: http.Router<Text>) {
   router.write("POST /pairings", create)
   router.read("GET /pairings", list)
   router.read("GET /pairings/:id", show)
+}
+
+// Reads a position that a caller sent.
+pub fn second_in(version: Version, position: Position) -> Second {
+  version.second_at(position)
+    else fail error.bad_request("that version has no such episode and second", code: "no_such_time")
 }
 
 data NewPairing is Json { title: Title, original: EpisodeLengths, export: EpisodeLengths }

@@ -1,15 +1,22 @@
 // The viewers' routes: seeing the open questions, claiming a moment and answering it.
+import error
 import json { Json }
-import server/http { Request, SignedIn }
+import server/http { Request, Response, SignedIn }
+import server/saved_state { Tx }
 import server/verbs { Verbs }
-import ./pairings { PageSize }
+import ./pairings { PageSize, second_in }
 import ./pieces { Reason }
 import ./questions { Question }
-import ./state { database, Pairing }
+import ./state { Claim, database, Pairing, State }
 import ./version { Position }
+
+const claim_lifetime = 30m
 
 pub fn add_routes(edit router: http.Router<Text>) {
   router.read("GET /pairings/:id/questions", list)
+  router.write("POST /pairings/:id/claim", claim_next)
+  router.write("PUT /pairings/:id/claim", claim_chosen)
+  router.write("DELETE /pairings/:id/claim", release)
 }
 
 data Range { first: Position, last: Position }
@@ -44,5 +51,58 @@ fn list(_: SignedIn<Text>, request: Request, id: Str, wanted: Wanted) -> Queue {
     open = questions.of(state.survey(id))
     page = open[min(wanted.skip, open.size)..].first_items(wanted.limit)
     Queue { open: open.size, questions: page.map(question => view(pairing, question)) }
+  })
+}
+
+// Why the caller can't claim this open question, if they can't.
+fn refusal(state: State, tx: Tx, id: Str, question: Question) -> error.Error? {
+  if state.holder((id, question.at), tx.now) is not none {
+    return error.conflict("another viewer holds that moment", code: "claimed")
+  }
+
+  if state.marks.get((id, question.at)) is some(standing) and standing.has_heard(tx.user_id) {
+    return error.conflict("that moment needs a different viewer", code: "already_answered")
+  }
+
+  none
+}
+
+data ClaimView is Json { question: QuestionView, expires: Moment }
+
+fn grant(edit state: State, tx: Tx, id: Str, question: Question) -> Response {
+  expires = tx.now + claim_lifetime
+  state.claims.put((id, question.at), Claim { viewer: tx.user_id, expires })
+  http.json_of(200, ClaimView { question: view(state.pairing(id), question), expires })
+}
+
+// A viewer who asks again keeps their moment, so a lost reply costs nothing.
+fn claim_next(caller: SignedIn<Text>, request: Request, id: Str) -> Response {
+  database.write(request, caller, (state, tx) => {
+    open = questions.of(state.survey(id))
+    previous = state.release(id, tx.user_id)
+    question = open.first_where(it => previous == it.at)
+      else open.first_where(it => refusal(state, tx, id, it) is none)
+      else return http.empty(204)
+    grant(edit state, tx, id, question)
+  })
+}
+
+fn claim_chosen(caller: SignedIn<Text>, request: Request, id: Str, chosen: Position) -> Response {
+  database.write(request, caller, (state, tx) => {
+    at = second_in(state.pairing(id).original, chosen)
+    open = questions.of(state.survey(id))
+    question = open.first_where(it => it.at == at)
+      else fail error.conflict("that moment isn't in the queue", code: "not_asked")
+
+    _ = state.release(id, tx.user_id)
+    if refusal(state, tx, id, question) is some(reason) { fail reason }
+    grant(edit state, tx, id, question)
+  })
+}
+
+fn release(caller: SignedIn<Text>, request: Request, id: Str) -> Response {
+  database.write(request, caller, (state, tx) => {
+    _ = error.found(state.release(id, tx.user_id))
+    http.empty(204)
   })
 }

@@ -20,9 +20,22 @@ pub data Pairing { title: Title, original: Version, export: Version }
 // A pairing's id, and a second of its original.
 pub type MomentKey = (Text, Second)
 
+// An expired claim stays until its moment is claimed again, or its viewer claims another.
+pub data Claim { viewer: Text, expires: Moment }
+
+pub fn Claim.is_live(self, now: Moment) -> Bool { now < @expires }
+
+// A viewer has at most one claim in each pairing.
+pub data ClaimIndexes { viewer: store.Index<(Text, Text)> }
+
+pub ClaimIndexes is store.Indexes<MomentKey, Claim> {
+  fn add_keys(edit self, key: MomentKey, held: Claim) { @viewer.add_unique((held.viewer, key.0)) }
+}
+
 pub type State {
   pub pairings: store.Table<Text, Pairing> = store.Table(),
   pub marks: store.Table<MomentKey, Standing> = store.Table(),
+  pub claims: store.Table<MomentKey, Claim, store.InMemory, ClaimIndexes> = store.Table(),
 }
 
 pub State is store.Tables
@@ -43,15 +56,40 @@ pub fn State.survey(self, id: Str) -> Survey {
   Survey { marks, export_length }
 }
 
+pub fn State.holder(self, key: MomentKey, now: Moment) -> Text? {
+  held = try @claims.get(key)
+  if held.is_live(now) { held.viewer } else { none }
+}
+
+// Ends the viewer's claim in this pairing, and returns the moment that it was for.
+pub fn State.release(edit self, id: Str, viewer: Str) -> Second? {
+  (key, _) = try @claims.find(it => it.viewer, (viewer, id))
+  @claims.remove(key)
+  key.1
+}
+
+// A removed member's answers stay, since the maps rest on them.
+pub fn State.remove_member(edit self, edit _tx: Tx, member_id: Str) {
+  _ = @claims.remove_range_by(it => it.viewer, :under(member_id))
+}
+
 pub State is saved_state.Stored {
   keeps_members = true
 
   // This runs after every change, whichever route made it. If a rule is broken, nothing is saved.
   fn rules(before: State, after: State, edit tx: Tx) {
-    State { pairings, marks: _ } = after  // A new table won't compile until it's listed here.
+    // A new table won't compile until it's listed here.
+    State { pairings, marks: _, claims } = after
     is_editor = tx.role >= editor_role
 
     by_editor = pairings.all_changes(before.pairings, (_, _, _) => is_editor)
     tx.guard_rule("only an editor changes a pairing", by_editor)
+
+    own_claims = claims.all_changes(before.claims, (key, _, new_claim) => {
+      takes_anothers = before.holder(key, tx.now) is some(holder) and holder != tx.user_id
+      not takes_anothers and (new_claim is none or new_claim?.viewer == tx.user_id)
+    })
+
+    tx.guard_rule("nobody makes or takes over another viewer's claim", own_claims)
   }
 }

@@ -14,3 +14,24 @@ test "only an editor changes a pairing" {
   expect is_allowed(State {}, "eda", editor_role, state => state.pairings.put("p", pairing))
   expect not is_allowed(State {}, "ann", viewer_role, state => state.pairings.put("p", pairing))
 }
+
+fn claim_by(viewer: Str) -> Claim { Claim { viewer, expires: Moment.epoch() + 1m } }
+
+test "nobody makes or takes over another viewer's claim" {
+  var before = State {}
+  before.claims.put(("p", 5), claim_by("ann"))
+  expect is_allowed(before, "bo", viewer_role, state => state.claims.put(("p", 6), claim_by("bo")))
+  expect not is_allowed(
+    before,
+    "bo",
+    viewer_role,
+    state => state.claims.put(("p", 5), claim_by("bo")),
+  )
+  expect not is_allowed(
+    before,
+    "bo",
+    viewer_role,
+    state => state.claims.put(("p", 6), claim_by("cem")),
+  )
+  expect not is_allowed(before, "bo", viewer_role, state => state.claims.remove(("p", 5)))
+}
