@@ -3,7 +3,7 @@ import json
 import tasks
 import server/access_test { Customer }
 import server/request_search
-import server/scenarios { TestClient, anonymous, as_user, day, wait }
+import server/scenarios { Reply, TestClient, anonymous, as_user, day, wait }
 import ./version { Position }
 
 fn with_server(scenario: fn()) {
@@ -145,11 +145,113 @@ test "a moment is free again once its claim expires, is released or loses its vi
   })
 }
 
+// With no `export`, the viewer says that the moment is missing.
+fn send_answer(viewer: TestClient, pairing: Str, original: Str, export: Str?) -> Reply {
+  rest = if export is some(found) { `"export":` + found } else { `"missing":true` }
+  viewer.post("{pairing}/answers", "\{\"original\":{original},{rest}\}")
+}
+
+// Claims this second of the first episode and answers it. Returns the answer's standing.
+fn answer(viewer: TestClient, pairing: Str, second: Int, export: Str?) -> Text {
+  expect viewer.put("{pairing}/claim", position(1, second)).status() == 200
+  send_answer(viewer, pairing, position(1, second), export).text_at("standing")
+}
+
+test "answers with different shifts lead to a question between them" with scenarios {
+  with_server(() => {
+    (pairing, ann) = (create_pairing(log_in("admin")), sign_up("ann"))
+    expect answer(ann, pairing, 0, position(1, 0)) == "accepted"
+    expect answer(ann, pairing, 300, position(2, 50)) == "accepted"
+    expect answer(ann, pairing, 599, position(2, 249)) == "accepted"
+    expect ann.get("{pairing}/questions").int_at("open") == 1
+    expect claim_next(ann, pairing) == position(1, 450)
+
+    expect answer(ann, pairing, 450, none) == "accepted"
+    expect claim_next(ann, pairing) == position(1, 375)
+  })
+}
+
+test "only a live claim's holder can answer, and only once" with scenarios {
+  with_server(() => {
+    (pairing, ann, bo) = (create_pairing(log_in("admin")), sign_up("ann"), sign_up("bo"))
+    moment = claim_next(ann, pairing)
+    expect send_answer(bo, pairing, moment, none).text_at("error") == "not_claimed"
+    expect send_answer(ann, pairing, position(1, 300), none).text_at("error") == "not_claimed"
+    wait(30m)
+    expect send_answer(ann, pairing, moment, none).text_at("error") == "not_claimed"
+
+    expect claim_next(ann, pairing) == moment
+    statuses = simulate(
+      only: [],
+      () => tasks.map_index(2, _ => send_answer(ann, pairing, moment, none).status()),
+    )
+    expect statuses.has(201) and statuses.has(409)
+  })
+}
+
+test "an answer is either a time in the export or missing" with scenarios {
+  with_server(() => {
+    (pairing, ann) = (create_pairing(log_in("admin")), sign_up("ann"))
+    moment = claim_next(ann, pairing)
+    for export in ["null", position(1, 250), position(3, 0), position(1, 0) + `,"missing":true`] {
+      expect send_answer(ann, pairing, moment, export).status() == 400
+    }
+
+    expect send_answer(ann, pairing, moment, position(1, 249)).status() == 201
+  })
+}
+
+test "an answer that breaks the order goes to a second viewer" with scenarios {
+  with_server(() => {
+    (pairing, ann, bo) = (create_pairing(log_in("admin")), sign_up("ann"), sign_up("bo"))
+    expect answer(ann, pairing, 300, position(2, 50)) == "accepted"
+    expect answer(ann, pairing, 599, position(1, 77)) == "disputed"
+    expect ann.put("{pairing}/claim", position(1, 599)).text_at("error") == "already_answered"
+    expect claim_next(ann, pairing) == position(1, 0)
+
+    claimed = bo.post("{pairing}/claim", "")
+    expect claimed.json_at("question.original") == position(1, 599)
+    expect claimed.text_at("question.reason") == "second_opinion"
+    expect claimed.json_at("question.look_in.first") == position(1, 0)
+    expect not claimed.json_at("question").contains("77")
+    expect answer(bo, pairing, 599, position(1, 77)) == "confirmed"
+
+    // Now it's Ann's first answer that stands alone against the order.
+    expect claim_next(bo, pairing) == position(1, 300)
+  })
+}
+
+test "whatever fails, an acknowledged answer is kept and a retry doesn't confirm it"
+    with scenarios {
+  with_server(() => {
+    (pairing, viewers) = (create_pairing(log_in("admin")), [sign_up("ann"), sign_up("bo")])
+    _ = answer(viewers[0], pairing, 0, position(2, 0))
+    moments = viewers.map(viewer => claim_next(viewer, pairing))
+    replies = simulate(
+      () => tasks.map_index(2, i => send_answer(viewers[i], pairing, moments[i], position(1, i)))
+    )
+
+    for i, reply in replies {
+      retry = send_answer(viewers[i], pairing, moments[i], position(1, i))
+      if reply.end is :status(201) { expect retry.text_at("error") == "not_claimed" }
+    }
+
+    open = viewers[0].get("{pairing}/questions")
+    expect open.int_at("open") == 2
+    for i in 0..2 {
+      expect open.text_at("questions.{i}.reason") == "second_opinion"
+    }
+  })
+}
+
 // The next two tests find each route by themselves. This gives them a viewer, and one request that
 // works for each route that they couldn't reach by chance.
 fn set_up_viewer(name: Str) -> Customer {
   (admin, viewer) = (log_in("admin"), sign_up(name))
   pairing = create_pairing(admin)
+  _ = answer(viewer, pairing, 0, position(1, 5))
+  _ = answer(viewer, pairing, 599, position(1, 2))
+  _ = answer(admin, pairing, 599, position(1, 2))
   _ = viewer.put("{pairing}/claim", position(1, 300))
   Customer { people: [viewer], staff: [admin], staff_only: ["POST /pairings", "/editors/*"] }
 }

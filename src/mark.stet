@@ -14,6 +14,15 @@ pub type Standing =
 
 pub data Mark { at: Second, standing: Standing }
 
+pub fn Standing.label(self) -> Text {
+  match self {
+    :asked => "asked"
+    :accepted(_) => "accepted"
+    :disputed(_) => "disputed"
+    :confirmed(_) => "confirmed"
+  }
+}
+
 // The answer that the map may rely on.
 pub fn Standing.in_use(self) -> Answer? {
   match self {

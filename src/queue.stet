@@ -4,6 +4,7 @@ import json { Json }
 import server/http { Request, Response, SignedIn }
 import server/saved_state { Tx }
 import server/verbs { Verbs }
+import ./mark { Answer, Report }
 import ./pairings { PageSize, second_in }
 import ./pieces { Reason }
 import ./questions { Question }
@@ -17,6 +18,7 @@ pub fn add_routes(edit router: http.Router<Text>) {
   router.write("POST /pairings/:id/claim", claim_next)
   router.write("PUT /pairings/:id/claim", claim_chosen)
   router.write("DELETE /pairings/:id/claim", release)
+  router.write("POST /pairings/:id/answers", submit)
 }
 
 data Range { first: Position, last: Position }
@@ -104,5 +106,32 @@ fn release(caller: SignedIn<Text>, request: Request, id: Str) -> Response {
   database.write(request, caller, (state, tx) => {
     _ = error.found(state.release(id, tx.user_id))
     http.empty(204)
+  })
+}
+
+// It names its moment, so that a late or repeated request can't answer the viewer's next claim.
+data NewAnswer is Json { original: Position, export: Position?, missing: Bool = false }
+data Receipt is Json { standing: Text }
+
+fn NewAnswer.answer(self, pairing: Pairing) -> Answer {
+  match (@export, @missing) {
+    (some(position), false) => :found(second_in(pairing.export, position))
+    (none, true) => :missing
+    else => fail error.bad_request("give either an export time or missing: true")
+  }
+}
+
+fn submit(caller: SignedIn<Text>, request: Request, id: Str, new: NewAnswer) -> Response {
+  database.write(request, caller, (state, tx) => {
+    pairing = state.pairing(id)
+    at = second_in(pairing.original, new.original)
+    report = Report { viewer: tx.user_id, answer: new.answer(pairing) }
+    if state.holder((id, at), tx.now) != tx.user_id {
+      fail error.conflict("you don't hold a claim on that moment", code: "not_claimed")
+    }
+
+    state.claims.remove((id, at))
+    standing = state.record(id, at, report)
+    http.json_of(201, Receipt { standing: standing.label() })
   })
 }

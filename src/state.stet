@@ -3,7 +3,8 @@
 import error
 import server/saved_state { Tx }
 import server/store
-import ./mark { Mark, Standing }
+import ./mark { Mark, Report, Standing }
+import ./ruling
 import ./survey { Survey, samples }
 import ./version { Second, Version }
 
@@ -54,6 +55,13 @@ pub fn State.survey(self, id: Str) -> Survey {
   export_length = @pairing(id).export.length()
   marks = @marks.all().under(id).map(row => Mark { at: row.key().1, standing: row.value() })
   Survey { marks, export_length }
+}
+
+pub fn State.record(edit self, id: Str, at: Second, report: Report) -> Standing {
+  ruled = ruling.on(@survey(id), at, report)
+  @marks.put((id, at), ruled.standing)
+  for mark in ruled.doubted { @marks.put((id, mark.at), mark.standing) }
+  ruled.standing
 }
 
 pub fn State.holder(self, key: MomentKey, now: Moment) -> Text? {
