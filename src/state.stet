@@ -3,7 +3,7 @@
 import error
 import server/saved_state { Tx }
 import server/store
-import ./mark { Mark, Report, Standing }
+import ./mark { Answer, Mark, Report, Standing }
 import ./ruling
 import ./survey { Survey, samples }
 import ./version { Second, Version }
@@ -12,6 +12,9 @@ import ./version { Second, Version }
 pub const viewer_role = 0
 pub const editor_role = 1
 pub const admin_role = 2
+
+// A long season takes about 20,000.
+const max_marks = 100_000
 
 pub type Title = Text where 1 <= it.char_count() <= 200
 
@@ -81,13 +84,48 @@ pub fn State.remove_member(edit self, edit _tx: Tx, member_id: Str) {
   _ = @claims.remove_range_by(it => it.viewer, :under(member_id))
 }
 
+// Whether a mark may go from `was` to `now`. This restates the rule of the second viewer without
+// ruling.stet, so that a slip there can't be saved.
+fn State.is_vouched_for(self, key: MomentKey, was: Standing, now: Standing, viewer: Str) -> Bool {
+  match now {
+    :asked | :disputed(_) => true
+    :accepted(report) => was is :asked and @is_in_order(key, report.answer)
+    :confirmed(answer) => was is :disputed(reports)
+      and reports.any(report => report.answer == answer and report.viewer != viewer)
+  }
+}
+
+fn State.is_in_order(self, key: MomentKey, answer: Answer) -> Bool {
+  :found(second) = answer else return true
+  for row in @marks.all().under(key.0).before(key).reversed() {
+    earlier = row.value().found() else continue
+    if earlier >= second { return false }
+    break
+  }
+
+  for row in @marks.all().under(key.0).after(key) {
+    if row.value().found() is some(later) { return second < later }
+  }
+
+  true
+}
+
+// Putting an accepted answer in doubt adds nothing to what viewers have said.
+fn adds_report(was: Standing?, now: Standing?) -> Bool {
+  match now {
+    none | some(:asked) => false
+    some(:disputed(reports)) => not (was is some(:accepted(report)) and reports == [report])
+    some(:accepted(_) | :confirmed(_)) => true
+  }
+}
+
 pub State is saved_state.Stored {
   keeps_members = true
 
   // This runs after every change, whichever route made it. If a rule is broken, nothing is saved.
   fn rules(before: State, after: State, edit tx: Tx) {
     // A new table won't compile until it's listed here.
-    State { pairings, marks: _, claims } = after
+    State { pairings, marks, claims } = after
     is_editor = tx.role >= editor_role
 
     by_editor = pairings.all_changes(before.pairings, (_, _, _) => is_editor)
@@ -99,5 +137,33 @@ pub State is saved_state.Stored {
     })
 
     tx.guard_rule("nobody makes or takes over another viewer's claim", own_claims)
+
+    by_holder = marks.all_changes(before.marks, (key, was, now) => {
+      not adds_report(was, now) or before.holder(key, tx.now) == tx.user_id
+    })
+
+    tx.guard_rule("only its holder answers a moment", by_holder)
+
+    vouched_for = marks.all_changes(before.marks, (key, was, now) => {
+      before.is_vouched_for(key, was else :asked, now else :asked, tx.user_id)
+    })
+
+    tx.guard_rule("an answer that breaks the order needs a second viewer", vouched_for)
+
+    answers_kept = marks.all_changes(before.marks, (_, _, now) => {
+      is_editor or (now is some(standing) and standing is not :asked)
+    })
+
+    tx.guard_rule("only an editor discards an answer", answers_kept)
+
+    within_limit = marks.all_changes(before.marks, ((id, _), was, _) => {
+      was is not none or marks.count_under(id) <= max_marks
+    })
+
+    tx.guard_rule(
+      "a pairing has at most 100,000 moments",
+      within_limit,
+      message: "This pairing has too many moments.",
+    )
   }
 }

@@ -35,3 +35,48 @@ test "nobody makes or takes over another viewer's claim" {
   )
   expect not is_allowed(before, "bo", viewer_role, state => state.claims.remove(("p", 5)))
 }
+
+fn accepted(viewer: Str, second: Second) -> Standing {
+  :accepted(Report { viewer, answer: :found(second) })
+}
+
+// Whether `viewer` may give second 5 this standing, while `holder` holds it. Its neighbors are at
+// seconds 10 and 20 of the export, and beyond them is an answer that's out of order.
+fn may_mark(holder: Str, viewer: Str, was: Standing, now: Standing) -> Bool {
+  var before = State {}
+  before.marks.put(("p", 0), :confirmed(:found(99)))
+  before.marks.put(("p", 1), :confirmed(:found(10)))
+  before.marks.put(("p", 5), was)
+  before.marks.put(("p", 7), :asked)
+  before.marks.put(("p", 9), accepted("ann", 20))
+  before.claims.put(("p", 5), claim_by(holder))
+  is_allowed(before, viewer, viewer_role, state => state.marks.put(("p", 5), now))
+}
+
+const held_answer = Standing.disputed([Report { viewer: "ann", answer: :found(3) }])
+
+test "only its holder answers a moment" {
+  now = each(accepted("bo", 15), held_answer)
+  expect may_mark("bo", "bo", :asked, now)
+  expect not may_mark("ann", "bo", :asked, now)
+}
+
+test "an answer that breaks the order needs a second viewer" {
+  expect not may_mark("bo", "bo", :asked, accepted("bo", each(3, 10, 20, 30)))
+  expect not may_mark("bo", "bo", :asked, :confirmed(:found(3)))
+  expect not may_mark("bo", "bo", held_answer, accepted("bo", 15))
+  expect not may_mark("bo", "bo", held_answer, :confirmed(:found(4)))
+  expect not may_mark("ann", "ann", held_answer, :confirmed(:found(3)))
+  expect may_mark("bo", "bo", held_answer, :confirmed(:found(3)))
+}
+
+test "only an editor discards an answer" { expect not may_mark("bo", "bo", held_answer, :asked) }
+
+test "a pairing has at most 100,000 moments" {
+  var before = State {}
+  for at in 1..100_000 { before.marks.put(("p", at), :asked) }
+  expect is_allowed(before, "eda", editor_role, state => state.marks.put(("p", 0), :asked))
+  before.marks.put(("p", 100_000), :asked)
+  expect not is_allowed(before, "eda", editor_role, state => state.marks.put(("p", 0), :asked))
+  expect is_allowed(before, "eda", editor_role, state => state.marks.put(("q", 0), :asked))
+}
