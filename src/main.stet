@@ -11,6 +11,7 @@ import server/members
 import server/saved_state
 import ./accounts
 import ./editors
+import ./maps
 import ./pairings
 import ./queue
 import ./state { admin_role, database, editor_role }
@@ -20,6 +21,7 @@ fn add_routes(edit router: http.Router<Text>) {
   editors.add_routes(edit router)
   pairings.add_routes(edit router)
   queue.add_routes(edit router)
+  maps.add_routes(edit router)
   router.health("/healthz", () => true)
 }
 

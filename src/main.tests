@@ -244,6 +244,57 @@ test "whatever fails, an acknowledged answer is kept and a retry doesn't confirm
   })
 }
 
+fn convert(editor: TestClient, route: Str, episode: Int, second: Int) -> Reply {
+  editor.get("{route}?episode={episode}&second={second}")
+}
+
+// Ezel's export opens with 20 seconds of titles, and leaves out seconds 400 to 519.
+fn finish_ezel(viewer: TestClient, pairing: Str) {
+  loop {
+    claimed = viewer.post("{pairing}/claim", "")
+    if claimed.status() == 204 { return }
+
+    at = claimed.int_at("question.original.second")
+    second = if at < 400 { at + 20 } else { at - 100 }
+    export = if 400 <= at < 520 { none } else { some(position(second / 250 + 1, second % 250)) }
+    expect send_answer(viewer, pairing, position(1, at), export).text_at("standing") == "accepted"
+  }
+}
+
+test "times are uncertain until the viewers settle them, and then convert both ways"
+    with scenarios {
+  with_server(() => {
+    admin = log_in("admin")
+    pairing = create_pairing(admin)
+    (there, back) = ("{pairing}/to-export", "{pairing}/to-original")
+    for route in [there, back] {
+      expect convert(admin, route, 1, 100).body == `{"status":"uncertain"}`
+    }
+
+    finish_ezel(sign_up("ann"), pairing)
+    expect convert(admin, there, 1, 520).json_at("maps_to") == position(2, 170)
+    expect convert(admin, back, 2, 170).json_at("maps_to") == position(1, 520)
+    expect convert(admin, there, 1, 519).body == `{"status":"removed"}`
+    expect convert(admin, back, 1, 19).body == `{"status":"added"}`
+    expect convert(admin, there, 1, 600).status() == 400
+    expect convert(admin, back, 1, 250).status() == 400
+  })
+}
+
+test "a held answer reaches the map only once it's confirmed" with scenarios {
+  with_server(() => {
+    (admin, ann) = (log_in("admin"), sign_up("ann"))
+    pairing = create_pairing(admin)
+    _ = answer(ann, pairing, 300, position(2, 50))
+    _ = answer(ann, pairing, 599, position(1, 77))
+    expect convert(admin, "{pairing}/to-export", 1, 599).text_at("status") == "uncertain"
+    expect convert(admin, "{pairing}/to-original", 1, 77).text_at("status") == "uncertain"
+
+    _ = answer(sign_up("bo"), pairing, 599, position(1, 77))
+    expect convert(admin, "{pairing}/to-export", 1, 599).json_at("maps_to") == position(1, 77)
+  })
+}
+
 // The next two tests find each route by themselves. This gives them a viewer, and one request that
 // works for each route that they couldn't reach by chance.
 fn set_up_viewer(name: Str) -> Customer {
@@ -253,7 +304,14 @@ fn set_up_viewer(name: Str) -> Customer {
   _ = answer(viewer, pairing, 599, position(1, 2))
   _ = answer(admin, pairing, 599, position(1, 2))
   _ = viewer.put("{pairing}/claim", position(1, 300))
-  Customer { people: [viewer], staff: [admin], staff_only: ["POST /pairings", "/editors/*"] }
+  for route in ["to-export", "to-original"] { _ = convert(admin, "{pairing}/{route}", 1, 2) }
+  Customer {
+    people: [viewer],
+    staff: [admin],
+    staff_only: [
+      "POST /pairings", "/editors/*", "/pairings/:id/to-export", "/pairings/:id/to-original",
+    ],
+  }
 }
 
 test "a viewer can't use an editor's routes" with scenarios {

@@ -1,0 +1,52 @@
+// The editors' routes for reading a pairing's time map.
+import json { Json }
+import server/http { Request, Staff }
+import server/verbs { Verbs }
+import ./pairings { second_in }
+import ./state { database }
+import ./time_map { Conversion }
+import ./version { Position, Version }
+
+pub fn add_routes(edit router: http.Router<Text>) {
+  router.read("GET /pairings/:id/to-export", to_export)
+  router.read("GET /pairings/:id/to-original", to_original)
+}
+
+data Wanted is http.Query { episode: Int, second: Int }
+
+fn Wanted.position(self) -> Position { Position { episode: @episode, second: @second } }
+
+fn status_of(conversion: Conversion) -> Text {
+  match conversion {
+    :matched(_) => "matched"
+    :removed => "removed"
+    :added => "added"
+    :uncertain => "uncertain"
+  }
+}
+
+fn target_of(conversion: Conversion, other: Version) -> Position? {
+  if conversion is :matched(second) { other.position_of(second) } else { none }
+}
+
+data Converted is Json { status: Text, maps_to: Position? }
+
+fn converted(conversion: Conversion, other: Version) -> Converted {
+  Converted { status: status_of(conversion), maps_to: target_of(conversion, other) }
+}
+
+fn to_export(_: Staff<Text>, request: Request, id: Str, wanted: Wanted) -> Converted {
+  database.read(request, state => {
+    pairing = state.pairing(id)
+    second = second_in(pairing.original, wanted.position())
+    converted(time_map.of(state.survey(id)).to_export(second), pairing.export)
+  })
+}
+
+fn to_original(_: Staff<Text>, request: Request, id: Str, wanted: Wanted) -> Converted {
+  database.read(request, state => {
+    pairing = state.pairing(id)
+    second = second_in(pairing.export, wanted.position())
+    converted(time_map.of(state.survey(id)).to_original(second), pairing.original)
+  })
+}
