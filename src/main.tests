@@ -295,6 +295,32 @@ test "a held answer reaches the map only once it's confirmed" with scenarios {
   })
 }
 
+test "the map lists both versions' stretches, episode by episode" with scenarios {
+  with_server(() => {
+    admin = log_in("admin")
+    pairing = create_pairing(admin)
+    expect admin.get("{pairing}/map").json_at("original")
+      == `[{"episode":1,"first":0,"last":599,"status":"uncertain"}]`
+
+    finish_ezel(sign_up("ann"), pairing)
+    original = [
+      `{"episode":1,"first":0,"last":229,"status":"matched","maps_to":{"episode":1,"second":20}}`,
+      `{"episode":1,"first":230,"last":399,"status":"matched","maps_to":{"episode":2,"second":0}}`,
+      `{"episode":1,"first":400,"last":519,"status":"removed"}`,
+      `{"episode":1,"first":520,"last":599,"status":"matched","maps_to":{"episode":2,"second":170}}`,
+    ]
+    export = [
+      `{"episode":1,"first":0,"last":19,"status":"added"}`,
+      `{"episode":1,"first":20,"last":249,"status":"matched","maps_to":{"episode":1,"second":0}}`,
+      `{"episode":2,"first":0,"last":169,"status":"matched","maps_to":{"episode":1,"second":230}}`,
+      `{"episode":2,"first":170,"last":249,"status":"matched","maps_to":{"episode":1,"second":520}}`,
+    ]
+    map = admin.get("{pairing}/map")
+    expect map.json_at("original") == "[{original.join(",")}]"
+    expect map.json_at("export") == "[{export.join(",")}]"
+  })
+}
+
 // The next two tests find each route by themselves. This gives them a viewer, and one request that
 // works for each route that they couldn't reach by chance.
 fn set_up_viewer(name: Str) -> Customer {
@@ -309,7 +335,8 @@ fn set_up_viewer(name: Str) -> Customer {
     people: [viewer],
     staff: [admin],
     staff_only: [
-      "POST /pairings", "/editors/*", "/pairings/:id/to-export", "/pairings/:id/to-original",
+      "POST /pairings", "/editors/*", "/pairings/:id/map", "/pairings/:id/to-export",
+      "/pairings/:id/to-original",
     ],
   }
 }

@@ -4,10 +4,12 @@ import server/http { Request, Staff }
 import server/verbs { Verbs }
 import ./pairings { second_in }
 import ./state { database }
+import ./stretches { Stretch }
 import ./time_map { Conversion }
 import ./version { Position, Version }
 
 pub fn add_routes(edit router: http.Router<Text>) {
+  router.read("GET /pairings/:id/map", show)
   router.read("GET /pairings/:id/to-export", to_export)
   router.read("GET /pairings/:id/to-original", to_original)
 }
@@ -48,5 +50,33 @@ fn to_original(_: Staff<Text>, request: Request, id: Str, wanted: Wanted) -> Con
     pairing = state.pairing(id)
     second = second_in(pairing.export, wanted.position())
     converted(time_map.of(state.survey(id)).to_original(second), pairing.original)
+  })
+}
+
+// `first` and `last` are seconds of the episode, and `maps_to` is where `first` is in the other
+// version.
+data StretchView { episode: Int, first: Int, last: Int, status: Text, maps_to: Position? }
+data MapView is Json { original: List<StretchView>, export: List<StretchView> }
+
+fn view(stretch: Stretch, own: Version, other: Version) -> StretchView {
+  start = own.position_of(stretch.span.start)
+  StretchView {
+    episode: start.episode,
+    first: start.second,
+    last: start.second + stretch.span.length() - 1,
+    status: status_of(stretch.conversion),
+    maps_to: target_of(stretch.conversion, other),
+  }
+}
+
+fn show(_: Staff<Text>, request: Request, id: Str) -> MapView {
+  database.read(request, state => {
+    pairing = state.pairing(id)
+    (original, export) = (pairing.original, pairing.export)
+    map = time_map.of(state.survey(id))
+    MapView {
+      original: stretches.of_original(map, original, export).map(it => view(it, original, export)),
+      export: stretches.of_export(map, original, export).map(it => view(it, export, original)),
+    }
   })
 }

@@ -37,3 +37,9 @@ pub fn Version.position_of(self, second: Second) -> Position {
 
   panic("the second is past the last episode")
 }
+
+// How many seconds its episode has from this one on.
+pub fn Version.left_in_episode(self, second: Second) -> Int {
+  position = @position_of(second)
+  @episodes[position.episode - 1] - position.second
+}
