@@ -14,6 +14,7 @@ import ./editors
 import ./maps
 import ./pairings
 import ./queue
+import ./review
 import ./state { admin_role, database, editor_role }
 
 fn add_routes(edit router: http.Router<Text>) {
@@ -22,6 +23,7 @@ fn add_routes(edit router: http.Router<Text>) {
   pairings.add_routes(edit router)
   queue.add_routes(edit router)
   maps.add_routes(edit router)
+  review.add_routes(edit router)
   router.health("/healthz", () => true)
 }
 

@@ -321,6 +321,30 @@ test "the map lists both versions' stretches, episode by episode" with scenarios
   })
 }
 
+test "an editor reads the answers, and has a moment looked at again" with scenarios {
+  with_server(() => {
+    (admin, ann) = (log_in("admin"), sign_up("ann"))
+    pairing = create_pairing(admin)
+    finish_ezel(ann, pairing)
+    page = admin.get("{pairing}/moments?limit=1")
+    expect page.json_at("moments.0.answers") == `[{"found":{"episode":1,"second":20}}]`
+    rest = admin.get("{pairing}/moments?from={page.text_at("next")}")
+    expect rest.json_at("moments.0.original") == position(1, 300)
+    expect rest.body.contains(`"standing":"accepted","answers":["missing"]`)
+
+    // Second 300 has an answer, and 150 is inside a matched stretch.
+    for second in [300, 150] {
+      expect admin.post("{pairing}/questions", position(1, second)).status() == 204
+      expect convert(admin, "{pairing}/to-export", 1, 200).text_at("status") == "uncertain"
+      expect claim_next(ann, pairing) == position(1, second)
+      finish_ezel(ann, pairing)
+      expect convert(admin, "{pairing}/to-export", 1, 200).text_at("status") == "matched"
+    }
+
+    expect admin.post("{pairing}/questions", position(1, 600)).status() == 400
+  })
+}
+
 // The next two tests find each route by themselves. This gives them a viewer, and one request that
 // works for each route that they couldn't reach by chance.
 fn set_up_viewer(name: Str) -> Customer {
@@ -335,7 +359,12 @@ fn set_up_viewer(name: Str) -> Customer {
     people: [viewer],
     staff: [admin],
     staff_only: [
-      "POST /pairings", "/editors/*", "/pairings/:id/map", "/pairings/:id/to-export",
+      "POST /pairings",
+      "/editors/*",
+      "/pairings/:id/moments",
+      "POST /pairings/:id/questions",
+      "/pairings/:id/map",
+      "/pairings/:id/to-export",
       "/pairings/:id/to-original",
     ],
   }

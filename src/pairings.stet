@@ -45,12 +45,12 @@ fn create(editor: Staff<Text>, request: Request, new: NewPairing) -> Response {
 }
 
 pub type PageSize = Int where 1 <= it <= 200
-data Wanted is http.Query { from: Text = "", limit: PageSize = 50 }
+pub data WantedPage is http.Query { from: Text = "", limit: PageSize = 50 }
 
 data PairingPage { pairings: List<PairingView>, next: Text? }
 PairingPage is Json { writes_null = true }
 
-fn list(_: SignedIn<Text>, request: Request, wanted: Wanted) -> PairingPage {
+fn list(_: SignedIn<Text>, request: Request, wanted: WantedPage) -> PairingPage {
   database.read(request, state => {
     page = state.pairings.all().page(wanted.from, wanted.limit, (id, pairing) => view(id, pairing))
     PairingPage { pairings: page.items, next: page.next }

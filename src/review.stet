@@ -1,0 +1,58 @@
+// The editors' routes for checking what viewers have said, and having a moment looked at again.
+import json { Json }
+import server/http { Request, Response, Staff }
+import server/verbs { Verbs }
+import ./mark { Answer, Standing }
+import ./pairings { second_in, WantedPage }
+import ./state { database }
+import ./version { Position, Version }
+
+pub fn add_routes(edit router: http.Router<Text>) {
+  router.read("GET /pairings/:id/moments", list)
+  router.write("POST /pairings/:id/questions", ask)
+}
+
+// In JSON, this is {"found":POSITION} or "missing".
+type AnswerView = found(Position) | missing
+
+data MomentView { original: Position, standing: Text, answers: List<AnswerView> }
+data MomentPage { moments: List<MomentView>, next: Text? }
+MomentPage is Json { writes_null = true }
+
+fn answers_in(standing: Standing, export: Version) -> List<AnswerView> {
+  answers: List<Answer> = match standing {
+    :asked => []
+    :accepted(report) => [report.answer]
+    :disputed(reports) => reports.map(report => report.answer)
+    :confirmed(answer) => [answer]
+  }
+
+  answers.map(answer => match answer {
+    :found(second) => AnswerView.found(export.position_of(second))
+    :missing => AnswerView.missing
+  })
+}
+
+fn list(_: Staff<Text>, request: Request, id: Str, wanted: WantedPage) -> MomentPage {
+  database.read(request, state => {
+    pairing = state.pairing(id)
+    page = state.marks.all().under(id).page(wanted.from, wanted.limit, ((_, at), standing) => {
+      MomentView {
+        original: pairing.original.position_of(at),
+        standing: standing.label(),
+        answers: answers_in(standing, pairing.export),
+      }
+    })
+
+    MomentPage { moments: page.items, next: page.next }
+  })
+}
+
+// Puts any moment in the queue, and discards the answers that it had.
+fn ask(editor: Staff<Text>, request: Request, id: Str, moment: Position) -> Response {
+  database.write(request, editor, (state, _) => {
+    at = second_in(state.pairing(id).original, moment)
+    state.marks.put((id, at), :asked)
+    http.empty(204)
+  })
+}
