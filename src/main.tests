@@ -345,6 +345,17 @@ test "an editor reads the answers, and has a moment looked at again" with scenar
   })
 }
 
+test "an editor deletes a pairing, even while a viewer holds one of its moments" with scenarios {
+  with_server(() => {
+    (admin, ann) = (log_in("admin"), sign_up("ann"))
+    pairing = create_pairing(admin)
+    moment = claim_next(ann, pairing)
+    expect admin.delete(pairing).status() == 204
+    expect admin.delete(pairing).status() == 404
+    expect send_answer(ann, pairing, moment, none).status() == 404
+  })
+}
+
 // The next two tests find each route by themselves. This gives them a viewer, and one request that
 // works for each route that they couldn't reach by chance.
 fn set_up_viewer(name: Str) -> Customer {
@@ -360,6 +371,7 @@ fn set_up_viewer(name: Str) -> Customer {
     staff: [admin],
     staff_only: [
       "POST /pairings",
+      "DELETE /pairings/:id",
       "/editors/*",
       "/pairings/:id/moments",
       "POST /pairings/:id/questions",

@@ -10,6 +10,7 @@ pub fn add_routes(edit router: http.Router<Text>) {
   router.write("POST /pairings", create)
   router.read("GET /pairings", list)
   router.read("GET /pairings/:id", show)
+  router.write("DELETE /pairings/:id", delete)
 }
 
 // Reads a position that a caller sent.
@@ -58,3 +59,11 @@ fn list(_: SignedIn<Text>, request: Request, wanted: WantedPage) -> PairingPage 
 }
 
 fn show(_: SignedIn<Text>, id: Str) -> PairingView { view(id, database.state().pairing(id)) }
+
+fn delete(editor: Staff<Text>, request: Request, id: Str) -> Response {
+  database.write(request, editor, (state, _) => {
+    if not state.pairings.has(id) { fail error.not_found() }
+    state.remove_pairing(id)
+    http.empty(204)
+  })
+}

@@ -53,6 +53,12 @@ pub fn State.add_pairing(edit self, id: Str, pairing: Pairing) {
   for at in samples(pairing.original) { @marks.insert((id, at), :asked) }
 }
 
+pub fn State.remove_pairing(edit self, id: Str) {
+  @pairings.remove(id)
+  _ = @marks.remove_range(:under(id))
+  _ = @claims.remove_range(:under(id))
+}
+
 // The questions and the map aren't stored. Each request works them out from this.
 pub fn State.survey(self, id: Str) -> Survey {
   export_length = @pairing(id).export.length()
@@ -132,6 +138,8 @@ pub State is saved_state.Stored {
     tx.guard_rule("only an editor changes a pairing", by_editor)
 
     own_claims = claims.all_changes(before.claims, (key, _, new_claim) => {
+      if new_claim is none and not pairings.has(key.0) { return true }  // It went with its pairing.
+
       takes_anothers = before.holder(key, tx.now) is some(holder) and holder != tx.user_id
       not takes_anothers and (new_claim is none or new_claim?.viewer == tx.user_id)
     })

@@ -8,9 +8,10 @@ fn is_allowed(before: State, user_id: Str, role: Int, make_edit: fn(edit State))
   tx.broken_rule is none
 }
 
+const minute = Version { episodes: [60] }
+const pairing = Pairing { title: "Ezel", original: minute, export: minute }
+
 test "only an editor changes a pairing" {
-  version = Version { episodes: [60] }
-  pairing = Pairing { title: "Ezel", original: version, export: version }
   expect is_allowed(State {}, "eda", editor_role, state => state.pairings.put("p", pairing))
   expect not is_allowed(State {}, "ann", viewer_role, state => state.pairings.put("p", pairing))
 }
@@ -19,6 +20,7 @@ fn claim_by(viewer: Str) -> Claim { Claim { viewer, expires: Moment.epoch() + 1m
 
 test "nobody makes or takes over another viewer's claim" {
   var before = State {}
+  before.add_pairing("p", pairing)
   before.claims.put(("p", 5), claim_by("ann"))
   expect is_allowed(before, "bo", viewer_role, state => state.claims.put(("p", 6), claim_by("bo")))
   expect not is_allowed(
@@ -79,4 +81,16 @@ test "a pairing has at most 100,000 moments" {
   before.marks.put(("p", 100_000), :asked)
   expect not is_allowed(before, "eda", editor_role, state => state.marks.put(("p", 0), :asked))
   expect is_allowed(before, "eda", editor_role, state => state.marks.put(("q", 0), :asked))
+}
+
+test "a removed pairing's marks and claims go with it, and no other's do" {
+  var state = State {}
+  for id in ["p", "p2"] {
+    state.add_pairing(id, pairing)
+    state.claims.put((id, 0), claim_by("ann"))
+  }
+
+  state.remove_pairing("p")
+  expect state.marks.size() == 2 and state.marks.count_under("p2") == 2
+  expect state.claims.size() == 1 and state.claims.has(("p2", 0))
 }
