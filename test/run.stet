@@ -1,4 +1,5 @@
-// A check of the built server, for what a simulation can't show: real sockets and files.
+// A check of the built server, for what a simulation can't show: real sockets and files, and
+// the largest pairing that it accepts.
 import exec
 import json { Json }
 import settings
@@ -7,7 +8,16 @@ import web
 
 data Login is Json { name: Text, password: Text }
 data Joined is Json { token: Text }
+data NewPairing is Json { title: Text, original: List<Int>, export: List<Int> }
 data Pairing is Json { id: Text }
+data Position { episode: Int, second: Int }
+data Question { original: Position }
+data Queue is Json { open: Int }
+data Claim is Json { question: Question }
+data Answer is Json { original: Position, export: Position }
+data Receipt is Json { standing: Text }
+data Converted is Json { status: Text, maps_to: Position? }
+data TimeMap is Json { original: List<Converted> }
 
 const admin = Login { name: "admin", password: "a long password" }
 
@@ -34,12 +44,30 @@ fn main() {
   var api = web.Client { site: web.site(url) }, server = start()
   token = api.post_json<Joined>("/login", json.encode(admin)).token
   api.auth = web.bearer_from_secret(copy token, url)
-  pairing =
-    api.post_json<Pairing>("/pairings", `{"title":"Ezel","original":[600],"export":[250,250]}`)
+
+  episodes = List.filled(200, 21_600)
+  largest = NewPairing { title: "ş".repeat(200), original: episodes, export: episodes }
+  id = api.post_json<Pairing>("/pairings", json.encode(largest)).id
+
+  // The first episode's 73 samples are all found in the export's second episode.
+  for _ in 0..73 {
+    original = api.post_json<Claim>("/pairings/{id}/claim", `{}`).question.original
+    answer = Answer { original, export: Position { episode: 2, second: original.second } }
+    _ = api.post_json<Receipt>("/pairings/{id}/answers", json.encode(answer))
+  }
 
   _ = exec.stop(server, :kill, 0s)
   server = start()
-  if api.get_json<Pairing>("/pairings/{pairing.id}") != pairing { panic("the pairing is lost") }
+  if api.get_json<Queue>("/pairings/{id}/questions").open != 199 * 73 { panic("answers were lost") }
+
+  there = api.get_json<Converted>("/pairings/{id}/to-export?episode=1&second=12345")
+  back = api.get_json<Converted>("/pairings/{id}/to-original?episode=2&second=12345")
+  if there.maps_to != (Position { episode: 2, second: 12_345 }) { panic("to-export is wrong") }
+  if back.maps_to != (Position { episode: 1, second: 12_345 }) { panic("to-original is wrong") }
+
+  stretches = api.get_json<TimeMap>("/pairings/{id}/map").original
+  if stretches.count(it => it.status == "uncertain") != 199 { panic("the map is wrong") }
+  _ = api.request("/pairings/{id}", web.Request { method: "DELETE" })
 
   // On Windows, :term is a kill.
   stopped = exec.stop(server, :term, 10s)
