@@ -22,5 +22,5 @@ pub fn confirmed(at: Second, export: Second) -> Mark {
 }
 
 pub fn survey_of(marks: [Mark], export_length: Second = 1000) -> Survey {
-  Survey { marks, export_length }
+  Survey(marks, export_length)
 }

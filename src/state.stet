@@ -63,7 +63,7 @@ pub fn State.remove_pairing(edit self, id: Str) {
 pub fn State.survey(self, id: Str) -> Survey {
   export_length = @pairing(id).export.length()
   marks = @marks.all().under(id).map(row => Mark { at: row.key().1, standing: row.value() })
-  Survey { marks, export_length }
+  Survey(marks, export_length)
 }
 
 pub fn State.record(edit self, id: Str, at: Second, report: Report) -> Standing {

@@ -5,8 +5,16 @@ import ./version { Second, Version }
 
 const sample_spacing = 5 * 60
 
-pub data Survey { marks: List<Mark>, export_length: Second }
-  where every i in 1..marks.size { marks[i - 1].at < marks[i].at }
+pub type Survey { pub readonly marks: List<Mark>, pub readonly export_length: Second }
+  claim every j in 0..@marks.size {
+    every i in 0..j { @marks[i].at < @marks[j].at }
+  }
+
+pub fn Survey.new(take marks: List<Mark>, export_length: Second) -> Survey {
+  require every i in 1..marks.size { marks[i - 1].at < marks[i].at }
+
+  Survey { marks, export_length }
+}
 
 // The moments to ask about first: both ends of each episode, and regular samples between them.
 pub fn samples(original: Version) -> List<Second> {
