@@ -54,10 +54,21 @@ fn may_hide_scene(gap: Span, window: Span) -> Bool {
   gap.length() >= shortest_scene and not (0 <= window.length() < shortest_scene)
 }
 
+pub spec fn are_apart(pieces: [Piece]) -> Bool {
+  every a in pieces {
+    every b in pieces { a == b or a.span.is_apart_from(b.span) }
+  }
+}
+
 pub fn of(survey: Survey) -> List<Piece> {
+  claim are_apart(result)
+
   windows = survey.windows()
   var pieces = List<Piece>()
   for i, mark in survey.marks {
+    invariant are_apart(pieces)
+    invariant every piece in pieces { i > 0 and piece.span.end <= survey.marks[i - 1].at + 1 }
+
     window = windows[i]
     if i > 0 {
       left = survey.marks[i - 1]

@@ -6,6 +6,10 @@ pub fn Span.length(self) -> Int { @end - @start }
 pub fn Span.is_empty(self) -> Bool { @end <= @start }
 pub fn Span.middle(self) -> Int { @start + @length() / 2 }
 
+pub spec fn Span.is_apart_from(self, other: Span) -> Bool {
+  @end <= other.start or other.end <= @start
+}
+
 // The parts of 0..length that none of the spans has. They may be unsorted, and may overlap.
 pub fn uncovered(spans: [Span], length: Int) -> List<Span> {
   var holes = List<Span>(), reached = 0

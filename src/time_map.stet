@@ -1,5 +1,5 @@
 // The two-way map between the versions' timelines.
-import ./pieces { Piece }
+import ./pieces { are_apart, Piece }
 import ./span { Span, uncovered }
 import ./survey { Survey }
 import ./version { Second }
@@ -11,12 +11,36 @@ pub fn Match.original(self) -> Span {
   Span { start: @export.start - @shift, end: @export.end - @shift }
 }
 
+// Whether they send no second of either version to two places.
+spec fn Match.agrees_with(self, other: Match) -> Bool {
+  @shift == other.shift or (@export.is_apart_from(other.export) and @is_apart_in_original(other))
+}
+
+spec fn Match.is_apart_in_original(self, other: Match) -> Bool {
+  @export.end - @shift <= other.export.start - other.shift
+    or other.export.end - other.shift <= @export.start - @shift
+}
+
+spec fn Match.is_part_of(self, whole: Match) -> Bool {
+  @shift == whole.shift and whole.export.start <= @export.start and @export.end <= whole.export.end
+}
+
+spec fn Match.is_from(self, piece: Piece) -> Bool {
+  piece.finding is :matched(shift)
+    and shift == @shift
+    and piece.span.start <= @export.start - shift
+    and @export.end - shift <= piece.span.end
+}
+
 // This lists only what's settled, so any second that it leaves out is uncertain.
 pub type TimeMap {
   pub readonly matches: List<Match>,
   pub readonly removed: List<Span>,  // Only the original has these.
   pub readonly added: List<Span>,    // Only the export has these, such as its titles and recaps.
 }
+  claim every a in @matches {
+    every b in @matches { a.agrees_with(b) }
+  }
 
 pub type Conversion = matched(Int) | removed | added | uncertain
 
@@ -39,9 +63,15 @@ pub fn TimeMap.to_original(self, second: Int) -> Conversion {
 pub fn of(survey: Survey) -> TimeMap { of_pieces(pieces.of(survey), survey.export_length) }
 
 fn of_pieces(all: [Piece], export_length: Second) -> TimeMap {
+  proved require are_apart(all)
+
   var matches = List<Match>(), removed = List<Span>()
   var spoken_for = List<Span>()  // The export's seconds that are, or may be, from the original.
   for piece in all {
+    invariant every m in matches {
+      any source in all { m.is_from(source) }
+    }
+
     match piece.finding {
       :matched(shift) => {
         export = Span { start: piece.span.start + shift, end: piece.span.end + shift }
@@ -53,17 +83,41 @@ fn of_pieces(all: [Piece], export_length: Second) -> TimeMap {
     }
   }
 
-  TimeMap { matches: unshared(matches), removed, added: uncovered(spoken_for, export_length) }
+  kept = unshared(matches)
+  prove every m in kept {
+    any source in all { m.is_from(source) }
+  }
+
+  TimeMap { matches: kept, removed, added: uncovered(spoken_for, export_length) }
 }
 
 // Cuts out every second of the export that two matches share, as when a flashback was located at
 // the scene that it repeats. Such a second couldn't convert back to both.
 fn unshared(matches: [Match]) -> List<Match> {
+  claim every a in result {
+    every b in result { a == b or a.export.is_apart_from(b.export) }
+  }
+
+  claim every part in result {
+    any whole in matches { part.is_part_of(whole) }
+  }
+
   var kept = List<Match>()
 
   // The end of the match that reaches farthest, from where it has passed all the others.
   var tail = Match { export: Span { start: 0, end: 0 }, shift: 0 }
   for next in matches.sorted_by(m => m.export.start) {
+    invariant every a in kept {
+      every b in kept { a == b or a.export.is_apart_from(b.export) }
+    }
+
+    invariant every part in kept { part.export.end <= tail.export.start }
+    invariant every part in kept {
+      any whole in matches { part.is_part_of(whole) }
+    }
+
+    invariant tail.export.is_empty() or any whole in matches { tail.is_part_of(whole) }
+
     alone = Span { start: tail.export.start, end: min(tail.export.end, next.export.start) }
     if not alone.is_empty() { kept.push(Match { export: alone, shift: tail.shift }) }
 
@@ -75,4 +129,9 @@ fn unshared(matches: [Match]) -> List<Match> {
 
   if not tail.export.is_empty() { kept.push(tail) }
   kept
+}
+
+pub proof fn there_and_back(map: TimeMap, second: Int) {
+  claim if map.to_export(second) is :matched(there) { map.to_original(there) == :matched(second) }
+  claim if map.to_original(second) is :matched(there) { map.to_export(there) == :matched(second) }
 }
