@@ -52,3 +52,14 @@ pub fn Standing.with_report(self, report: Report, keeps_order: Bool) -> Standing
     :accepted(_) | :confirmed(_) => panic("a moment whose answer is in use isn't asked about")
   }
 }
+
+pub spec fn Mark.is_open(self) -> Bool { @standing is :asked | :disputed(_) }
+
+// Whether both have answers in use, and those imply different shifts or only one is missing.
+pub spec fn Mark.differs_from(self, other: Mark) -> Bool {
+  match (@standing.in_use(), other.standing.in_use()) {
+    (some(:found(mine)), some(:found(theirs))) => mine - @at != theirs - other.at
+    (some(:found(_)), some(:missing)) | (some(:missing), some(:found(_))) => true
+    else => false
+  }
+}

@@ -60,13 +60,48 @@ pub spec fn are_apart(pieces: [Piece]) -> Bool {
   }
 }
 
+// Whether a piece is the whole gap before mark i, and says what its two ends imply.
+pub spec fn Piece.is_gap_before(self, marks: [Mark], i: Int) -> Bool {
+  if not (1 <= i < marks.size) { return false }
+  (left, right) = (marks[i - 1], marks[i])
+  @span.start == left.at + 1
+    and @span.end == right.at
+    and (if left.differs_from(right) { @finding is :open(:cut) })
+    and (if left.is_open() or right.is_open() { @finding is :waiting })
+    and (if left.standing.found() is some(second) { @window.start == second + 1 })
+    and (if right.standing.found() is some(second) { @window.end == second })
+}
+
 pub fn of(survey: Survey) -> List<Piece> {
   claim are_apart(result)
+  claim every i in 1..survey.marks.size {
+    if survey.marks[i - 1].at + 1 < survey.marks[i].at {
+      any piece in result { piece.is_gap_before(survey.marks, i) }
+    }
+  }
+
+  claim every mark in survey.marks {
+    if mark.is_open() {
+      any piece in result { piece.span.has(mark.at) and piece.finding is :open(_) }
+    }
+  }
 
   windows = survey.windows()
   var pieces = List<Piece>()
   for i, mark in survey.marks {
     invariant are_apart(pieces)
+    invariant every j in 1..i {
+      if survey.marks[j - 1].at + 1 < survey.marks[j].at {
+        any piece in pieces { piece.is_gap_before(survey.marks, j) }
+      }
+    }
+
+    invariant every done in survey.marks[..i] {
+      if done.is_open() {
+        any piece in pieces { piece.span.has(done.at) and piece.finding is :open(_) }
+      }
+    }
+
     invariant every piece in pieces { i > 0 and piece.span.end <= survey.marks[i - 1].at + 1 }
 
     window = windows[i]

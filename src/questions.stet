@@ -8,6 +8,14 @@ pub data Question { at: Second, reason: Reason, look_in: Span }
 
 // The most urgent come first, and otherwise the earliest.
 pub fn of(survey: Survey) -> List<Question> {
+  // Neighbors whose answers differ get a question between them, unless no second is left there.
+  spec marks = survey.marks
+  claim every i in 1..marks.size {
+    if marks[i - 1].differs_from(marks[i]) and marks[i - 1].at + 1 < marks[i].at {
+      any question in result { marks[i - 1].at < question.at < marks[i].at }
+    }
+  }
+
   var questions = pieces.of(survey).filter_map(piece => {
     :open(reason) = piece.finding else return none
 

@@ -12,8 +12,18 @@ pub spec fn Span.is_apart_from(self, other: Span) -> Bool {
 
 // The parts of 0..length that none of the spans has. They may be unsorted, and may overlap.
 pub fn uncovered(spans: [Span], length: Int) -> List<Span> {
+  claim every hole in result {
+    every span in spans { span.is_empty() or hole.is_apart_from(span) }
+  }
+
   var holes = List<Span>(), reached = 0
-  for span in spans.sorted_by(span => span.start) {
+  in_order = spans.sorted_by(span => span.start)
+  for i, span in in_order {
+    invariant every j in 0..i { in_order[j].is_empty() or in_order[j].end <= reached }
+    invariant every hole in holes {
+      every other in in_order { other.is_empty() or hole.is_apart_from(other) }
+    }
+
     if span.is_empty() { continue }
     if reached < span.start { holes.push(Span { start: reached, end: span.start }) }
     reached = max(reached, span.end)

@@ -38,6 +38,15 @@ pub fn Survey.standing_at(self, at: Second) -> Standing {
 // of its neighbors, which are the nearest moments on each side that were found. If those two are
 // out of order themselves, it ends before it starts. A last item follows the last mark.
 pub fn Survey.windows(self) -> List<Span> {
+  claim result.size == @marks.size + 1
+  claim every i in 0..@marks.size {
+    if @marks[i].standing.found() is some(second) {
+      result[i].end == second and result[i + 1].start == second + 1
+    } else {
+      result[i] == result[i + 1]
+    }
+  }
+
   var windows = List.filled(@marks.size + 1, Span { start: 0, end: @export_length })
   for i, mark in @marks {
     windows[i + 1].start = if mark.standing.found() is some(second) {

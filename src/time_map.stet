@@ -44,7 +44,15 @@ pub type TimeMap {
 
 pub type Conversion = matched(Int) | removed | added | uncertain
 
+// Whether the map says nothing about this second of the original.
+pub spec fn TimeMap.leaves_open(self, second: Int) -> Bool {
+  (every m in @matches { not (m.export.start <= second + m.shift < m.export.end) })
+    and every span in @removed { not (span.start <= second < span.end) }
+}
+
 pub fn TimeMap.to_export(self, second: Int) -> Conversion {
+  claim (result is :uncertain) == @leaves_open(second)
+
   if @matches.first_where(m => m.original().has(second)) is some(found) {
     return :matched(second + found.shift)
   }
@@ -52,7 +60,13 @@ pub fn TimeMap.to_export(self, second: Int) -> Conversion {
   if @removed.any(span => span.has(second)) { :removed } else { :uncertain }
 }
 
+pub spec fn TimeMap.calls_added(self, second: Int) -> Bool {
+  any span in @added { span.start <= second < span.end }
+}
+
 pub fn TimeMap.to_original(self, second: Int) -> Conversion {
+  claim @calls_added(second) or result is :matched(_) | :uncertain
+
   if @matches.first_where(m => m.export.has(second)) is some(found) {
     return :matched(second - found.shift)
   }
@@ -60,14 +74,60 @@ pub fn TimeMap.to_original(self, second: Int) -> Conversion {
   if @added.any(span => span.has(second)) { :added } else { :uncertain }
 }
 
-pub fn of(survey: Survey) -> TimeMap { of_pieces(pieces.of(survey), survey.export_length) }
+pub fn of(survey: Survey) -> TimeMap {
+  spec marks = survey.marks
+
+  // The original is uncertain at an open mark, beside one, and between answers that differ.
+  claim every mark in marks {
+    if mark.is_open() { result.leaves_open(mark.at) }
+  }
+
+  claim every i in 1..marks.size {
+    if marks[i - 1].is_open() or marks[i].is_open() or marks[i - 1].differs_from(marks[i]) {
+      every second in marks[i - 1].at + 1..marks[i].at { result.leaves_open(second) }
+    }
+  }
+
+  // The export's side of a gap between different shifts is never written off as added.
+  claim every i in 1..marks.size {
+    if marks[i - 1].differs_from(marks[i])
+        and marks[i - 1].at + 1 < marks[i].at
+        and marks[i - 1].standing.found() is some(from)
+        and marks[i].standing.found() is some(to) {
+      every second in from + 1..to { not result.calls_added(second) }
+    }
+  }
+
+  of_pieces(pieces.of(survey), survey.export_length)
+}
 
 fn of_pieces(all: [Piece], export_length: Second) -> TimeMap {
   proved require are_apart(all)
+  claim every piece in all {
+    if piece.finding is :open(_) | :waiting {
+      every second in piece.span.start..piece.span.end { result.leaves_open(second) }
+    }
+  }
+
+  claim every piece in all {
+    if piece.finding is :open(_) | :waiting {
+      every second in piece.window.start..piece.window.end { not result.calls_added(second) }
+    }
+  }
 
   var matches = List<Match>(), removed = List<Span>()
   var spoken_for = List<Span>()  // The export's seconds that are, or may be, from the original.
-  for piece in all {
+  for i, piece in all {
+    invariant every done in all[..i] {
+      if done.finding is :open(_) | :waiting and not done.window.is_empty() {
+        spoken_for.has(done.window)
+      }
+    }
+
+    invariant every span in removed {
+      any source in all { source.span == span and source.finding is :removed }
+    }
+
     invariant every m in matches {
       any source in all { m.is_from(source) }
     }
