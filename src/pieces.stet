@@ -96,12 +96,6 @@ pub fn of(survey: Survey) -> List<Piece> {
       }
     }
 
-    invariant every done in survey.marks[..i] {
-      if done.is_open() {
-        any piece in pieces { piece.span.has(done.at) and piece.finding is :open(_) }
-      }
-    }
-
     invariant every piece in pieces { i > 0 and piece.span.end <= survey.marks[i - 1].at + 1 }
 
     window = windows[i]

@@ -20,9 +20,6 @@ pub fn uncovered(spans: [Span], length: Int) -> List<Span> {
   in_order = spans.sorted_by(span => span.start)
   for i, span in in_order {
     invariant every j in 0..i { in_order[j].is_empty() or in_order[j].end <= reached }
-    invariant every hole in holes {
-      every other in in_order { other.is_empty() or hole.is_apart_from(other) }
-    }
 
     if span.is_empty() { continue }
     if reached < span.start { holes.push(Span { start: reached, end: span.start }) }

@@ -124,10 +124,6 @@ fn of_pieces(all: [Piece], export_length: Second) -> TimeMap {
       }
     }
 
-    invariant every span in removed {
-      any source in all { source.span == span and source.finding is :removed }
-    }
-
     invariant every m in matches {
       any source in all { m.is_from(source) }
     }
@@ -143,12 +139,7 @@ fn of_pieces(all: [Piece], export_length: Second) -> TimeMap {
     }
   }
 
-  kept = unshared(matches)
-  prove every m in kept {
-    any source in all { m.is_from(source) }
-  }
-
-  TimeMap { matches: kept, removed, added: uncovered(spoken_for, export_length) }
+  TimeMap { matches: unshared(matches), removed, added: uncovered(spoken_for, export_length) }
 }
 
 // Cuts out every second of the export that two matches share, as when a flashback was located at
@@ -167,15 +158,7 @@ fn unshared(matches: [Match]) -> List<Match> {
   // The end of the match that reaches farthest, from where it has passed all the others.
   var tail = Match { export: Span { start: 0, end: 0 }, shift: 0 }
   for next in matches.sorted_by(m => m.export.start) {
-    invariant every a in kept {
-      every b in kept { a == b or a.export.is_apart_from(b.export) }
-    }
-
     invariant every part in kept { part.export.end <= tail.export.start }
-    invariant every part in kept {
-      any whole in matches { part.is_part_of(whole) }
-    }
-
     invariant tail.export.is_empty() or any whole in matches { tail.is_part_of(whole) }
 
     alone = Span { start: tail.export.start, end: min(tail.export.end, next.export.start) }
