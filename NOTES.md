@@ -3,7 +3,7 @@
 ## Open questions
 - **How exact are viewers?** Answers are whole seconds and are compared exactly, so two that differ by one second disagree. An export that runs at another speed (24 against 25 frames) would look like a cut every 25 seconds.
 - **Who may be a viewer?** Anyone may sign up, and "a second viewer" means a second account. One person with two accounts can confirm their own answer.
-- **How fine should the search be?** The original is sampled every 5 minutes, and equal shifts on both sides of a gap count as a match. So a scene that was swapped for one of exactly its length can be missed, and so can a kept scene of under 10 seconds inside a removed stretch, or a scene that was moved out of one.
+- **How fine should the search be?** The original is sampled every 5 minutes, and equal shifts on both sides of a gap count as a match. So edits that cancel out exactly between two samples can be missed, and so can a kept scene of under 10 seconds inside a removed stretch, or a scene that was moved out of one.
 
 ## Rules that must always hold
 1. Within a matched stretch, converting a time there and back returns the same second, from either version.
@@ -12,3 +12,17 @@
 4. Where neighboring answers imply different shifts, a point between them is asked about, until the cut is found to the second.
 5. A moment is held by one viewer at a time, and only that viewer can answer it.
 6. An answer that was acknowledged is never lost, and never counted twice.
+
+## Other rules
+- The first questions are each original episode's first and last second, and every fifth minute.
+- An answer's neighbors are the nearest found answers in use on each side, across episodes. Naming a neighbor's own second breaks the order, and "missing" never does.
+- A second viewer isn't shown the first answer. If they disagree, the moment goes to further viewers until two agree, and none of them may answer it twice.
+- A confirmed answer is used even though it's out of order, since scenes do get moved. A neighbor that it crosses, and that only one viewer gave, then goes to a second viewer too.
+- A moved scene that lands in the export's side of an unresolved gap is matched there, and the rest of that gap stays uncertain.
+- If two stretches of the original land on the same seconds of the export, as a flashback may, those seconds are uncertain in both versions. Nothing more is asked about them until an editor reopens a moment.
+- The stretch between two missing answers is removed once it's under 10 seconds long, or its found neighbors leave under 10 seconds of the export between them. Until then it's uncertain, and is searched.
+- A wrong "missing" isn't caught. It ends as a removed second, which an editor can reopen.
+- A viewer holds one moment in each pairing. Claiming again renews it, and choosing another gives it up. An answer after the claim has expired gets 409.
+- The list of questions includes those that are claimed.
+- A viewer who deletes their account loses their claims, and their answers stay.
+- A version has 1 to 200 episodes of up to 6 hours, and a title up to 200 characters. A pairing holds up to 100,000 moments, and a write that adds another gets 409.
