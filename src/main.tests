@@ -3,7 +3,7 @@ import json
 import tasks
 import server/access_test { Customer }
 import server/request_search
-import server/scenarios { Reply, TestClient, anonymous, as_user, day, wait }
+import server/scenarios { Reply, TestClient, anonymous, as_user, day, kill, start, wait }
 import ./version { Position }
 
 fn with_server(scenario: fn()) {
@@ -342,6 +342,106 @@ test "an editor reads the answers, and has a moment looked at again" with scenar
     }
 
     expect admin.post("{pairing}/questions", position(1, 600)).status() == 400
+  })
+}
+
+// A pairing of one episode each, in which Ann's answer for second 600 is held.
+fn start_dispute(admin: TestClient, ann: TestClient) -> Text {
+  pairing = create_pairing(admin, `{"title":"Ezel","original":[601],"export":[1000]}`)
+  expect answer(ann, pairing, 0, position(1, 100)) == "accepted"
+  expect answer(ann, pairing, 300, position(1, 400)) == "accepted"
+  expect answer(ann, pairing, 600, position(1, 50)) == "disputed"
+  pairing
+}
+
+// Bo and Cem agree on second 600, against Ann.
+fn outvote_ann(pairing: Str, bo: TestClient, cem: TestClient) {
+  expect answer(bo, pairing, 600, position(1, 700)) == "disputed"
+  expect answer(cem, pairing, 600, position(1, 700)) == "confirmed"
+}
+
+// A moment's `answers`, from seconds of the export's first episode. A none is "missing".
+fn answers_json(seconds: [Int?]) -> Text {
+  entries = seconds.map(second => match second {
+    some(found) => "\{\"found\":{position(1, found)}\}"
+    none => json.quote("missing")
+  })
+
+  "[{entries.join(",")}]"
+}
+
+// Expects this of the moment that an editor's list has at `index`.
+fn expect_listed(admin: TestClient, pairing: Str, index: Int, standing: Str, answers: [Int?]) {
+  page = admin.get("{pairing}/moments")
+  expect page.text_at("moments.{index}.standing") == standing
+  expect page.json_at("moments.{index}.answers") == answers_json(answers)
+}
+
+test "an outvoted answer is listed, and stays out of the map" with scenarios {
+  with_server(() => {
+    (admin, ann) = (log_in("admin"), sign_up("ann"))
+    pairing = start_dispute(admin, ann)
+    outvote_ann(pairing, sign_up("bo"), sign_up("cem"))
+    expect_listed(admin, pairing, 2, "confirmed", [50, 700, 700])
+    expect ann.get("{pairing}/questions").int_at("open") == 0
+    expect convert(admin, "{pairing}/to-export", 1, 450).json_at("maps_to") == position(1, 550)
+    expect convert(admin, "{pairing}/to-export", 1, 600).json_at("maps_to") == position(1, 700)
+    expect convert(admin, "{pairing}/to-original", 1, 50).text_at("status") == "added"
+  })
+}
+
+test "equal answers are listed twice, and one that's put in doubt only once" with scenarios {
+  with_server(() => {
+    (admin, bo) = (log_in("admin"), sign_up("bo"))
+    pairing = start_dispute(admin, sign_up("ann"))
+    expect answer(bo, pairing, 600, position(1, 50)) == "confirmed"
+    expect_listed(admin, pairing, 2, "confirmed", [50, 50])
+    expect_listed(admin, pairing, 1, "disputed", [400])
+    expect_listed(admin, pairing, 0, "accepted", [100])
+
+    expect answer(bo, pairing, 300, none) == "disputed"
+    expect answer(sign_up("cem"), pairing, 300, position(1, 400)) == "confirmed"
+    expect_listed(admin, pairing, 1, "confirmed", [400, none, 400])
+    expect convert(admin, "{pairing}/to-export", 1, 300).json_at("maps_to") == position(1, 400)
+    expect_listed(admin, pairing, 2, "confirmed", [50, 50])
+  })
+}
+
+test "a moment that's confirmed as missing still lists where it was found" with scenarios {
+  with_server(() => {
+    admin = log_in("admin")
+    pairing = start_dispute(admin, sign_up("ann"))
+    expect answer(sign_up("bo"), pairing, 600, none) == "disputed"
+    expect answer(sign_up("cem"), pairing, 600, position(1, 700)) == "disputed"
+    expect answer(sign_up("dua"), pairing, 600, none) == "confirmed"
+    expect_listed(admin, pairing, 2, "confirmed", [50, none, 700, none])
+    expect convert(admin, "{pairing}/to-export", 1, 600).text_at("status") == "removed"
+  })
+}
+
+test "a moment's answers outlast a repeat, a deleted account and a kill" with scenarios {
+  with_server(() => {
+    (admin, ann, cem) = (log_in("admin"), sign_up("ann"), sign_up("cem"))
+    pairing = start_dispute(admin, ann)
+    outvote_ann(pairing, sign_up("bo"), cem)
+    expect send_answer(cem, pairing, position(1, 600), position(1, 700)).status() == 409
+    expect ann.call("DELETE", "/me", `{"password":"ann password"}`).status() == 204
+    wait(1m)
+    kill()
+    start([])
+    expect_listed(admin, pairing, 2, "confirmed", [50, 700, 700])
+  })
+}
+
+test "reopening a confirmed moment discards all of its answers" with scenarios {
+  with_server(() => {
+    (admin, ann) = (log_in("admin"), sign_up("ann"))
+    pairing = start_dispute(admin, ann)
+    outvote_ann(pairing, sign_up("bo"), sign_up("cem"))
+    expect admin.post("{pairing}/questions", position(1, 600)).status() == 204
+    expect_listed(admin, pairing, 2, "asked", [])
+    expect answer(ann, pairing, 600, position(1, 700)) == "accepted"
+    expect_listed(admin, pairing, 2, "accepted", [700])
   })
 }
 
