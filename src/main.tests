@@ -3,7 +3,9 @@ import json
 import tasks
 import server/access_test { Customer }
 import server/request_search
-import server/scenarios { Reply, TestClient, anonymous, as_user, day, kill, start, wait }
+import server/scenarios {
+  Reply, TestClient, anonymous, as_user, day, kill, power_loss, start, wait,
+}
 import ./version { Position }
 
 fn with_server(scenario: fn()) {
@@ -443,6 +445,100 @@ test "reopening a confirmed moment discards all of its answers" with scenarios {
     expect answer(ann, pairing, 600, position(1, 700)) == "accepted"
     expect_listed(admin, pairing, 2, "accepted", [700])
   })
+}
+
+type Helper = ann | bo | cem | dua | admin
+
+// There are few of each, so that generated answers often meet, agree and cross.
+table Sample | second: Int {
+  first      | 0
+  middle     | 300
+  last       | 600
+}
+
+table Guess | second: Int? {
+  early     | 50
+  late      | 700
+  missing   | none
+}
+
+type Step =
+  | answer(Helper, Sample, Guess)
+  | answer_next(Helper, Guess)
+  | reopen(Sample)
+  | leave(Helper)
+  | crash
+
+type Steps = List<Step> where it.size <= 24
+
+test "the moments list just the answers acknowledged since each was reopened" (steps: Steps)
+    with scenarios {
+  with_server(() => {
+    helpers = Helper.all.map(it => if it is :admin { log_in(it.name) } else { sign_up(it.name) })
+    admin = helpers[Int(Helper.admin)]
+    pairing = start_dispute(admin, helpers[Int(Helper.ann)])
+    var ledger = Map<Int, List<Int?>>.of_pairs([(0, [100]), (300, [400]), (600, [50])])
+
+    for step in steps {
+      match step {
+        :answer(helper, sample, guess) => {
+          viewer = helpers[Int(helper)]
+          _ = viewer.put("{pairing}/claim", position(1, sample.second))
+          send_and_note(edit ledger, viewer, pairing, sample.second, guess)
+        }
+        :answer_next(helper, guess) => {
+          viewer = helpers[Int(helper)]
+          claimed = viewer.post("{pairing}/claim", "")
+          if claimed.status() == 200 {
+            send_and_note(
+              edit ledger,
+              viewer,
+              pairing,
+              claimed.int_at("question.original.second"),
+              guess,
+            )
+          }
+        }
+        :reopen(sample) => {
+          expect admin.post("{pairing}/questions", position(1, sample.second)).status() == 204
+          ledger[sample.second] = []
+        }
+        :leave(helper) => if helper is not :admin {
+          _ = helpers[Int(helper)].call(
+            "DELETE",
+            "/me",
+            json.object().put("password", "{helper.name} password").finish(),
+          )
+        }
+        :crash => {
+          power_loss()
+          start([])
+        }
+      }
+
+      page = admin.get("{pairing}/moments")
+      expect page.int_at("moments.size") == ledger.size
+      for i, second in ledger.keys().sorted() {
+        expect page.json_at("moments.{i}.original") == position(1, second)
+        expect page.json_at("moments.{i}.answers") == answers_json(ledger[second])
+      }
+    }
+  })
+}
+
+// Sends an answer, and adds it to the ledger if it's acknowledged. It's only refused if the viewer
+// has left, or doesn't hold the moment.
+fn send_and_note(
+  edit ledger: Map<Int, List<Int?>>,
+  viewer: TestClient,
+  pairing: Str,
+  second: Int,
+  guess: Guess,
+) {
+  export = guess.second.map(found => position(1, found))
+  status = send_answer(viewer, pairing, position(1, second), export).status()
+  expect status is 201 | 401 | 409
+  if status == 201 { ledger.get_or_insert(second, []).push(guess.second) }
 }
 
 test "an editor deletes a pairing, even while a viewer holds one of its moments" with scenarios {

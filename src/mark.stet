@@ -32,6 +32,18 @@ pub fn Standing.in_use(self) -> Answer? {
   }
 }
 
+// Every answer that the moment has been given, oldest first.
+pub fn Standing.answers(self) -> List<Answer> {
+  claim if @in_use() is some(answer) { result.last() == answer }
+
+  match self {
+    :asked => []
+    :accepted(report) => [report.answer]
+    :disputed(reports) => reports.map(report => report.answer)
+    :confirmed(answer) => [answer]
+  }
+}
+
 // Where the answer in use puts this moment in the export version.
 pub fn Standing.found(self) -> Second? {
   if @in_use() is some(:found(second)) { second } else { none }

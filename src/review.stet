@@ -2,7 +2,7 @@
 import json { Json }
 import server/http { Request, Response, Staff }
 import server/verbs { Verbs }
-import ./mark { Answer, Standing }
+import ./mark { Standing }
 import ./pairings { second_in, WantedPage }
 import ./state { database }
 import ./version { Position, Version }
@@ -20,14 +20,7 @@ data MomentPage { moments: List<MomentView>, next: Text? }
 MomentPage is Json { writes_null = true }
 
 fn answers_in(standing: Standing, export: Version) -> List<AnswerView> {
-  answers: List<Answer> = match standing {
-    :asked => []
-    :accepted(report) => [report.answer]
-    :disputed(reports) => reports.map(report => report.answer)
-    :confirmed(answer) => [answer]
-  }
-
-  answers.map(answer => match answer {
+  standing.answers().map(answer => match answer {
     :found(second) => AnswerView.found(export.position_of(second))
     :missing => AnswerView.missing
   })

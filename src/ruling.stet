@@ -39,6 +39,12 @@ pub fn on(survey: Survey, at: Second, report: Report) -> Ruling {
   // Otherwise it's kept for a second viewer.
   claim is_used or (result.standing is :disputed(reports) and reports.has(report))
 
+  // Either way it's listed once, after all the moment's others, and no other moment's list changes.
+  claim result.standing.answers() == was.answers() + [report.answer]
+  claim every mark in result.doubted {
+    mark.at != at and mark.standing.answers() == survey.standing_at(mark.at).answers()
+  }
+
   crossed = crossed_neighbors(survey, at, report.answer)
   standing = survey.standing_at(at).with_report(report, keeps_order: crossed.is_empty())
 

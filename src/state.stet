@@ -125,6 +125,13 @@ fn adds_report(was: Standing?, now: Standing?) -> Bool {
   }
 }
 
+// Whether `now` lists all that `was` did, in the same order, and then just the new answer, if any.
+fn keeps_answers(was: Standing, now: Standing) -> Bool {
+  (kept, listed) = (was.answers(), now.answers())
+  added = if adds_report(was, now) { 1 } else { 0 }
+  listed.size == kept.size + added and listed[..kept.size] == kept
+}
+
 pub State is saved_state.Stored {
   keeps_members = true
 
@@ -158,11 +165,17 @@ pub State is saved_state.Stored {
 
     tx.guard_rule("an answer that breaks the order needs a second viewer", vouched_for)
 
-    answers_kept = marks.all_changes(before.marks, (_, _, now) => {
+    discarded_by_editor = marks.all_changes(before.marks, (_, _, now) => {
       is_editor or (now is some(standing) and standing is not :asked)
     })
 
-    tx.guard_rule("only an editor discards an answer", answers_kept)
+    tx.guard_rule("only an editor discards a moment's answers", discarded_by_editor)
+
+    answers_kept = marks.all_changes(before.marks, (_, was, now) => {
+      now is none | some(:asked) or keeps_answers(was else :asked, now else :asked)
+    })
+
+    tx.guard_rule("a moment keeps its answers, and gains one at a time", answers_kept)
 
     within_limit = marks.all_changes(before.marks, ((id, _), was, _) => {
       was is not none or marks.count_under(id) <= max_marks

@@ -44,7 +44,13 @@ fn accepted(viewer: Str, second: Second) -> Standing {
 
 // Whether `viewer` may give second 5 this standing, while `holder` holds it. Its neighbors are at
 // seconds 10 and 20 of the export, and beyond them is an answer that's out of order.
-fn may_mark(holder: Str, viewer: Str, was: Standing, now: Standing) -> Bool {
+fn may_mark(
+  holder: Str,
+  viewer: Str,
+  was: Standing,
+  now: Standing,
+  role: Int = viewer_role,
+) -> Bool {
   var before = State {}
   before.marks.put(("p", 0), :confirmed(:found(99)))
   before.marks.put(("p", 1), :confirmed(:found(10)))
@@ -52,7 +58,7 @@ fn may_mark(holder: Str, viewer: Str, was: Standing, now: Standing) -> Bool {
   before.marks.put(("p", 7), :asked)
   before.marks.put(("p", 9), accepted("ann", 20))
   before.claims.put(("p", 5), claim_by(holder))
-  is_allowed(before, viewer, viewer_role, state => state.marks.put(("p", 5), now))
+  is_allowed(before, viewer, role, state => state.marks.put(("p", 5), now))
 }
 
 const held_answer = Standing.disputed([Report { viewer: "ann", answer: :found(3) }])
@@ -73,6 +79,19 @@ test "an answer that breaks the order needs a second viewer" {
 }
 
 test "only an editor discards an answer" { expect not may_mark("bo", "bo", held_answer, :asked) }
+
+fn held(seconds: [Second]) -> Standing {
+  :disputed(seconds.map(second => Report { viewer: "viewer {second}", answer: :found(second) }))
+}
+
+test "whoever answers, a moment keeps its answers in order, and gains just one" {
+  role = each(viewer_role, editor_role)
+  expect may_mark("bo", "bo", held([3, 4]), held([3, 4, 6]), role)
+
+  wrong =
+    each(held([]), held([3]), held([4, 6]), held([3, 2, 6]), held([4, 3, 6]), held([3, 4, 6, 6]))
+  expect not may_mark("bo", "bo", held([3, 4]), wrong, role)
+}
 
 test "a pairing has at most 100,000 moments" {
   var before = State {}
