@@ -1,5 +1,5 @@
 // Short ways for tests to write marks and surveys.
-import ./mark { Mark, Report }
+import ./mark { Answer, Mark, Report, Standing, Vote }
 import ./survey { Survey }
 import ./version { Second }
 
@@ -17,8 +17,13 @@ pub fn disputed(at: Second, export: Second) -> Mark {
   Mark { at, standing: :disputed([Report { viewer: "ann", answer: :found(export) }]) }
 }
 
+// The standing of a moment whose last answer was `agreed`.
+pub fn voted(earlier: [Second], agreed: Second) -> Standing {
+  :confirmed(Vote { earlier: earlier.map(second => Answer.found(second)), agreed: :found(agreed) })
+}
+
 pub fn confirmed(at: Second, export: Second) -> Mark {
-  Mark { at, standing: :confirmed(:found(export)) }
+  Mark { at, standing: voted([export], export) }
 }
 
 pub fn survey_of(marks: [Mark], export_length: Second = 1000) -> Survey {

@@ -1,16 +1,28 @@
 // A moment of the original that has been asked about, and what viewers have said of it.
+import server/store
 import ./version { Second }
 
 // Where the moment appears in the export version, if it does.
 pub type Answer = found(Second) | missing
+pub Answer is store.Row
 
 pub data Report { viewer: Text, answer: Answer }
+
+// How a dispute ended. `agreed` is the last answer, which repeated one of the `earlier` ones. Those
+// are oldest first, and are kept only for editors to read.
+pub data Vote { earlier: List<Answer>, agreed: Answer }
+
+// Version 1 saved only the agreed answer, so such a vote has no earlier ones.
+pub Vote is store.Row {
+  version = 2
+  fn upgrade(take agreed: Answer) -> Vote { Vote { earlier: [], agreed } }
+}
 
 pub type Standing =
   | asked                   // Nobody has answered yet.
   | accepted(Report)        // One viewer's answer, which kept the order of its neighbors.
   | disputed(List<Report>)  // None of these is used until two viewers agree.
-  | confirmed(Answer)       // Two viewers agreed.
+  | confirmed(Vote)         // Two viewers agreed.
 
 pub data Mark { at: Second, standing: Standing }
 
@@ -27,7 +39,7 @@ pub fn Standing.label(self) -> Text {
 pub fn Standing.in_use(self) -> Answer? {
   match self {
     :accepted(report) => report.answer
-    :confirmed(answer) => answer
+    :confirmed(vote) => vote.agreed
     :asked | :disputed(_) => none
   }
 }
@@ -40,7 +52,7 @@ pub fn Standing.answers(self) -> List<Answer> {
     :asked => []
     :accepted(report) => [report.answer]
     :disputed(reports) => reports.map(report => report.answer)
-    :confirmed(answer) => [answer]
+    :confirmed(vote) => vote.earlier + [vote.agreed]
   }
 }
 
@@ -59,7 +71,11 @@ pub fn Standing.with_report(self, report: Report, keeps_order: Bool) -> Standing
     :disputed(reports) => {
       is_seconded =
         reports.any(other => other.viewer != report.viewer and other.answer == report.answer)
-      if is_seconded { :confirmed(report.answer) } else { :disputed(reports + [report]) }
+      if is_seconded {
+        :confirmed(Vote { earlier: @answers(), agreed: report.answer })
+      } else {
+        :disputed(reports + [report])
+      }
     }
     :accepted(_) | :confirmed(_) => panic("a moment whose answer is in use isn't asked about")
   }

@@ -40,7 +40,7 @@ pub fn on(survey: Survey, at: Second, report: Report) -> Ruling {
   claim is_used or (result.standing is :disputed(reports) and reports.has(report))
 
   // Either way it's listed once, after all the moment's others, and no other moment's list changes.
-  claim result.standing.answers() == was.answers() + [report.answer]
+  claim if result.standing.answers() returns listed { listed == was.answers() + [report.answer] }
   claim every mark in result.doubted {
     mark.at != at and mark.standing.answers() == survey.standing_at(mark.at).answers()
   }

@@ -1,4 +1,4 @@
-import ./examples { asked, confirmed, disputed, found, missing, survey_of }
+import ./examples { asked, confirmed, disputed, found, missing, survey_of, voted }
 
 fn says(viewer: Str, second: Second) -> Report { Report { viewer, answer: :found(second) } }
 
@@ -25,12 +25,12 @@ test "a held answer needs the same answer from someone else" {
 test "a third viewer can side with the second" {
   split = Mark { at: 50, standing: :disputed([says("ann", 5), says("bo", 60)]) }
   expect on(survey_of([found(0, 10), split]), 50, says("cem", 60))
-    == Ruling { standing: :confirmed(:found(60)), doubted: [] }
+    == Ruling { standing: voted([5, 60], 60), doubted: [] }
 }
 
 test "a confirmed answer puts the neighbor that it crosses in doubt, unless that's confirmed too" {
   expect on(survey_of([found(0, 10), disputed(50, 5), found(100, 90)]), 50, says("bo", 5))
-    == Ruling { standing: :confirmed(:found(5)), doubted: [disputed(0, 10)] }
+    == Ruling { standing: voted([5], 5), doubted: [disputed(0, 10)] }
   expect on(survey_of([confirmed(0, 10), disputed(50, 5)]), 50, says("bo", 5))
-    == Ruling { standing: :confirmed(:found(5)), doubted: [] }
+    == Ruling { standing: voted([5], 5), doubted: [] }
 }

@@ -96,8 +96,8 @@ fn State.is_vouched_for(self, key: MomentKey, was: Standing, now: Standing, view
   match now {
     :asked | :disputed(_) => true
     :accepted(report) => was is :asked and @is_in_order(key, report.answer)
-    :confirmed(answer) => was is :disputed(reports)
-      and reports.any(report => report.answer == answer and report.viewer != viewer)
+    :confirmed(vote) => was is :disputed(reports)
+      and reports.any(report => report.answer == vote.agreed and report.viewer != viewer)
   }
 }
 

@@ -1,5 +1,6 @@
 // These tests break each rule in `State.rules` on purpose. The routes never do, so nothing else
 // would notice if a rule were weakened or removed.
+import ./examples { voted }
 
 fn is_allowed(before: State, user_id: Str, role: Int, make_edit: fn(edit State)) -> Bool {
   var after = copy before, tx = saved_state.fake_tx(user_id, Moment.epoch(), role)
@@ -52,8 +53,8 @@ fn may_mark(
   role: Int = viewer_role,
 ) -> Bool {
   var before = State {}
-  before.marks.put(("p", 0), :confirmed(:found(99)))
-  before.marks.put(("p", 1), :confirmed(:found(10)))
+  before.marks.put(("p", 0), voted([99], 99))
+  before.marks.put(("p", 1), voted([10], 10))
   before.marks.put(("p", 5), was)
   before.marks.put(("p", 7), :asked)
   before.marks.put(("p", 9), accepted("ann", 20))
@@ -71,11 +72,11 @@ test "only its holder answers a moment" {
 
 test "an answer that breaks the order needs a second viewer" {
   expect not may_mark("bo", "bo", :asked, accepted("bo", each(3, 10, 20, 30)))
-  expect not may_mark("bo", "bo", :asked, :confirmed(:found(3)))
+  expect not may_mark("bo", "bo", :asked, voted([], 3))
   expect not may_mark("bo", "bo", held_answer, accepted("bo", 15))
-  expect not may_mark("bo", "bo", held_answer, :confirmed(:found(4)))
-  expect not may_mark("ann", "ann", held_answer, :confirmed(:found(3)))
-  expect may_mark("bo", "bo", held_answer, :confirmed(:found(3)))
+  expect not may_mark("bo", "bo", held_answer, voted([3], 4))
+  expect not may_mark("ann", "ann", held_answer, voted([3], 3))
+  expect may_mark("bo", "bo", held_answer, voted([3], 3))
 }
 
 test "only an editor discards an answer" { expect not may_mark("bo", "bo", held_answer, :asked) }
@@ -87,9 +88,20 @@ fn held(seconds: [Second]) -> Standing {
 test "whoever answers, a moment keeps its answers in order, and gains just one" {
   role = each(viewer_role, editor_role)
   expect may_mark("bo", "bo", held([3, 4]), held([3, 4, 6]), role)
+  expect may_mark("bo", "bo", held([3, 4]), voted([3, 4], 4), role)
 
-  wrong =
-    each(held([]), held([3]), held([4, 6]), held([3, 2, 6]), held([4, 3, 6]), held([3, 4, 6, 6]))
+  wrong = each(
+    held([]),
+    held([3]),
+    held([4, 6]),
+    held([3, 2, 6]),
+    held([4, 3, 6]),
+    held([3, 4, 6, 6]),
+    voted([], 4),
+    voted([3], 4),
+    voted([4, 4], 4),
+    voted([3, 4, 4], 4),
+  )
   expect not may_mark("bo", "bo", held([3, 4]), wrong, role)
 }
 
