@@ -435,6 +435,25 @@ test "a moment's answers outlast a repeat, a deleted account and a kill" with sc
   })
 }
 
+test "whatever fails, a deciding answer that's sent twice at once is listed once" with scenarios {
+  with_server(() => {
+    (admin, ann, bo, cem) = (log_in("admin"), sign_up("ann"), sign_up("bo"), sign_up("cem"))
+    pairing = start_dispute(admin, ann)
+    expect answer(bo, pairing, 600, position(1, 700)) == "disputed"
+    moment = claim_next(cem, pairing)
+
+    // Ann, who doesn't hold the moment, repeats her own answer meanwhile.
+    senders = [(cem, 700), (cem, 700), (ann, 50)]
+    replies = simulate(() => tasks.map_index(3, i => {
+      send_answer(senders[i].0, pairing, moment, position(1, senders[i].1))
+    }))
+
+    retry = send_answer(cem, pairing, moment, position(1, 700))
+    expect (replies + [retry]).count(reply => reply.end is :status(201)) <= 1
+    expect_listed(admin, pairing, 2, "confirmed", [50, 700, 700])
+  })
+}
+
 test "reopening a confirmed moment discards all of its answers" with scenarios {
   with_server(() => {
     (admin, ann) = (log_in("admin"), sign_up("ann"))

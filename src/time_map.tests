@@ -1,4 +1,6 @@
-import ./examples { asked, confirmed, disputed, found, missing, survey_of }
+import ./examples { asked, confirmed, disputed, found, missing, survey_of, voted }
+import ./mark { Mark }
+import ./questions
 
 test "equal shifts match everything between them, in both directions" {
   map = of(survey_of([found(0, 10), found(100, 110)]))
@@ -40,6 +42,21 @@ test "only the seconds that two stretches share are uncertain" {
   expect map.to_export(39) == :matched(39) and map.to_export(50) == :matched(50)
   expect map.to_export(each(40, 49, 101, 110)) == :uncertain
   expect map.to_original(45) == :uncertain
+}
+
+// On a grid of tens, shifts often match and answers often cross.
+type Tens = Int where 0 <= it <= 9
+data Ballot { outvoted: List<Tens>, agreed: Tens }
+
+test "outvoted answers change neither the map nor the queue" (ballots: List<Ballot>) {
+  clean = survey_of(List.filled_by(ballots.size, i => confirmed(10 * i, 10 * ballots[i].agreed)))
+  contested = survey_of(List.filled_by(ballots.size, i => {
+    earlier = (ballots[i].outvoted + [ballots[i].agreed]).map(tens => Second(10 * tens))
+    Mark { at: 10 * i, standing: voted(earlier, 10 * ballots[i].agreed) }
+  }))
+
+  expect of(contested) == of(clean)
+  expect questions.of(contested) == questions.of(clean)
 }
 
 type Edge = Int where 0 <= it <= 12
