@@ -11,12 +11,14 @@
 3. A time inside an unresolved gap is always reported as uncertain.
 4. Where neighboring answers imply different shifts, a point between them is asked about, until the cut is found to the second.
 5. A moment is held by one viewer at a time, and only that viewer can answer it.
-6. An answer that was acknowledged is never lost, and never counted twice.
+6. An answer that was acknowledged is never lost, changed, or counted or listed twice, whatever any viewer does afterwards. Only an editor discards one.
+7. An outvoted answer is kept for reading, and never affects the map.
 
 ## Other rules
 - The first questions are each original episode's first and last second, and every fifth minute.
 - An answer's neighbors are the nearest found answers in use on each side, across episodes. Naming a neighbor's own second breaks the order, and "missing" never does.
 - A second viewer isn't shown the first answer. If they disagree, the moment goes to further viewers until two agree, and none of them may answer it twice.
+- A moment that was confirmed in the first stored format (saved/0001) lists just the answer in use, which is all that was saved of it.
 - A confirmed answer is used even though it's out of order, since scenes do get moved. A neighbor that it crosses, and that only one viewer gave, then goes to a second viewer too.
 - A moved scene that lands in the export's side of an unresolved gap is matched there, and the rest of that gap stays uncertain.
 - If two stretches of the original land on the same seconds of the export, as a flashback may, those seconds are uncertain in both versions. Nothing more is asked about them until an editor reopens a moment.

@@ -43,7 +43,7 @@ A *pairing* is the two versions of a series or a season. A *position* is `{"epis
 | Editor | `POST /pairings`, `DELETE /pairings/:id` | Creates a pairing, or deletes it with its answers |
 | Editor | `GET /pairings/:id/map` | Both versions as stretches, each with `episode`, `first`, `last`, `status`, and where `first` `maps_to` |
 | Editor | `GET /pairings/:id/to-export`, `…/to-original` | Converts `?episode=&second=` |
-| Editor | `GET /pairings/:id/moments` | What viewers have answered |
+| Editor | `GET /pairings/:id/moments` | Each moment's `original` position, `standing` and `answers` |
 | Editor | `POST /pairings/:id/questions` | Puts the position in the body in the queue, and discards its answers |
 | Admin | `PUT /editors/:name`, `DELETE /editors/:name` | Appoints or dismisses an editor |
 
@@ -51,6 +51,7 @@ Pairings and moments come in pages of `limit`: pass a page's `next` as `from`. A
 
 - A question's `reason` is `second_opinion`, `sample`, `cut` or `hidden_scene`, and the queue is in that order. Its `look_in` says where to start looking in the export.
 - An answer's `standing` is `accepted` (in use), `disputed` (waiting for another viewer) or `confirmed` (two viewers agree, and it's in use).
+- A moment's `answers` lists every answer that was acknowledged for it since an editor last reopened it, once each and oldest first, whatever its standing. Each is `{"found":POSITION}` or `"missing"`, and names no viewer, so equal answers from two viewers are two entries. In a `confirmed` moment, the last entry is the one in use.
 - A time's `status` is `matched`, `removed` (only in the original), `added` (only in the export, such as a recap) or `uncertain`.
 
 [NOTES.md](NOTES.md) has the finer rules, and what the search can miss.
@@ -60,13 +61,16 @@ Pairings and moments come in pages of `limit`: pass a page's `next` as `from`. A
 Proved for any set of answers, of the calls that return, on seconds counted from the start of a version:
 - A matched time converts there and back to the same second, starting from either version.
 - An answer that breaks the order of its neighbors is held, unless a different viewer has given the same answer, and then it's used. A moment's first answer is used at once if it keeps the order.
+- Ruling on an answer adds it once to the end of its moment's answers, and leaves the earlier ones, and those of any neighbor that it puts in doubt, as they were. If a moment has an answer in use, it's the last in the list.
 - A time in the original is uncertain if it's between neighboring answers that differ (in their shifts, or because just one is missing), or at a moment that's waiting for a first answer or a second viewer, or in a gap beside one. Between two answers with different shifts and seconds left to ask about, a time in the export is never called added.
 - Neighboring answers that differ have a question between them, unless no second is left there.
 
-Checked on every write, and tested: only a claim's holder answers it, nobody takes over a live claim, an answer that's out of order isn't saved as in use without a second viewer, and only an editor discards an answer.
+Checked on every write, and tested: only a claim's holder answers it, nobody takes over a live claim, an answer that's out of order isn't saved as in use without a second viewer, a moment keeps its answers in order and gains one at a time, and only an editor discards them.
 
 Only tested:
 - That the search ends with the true map, on generated recuts, with a moved scene, and with a viewer who gives wrong times. This covers which stretches count as matched, removed or added.
 - That the export's side of an unresolved gap is uncertain, and so is a stretch between two missing answers that could hide a kept scene.
+- That outvoted answers change neither the map nor the queue.
+- That the editor's list shows just the acknowledged answers, and that moments saved in the first stored format still read.
 - Looking up a moment's earlier answers, turning positions into seconds and back, and listing the map as stretches.
 - The routes and roles, viewers who act at the same time, and that answers survive crashes and disk faults.
