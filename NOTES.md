@@ -1,9 +1,7 @@
 # Notes
 
 ## Open questions
-- **How exact are viewers?** Answers are whole seconds and are compared exactly, so two that differ by one second disagree. An export that runs at another speed (24 against 25 frames) would look like a cut every 25 seconds.
-- **Who may be a viewer?** Anyone may sign up, and "a second viewer" means a second account. One person with two accounts can confirm their own answer.
-- **How fine should the search be?** The original is sampled every 5 minutes, and equal shifts on both sides of a gap count as a match. So edits that cancel out exactly between two samples can be missed, and so can a kept scene of under 10 seconds inside a removed stretch, or a scene that was moved out of one.
+None.
 
 ## Rules that must always hold
 1. Within a matched stretch, converting a time there and back returns the same second, from either version.

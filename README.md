@@ -54,7 +54,13 @@ Pairings and moments come in pages of `limit`: pass a page's `next` as `from`. A
 - A moment's `answers` lists every answer that was acknowledged for it since an editor last reopened it, once each and oldest first, whatever its standing. Each is `{"found":POSITION}` or `"missing"`, and names no viewer, so equal answers from two viewers are two entries. In a `confirmed` moment, the last entry is the one in use.
 - A time's `status` is `matched`, `removed` (only in the original), `added` (only in the export, such as a recap) or `uncertain`.
 
-[NOTES.md](NOTES.md) has the finer rules, and what the search can miss.
+[NOTES.md](NOTES.md) has the finer rules.
+
+## Limits
+
+- **Seconds are compared exactly.** Two answers that differ by one second disagree. An export that runs at another speed (24 against 25 frames) looks like a cut every 25 seconds.
+- **A second viewer means a second account,** and anyone may sign up. So one person with two accounts can confirm their own answer.
+- **Samples are five minutes apart,** and equal shifts on both sides of a gap count as a match. So the search can miss edits that cancel out exactly between two samples, a kept scene of under 10 seconds inside a removed stretch, and a scene that was moved out of one.
 
 ## What's proved, and what's tested
 

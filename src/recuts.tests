@@ -33,7 +33,7 @@ fn recut_of(scenes: [Scene]) -> Recut {
   Recut { truth, export_length }
 }
 
-// Whether cuts and additions cancel out exactly, which sampling can't be sure to see (NOTES.md).
+// Whether cuts and additions cancel out exactly, which sampling can't be sure to see (README.md).
 fn has_even_swap(scenes: [Scene]) -> Bool {
   var shift = 0, shifts = List<Int>()
   for i, scene in scenes {
