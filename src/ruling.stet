@@ -13,13 +13,24 @@ spec fn is_clear(marks: [Mark], from: Int, to: Int) -> Bool {
   }
 }
 
-spec fn breaks_order(marks: [Mark], at: Int, answer: Answer) -> Bool {
+// Whether `mark` is a neighbor of the moment `at`, and this answer would pass it or tie with it.
+spec fn crosses(marks: [Mark], at: Int, answer: Answer, mark: Mark) -> Bool {
   :found(second) = answer else return false
-  any mark in marks {
-    mark.standing.found() is some(its)
-      and ((mark.at < at and its >= second and is_clear(marks, mark.at, at))
-        or (at < mark.at and its <= second and is_clear(marks, at, mark.at)))
-  }
+  its = mark.standing.found() else return false
+  (mark.at < at and its >= second and is_clear(marks, mark.at, at))
+    or (at < mark.at and its <= second and is_clear(marks, at, mark.at))
+}
+
+spec fn breaks_order(marks: [Mark], at: Int, answer: Answer) -> Bool {
+  any mark in marks { crosses(marks, at, answer, mark) }
+}
+
+// Whether `now` is the same moment, with its one viewer's answer held for a second viewer.
+spec fn is_held_again(was: Mark, now: Mark) -> Bool {
+  now.at == was.at
+    and was.standing is :accepted(report)
+    and now.standing is :disputed(reports)
+    and reports == [report]
 }
 
 spec fn is_seconded(standing: Standing, report: Report) -> Bool {
@@ -36,6 +47,8 @@ pub fn on(survey: Survey, at: Second, report: Report) -> Ruling {
     or (was is :asked and not breaks_order(survey.marks, at, report.answer))
   claim result.standing.in_use() == if is_used { some(report.answer) } else { none }
 
+  claim (result.standing is :confirmed(_)) == is_seconded(was, report)
+
   // Otherwise it's kept for a second viewer.
   claim is_used or (result.standing is :disputed(reports) and reports.has(report))
 
@@ -44,6 +57,26 @@ pub fn on(survey: Survey, at: Second, report: Report) -> Ruling {
   claim every mark in result.doubted {
     mark.at != at and mark.standing.answers() == survey.standing_at(mark.at).answers()
   }
+
+  // The only other moments that change are the neighbors that a confirmed answer crosses. Each of
+  // those that had one viewer's word is held for a second.
+  claim every now in result.doubted {
+    is_seconded(was, report) and any mark in survey.marks {
+      crosses(survey.marks, at, report.answer, mark) and is_held_again(mark, now)
+    }
+  }
+
+  claim every mark in survey.marks {
+    if is_seconded(was, report)
+        and crosses(survey.marks, at, report.answer, mark)
+        and mark.standing is :accepted(_) {
+      any now in result.doubted { is_held_again(mark, now) }
+    }
+  }
+
+  // What two viewers agreed on is never put in doubt, and one answer never upsets more than two.
+  claim every now in result.doubted { survey.standing_at(now.at) is not :confirmed(_) }
+  claim result.doubted.size <= 2
 
   crossed = crossed_neighbors(survey, at, report.answer)
   standing = survey.standing_at(at).with_report(report, keeps_order: crossed.is_empty())
@@ -62,6 +95,13 @@ pub fn on(survey: Survey, at: Second, report: Report) -> Ruling {
 // The neighbors whose order this answer breaks. Sharing a neighbor's second breaks it too.
 fn crossed_neighbors(survey: Survey, at: Second, answer: Answer) -> List<Mark> {
   claim result.is_empty() == not breaks_order(survey.marks, at, answer)
+  claim every mark in result {
+    survey.marks.has(mark) and crosses(survey.marks, at, answer, mark)
+  }
+
+  claim every mark in survey.marks {
+    if crosses(survey.marks, at, answer, mark) { result.has(mark) }
+  }
 
   :found(second) = answer else return []
   before = survey.marks.last_where(mark => mark.at < at and mark.standing.found() is not none)

@@ -34,3 +34,12 @@ test "a confirmed answer puts the neighbor that it crosses in doubt, unless that
   expect on(survey_of([confirmed(0, 10), disputed(50, 5)]), 50, says("bo", 5))
     == Ruling { standing: voted([5], 5), doubted: [] }
 }
+
+test "only the nearest found neighbor is put in doubt, on either side" {
+  marks = [found(0, 10), found(10, 20), missing(20), disputed(50, 5), found(100, 90)]
+  expect on(survey_of(marks), 50, says("bo", 5)).doubted == [disputed(10, 20)]
+
+  crossed_twice = [found(0, 80), disputed(50, 50), asked(60), found(70, 20), found(80, 30)]
+  expect on(survey_of(crossed_twice), 50, says("bo", 50)).doubted
+    == [disputed(0, 80), disputed(70, 20)]
+}

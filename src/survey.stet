@@ -31,6 +31,12 @@ pub fn samples(original: Version) -> List<Second> {
 
 // A question in the middle of a gap has no mark until it's answered.
 pub fn Survey.standing_at(self, at: Second) -> Standing {
+  claim every mark in @marks {
+    if mark.at == at { result == mark.standing }
+  }
+
+  claim result is :asked or any mark in @marks { mark.at == at }
+
   @marks.first_where(mark => mark.at == at)?.standing else :asked
 }
 
