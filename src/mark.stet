@@ -65,6 +65,21 @@ pub fn Standing.has_heard(self, viewer: Str) -> Bool {
   self is :disputed(reports) and reports.any(report => report.viewer == viewer)
 }
 
+// Whether this is `was` with just that report added, and is confirmed only by a second viewer.
+pub spec fn Standing.extends(self, was: Standing, report: Report) -> Bool {
+  match (was, self) {
+    (:asked, :accepted(only)) => only == report
+    (:asked, :disputed(reports)) => reports == [report]
+    (:disputed(earlier), :disputed(reports)) => reports == earlier + [report]
+    (:disputed(earlier), :confirmed(vote)) => vote.agreed == report.answer
+      and vote.earlier == earlier.map(first => first.answer)
+      and any first in earlier {
+        first.viewer != report.viewer and first.answer == report.answer
+      }
+    else => false
+  }
+}
+
 pub fn Standing.with_report(self, report: Report, keeps_order: Bool) -> Standing {
   match self {
     :asked => if keeps_order { :accepted(report) } else { :disputed([report]) }

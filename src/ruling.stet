@@ -7,7 +7,7 @@ import ./version { Second }
 pub data Ruling { standing: Standing, doubted: List<Mark> }
 
 // Whether nothing was found strictly between these two seconds of the original.
-spec fn is_clear(marks: [Mark], from: Int, to: Int) -> Bool {
+pub spec fn is_clear(marks: [Mark], from: Int, to: Int) -> Bool {
   every mark in marks {
     if from < mark.at < to { mark.standing.found() is none }
   }
@@ -21,7 +21,7 @@ spec fn crosses(marks: [Mark], at: Int, answer: Answer, mark: Mark) -> Bool {
     or (at < mark.at and its <= second and is_clear(marks, at, mark.at))
 }
 
-spec fn breaks_order(marks: [Mark], at: Int, answer: Answer) -> Bool {
+pub spec fn breaks_order(marks: [Mark], at: Int, answer: Answer) -> Bool {
   any mark in marks { crosses(marks, at, answer, mark) }
 }
 
@@ -53,6 +53,7 @@ pub fn on(survey: Survey, at: Second, report: Report) -> Ruling {
   claim is_used or (result.standing is :disputed(reports) and reports.has(report))
 
   // Either way it's listed once, after all the moment's others, and no other moment's list changes.
+  claim result.standing.extends(was, report)
   claim if result.standing.answers() returns listed { listed == was.answers() + [report.answer] }
   claim every mark in result.doubted {
     mark.at != at and mark.standing.answers() == survey.standing_at(mark.at).answers()

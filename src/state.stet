@@ -61,15 +61,89 @@ pub fn State.remove_pairing(edit self, id: Str) {
 
 // The questions and the map aren't stored. Each request works them out from this.
 pub fn State.survey(self, id: Str) -> Survey {
+  claim if succeeds {
+    every mark in result.marks { @marks.row((id, mark.at)) == mark.standing }
+  }
+
+  claim if succeeds {
+    every at: Second {
+      if @marks.row((id, at)) is not none {
+        any mark in result.marks { mark.at == at }
+      }
+    }
+  }
+
   export_length = @pairing(id).export.length()
-  marks = @marks.all().under(id).map(row => Mark { at: row.key().1, standing: row.value() })
+  var marks = List<Mark>()
+  for row in @marks.all().under(id) {
+    invariant every at: Second {
+      if @marks.row((id, at)) is not none and _rest.rows_left().get((id, at)) is none {
+        any mark in marks { mark.at == at }
+      }
+    }
+
+    marks.push(Mark { at: row.key().1, standing: row.value() })
+  }
+
   Survey(marks, export_length)
 }
 
+// What's saved of a moment. One that has no row counts as unanswered.
+pub spec fn State.standing(self, key: MomentKey) -> Standing { @marks.row(key) else :asked }
+
+spec fn is_held_again(was: Standing?, now: Standing?) -> Bool {
+  was is some(:accepted(report)) and now is some(:disputed(reports)) and reports == [report]
+}
+
 pub fn State.record(edit self, id: Str, at: Second, report: Report) -> Standing {
-  ruled = ruling.on(@survey(id), at, report)
+  spec was = old @standing((id, at))
+  claim identical(self, State { ..old self, marks: @marks })
+  claim if succeeds {
+    @marks.row((id, at)) == result and was is :asked | :disputed(_)
+  }
+
+  claim if succeeds { result.extends(was, report) }
+
+  // A first answer is used just when it keeps the order of the saved neighbors.
+  claim if succeeds {
+    (result is :accepted(_)) == (was is :asked and (old self).keeps_order(id, at, report.answer))
+  }
+
+  // Any other moment is at most held for a second viewer.
+  claim every key: MomentKey {
+    key == (id, at)
+      or @marks.row(key) == (old self).marks.row(key)
+      or (key.0 == id and is_held_again((old self).marks.row(key), @marks.row(key)))
+  }
+
+  spec before = self
+  survey = @survey(id)
+  ruled = ruling.on(survey, at, report)
+  prove survey.standing_at(at) == was
+  prove every from: Int {
+    every to: Int {
+      ruling.is_clear(survey.marks, from, to) == @is_clear(id, from, to)
+    }
+  }
+
+  prove ruling.breaks_order(survey.marks, at, report.answer)
+    == not @keeps_order(id, at, report.answer)
+  prove every mark in ruled.doubted {
+    mark.at != at and is_held_again(@marks.row((id, mark.at)), mark.standing)
+  }
+
   @marks.put((id, at), ruled.standing)
-  for mark in ruled.doubted { @marks.put((id, mark.at), mark.standing) }
+  for mark in ruled.doubted {
+    invariant @marks.row((id, at)) == ruled.standing
+    invariant every key: MomentKey {
+      key == (id, at)
+        or @marks.row(key) == before.marks.row(key)
+        or (key.0 == id and is_held_again(before.marks.row(key), @marks.row(key)))
+    }
+
+    @marks.put((id, mark.at), mark.standing)
+  }
+
   ruled.standing
 }
 
@@ -86,8 +160,10 @@ pub fn State.release(edit self, id: Str, viewer: Str) -> Second? {
 }
 
 // A removed member's answers stay, since the maps rest on them.
-pub fn State.remove_member(edit self, edit _tx: Tx, member_id: Str) {
-  _ = @claims.remove_range_by(it => it.viewer, :under(member_id))
+pub fn State.remove_member(edit self, edit tx: Tx, member_id: Str) {
+  require member_id == tx.user_id  // server/members makes this change in their name.
+
+  for key in @claims.all_by(it => it.viewer).under(member_id).keys() { @claims.remove(key) }
 }
 
 // Whether a mark may go from `was` to `now`. This restates the rule of the second viewer without
@@ -101,19 +177,65 @@ fn State.is_vouched_for(self, key: MomentKey, was: Standing, now: Standing, view
   }
 }
 
-fn State.is_in_order(self, key: MomentKey, answer: Answer) -> Bool {
-  :found(second) = answer else return true
-  for row in @marks.all().under(key.0).before(key).reversed() {
-    earlier = row.value().found() else continue
-    if earlier >= second { return false }
-    break
+spec fn State.found_at(self, id: Text, at: Second) -> Second? { @marks.row((id, at))?.found() }
+
+// Whether nothing was found strictly between these two seconds of a pairing's original.
+spec fn State.is_clear(self, id: Text, from: Int, to: Int) -> Bool {
+  every at: Second {
+    if from < at < to { @found_at(id, at) is none }
   }
+}
+
+// Whether the answer falls strictly between those of the nearest found moments on each side.
+spec fn State.keeps_order(self, id: Text, at: Second, answer: Answer) -> Bool {
+  :found(second) = answer else return true
+  every other: Second {
+    if @found_at(id, other) is some(its) {
+      (if other < at and @is_clear(id, other, at) { its < second })
+        and (if at < other and @is_clear(id, at, other) { second < its })
+    }
+  }
+}
+
+fn State.is_in_order(self, key: MomentKey, answer: Answer) -> Bool {
+  claim result == @keeps_order(key.0, key.1, answer)
+
+  :found(second) = answer else return true
+  if @found_before(key) is some(earlier) and earlier.export >= second { return false }
+  if @found_after(key) is some(later) and later.export <= second { return false }
+  true
+}
+
+data Neighbor { at: Second, export: Second }
+
+fn State.found_before(self, key: MomentKey) -> Neighbor? {
+  claim if result is some(it) { it.at < key.1 and @found_at(key.0, it.at) == it.export }
+  claim @is_clear(key.0, if result is some(it) { Int(it.at) } else { -1 }, key.1)
+
+  for row in @marks.all().under(key.0).before(key).reversed() {
+    invariant every at: Second {
+      if at < key.1 and _rest.rows_left().get((key.0, at)) is none { @found_at(key.0, at) is none }
+    }
+
+    if row.value().found() is some(export) { return Neighbor { at: row.key().1, export } }
+  }
+
+  none
+}
+
+fn State.found_after(self, key: MomentKey) -> Neighbor? {
+  claim if result is some(it) { key.1 < it.at and @found_at(key.0, it.at) == it.export }
+  claim @is_clear(key.0, key.1, if result is some(it) { Int(it.at) } else { Int.max_value() })
 
   for row in @marks.all().under(key.0).after(key) {
-    if row.value().found() is some(later) { return second < later }
+    invariant every at: Second {
+      if key.1 < at and _rest.rows_left().get((key.0, at)) is none { @found_at(key.0, at) is none }
+    }
+
+    if row.value().found() is some(export) { return Neighbor { at: row.key().1, export } }
   }
 
-  true
+  none
 }
 
 // Putting an accepted answer in doubt adds nothing to what viewers have said.
@@ -142,7 +264,8 @@ pub State is saved_state.Stored {
     is_editor = tx.role >= editor_role
 
     by_editor = pairings.all_changes(before.pairings, (_, _, _) => is_editor)
-    tx.guard_rule("only an editor changes a pairing", by_editor)
+    kept_by_editor = tx.keeps_rule("only an editor changes a pairing", by_editor)
+    proved require kept_by_editor
 
     own_claims = claims.all_changes(before.claims, (key, _, new_claim) => {
       if new_claim is none and not pairings.has(key.0) { return true }  // It went with its pairing.
@@ -151,31 +274,38 @@ pub State is saved_state.Stored {
       not takes_anothers and (new_claim is none or new_claim?.viewer == tx.user_id)
     })
 
-    tx.guard_rule("nobody makes or takes over another viewer's claim", own_claims)
+    kept_own_claims = tx.keeps_rule("nobody makes or takes over another viewer's claim", own_claims)
+    proved require kept_own_claims
 
     by_holder = marks.all_changes(before.marks, (key, was, now) => {
       not adds_report(was, now) or before.holder(key, tx.now) == tx.user_id
     })
 
-    tx.guard_rule("only its holder answers a moment", by_holder)
+    kept_by_holder = tx.keeps_rule("only its holder answers a moment", by_holder)
+    proved require kept_by_holder
 
     vouched_for = marks.all_changes(before.marks, (key, was, now) => {
       before.is_vouched_for(key, was else :asked, now else :asked, tx.user_id)
     })
 
-    tx.guard_rule("an answer that breaks the order needs a second viewer", vouched_for)
+    kept_vouched_for =
+      tx.keeps_rule("an answer that breaks the order needs a second viewer", vouched_for)
+    proved require kept_vouched_for
 
     discarded_by_editor = marks.all_changes(before.marks, (_, _, now) => {
       is_editor or (now is some(standing) and standing is not :asked)
     })
 
-    tx.guard_rule("only an editor discards a moment's answers", discarded_by_editor)
+    kept_discarded_by_editor =
+      tx.keeps_rule("only an editor discards a moment's answers", discarded_by_editor)
+    proved require kept_discarded_by_editor
 
-    answers_kept = marks.all_changes(before.marks, (_, was, now) => {
+    only_adds = marks.all_changes(before.marks, (_, was, now) => {
       now is none | some(:asked) or keeps_answers(was else :asked, now else :asked)
     })
 
-    tx.guard_rule("a moment keeps its answers, and gains one at a time", answers_kept)
+    kept_only_adds = tx.keeps_rule("a moment keeps its answers, and gains one at a time", only_adds)
+    proved require kept_only_adds
 
     within_limit = marks.all_changes(before.marks, ((id, _), was, _) => {
       was is not none or marks.count_under(id) <= max_marks
