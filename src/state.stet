@@ -254,6 +254,21 @@ fn keeps_answers(was: Standing, now: Standing) -> Bool {
   listed.size == kept.size + added and listed[..kept.size] == kept
 }
 
+// Whether the answers that wait for a second viewer say who really gave them. If one didn't, its
+// viewer could be their own second.
+fn names_viewers(was: Standing, now: Standing, viewer: Str) -> Bool {
+  match (was, now) {
+    (_, :asked | :confirmed(_)) => true
+    (_, :accepted(report)) => report.viewer == viewer
+    (:asked, :disputed(reports)) => reports.all(report => report.viewer == viewer)
+    (:accepted(report), :disputed(reports)) => reports == [report]
+    (:disputed(earlier), :disputed(reports)) => reports.last() is some(report)
+      and report.viewer == viewer
+      and reports[..reports.size - 1] == earlier
+    (:confirmed(_), :disputed(_)) => false  // A vote doesn't record who gave its answers.
+  }
+}
+
 pub State is saved_state.Stored {
   keeps_members = true
 
@@ -291,6 +306,13 @@ pub State is saved_state.Stored {
     kept_vouched_for =
       tx.keeps_rule("an answer that breaks the order needs a second viewer", vouched_for)
     proved require kept_vouched_for
+
+    named = marks.all_changes(before.marks, (_, was, now) => {
+      names_viewers(was else :asked, now else :asked, tx.user_id)
+    })
+
+    kept_named = tx.keeps_rule("an answer is saved in its own viewer's name", named)
+    proved require kept_named
 
     discarded_by_editor = marks.all_changes(before.marks, (_, _, now) => {
       is_editor or (now is some(standing) and standing is not :asked)

@@ -62,10 +62,14 @@ fn may_mark(
   is_allowed(before, viewer, role, state => state.marks.put(("p", 5), now))
 }
 
-const held_answer = Standing.disputed([Report { viewer: "ann", answer: :found(3) }])
+fn held_by(answers: [(Text, Second)]) -> Standing {
+  :disputed(answers.map(((viewer, second)) => Report { viewer, answer: :found(second) }))
+}
+
+const held_answer = held_by([("ann", 3)])
 
 test "only its holder answers a moment" {
-  now = each(accepted("bo", 15), held_answer)
+  now = each(accepted("bo", 15), held_by([("bo", 3)]))
   expect may_mark("bo", "bo", :asked, now)
   expect not may_mark("ann", "bo", :asked, now)
 }
@@ -79,10 +83,27 @@ test "an answer that breaks the order needs a second viewer" {
   expect may_mark("bo", "bo", held_answer, voted([3], 3))
 }
 
-test "only an editor discards an answer" { expect not may_mark("bo", "bo", held_answer, :asked) }
+test "an answer is saved in its own viewer's name" {
+  expect not may_mark("bo", "bo", :asked, each(accepted("ann", 15), held_answer))
+  expect may_mark("bo", "bo", held_answer, held_by([("ann", 3), ("bo", 4)]))
+  expect not may_mark("bo", "bo", held_answer, held_by([("ann", 3), ("cem", 4)]))
+  expect not may_mark("bo", "bo", held_answer, held_by([("cem", 3), ("bo", 4)]))
+  expect may_mark("bo", "bo", accepted("ann", 3), held_answer)
+  expect not may_mark("bo", "bo", voted([], 3), held_by([("ann", 3), ("bo", 4)]))
+}
 
+test "only an editor discards an answer" {
+  expect not may_mark("bo", "bo", held_answer, :asked)
+  expect may_mark("bo", "eda", held_answer, :asked, editor_role)
+
+  var before = State {}
+  before.marks.put(("p", 5), held_answer)
+  expect not is_allowed(before, "bo", viewer_role, state => state.marks.remove(("p", 5)))
+}
+
+// Bo says 6, and each other answer has a viewer of its own.
 fn held(seconds: [Second]) -> Standing {
-  :disputed(seconds.map(second => Report { viewer: "viewer {second}", answer: :found(second) }))
+  held_by(seconds.map(second => (if second == 6 { "bo" } else { "viewer {second}" }, second)))
 }
 
 test "whoever answers, a moment keeps its answers in order, and gains just one" {
