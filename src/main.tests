@@ -6,6 +6,7 @@ import server/request_search
 import server/scenarios {
   Reply, TestClient, anonymous, as_user, day, kill, power_loss, start, wait,
 }
+import server/two_worlds
 import ./version { Position }
 
 fn with_server(scenario: fn()) {
@@ -220,6 +221,30 @@ test "an answer that breaks the order goes to a second viewer" with scenarios {
 
     // Now it's Ann's first answer that stands alone against the order.
     expect claim_next(bo, pairing) == position(1, 300)
+  })
+}
+
+test "a second viewer can't tell what the first one answered" with scenarios {
+  set_time_limit(5m)
+  two_worlds.run(with_server, worlds => {
+    // The first answer is the admin's, since only an editor can read it back.
+    (admin, bo) = (log_in("admin"), sign_up("bo"))
+    pairing = create_pairing(admin)
+    expect answer(admin, pairing, 300, position(2, 50)) == "accepted"
+    expect claim_next(admin, pairing) == position(1, 0)
+    held = worlds.secretly_either(
+      owner: admin,
+      outsiders: [bo, anonymous()],
+      () => send_answer(admin, pairing, position(1, 0), position(2, 77)),
+      () => send_answer(admin, pairing, position(1, 0), position(2, 199)),
+    )
+
+    expect held.text_at("standing") == "disputed"
+    expect claim_next(bo, pairing) == position(1, 0)
+
+    // Bo disagrees with both, so the answer stays held. His refusal is compared too.
+    expect answer(bo, pairing, 0, none) == "disputed"
+    expect bo.put("{pairing}/claim", position(1, 0)).text_at("error") == "already_answered"
   })
 }
 

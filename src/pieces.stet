@@ -72,7 +72,23 @@ pub spec fn Piece.is_gap_before(self, marks: [Mark], i: Int) -> Bool {
     and (if right.standing.found() is some(second) { @window.end == second })
 }
 
+// What `of` returns for a survey's first `count` marks. It lets a proof compare two surveys.
+pub spec fn of_first(survey: Survey, count: Int) -> [Piece] {
+  if not (1 <= count <= survey.marks.size) { return [] }
+  (i, mark) = (count - 1, survey.marks[count - 1])
+  window = Span { start: survey.window_start(i), end: survey.window_end(i) }
+  span = Span { start: mark.at, end: mark.at + 1 }
+  moment = Piece { span, finding: finding_at(mark), window }
+  if i == 0 or survey.marks[i - 1].at + 1 >= mark.at { return of_first(survey, i) + [moment] }
+
+  left = survey.marks[i - 1]
+  gap = Span { start: left.at + 1, end: mark.at }
+  of_first(survey, i)
+    + [Piece { span: gap, finding: finding_between(left, mark, gap, window), window }, moment]
+}
+
 pub fn of(survey: Survey) -> List<Piece> {
+  claim result == of_first(survey, survey.marks.size)
   claim are_apart(result)
   claim every i in 1..survey.marks.size {
     if survey.marks[i - 1].at + 1 < survey.marks[i].at {
@@ -89,6 +105,7 @@ pub fn of(survey: Survey) -> List<Piece> {
   windows = survey.windows()
   var pieces = List<Piece>()
   for i, mark in survey.marks {
+    invariant pieces == of_first(survey, i)
     invariant are_apart(pieces)
     invariant every j in 1..i {
       if survey.marks[j - 1].at + 1 < survey.marks[j].at {

@@ -1,7 +1,7 @@
 // All the marks of one pairing, in the order of the original.
 import ./mark { Mark, Standing }
 import ./span { Span }
-import ./version { Second, Version }
+import ./version { max_length, Second, Version }
 
 const sample_spacing = 5 * 60
 
@@ -40,6 +40,24 @@ pub fn Survey.standing_at(self, at: Second) -> Standing {
   @marks.first_where(mark => mark.at == at)?.standing else :asked
 }
 
+// The export's second just after the nearest answer that was found before mark i, or else its
+// first.
+pub spec fn Survey.window_start(self, i: Int) -> Int {
+  claim 0 <= result <= max_length + 1
+
+  if not (1 <= i <= @marks.size) { return 0 }
+  if @marks[i - 1].standing.found() is some(second) { second + 1 } else { @window_start(i - 1) }
+}
+
+// The nearest answer that was found from mark i on, or else the export's end.
+pub spec fn Survey.window_end(self, i: Int) -> Int {
+  decreases @marks.size - i
+  claim 0 <= result <= max_length
+
+  if not (0 <= i < @marks.size) { return @export_length }
+  if @marks[i].standing.found() is some(second) { second } else { @window_end(i + 1) }
+}
+
 // Item i is the part of the export version where a moment just before mark i would keep the order
 // of its neighbors, which are the nearest moments on each side that were found. If those two are
 // out of order themselves, it ends before it starts. A last item follows the last mark.
@@ -53,8 +71,15 @@ pub fn Survey.windows(self) -> List<Span> {
     }
   }
 
+  claim every i, window in result {
+    window.start == @window_start(i) and window.end == @window_end(i)
+  }
+
   var windows = List.filled(@marks.size + 1, Span { start: 0, end: @export_length })
   for i, mark in @marks {
+    invariant every j in 0..=i { windows[j].start == @window_start(j) }
+    invariant windows[@marks.size].end == @export_length
+
     windows[i + 1].start = if mark.standing.found() is some(second) {
       second + 1
     } else {
@@ -63,6 +88,9 @@ pub fn Survey.windows(self) -> List<Span> {
   }
 
   for i, mark in reverse @marks {
+    invariant every j, window in windows { window.start == @window_start(j) }
+    invariant every j in i..=@marks.size { windows[j].end == @window_end(j) }
+
     windows[i].end = mark.standing.found() else windows[i + 1].end
   }
 

@@ -4,6 +4,7 @@ import json { Json }
 
 const max_episodes = 200
 const max_episode_length = 6 * 60 * 60
+pub const max_length = max_episodes * max_episode_length
 
 pub type EpisodeLength = Int where 1 <= it <= max_episode_length
 

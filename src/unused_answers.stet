@@ -1,0 +1,45 @@
+// Proves that an answer that isn't in use, because it was outvoted or is still held, has no effect
+// on the map or the queue. So the queue can't give a held answer away to its second viewer either.
+import ./pieces
+import ./questions
+import ./survey { Survey }
+import ./time_map
+
+// Whether the surveys differ at most in the answers that aren't in use, and in who gave any answer.
+spec fn use_same_answers(a: Survey, b: Survey) -> Bool {
+  a.export_length == b.export_length and a.marks.size == b.marks.size and every i, mark in a.marks {
+    mark.at == b.marks[i].at
+      and mark.standing.in_use() == b.marks[i].standing.in_use()
+      and (mark.standing is :asked) == (b.marks[i].standing is :asked)
+  }
+}
+
+pub proof fn have_no_effect(a: Survey, b: Survey) {
+  require use_same_answers(a, b)
+  claim time_map.of(a) == time_map.of(b)
+  claim questions.of(a) == questions.of(b)
+
+  same_pieces(a, b, a.marks.size)
+  prove pieces.of(a) == pieces.of(b)
+}
+
+proof fn same_pieces(a: Survey, b: Survey, count: Int) {
+  require use_same_answers(a, b)
+  claim pieces.of_first(a, count) == pieces.of_first(b, count)
+
+  if count >= 1 {
+    same_pieces(a, b, count - 1)
+    same_window_start(a, b, count - 1)
+    same_window_end(a, b, count - 1)
+  }
+}
+
+proof fn same_window_start(a: Survey, b: Survey, i: Int) {
+  require use_same_answers(a, b)
+  claim a.window_start(i) == b.window_start(i)
+}
+
+proof fn same_window_end(a: Survey, b: Survey, i: Int) {
+  require use_same_answers(a, b)
+  claim a.window_end(i) == b.window_end(i)
+}
