@@ -1,9 +1,11 @@
 // Reads a survey as a row of pieces that cover the original: each mark, and each gap between two.
 // Both the viewers' questions and the editors' map come from these.
 import json { Json }
+import ./implied
 import ./mark { Mark }
 import ./span { Span }
 import ./survey { Survey }
+import ./version { max_length }
 
 // A removed stretch is searched until no kept scene of this many seconds could hide in it.
 const shortest_scene = 10
@@ -54,10 +56,18 @@ fn may_hide_scene(gap: Span, window: Span) -> Bool {
   gap.length() >= shortest_scene and not (0 <= window.length() < shortest_scene)
 }
 
-pub spec fn are_apart(pieces: [Piece]) -> Bool {
-  every a in pieces {
-    every b in pieces { a == b or a.span.is_apart_from(b.span) }
+pub spec fn are_in_order(pieces: [Piece]) -> Bool {
+  every j in 0..pieces.size {
+    every i in 0..j { pieces[i].span.end <= pieces[j].span.start }
   }
+}
+
+// Whether it has a second or more, and they could all be times in the versions that have them.
+pub spec fn Piece.is_in_range(self) -> Bool {
+  0 <= @span.start < @span.end <= max_length + 1
+    and if @finding is :matched(shift) {
+      0 <= @span.start + shift and @span.end + shift <= max_length + 1
+    }
 }
 
 // Whether a piece is the whole gap before mark i, and says what its two ends imply.
@@ -70,6 +80,69 @@ pub spec fn Piece.is_gap_before(self, marks: [Mark], i: Int) -> Bool {
     and (if left.is_open() or right.is_open() { @finding is :waiting })
     and (if left.standing.found() is some(second) { @window.start == second + 1 })
     and (if right.standing.found() is some(second) { @window.end == second })
+}
+
+spec fn Piece.has_window(self, survey: Survey, i: Int) -> Bool {
+  @window.start == survey.window_start(i) and @window.end == survey.window_end(i)
+}
+
+spec fn Piece.is_mark(self, survey: Survey, i: Int) -> Bool {
+  mark = survey.marks.get(i) else return false
+  @span.start == mark.at
+    and @span.end == mark.at + 1
+    and @has_window(survey, i)
+    and match @finding {
+      :matched(shift) => implied.has_shift(mark, shift)
+      :removed => implied.is_missing(mark)
+      :open(_) | :waiting => mark.is_open()
+    }
+}
+
+spec fn Piece.is_gap(self, survey: Survey, i: Int) -> Bool {
+  if not implied.has_gap(survey, i) { return false }
+  @span.start == survey.marks[i - 1].at + 1
+    and @span.end == survey.marks[i].at
+    and @has_window(survey, i)
+    and match @finding {
+      :matched(shift) => implied.gap_has_shift(survey, i, shift)
+      :removed => implied.gap_is_removed(survey, i)
+      :open(_) | :waiting => implied.gap_is_unresolved(survey, i)
+    }
+}
+
+// Whether these are just the survey's first `count` marks and the gaps between them.
+pub spec fn cover_first(all: [Piece], survey: Survey, count: Int) -> Bool {
+  (every piece in all {
+    any i in 0..count { piece.is_mark(survey, i) or piece.is_gap(survey, i) }
+  })
+    and (every i in 0..count {
+      any piece in all { piece.is_mark(survey, i) }
+    })
+    and every i in 0..count {
+      if implied.has_gap(survey, i) {
+        any piece in all { piece.is_gap(survey, i) }
+      }
+    }
+}
+
+pub spec fn put(all: [Piece], second: Int, there: Int) -> Bool {
+  any piece in all {
+    piece.span.start <= second < piece.span.end
+      and piece.finding is :matched(shift)
+      and second + shift == there
+  }
+}
+
+pub spec fn remove(all: [Piece], second: Int) -> Bool {
+  any piece in all {
+    piece.span.start <= second < piece.span.end and piece.finding is :removed
+  }
+}
+
+pub proof fn say_what_is_implied(all: [Piece], survey: Survey, second: Int, there: Int) {
+  require cover_first(all, survey, survey.marks.size)
+  claim put(all, second, there) == implied.puts(survey, second, there)
+  claim remove(all, second) == implied.removes(survey, second)
 }
 
 // What `of` returns for a survey's first `count` marks. It lets a proof compare two surveys.
@@ -89,7 +162,8 @@ pub spec fn of_first(survey: Survey, count: Int) -> [Piece] {
 
 pub fn of(survey: Survey) -> List<Piece> {
   claim result == of_first(survey, survey.marks.size)
-  claim are_apart(result)
+  claim cover_first(result, survey, survey.marks.size)
+  claim are_in_order(result) and every piece in result { piece.is_in_range() }
   claim every i in 1..survey.marks.size {
     if survey.marks[i - 1].at + 1 < survey.marks[i].at {
       any piece in result { piece.is_gap_before(survey.marks, i) }
@@ -106,7 +180,8 @@ pub fn of(survey: Survey) -> List<Piece> {
   var pieces = List<Piece>()
   for i, mark in survey.marks {
     invariant pieces == of_first(survey, i)
-    invariant are_apart(pieces)
+    invariant cover_first(pieces, survey, i)
+    invariant are_in_order(pieces) and every piece in pieces { piece.is_in_range() }
     invariant every j in 1..i {
       if survey.marks[j - 1].at + 1 < survey.marks[j].at {
         any piece in pieces { piece.is_gap_before(survey.marks, j) }

@@ -1,0 +1,64 @@
+// What a survey's answers imply about each second, as NOTES.md puts it. The claims on the pieces
+// and the map are in these terms. Nothing here is built, or calls the code that it judges.
+import ./mark { Mark }
+import ./survey { Survey }
+
+pub spec fn has_shift(mark: Mark, shift: Int) -> Bool {
+  mark.standing.found() is some(second) and second - mark.at == shift
+}
+
+pub spec fn is_missing(mark: Mark) -> Bool { mark.standing.in_use() is some(:missing) }
+
+// Gap i is the seconds between mark i - 1 and mark i, if there are any.
+pub spec fn has_gap(survey: Survey, i: Int) -> Bool {
+  1 <= i < survey.marks.size and survey.marks[i - 1].at + 1 < survey.marks[i].at
+}
+
+pub spec fn is_in_gap(survey: Survey, i: Int, second: Int) -> Bool {
+  has_gap(survey, i) and survey.marks[i - 1].at < second < survey.marks[i].at
+}
+
+pub spec fn gap_has_shift(survey: Survey, i: Int, shift: Int) -> Bool {
+  has_gap(survey, i) and has_shift(survey.marks[i - 1], shift) and has_shift(survey.marks[i], shift)
+}
+
+// Both of its ends are missing, and one of the versions has no room there for a 10-second scene.
+pub spec fn gap_is_removed(survey: Survey, i: Int) -> Bool {
+  if not has_gap(survey, i) { return false }
+  (left, right) = (survey.marks[i - 1], survey.marks[i])
+  is_missing(left)
+    and is_missing(right)
+    and (right.at - left.at - 1 < 10 or 0 <= survey.window_end(i) - survey.window_start(i) < 10)
+}
+
+// One of its ends is open, their answers differ, or a kept scene could hide between them.
+pub spec fn gap_is_unresolved(survey: Survey, i: Int) -> Bool {
+  if not has_gap(survey, i) { return false }
+  (left, right) = (survey.marks[i - 1], survey.marks[i])
+  left.is_open()
+    or right.is_open()
+    or left.differs_from(right)
+    or (is_missing(left) and is_missing(right) and not gap_is_removed(survey, i))
+}
+
+// Whether this second of the original was found `there` in the export, or lies between neighbors
+// with equal shifts that put it there.
+pub spec fn puts(survey: Survey, second: Int, there: Int) -> Bool {
+  any i, mark in survey.marks {
+    (mark.at == second and has_shift(mark, there - second))
+      or (is_in_gap(survey, i, second) and gap_has_shift(survey, i, there - second))
+  }
+}
+
+// Whether they put it there, and put no other second there too.
+pub spec fn matches(survey: Survey, second: Int, there: Int) -> Bool {
+  puts(survey, second, there)
+    and every other: Int { other == second or not puts(survey, other, there) }
+}
+
+pub spec fn removes(survey: Survey, second: Int) -> Bool {
+  any i, mark in survey.marks {
+    (mark.at == second and is_missing(mark))
+      or (is_in_gap(survey, i, second) and gap_is_removed(survey, i))
+  }
+}
