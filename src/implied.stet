@@ -62,3 +62,22 @@ pub spec fn removes(survey: Survey, second: Int) -> Bool {
       or (is_in_gap(survey, i, second) and gap_is_removed(survey, i))
   }
 }
+
+// Whether mark i is unanswered or held, or the gap before it is unresolved.
+pub spec fn is_unresolved(survey: Survey, i: Int) -> Bool {
+  0 <= i < survey.marks.size and (survey.marks[i].is_open() or gap_is_unresolved(survey, i))
+}
+
+// The export's side of mark i and the gap before it is between the nearest found answers. If those
+// are out of order, it's the whole export.
+pub spec fn is_on_export_side(survey: Survey, i: Int, there: Int) -> Bool {
+  (start, end) = (survey.window_start(i), survey.window_end(i))
+  if start <= end { start <= there < end } else { 0 <= there < survey.export_length }
+}
+
+// Whether no second of the original is put on this one of the export, or may yet be.
+pub spec fn adds(survey: Survey, there: Int) -> Bool {
+  (every second: Int { not puts(survey, second, there) }) and every i in 0..survey.marks.size {
+    not (is_unresolved(survey, i) and is_on_export_side(survey, i, there))
+  }
+}

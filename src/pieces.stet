@@ -139,6 +139,31 @@ pub spec fn remove(all: [Piece], second: Int) -> Bool {
   }
 }
 
+pub spec fn Piece.may_be_at(self, there: Int, export_length: Int) -> Bool {
+  @finding is :open(_) | :waiting
+    and if @window.start <= @window.end {
+      @window.start <= there < @window.end
+    } else {
+      0 <= there < export_length
+    }
+}
+
+pub spec fn add(all: [Piece], there: Int, export_length: Int) -> Bool {
+  (every second: Int { not put(all, second, there) })
+    and every piece in all { not piece.may_be_at(there, export_length) }
+}
+
+pub proof fn add_what_is_implied(all: [Piece], survey: Survey, there: Int) {
+  require cover_first(all, survey, survey.marks.size)
+  claim add(all, there, survey.export_length) == implied.adds(survey, there)
+
+  prove every second: Int {
+    put(all, second, there) == implied.puts(survey, second, there)
+  } by {
+    say_what_is_implied(all, survey, second, there)
+  }
+}
+
 pub proof fn say_what_is_implied(all: [Piece], survey: Survey, second: Int, there: Int) {
   require cover_first(all, survey, survey.marks.size)
   claim put(all, second, there) == implied.puts(survey, second, there)

@@ -1,7 +1,7 @@
 // The two-way map between the versions' timelines.
 import ./implied
 import ./pieces { are_in_order, Piece }
-import ./span { Span, uncovered }
+import ./span { cover, Span, uncovered }
 import ./survey { Survey }
 import ./version { max_length, Second }
 
@@ -57,6 +57,9 @@ pub type TimeMap {
       m.export.end - m.shift <= span.start or span.end <= m.export.start - m.shift
     }
   }
+  claim every m in @matches {
+    every span in @added { m.export.is_apart_from(span) }
+  }
 
 pub type Conversion = matched(Int) | removed | added | uncertain
 
@@ -78,6 +81,7 @@ pub spec fn TimeMap.calls_removed(self, second: Int) -> Bool {
 pub fn TimeMap.to_export(self, second: Int) -> Conversion {
   claim never panics
   claim every there: Int { (result == :matched(there)) == @links(second, there) }
+  claim if result is :matched(there) { @links(second, there) }
   claim (result is :removed) == @calls_removed(second)
   claim (result is :uncertain) == @leaves_open(second)
 
@@ -95,7 +99,9 @@ pub spec fn TimeMap.calls_added(self, second: Int) -> Bool {
 pub fn TimeMap.to_original(self, second: Int) -> Conversion {
   claim never panics
   claim every from: Int { (result == :matched(from)) == @links(from, second) }
-  claim @calls_added(second) or result is :matched(_) | :uncertain
+  claim if result is :matched(from) { @links(from, second) }
+  claim (result is :added) == @calls_added(second)
+  claim result is not :removed
 
   if @matches.first_where(m => m.export.has(second)) is some(found) {
     return :matched(second - found.shift)
@@ -107,7 +113,7 @@ pub fn TimeMap.to_original(self, second: Int) -> Conversion {
 pub fn of(survey: Survey) -> TimeMap {
   spec marks = survey.marks
 
-  // It matches and removes all that the answers imply, and nothing else.
+  // It matches, removes and adds all that the answers imply, and nothing else.
   claim every second: Int {
     every there: Int {
       result.links(second, there) == implied.matches(survey, second, there)
@@ -116,6 +122,10 @@ pub fn of(survey: Survey) -> TimeMap {
 
   claim every second: Int {
     result.calls_removed(second) == implied.removes(survey, second)
+  }
+
+  claim every there in 0..survey.export_length {
+    result.calls_added(there) == implied.adds(survey, there)
   }
 
   // The original is uncertain at an open mark, beside one, and between answers that differ.
@@ -154,6 +164,12 @@ pub fn of(survey: Survey) -> TimeMap {
     pieces.say_what_is_implied(all, survey, second, 0)
   }
 
+  prove every there in 0..survey.export_length {
+    pieces.add(all, there, survey.export_length) == implied.adds(survey, there)
+  } by {
+    pieces.add_what_is_implied(all, survey, there)
+  }
+
   of_pieces(all, survey.export_length)
 }
 
@@ -168,6 +184,10 @@ fn of_pieces(all: [Piece], export_length: Second) -> TimeMap {
   }
 
   claim every second: Int { result.calls_removed(second) == pieces.remove(all, second) }
+  claim every there in 0..export_length {
+    result.calls_added(there) == pieces.add(all, there, export_length)
+  }
+
   claim every piece in all {
     if piece.finding is :open(_) | :waiting {
       every second in piece.span.start..piece.span.end { result.leaves_open(second) }
@@ -200,6 +220,13 @@ fn of_pieces(all: [Piece], export_length: Second) -> TimeMap {
     }
 
     invariant are_distinct(matches)
+    invariant every m in matches { spoken_for.has(m.export) }
+    invariant every there: Int {
+      cover(spoken_for, there)
+        == ((any m in matches { m.has(there) })
+          or any j in 0..i { all[j].may_be_at(there, export_length) })
+    }
+
     invariant every span in removed {
       any j in 0..i { all[j].finding is :removed and all[j].span == span }
     }
@@ -338,12 +365,4 @@ fn unshared(matches: [Match]) -> List<Match> {
 pub proof fn there_and_back(map: TimeMap, second: Int) {
   claim if map.to_export(second) is :matched(there) { map.to_original(there) == :matched(second) }
   claim if map.to_original(second) is :matched(there) { map.to_export(there) == :matched(second) }
-}
-
-// A second is matched or removed just when the answers imply that.
-pub proof fn converts_as_implied(survey: Survey, second: Int, there: Int) {
-  spec is_match = implied.matches(survey, second, there)
-  claim (of(survey).to_export(second) == :matched(there)) == is_match
-  claim (of(survey).to_original(there) == :matched(second)) == is_match
-  claim (of(survey).to_export(second) is :removed) == implied.removes(survey, second)
 }

@@ -44,6 +44,19 @@ test "only the seconds that two stretches share are uncertain" {
   expect map.to_original(45) == :uncertain
 }
 
+test "a moved scene is matched inside an unresolved gap, and the rest of it stays uncertain" {
+  map = of(survey_of([found(0, 0), found(100, 90), confirmed(101, 40), found(110, 49)]))
+  for second in 1..90 {
+    expect map.to_original(second)
+      == if 40 <= second <= 49 { :matched(second + 61) } else { :uncertain }
+  }
+}
+
+test "an open first or last moment leaves that end of the export uncertain" {
+  map = of(survey_of([each(asked(0), disputed(0, 70)), found(1, 50), found(2, 51), asked(3)]))
+  expect map.to_original(each(0, 49, 52, 70, 999)) == :uncertain
+}
+
 // On a grid of tens, shifts often match and answers often cross.
 type Tens = Int where 0 <= it <= 9
 data Ballot { outvoted: List<Tens>, agreed: Tens }
