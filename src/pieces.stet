@@ -94,7 +94,9 @@ spec fn Piece.is_mark(self, survey: Survey, i: Int) -> Bool {
     and match @finding {
       :matched(shift) => implied.has_shift(mark, shift)
       :removed => implied.is_missing(mark)
-      :open(_) | :waiting => mark.is_open()
+      :open(reason) =>
+        mark.is_open() and (reason is :second_opinion) == (mark.standing is :disputed(_))
+      :waiting => false
     }
 }
 
@@ -106,7 +108,8 @@ spec fn Piece.is_gap(self, survey: Survey, i: Int) -> Bool {
     and match @finding {
       :matched(shift) => implied.gap_has_shift(survey, i, shift)
       :removed => implied.gap_is_removed(survey, i)
-      :open(_) | :waiting => implied.gap_is_unresolved(survey, i)
+      :open(_) => implied.gap_is_unresolved(survey, i)
+      :waiting => survey.marks[i - 1].is_open() or survey.marks[i].is_open()
     }
 }
 

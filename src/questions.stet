@@ -1,4 +1,5 @@
 // What to ask viewers next.
+import ./implied
 import ./pieces { Reason }
 import ./span { Span }
 import ./survey { Survey }
@@ -13,6 +14,31 @@ pub fn of(survey: Survey) -> List<Question> {
   claim every i in 1..marks.size {
     if marks[i - 1].differs_from(marks[i]) and marks[i - 1].at + 1 < marks[i].at {
       any question in result { marks[i - 1].at < question.at < marks[i].at }
+    }
+  }
+
+  // Every unanswered moment is asked about, and every held one goes to a second viewer.
+  claim every mark in marks {
+    if mark.is_open() {
+      any question in result {
+        question.at == mark.at
+          and (question.reason is :second_opinion) == (mark.standing is :disputed(_))
+      }
+    }
+  }
+
+  // An unresolved gap has a question in it or at one of its ends, so none outlasts the queue.
+  claim every i in 1..marks.size {
+    if implied.gap_is_unresolved(survey, i) {
+      any question in result { marks[i - 1].at <= question.at <= marks[i].at }
+    }
+  }
+
+  // Nothing that's settled is asked about.
+  claim every question in result {
+    any i, mark in marks {
+      (question.at == mark.at and mark.is_open())
+        or (implied.is_in_gap(survey, i, question.at) and implied.gap_is_unresolved(survey, i))
     }
   }
 
