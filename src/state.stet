@@ -61,6 +61,11 @@ pub fn State.remove_pairing(edit self, id: Str) {
 
 // The questions and the map aren't stored. Each request works them out from this.
 pub fn State.survey(self, id: Str) -> Survey {
+  claim succeeds == (@pairings.row(id) is not none)
+  claim if succeeds {
+    @pairings.row(id) is some(pairing) and result.export_length == pairing.export.episodes.sum()
+  }
+
   claim if succeeds {
     every mark in result.marks { @marks.row((id, mark.at)) == mark.standing }
   }

@@ -22,16 +22,38 @@ pub data Version { episodes: EpisodeLengths }
 
 pub fn Version.length(self) -> Second { @episodes.sum() }
 
+pub spec fn Version.has(self, position: Position) -> Bool {
+  1 <= position.episode <= @episodes.size and 0 <= position.second < @episodes[position.episode - 1]
+}
+
+// Whether this version has the position, and that many seconds come before it.
+pub spec fn Version.is_at(self, position: Position, second: Int) -> Bool {
+  @has(position) and @episodes[..position.episode - 1].sum() + position.second == second
+}
+
+// No second has two positions.
+pub proof fn has_one_position(version: Version, second: Int, a: Position, b: Position) {
+  require version.is_at(a, second), version.is_at(b, second)
+  claim a == b
+}
+
 // Returns none if this version has no such position.
 pub fn Version.second_at(self, position: Position) -> Second? {
+  claim (result is not none) == @has(position)
+  claim if result is some(second) { @is_at(position, second) and second < @episodes.sum() }
+
   if not (1 <= position.episode <= @episodes.size) { return none }
   if not (0 <= position.second < @episodes[position.episode - 1]) { return none }
   @episodes[..position.episode - 1].sum() + position.second
 }
 
 pub fn Version.position_of(self, second: Second) -> Position {
+  claim @is_at(result, second)
+
   var left = Int(second)
   for index, length in @episodes {
+    invariant left >= 0 and left == second - @episodes[..index].sum()
+
     if left < length { return Position { episode: index + 1, second: left } }
     left -= length
   }
