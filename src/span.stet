@@ -20,6 +20,7 @@ pub fn uncovered(spans: [Span], length: Int) -> List<Span> {
     every span in spans { span.is_empty() or hole.is_apart_from(span) }
   }
 
+  claim every hole in result { hole.start < hole.end }
   claim every second in 0..length { cover(spans, second) or cover(result, second) }
 
   var holes = List<Span>(), reached = 0

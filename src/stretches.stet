@@ -1,6 +1,6 @@
 // Lays out one side of a time map for reading: every second of that version, in order, in stretches
 // that are as long as they can be without crossing an episode's end in either version.
-import ./span { Span, uncovered }
+import ./span { cover, Span, uncovered }
 import ./time_map { Conversion, TimeMap }
 import ./version { Version }
 
@@ -11,7 +11,54 @@ fn Stretch.conversion_at(self, second: Int) -> Conversion {
   if @conversion is :matched(first) { :matched(first + second - @span.start) } else { @conversion }
 }
 
+pub spec fn Stretch.has(self, second: Int) -> Bool { @span.start <= second < @span.end }
+
+// Whether it gives one of its seconds this conversion.
+pub spec fn Stretch.says(self, second: Int, conversion: Conversion) -> Bool {
+  match (@conversion, conversion) {
+    (:matched(first), :matched(there)) => there - first == second - @span.start
+    else => @conversion == conversion
+  }
+}
+
+// Whether they would convert any second that they shared alike.
+spec fn Stretch.is_like(self, other: Stretch) -> Bool {
+  match (@conversion, other.conversion) {
+    (:matched(mine), :matched(theirs)) => mine - @span.start == theirs - other.span.start
+    else => @conversion == other.conversion
+  }
+}
+
+spec fn Stretch.is_part_of(self, whole: Stretch) -> Bool {
+  @is_like(whole) and whole.span.start <= @span.start and @span.end <= whole.span.end
+}
+
+// Whether it has a second or more, and crosses no episode's end in either version.
+pub spec fn Stretch.is_in_one_episode(self, own: Version, other: Version) -> Bool {
+  count = @span.end - @span.start
+  count >= 1
+    and own.has_run(@span.start, count)
+    and if @conversion is :matched(first) { other.has_run(first, count) }
+}
+
+pub spec fn have(stretches: [Stretch], second: Int) -> Bool {
+  any stretch in stretches { stretch.has(second) }
+}
+
+// Whether one of the `sources` has this second, and converts it as `stretch` does.
+spec fn vouch_for(sources: [Stretch], stretch: Stretch, second: Int) -> Bool {
+  any source in sources { source.has(second) and stretch.is_like(source) }
+}
+
 pub fn of_original(map: TimeMap, original: Version, export: Version) -> List<Stretch> {
+  claim every second in 0..original.episodes.sum() { have(result, second) }
+  claim every stretch in result { stretch.is_in_one_episode(original, export) }
+  claim every stretch in result {
+    every second in stretch.span.start..stretch.span.end {
+      stretch.says(second, map.to_export(second))
+    }
+  }
+
   matched =
     map.matches.map(m => Stretch { span: m.original(), conversion: :matched(m.export.start) })
   removed = map.removed.map(span => Stretch { span, conversion: :removed })
@@ -19,6 +66,14 @@ pub fn of_original(map: TimeMap, original: Version, export: Version) -> List<Str
 }
 
 pub fn of_export(map: TimeMap, original: Version, export: Version) -> List<Stretch> {
+  claim every second in 0..export.episodes.sum() { have(result, second) }
+  claim every stretch in result { stretch.is_in_one_episode(export, original) }
+  claim every stretch in result {
+    every second in stretch.span.start..stretch.span.end {
+      stretch.says(second, map.to_original(second))
+    }
+  }
+
   matched =
     map.matches.map(m => Stretch { span: m.export, conversion: :matched(m.original().start) })
   added = map.added.map(span => Stretch { span, conversion: :added })
@@ -26,17 +81,76 @@ pub fn of_export(map: TimeMap, original: Version, export: Version) -> List<Stret
 }
 
 fn lay_out(settled: [Stretch], own: Version, other: Version) -> List<Stretch> {
-  holes = uncovered(settled.map(stretch => stretch.span), own.length())
+  proved require every stretch in settled { stretch.span.start < stretch.span.end }
+  claim every second in 0..own.episodes.sum() { have(result, second) }
+  claim every stretch in result { stretch.is_in_one_episode(own, other) }
+  claim every stretch in result {
+    every second in stretch.span.start..stretch.span.end {
+      vouch_for(settled, stretch, second)
+        or (stretch.conversion is :uncertain and not have(settled, second))
+    }
+  }
+
+  spans = settled.map(stretch => stretch.span)
+  holes = uncovered(spans, own.length())
+  prove every second: Int { cover(spans, second) == have(settled, second) }
   var all = settled + holes.map(span => Stretch { span, conversion: :uncertain })
+  prove every i, hole in holes { all[settled.size + i].span == hole }
+  prove every second in 0..own.episodes.sum() { have(all, second) }
+  prove every stretch in all {
+    settled.has(stretch) or (stretch.conversion is :uncertain and holes.has(stretch.span))
+  }
+
   all.sort_by(stretch => stretch.span.start)
-  joined(all).flat_map(stretch => split_at_episodes(stretch, own, other))
+  prove every second in 0..own.episodes.sum() { have(all, second) }
+  longest = joined(all)
+  prove every stretch in longest {
+    every second in stretch.span.start..stretch.span.end {
+      vouch_for(settled, stretch, second)
+        or (stretch.conversion is :uncertain and not have(settled, second))
+    }
+  }
+
+  var parts = List<Stretch>()
+  for i, stretch in longest {
+    invariant every j in 0..i {
+      every second in longest[j].span.start..longest[j].span.end { have(parts, second) }
+    }
+
+    invariant every part in parts {
+      part.is_in_one_episode(own, other) and any whole in longest { part.is_part_of(whole) }
+    }
+
+    parts.append(split_at_episodes(stretch, own, other))
+  }
+
+  parts
 }
 
-// The stretches have to be in order, with nothing between them.
+// Joins each stretch to the one before it, if it carries on from there.
 fn joined(stretches: [Stretch]) -> List<Stretch> {
+  proved require every stretch in stretches { stretch.span.start < stretch.span.end }
+  claim every second: Int {
+    if have(stretches, second) { have(result, second) }
+  }
+
+  claim every stretch in result {
+    every second in stretch.span.start..stretch.span.end { vouch_for(stretches, stretch, second) }
+  }
+
   var longest = List<Stretch>()
-  for next in stretches {
+  for i, next in stretches {
+    invariant every j in 0..i {
+      every second in stretches[j].span.start..stretches[j].span.end { have(longest, second) }
+    }
+
+    invariant every stretch in longest { stretch.span.start < stretch.span.end }
+    invariant every stretch in longest {
+      every second in stretch.span.start..stretch.span.end { vouch_for(stretches, stretch, second) }
+    }
+
     if edit longest.last() is some(last)
+        and last.span.end == next.span.start
         and last.conversion_at(next.span.start) == next.conversion {
       last.span.end = next.span.end
     } else {
@@ -48,8 +162,19 @@ fn joined(stretches: [Stretch]) -> List<Stretch> {
 }
 
 fn split_at_episodes(stretch: Stretch, own: Version, other: Version) -> List<Stretch> {
+  claim every second in stretch.span.start..stretch.span.end { have(result, second) }
+  claim every part in result {
+    part.is_part_of(stretch) and part.is_in_one_episode(own, other)
+  }
+
   var parts = List<Stretch>(), start = stretch.span.start
   while start < stretch.span.end {
+    invariant start >= stretch.span.start
+    invariant every second in stretch.span.start..start { have(parts, second) }
+    invariant every part in parts {
+      part.is_part_of(stretch) and part.is_in_one_episode(own, other)
+    }
+
     conversion = stretch.conversion_at(start)
     var end = min(stretch.span.end, start + own.left_in_episode(start))
     if conversion is :matched(second) { end = min(end, start + other.left_in_episode(second)) }

@@ -49,6 +49,7 @@ pub type TimeMap {
   pub readonly added: List<Span>,    // Only the export has these, such as its titles and recaps.
 }
   claim every m in @matches { m.is_in_range() }
+  claim every span in @removed + @added { span.start < span.end }
   claim every a in @matches {
     every b in @matches { a.agrees_with(b) }
   }

@@ -61,8 +61,23 @@ pub fn Version.position_of(self, second: Second) -> Position {
   panic("the second is past the last episode")
 }
 
+// Whether `count` seconds from this one on are all in its episode.
+pub spec fn Version.has_run(self, second: Int, count: Int) -> Bool {
+  every position: Position {
+    if @is_at(position, second) { position.second + count <= @episodes[position.episode - 1] }
+  }
+}
+
 // How many seconds its episode has from this one on.
 pub fn Version.left_in_episode(self, second: Second) -> Int {
+  claim result >= 1 and @has_run(second, result)
+
   position = @position_of(second)
+  prove every other: Position {
+    if @is_at(other, second) { other == position }
+  } by {
+    has_one_position(self, second, other, position)
+  }
+
   @episodes[position.episode - 1] - position.second
 }
