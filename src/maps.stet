@@ -1,4 +1,6 @@
 // The editors' routes for reading a pairing's time map.
+part proofs/maps
+
 import json { Json }
 import server/http { Request, Staff }
 import server/verbs { Verbs }
@@ -76,49 +78,6 @@ fn in_original(state: State, id: Str, position: Position) -> Converted {
   converted(time_map.of(state.survey(id)).to_original(second), pairing.original)
 }
 
-// A matched position converts there and back to itself, from either version.
-pub proof fn there_and_back(state: State, id: Str, position: Position) {
-  claim if in_export(state, id, position) returns there and there.status == "matched" {
-    there.maps_to is some(target)
-      and state.pairings.row(id) is some(pairing)
-      and pairing.export.has(target)
-      and if in_original(state, id, target) returns back { back.is_match(position) }
-  }
-
-  claim if in_original(state, id, position) returns there and there.status == "matched" {
-    there.maps_to is some(target)
-      and state.pairings.row(id) is some(pairing)
-      and pairing.original.has(target)
-      and if in_export(state, id, target) returns back { back.is_match(position) }
-  }
-
-  if state.pairings.row(id) is some(pairing)
-      and state.survey(id) returns survey
-      and time_map.of(survey) returns map {
-    if pairing.original.second_at(position) is some(second) {
-      time_map.there_and_back(map, second)
-      prove every other: Position {
-        if pairing.original.is_at(other, second) { other == position }
-      } by {
-        version.has_one_position(pairing.original, second, other, position)
-      }
-    }
-
-    if pairing.export.second_at(position) is some(second) {
-      time_map.there_and_back(map, second)
-      prove every other: Position {
-        if pairing.export.is_at(other, second) { other == position }
-      } by {
-        version.has_one_position(pairing.export, second, other, position)
-      }
-    }
-  }
-}
-
-spec fn Converted.is_match(self, position: Position) -> Bool {
-  @status == "matched" and @maps_to == position
-}
-
 fn to_export(_: Staff<Text>, request: Request, id: Str, wanted: Wanted) -> Converted {
   database.read(request, state => in_export(state, id, wanted.position()))
 }
@@ -132,7 +91,19 @@ fn to_original(_: Staff<Text>, request: Request, id: Str, wanted: Wanted) -> Con
 data StretchView { episode: Int, first: Int, last: Int, status: Text, maps_to: Position? }
 data MapView is Json { original: List<StretchView>, export: List<StretchView> }
 
+// Whether it's this stretch, in positions that both versions have.
+spec fn StretchView.shows(self, stretch: Stretch, own: Version, other: Version) -> Bool {
+  count = stretch.span.end - stretch.span.start
+  own.is_at(Position { episode: @episode, second: @first }, stretch.span.start)
+    and @last == @first + count - 1
+    and @last < own.episodes[@episode - 1]
+    and Converted { status: @status, maps_to: @maps_to }.reports(stretch.conversion, other)
+    and if @maps_to is some(start) { start.second + count <= other.episodes[start.episode - 1] }
+}
+
 fn view(stretch: Stretch, own: Version, other: Version) -> StretchView {
+  claim if stretch.is_in_one_episode(own, other) { result.shows(stretch, own, other) }
+
   start = own.position_of(stretch.span.start)
   StretchView {
     episode: start.episode,
@@ -143,14 +114,37 @@ fn view(stretch: Stretch, own: Version, other: Version) -> StretchView {
   }
 }
 
-fn show(_: Staff<Text>, request: Request, id: Str) -> MapView {
-  database.read(request, state => {
-    pairing = state.pairing(id)
-    (original, export) = (pairing.original, pairing.export)
+spec fn show_all(views: [StretchView], all: [Stretch], own: Version, other: Version) -> Bool {
+  views.size == all.size and every i, stretch in all { views[i].shows(stretch, own, other) }
+}
+
+fn listing(state: State, id: Str) -> MapView {
+  claim succeeds == (state.pairings.row(id) is not none)
+  claim if succeeds and state.pairings.row(id) is some(it) {
     map = time_map.of(state.survey(id))
-    MapView {
-      original: stretches.of_original(map, original, export).map(it => view(it, original, export)),
-      export: stretches.of_export(map, original, export).map(it => view(it, export, original)),
-    }
-  })
+    show_all(
+      result.original,
+      stretches.of_original(map, it.original, it.export),
+      it.original,
+      it.export,
+    )
+      and show_all(
+        result.export,
+        stretches.of_export(map, it.original, it.export),
+        it.export,
+        it.original,
+      )
+  }
+
+  pairing = state.pairing(id)
+  (original, export) = (pairing.original, pairing.export)
+  map = time_map.of(state.survey(id))
+  MapView {
+    original: stretches.of_original(map, original, export).map(it => view(it, original, export)),
+    export: stretches.of_export(map, original, export).map(it => view(it, export, original)),
+  }
+}
+
+fn show(_: Staff<Text>, request: Request, id: Str) -> MapView {
+  database.read(request, state => listing(state, id))
 }

@@ -37,6 +37,13 @@ pub proof fn has_one_position(version: Version, second: Int, a: Position, b: Pos
   claim a == b
 }
 
+// Two positions are in one episode just when the first one's reaches the other's second.
+pub proof fn counts_on(version: Version, a: Position, at_a: Int, b: Position, at_b: Int) {
+  require version.is_at(a, at_a), version.is_at(b, at_b)
+  claim (a.episode == b.episode) == (0 <= a.second + at_b - at_a < version.episodes[a.episode - 1])
+  claim if a.episode == b.episode { b.second - a.second == at_b - at_a }
+}
+
 // Returns none if this version has no such position.
 pub fn Version.second_at(self, position: Position) -> Second? {
   claim (result is not none) == @has(position)

@@ -1,0 +1,152 @@
+// Proves that the replies which editors get agree with each other.
+part of maps
+
+// A matched position converts there and back to itself, from either version.
+pub proof fn there_and_back(state: State, id: Str, position: Position) {
+  claim if in_export(state, id, position) returns there and there.status == "matched" {
+    there.maps_to is some(target)
+      and state.pairings.row(id) is some(pairing)
+      and pairing.export.has(target)
+      and if in_original(state, id, target) returns back { back.is_match(position) }
+  }
+
+  claim if in_original(state, id, position) returns there and there.status == "matched" {
+    there.maps_to is some(target)
+      and state.pairings.row(id) is some(pairing)
+      and pairing.original.has(target)
+      and if in_export(state, id, target) returns back { back.is_match(position) }
+  }
+
+  if state.pairings.row(id) is some(pairing)
+      and state.survey(id) returns survey
+      and time_map.of(survey) returns map {
+    if pairing.original.second_at(position) is some(second) {
+      time_map.there_and_back(map, second)
+      prove every other: Position {
+        if pairing.original.is_at(other, second) { other == position }
+      } by {
+        version.has_one_position(pairing.original, second, other, position)
+      }
+    }
+
+    if pairing.export.second_at(position) is some(second) {
+      time_map.there_and_back(map, second)
+      prove every other: Position {
+        if pairing.export.is_at(other, second) { other == position }
+      } by {
+        version.has_one_position(pairing.export, second, other, position)
+      }
+    }
+  }
+}
+
+spec fn Converted.is_match(self, position: Position) -> Bool {
+  @status == "matched" and @maps_to == position
+}
+
+spec fn StretchView.has(self, position: Position) -> Bool {
+  position.episode == @episode and @first <= position.second <= @last
+}
+
+// Whether a reader who counts on from `maps_to` gets this reply for one of the stretch's positions.
+spec fn StretchView.predicts(self, position: Position, reply: Converted) -> Bool {
+  @status == reply.status and match (@maps_to, reply.maps_to) {
+    (some(start), some(target)) =>
+      target.episode == start.episode and target.second - start.second == position.second - @first
+    (none, none) => true
+    else => false
+  }
+}
+
+// Whether the position is listed, and every stretch that has it predicts this reply.
+spec fn agree(views: [StretchView], position: Position, reply: Converted) -> Bool {
+  (any shown in views { shown.has(position) }) and every shown in views {
+    if shown.has(position) { shown.predicts(position, reply) }
+  }
+}
+
+// The listed map has every position of both versions, and says of it just what converting it does.
+pub proof fn listing_agrees(state: State, id: Str, position: Position) {
+  claim if listing(state, id) returns listed and in_export(state, id, position) returns reply {
+    agree(listed.original, position, reply)
+  }
+
+  claim if listing(state, id) returns listed and in_original(state, id, position) returns reply {
+    agree(listed.export, position, reply)
+  }
+
+  if listing(state, id) returns listed
+      and state.pairings.row(id) is some(it)
+      and state.survey(id) returns survey
+      and time_map.of(survey) returns map {
+    if in_export(state, id, position) returns reply
+        and it.original.second_at(position) is some(second)
+        and stretches.of_original(map, it.original, it.export) returns all {
+      side_agrees(
+        listed.original,
+        all,
+        it.original,
+        it.export,
+        position,
+        second,
+        map.to_export(second),
+        reply,
+      )
+    }
+
+    if in_original(state, id, position) returns reply
+        and it.export.second_at(position) is some(second)
+        and stretches.of_export(map, it.original, it.export) returns all {
+      side_agrees(
+        listed.export,
+        all,
+        it.export,
+        it.original,
+        position,
+        second,
+        map.to_original(second),
+        reply,
+      )
+    }
+  }
+}
+
+proof fn side_agrees(
+  views: [StretchView],
+  all: [Stretch],
+  own: Version,
+  other: Version,
+  position: Position,
+  second: Int,
+  conversion: Conversion,
+  reply: Converted,
+) {
+  require show_all(views, all, own, other),
+    own.is_at(position, second),
+    reply.reports(conversion, other)
+  require stretches.have(all, second)
+  require every stretch in all {
+    if stretch.has(second) { stretch.says(second, conversion) }
+  }
+
+  claim agree(views, position, reply)
+
+  prove every i, stretch in all {
+    views[i].has(position) == stretch.has(second)
+      and if stretch.has(second) { views[i].predicts(position, reply) }
+  } by {
+    version.counts_on(
+      own,
+      Position { episode: views[i].episode, second: views[i].first },
+      stretch.span.start,
+      position,
+      second,
+    )
+    if views[i].maps_to is some(start)
+        and reply.maps_to is some(target)
+        and stretch.conversion is :matched(first)
+        and conversion is :matched(there) {
+      version.counts_on(other, start, first, target, there)
+    }
+  }
+}
