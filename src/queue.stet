@@ -4,7 +4,7 @@ import json { Json }
 import server/http { Request, Response, SignedIn }
 import server/saved_state { Tx }
 import server/verbs { Verbs }
-import ./mark { Answer, Report }
+import ./mark { Answer, Report, Standing }
 import ./pairings { PageSize, second_in }
 import ./pieces { Reason }
 import ./questions { Question }
@@ -121,17 +121,60 @@ fn NewAnswer.answer(self, pairing: Pairing) -> Answer {
   }
 }
 
+// Whether it has a time that the export has, or else says that the moment is missing.
+spec fn NewAnswer.is_valid(self, pairing: Pairing) -> Bool {
+  pairing.original.has(@original)
+    and if @export is some(position) {
+      not @missing and pairing.export.has(position)
+    } else {
+      @missing
+    }
+}
+
+spec fn NewAnswer.says(self, answer: Answer, pairing: Pairing) -> Bool {
+  match answer {
+    :found(second) => @export is some(position) and pairing.export.is_at(position, second)
+    :missing => @missing
+  }
+}
+
+fn take_answer(edit state: State, tx: Tx, id: Str, new: NewAnswer) -> Standing {
+  // A valid answer from a live claim's holder is never refused, and any other is.
+  claim succeeds
+    == ((old state).pairings.row(id) is some(pairing)
+      and new.is_valid(pairing)
+      and pairing.original.second_at(new.original) is some(at)
+      and (old state).claims.row((id, at)) is some(held)
+      and held.viewer == tx.user_id
+      and tx.now < held.expires)
+
+  // What was sent is added to the moment that it names, and the claim is used up.
+  claim if succeeds {
+    state.pairings.row(id) is some(pairing)
+      and pairing.original.second_at(new.original) is some(at)
+      and state.marks.row((id, at)) == result
+      and state.claims.row((id, at)) is none
+      and any report: Report {
+        report.viewer == tx.user_id
+          and new.says(report.answer, pairing)
+          and result.extends((old state).standing((id, at)), report)
+      }
+  }
+
+  pairing = state.pairing(id)
+  at = second_in(pairing.original, new.original)
+  report = Report { viewer: tx.user_id, answer: new.answer(pairing) }
+  if state.holder((id, at), tx.now) != tx.user_id {
+    fail error.conflict("you don't hold a claim on that moment", code: "not_claimed")
+  }
+
+  state.claims.remove((id, at))
+  state.record(id, at, report)
+}
+
 fn submit(caller: SignedIn<Text>, request: Request, id: Str, new: NewAnswer) -> Response {
   database.write(request, caller, (state, tx) => {
-    pairing = state.pairing(id)
-    at = second_in(pairing.original, new.original)
-    report = Report { viewer: tx.user_id, answer: new.answer(pairing) }
-    if state.holder((id, at), tx.now) != tx.user_id {
-      fail error.conflict("you don't hold a claim on that moment", code: "not_claimed")
-    }
-
-    state.claims.remove((id, at))
-    standing = state.record(id, at, report)
+    standing = take_answer(edit state, tx, id, new)
     http.json_of(201, Receipt { standing: standing.label() })
   })
 }

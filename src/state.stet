@@ -102,6 +102,7 @@ spec fn is_held_again(was: Standing?, now: Standing?) -> Bool {
 
 pub fn State.record(edit self, id: Str, at: Second, report: Report) -> Standing {
   spec was = old @standing((id, at))
+  claim succeeds == (@pairings.row(id) is not none)
   claim identical(self, State { ..old self, marks: @marks })
   claim if succeeds {
     @marks.row((id, at)) == result and was is :asked | :disputed(_)
@@ -153,6 +154,9 @@ pub fn State.record(edit self, id: Str, at: Second, report: Report) -> Standing 
 }
 
 pub fn State.holder(self, key: MomentKey, now: Moment) -> Text? {
+  claim result
+    == if @claims.row(key) is some(held) and now < held.expires { some(held.viewer) } else { none }
+
   held = try @claims.get(key)
   if held.is_live(now) { held.viewer } else { none }
 }
