@@ -65,6 +65,15 @@ pub fn Standing.has_heard(self, viewer: Str) -> Bool {
   self is :disputed(reports) and reports.any(report => report.viewer == viewer)
 }
 
+// Whether it has no answer in use, and none from this viewer.
+pub spec fn Standing.is_open_to(self, viewer: Text) -> Bool {
+  match self {
+    :asked => true
+    :disputed(reports) => every report in reports { report.viewer != viewer }
+    :accepted(_) | :confirmed(_) => false
+  }
+}
+
 // Whether this is `was` with just that report added, and is confirmed only by a second viewer.
 pub spec fn Standing.extends(self, was: Standing, report: Report) -> Bool {
   match (was, self) {

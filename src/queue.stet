@@ -50,10 +50,18 @@ data Queue is Json { open: Int, questions: List<QuestionView> }
 fn list(_: SignedIn<Text>, request: Request, id: Str, wanted: Wanted) -> Queue {
   database.read(request, state => {
     pairing = state.pairing(id)
-    open = questions.of(state.survey(id))
+    open = open_questions(state, id)
     page = open[min(wanted.skip, open.size)..].first_items(wanted.limit)
     Queue { open: open.size, questions: page.map(question => view(pairing, question)) }
   })
+}
+
+fn open_questions(state: State, id: Str) -> List<Question> {
+  claim if succeeds {
+    every question in result { state.standing((id, question.at)) is :asked | :disputed(_) }
+  }
+
+  questions.of(state.survey(id))
 }
 
 // Why the caller can't claim this open question, if they can't.
@@ -80,7 +88,7 @@ fn grant(edit state: State, tx: Tx, id: Str, question: Question) -> Response {
 // A viewer who asks again keeps their moment, so a lost reply costs nothing.
 fn claim_next(caller: SignedIn<Text>, request: Request, id: Str) -> Response {
   database.write(request, caller, (state, tx) => {
-    open = questions.of(state.survey(id))
+    open = open_questions(state, id)
     previous = state.release(id, tx.user_id)
     question = open.first_where(it => previous == it.at)
       else open.first_where(it => refusal(state, tx, id, it) is none)
@@ -92,7 +100,7 @@ fn claim_next(caller: SignedIn<Text>, request: Request, id: Str) -> Response {
 fn claim_chosen(caller: SignedIn<Text>, request: Request, id: Str, chosen: Position) -> Response {
   database.write(request, caller, (state, tx) => {
     at = second_in(state.pairing(id).original, chosen)
-    open = questions.of(state.survey(id))
+    open = open_questions(state, id)
     question = open.first_where(it => it.at == at)
       else fail error.conflict("that moment isn't in the queue", code: "not_asked")
 

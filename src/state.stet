@@ -278,6 +278,15 @@ fn names_viewers(was: Standing, now: Standing, viewer: Str) -> Bool {
   }
 }
 
+// Whether each claim, even an expired one, is on a moment that its viewer may still answer.
+spec fn State.has_answerable_claims(self) -> Bool {
+  every key: MomentKey {
+    if @claims.row(key) is some(held) { @standing(key).is_open_to(held.viewer) }
+  }
+}
+
+pub proof fn starts_with_answerable_claims() { claim State {}.has_answerable_claims() }
+
 pub State is saved_state.Stored {
   keeps_members = true
 
@@ -322,6 +331,17 @@ pub State is saved_state.Stored {
 
     kept_named = tx.keeps_rule("an answer is saved in its own viewer's name", named)
     proved require kept_named
+
+    first_time = marks.all_changes(before.marks, (_, was, now) => {
+      not (adds_report(was, now) and was is some(standing) and standing.has_heard(tx.user_id))
+    })
+
+    // An answer needs a claim, so this follows from who's given one.
+    tx.guard_rule("nobody answers a held moment twice", first_time)
+    if not tx.skips_proof {
+      proved require if before.has_answerable_claims() { after.has_answerable_claims() }
+      proved require if before.has_answerable_claims() { first_time }
+    }
 
     discarded_by_editor = marks.all_changes(before.marks, (_, _, now) => {
       is_editor or (now is some(standing) and standing is not :asked)

@@ -92,6 +92,14 @@ test "an answer is saved in its own viewer's name" {
   expect not may_mark("bo", "bo", voted([], 3), held_by([("ann", 3), ("bo", 4)]))
 }
 
+test "nobody answers a held moment twice" {
+  expect not may_mark("ann", "ann", held_answer, held_by([("ann", 3), ("ann", 4)]))
+
+  split = held_by([("ann", 3), ("bo", 4)])
+  expect not may_mark("ann", "ann", split, voted([3, 4], 4))
+  expect may_mark("cem", "cem", split, voted([3, 4], 4))
+}
+
 test "only an editor discards an answer" {
   expect not may_mark("bo", "bo", held_answer, :asked)
   expect may_mark("bo", "eda", held_answer, :asked, editor_role)
