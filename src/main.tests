@@ -174,6 +174,35 @@ test "answers with different shifts lead to a question between them" with scenar
   })
 }
 
+test "a cut is searched for across the episodes of both versions" with scenarios {
+  with_server(() => {
+    (admin, ann) = (log_in("admin"), sign_up("ann"))
+    pairing = create_pairing(admin, `{"title":"Ezel","original":[2,101],"export":[10,10,70]}`)
+    for (original, export) in [
+      ((1, 0), (1, 5)),
+      ((1, 1), (1, 6)),
+      ((2, 0), (1, 7)),
+      ((2, 100), (3, 60)),
+    ] {
+      moment = position(original.0, original.1)
+      expect claim_next(ann, pairing) == moment
+      expect send_answer(ann, pairing, moment, position(export.0, export.1)).status() == 201
+    }
+
+    queue = ann.get("{pairing}/questions")
+    expect queue.int_at("open") == 1 and queue.text_at("questions.0.reason") == "cut"
+    expect queue.json_at("questions.0.original") == position(2, 50)
+    expect queue.json_at("questions.0.look_in.first") == position(1, 8)
+    expect queue.json_at("questions.0.look_in.last") == position(3, 59)
+
+    expect admin.get("{pairing}/moments").json_at("moments.3.original") == position(2, 100)
+    expect convert(admin, "{pairing}/to-export", 2, 100).json_at("maps_to") == position(3, 60)
+    expect convert(admin, "{pairing}/to-original", 3, 60).json_at("maps_to") == position(2, 100)
+    expect convert(admin, "{pairing}/to-export", 2, 99).body == `{"status":"uncertain"}`
+    expect convert(admin, "{pairing}/to-original", 2, 0).body == `{"status":"uncertain"}`
+  })
+}
+
 test "only a live claim's holder can answer, and only once" with scenarios {
   with_server(() => {
     (pairing, ann, bo) = (create_pairing(log_in("admin")), sign_up("ann"), sign_up("bo"))
