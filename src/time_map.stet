@@ -262,7 +262,9 @@ fn of_pieces(all: [Piece], export_length: Second) -> TimeMap {
   prove every second: Int {
     every there: Int {
       if share(matches, there) {
-        any other: Int { other != second and pieces.put(all, other, there) }
+        any m in matches {
+          m.has(there) and there - m.shift != second and pieces.put(all, there - m.shift, there)
+        }
       }
     }
   }
