@@ -95,6 +95,7 @@ pub fn on(survey: Survey, at: Second, report: Report) -> Ruling {
 
 // The neighbors whose order this answer breaks. Sharing a neighbor's second breaks it too.
 fn crossed_neighbors(survey: Survey, at: Second, answer: Answer) -> List<Mark> {
+  claim result.size <= 2
   claim result.is_empty() == not breaks_order(survey.marks, at, answer)
   claim every mark in result {
     survey.marks.has(mark) and crosses(survey.marks, at, answer, mark)

@@ -1,9 +1,9 @@
 // Proves what converting a second returns, in terms of the answers that the map was made from.
-import ./implied
-import ./mark { Mark }
-import ./survey { Survey }
-import ./time_map
-import ./version { Second }
+import ../implied
+import ../mark { Mark }
+import ../survey { Survey }
+import ../time_map
+import ../version { Second }
 
 // A second is matched, removed or added just when the answers imply that.
 pub proof fn converts_as_implied(survey: Survey, second: Int, there: Int) {

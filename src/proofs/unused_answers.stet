@@ -1,9 +1,9 @@
 // Proves that an answer that isn't in use, because it was outvoted or is still held, has no effect
 // on the map or the queue. So the queue can't give a held answer away to its second viewer either.
-import ./pieces
-import ./questions
-import ./survey { Survey }
-import ./time_map
+import ../pieces
+import ../questions
+import ../survey { Survey }
+import ../time_map
 
 // Whether the surveys differ at most in the answers that aren't in use, and in who gave any answer.
 spec fn use_same_answers(a: Survey, b: Survey) -> Bool {
