@@ -77,16 +77,12 @@ pub fn of(survey: Survey) -> List<Piece> {
   windows = survey.windows()
   var pieces = List<Piece>()
   for i, mark in survey.marks {
-    invariant pieces == of_first(survey, i)
     invariant cover_first(pieces, survey, i)
-    invariant are_in_order(pieces) and every piece in pieces { piece.is_in_range() }
     invariant every j in 1..i {
       if survey.marks[j - 1].at + 1 < survey.marks[j].at {
         any piece in pieces { piece.is_gap_before(survey.marks, j) }
       }
     }
-
-    invariant every piece in pieces { i > 0 and piece.span.end <= survey.marks[i - 1].at + 1 }
 
     window = windows[i]
     if i > 0 {

@@ -122,33 +122,16 @@ pub fn State.record(edit self, id: Str, at: Second, report: Report) -> Standing 
       or (key.0 == id and is_held_again((old self).marks.row(key), @marks.row(key)))
   }
 
-  spec before = self
   survey = @survey(id)
   ruled = ruling.on(survey, at, report)
-  prove survey.standing_at(at) == was
   prove every from: Int {
     every to: Int {
       ruling.is_clear(survey.marks, from, to) == @is_clear(id, from, to)
     }
   }
 
-  prove ruling.breaks_order(survey.marks, at, report.answer)
-    == not @keeps_order(id, at, report.answer)
-  prove every mark in ruled.doubted {
-    mark.at != at and is_held_again(@marks.row((id, mark.at)), mark.standing)
-  }
-
   @marks.put((id, at), ruled.standing)
-  for mark in ruled.doubted {
-    invariant @marks.row((id, at)) == ruled.standing
-    invariant every key: MomentKey {
-      key == (id, at)
-        or @marks.row(key) == before.marks.row(key)
-        or (key.0 == id and is_held_again(before.marks.row(key), @marks.row(key)))
-    }
-
-    @marks.put((id, mark.at), mark.standing)
-  }
+  for mark in ruled.doubted { @marks.put((id, mark.at), mark.standing) }
 
   ruled.standing
 }

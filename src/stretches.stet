@@ -91,18 +91,11 @@ fn lay_out(settled: [Stretch], own: Version, other: Version) -> List<Stretch> {
     }
   }
 
-  spans = settled.map(stretch => stretch.span)
-  holes = uncovered(spans, own.length())
-  prove every second: Int { cover(spans, second) == have(settled, second) }
+  holes = uncovered(settled.map(stretch => stretch.span), own.length())
   var all = settled + holes.map(span => Stretch { span, conversion: :uncertain })
-  prove every i, hole in holes { all[settled.size + i].span == hole }
   prove every second in 0..own.episodes.sum() { have(all, second) }
-  prove every stretch in all {
-    settled.has(stretch) or (stretch.conversion is :uncertain and holes.has(stretch.span))
-  }
 
   all.sort_by(stretch => stretch.span.start)
-  prove every second in 0..own.episodes.sum() { have(all, second) }
   longest = joined(all)
   prove every stretch in longest {
     every second in stretch.span.start..stretch.span.end {
@@ -115,10 +108,6 @@ fn lay_out(settled: [Stretch], own: Version, other: Version) -> List<Stretch> {
   for i, stretch in longest {
     invariant every j in 0..i {
       every second in longest[j].span.start..longest[j].span.end { have(parts, second) }
-    }
-
-    invariant every part in parts {
-      part.is_in_one_episode(own, other) and any whole in longest { part.is_part_of(whole) }
     }
 
     parts.append(split_at_episodes(stretch, own, other))
@@ -139,15 +128,8 @@ fn joined(stretches: [Stretch]) -> List<Stretch> {
   }
 
   var longest = List<Stretch>()
-  for i, next in stretches {
-    invariant every j in 0..i {
-      every second in stretches[j].span.start..stretches[j].span.end { have(longest, second) }
-    }
-
+  for next in stretches {
     invariant every stretch in longest { stretch.span.start < stretch.span.end }
-    invariant every stretch in longest {
-      every second in stretch.span.start..stretch.span.end { vouch_for(stretches, stretch, second) }
-    }
 
     if edit longest.last() is some(last)
         and last.span.end == next.span.start
@@ -169,12 +151,6 @@ fn split_at_episodes(stretch: Stretch, own: Version, other: Version) -> List<Str
 
   var parts = List<Stretch>(), start = stretch.span.start
   while start < stretch.span.end {
-    invariant start >= stretch.span.start
-    invariant every second in stretch.span.start..start { have(parts, second) }
-    invariant every part in parts {
-      part.is_part_of(stretch) and part.is_in_one_episode(own, other)
-    }
-
     conversion = stretch.conversion_at(start)
     var end = min(stretch.span.end, start + own.left_in_episode(start))
     if conversion is :matched(second) { end = min(end, start + other.left_in_episode(second)) }

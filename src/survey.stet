@@ -78,7 +78,6 @@ pub fn Survey.windows(self) -> List<Span> {
   var windows = List.filled(@marks.size + 1, Span { start: 0, end: @export_length })
   for i, mark in @marks {
     invariant every j in 0..=i { windows[j].start == @window_start(j) }
-    invariant windows[@marks.size].end == @export_length
 
     windows[i + 1].start = if mark.standing.found() is some(second) {
       second + 1
@@ -88,7 +87,6 @@ pub fn Survey.windows(self) -> List<Span> {
   }
 
   for i, mark in reverse @marks {
-    invariant every j, window in windows { window.start == @window_start(j) }
     invariant every j in i..=@marks.size { windows[j].end == @window_end(j) }
 
     windows[i].end = mark.standing.found() else windows[i + 1].end

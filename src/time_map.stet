@@ -155,14 +155,10 @@ pub fn of(survey: Survey) -> TimeMap {
     every there: Int {
       pieces.put(all, second, there) == implied.puts(survey, second, there)
     }
-  } by {
-    pieces.say_what_is_implied(all, survey, second, there)
   }
 
   prove every second: Int {
     pieces.remove(all, second) == implied.removes(survey, second)
-  } by {
-    pieces.say_what_is_implied(all, survey, second, 0)
   }
 
   prove every there in 0..survey.export_length {
@@ -220,7 +216,6 @@ fn of_pieces(all: [Piece], export_length: Second) -> TimeMap {
       }
     }
 
-    invariant are_distinct(matches)
     invariant every m in matches { spoken_for.has(m.export) }
     invariant every there: Int {
       cover(spoken_for, there)
@@ -244,12 +239,6 @@ fn of_pieces(all: [Piece], export_length: Second) -> TimeMap {
       }
       :removed => removed.push(piece.span)
       :open(_) | :waiting => spoken_for.push(piece.whereabouts(export_length))
-    }
-  }
-
-  prove every second: Int {
-    every there: Int {
-      land_on(matches, there, there - second) == pieces.put(all, second, there)
     }
   }
 
@@ -323,17 +312,10 @@ fn unshared(matches: [Match]) -> List<Match> {
   for i, next in in_order {
     invariant every part in kept { part.export.end <= tail.export.start }
     invariant tail.export.is_empty() or any j in 0..i { tail.is_part_of(in_order[j]) }
-    invariant every part in kept {
-      any whole in matches { part.is_part_of(whole) }
-    }
 
     invariant every j in 0..i {
       in_order[j].export.end <= tail.export.end
         and (in_order[j].shift == tail.shift or in_order[j].export.end <= tail.export.start)
-    }
-
-    invariant every part in kept {
-      every m in in_order { m.shift == part.shift or m.export.is_apart_from(part.export) }
     }
 
     invariant every there in 0..tail.export.start {
@@ -348,6 +330,7 @@ fn unshared(matches: [Match]) -> List<Match> {
       }
     }
 
+    // An earlier match has each of next's seconds up to the tail's end, so those are rightly cut.
     prove every there in next.export.start..next.export.end {
       if 0 <= there < max(tail.export.start, tail.export.end) { share(in_order, there) }
     }

@@ -37,13 +37,6 @@ pub proof fn has_one_position(version: Version, second: Int, a: Position, b: Pos
   claim a == b
 }
 
-// Two positions are in one episode just when the first one's reaches the other's second.
-pub proof fn counts_on(version: Version, a: Position, at_a: Int, b: Position, at_b: Int) {
-  require version.is_at(a, at_a), version.is_at(b, at_b)
-  claim (a.episode == b.episode) == (0 <= a.second + at_b - at_a < version.episodes[a.episode - 1])
-  claim if a.episode == b.episode { b.second - a.second == at_b - at_a }
-}
-
 // Returns none if this version has no such position.
 pub fn Version.second_at(self, position: Position) -> Second? {
   claim (result is not none) == @has(position)
@@ -59,8 +52,6 @@ pub fn Version.position_of(self, second: Second) -> Position {
 
   var left = Int(second)
   for index, length in @episodes {
-    invariant left >= 0 and left == second - @episodes[..index].sum()
-
     if left < length { return Position { episode: index + 1, second: left } }
     left -= length
   }
@@ -80,11 +71,5 @@ pub fn Version.left_in_episode(self, second: Second) -> Int {
   claim result >= 1 and @has_run(second, result)
 
   position = @position_of(second)
-  prove every other: Position {
-    if @is_at(other, second) { other == position }
-  } by {
-    has_one_position(self, second, other, position)
-  }
-
   @episodes[position.episode - 1] - position.second
 }

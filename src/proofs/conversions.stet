@@ -41,12 +41,6 @@ pub proof fn export_side_is_uncertain(survey: Survey, i: Int, there: Second) {
     prove every j in 0..=i { survey.window_start(j) <= there }
     prove every j in i..=survey.marks.size { there < survey.window_end(j) }
     prove every second: Int { not implied.puts(survey, second, there) }
-    prove implied.is_on_export_side(survey, i, there)
-    prove not implied.adds(survey, there)
-    if time_map.of(survey) returns map {
-      prove not map.calls_added(there)
-      prove every second: Int { not map.links(second, there) }
-    }
   }
 }
 

@@ -24,8 +24,6 @@ pub proof fn there_and_back(state: State, id: Str, position: Position) {
       time_map.there_and_back(map, second)
       prove every other: Position {
         if pairing.original.is_at(other, second) { other == position }
-      } by {
-        version.has_one_position(pairing.original, second, other, position)
       }
     }
 
@@ -33,8 +31,6 @@ pub proof fn there_and_back(state: State, id: Str, position: Position) {
       time_map.there_and_back(map, second)
       prove every other: Position {
         if pairing.export.is_at(other, second) { other == position }
-      } by {
-        version.has_one_position(pairing.export, second, other, position)
       }
     }
   }
@@ -130,23 +126,4 @@ proof fn side_agrees(
   }
 
   claim agree(views, position, reply)
-
-  prove every i, stretch in all {
-    views[i].has(position) == stretch.has(second)
-      and if stretch.has(second) { views[i].predicts(position, reply) }
-  } by {
-    version.counts_on(
-      own,
-      Position { episode: views[i].episode, second: views[i].first },
-      stretch.span.start,
-      position,
-      second,
-    )
-    if views[i].maps_to is some(start)
-        and reply.maps_to is some(target)
-        and stretch.conversion is :matched(first)
-        and conversion is :matched(there) {
-      version.counts_on(other, start, first, target, there)
-    }
-  }
 }

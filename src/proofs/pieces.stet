@@ -105,18 +105,6 @@ pub spec fn add(all: [Piece], there: Int, export_length: Int) -> Bool {
 pub proof fn add_what_is_implied(all: [Piece], survey: Survey, there: Int) {
   require cover_first(all, survey, survey.marks.size)
   claim add(all, there, survey.export_length) == implied.adds(survey, there)
-
-  prove every second: Int {
-    put(all, second, there) == implied.puts(survey, second, there)
-  } by {
-    say_what_is_implied(all, survey, second, there)
-  }
-}
-
-pub proof fn say_what_is_implied(all: [Piece], survey: Survey, second: Int, there: Int) {
-  require cover_first(all, survey, survey.marks.size)
-  claim put(all, second, there) == implied.puts(survey, second, there)
-  claim remove(all, second) == implied.removes(survey, second)
 }
 
 // What `of` returns for a survey's first `count` marks. It lets a proof compare two surveys.

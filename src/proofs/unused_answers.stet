@@ -20,7 +20,6 @@ pub proof fn have_no_effect(a: Survey, b: Survey) {
   claim questions.of(a) == questions.of(b)
 
   same_pieces(a, b, a.marks.size)
-  prove pieces.of(a) == pieces.of(b)
 }
 
 proof fn same_pieces(a: Survey, b: Survey, count: Int) {
