@@ -16,6 +16,12 @@ pub proof fn converts_as_implied(survey: Survey, second: Int, there: Int) {
   }
 }
 
+// Every kind of unresolved gap is uncertain in the original, even one between two missing answers.
+pub proof fn original_side_is_uncertain(survey: Survey, i: Int, second: Int) {
+  require implied.gap_is_unresolved(survey, i), implied.is_in_gap(survey, i, second)
+  claim time_map.of(survey).to_export(second) is :uncertain
+}
+
 // Whether an answer from before mark i is at or past this second of the export, or a later one is
 // at or before it. On the export's side of that mark, this takes answers that are out of order.
 spec fn is_reached_across(marks: [Mark], i: Int, there: Int) -> Bool {
