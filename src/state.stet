@@ -115,6 +115,13 @@ pub fn State.record(edit self, id: Str, at: Second, report: Report) -> Standing 
     (result is :accepted(_)) == (was is :asked and (old self).keeps_order(id, at, report.answer))
   }
 
+  // All of the ruling is saved.
+  claim if succeeds {
+    due = ruling.on((old self).survey(id), at, report)
+    result == due.standing
+      and every mark in due.doubted { @marks.row((id, mark.at)) == mark.standing }
+  }
+
   // Any other moment is at most held for a second viewer.
   claim every key: MomentKey {
     key == (id, at)
