@@ -15,7 +15,7 @@ None.
 ## Other rules
 - The first questions are each original episode's first and last second, and every fifth minute.
 - An answer's neighbors are the nearest found answers in use on each side, across episodes. Naming a neighbor's own second breaks the order, and "missing" never does.
-- A second viewer isn't shown the first answer. If they disagree, the moment goes to further viewers until two agree, and none of them may answer it twice.
+- A second viewer isn't shown the first answer, though one who's an editor can look it up. If they disagree, the moment goes to further viewers until two agree, and none of them may answer it twice.
 - A moment that was confirmed in the first stored format (saved/0001) lists just the answer in use, which is all that was saved of it.
 - A confirmed answer is used even though it's out of order, since scenes do get moved. A neighbor that it crosses, and that only one viewer gave, then goes to a second viewer too.
 - A moved scene that lands in the export's side of an unresolved gap is matched there, and the rest of that gap stays uncertain.

@@ -64,19 +64,37 @@ Pairings and moments come in pages of `limit`: pass a page's `next` as `from`. A
 
 ## What's proved, and what's tested
 
-Proved for any set of answers, of the calls that return, on seconds counted from the start of a version:
-- A matched time converts there and back to the same second, starting from either version.
-- An answer that breaks the order of its neighbors is held, unless a different viewer has given the same answer, and then it's used. A moment's first answer is used at once if it keeps the order.
-- Ruling on an answer adds it once to the end of its moment's answers, and leaves the earlier ones, and those of any neighbor that it puts in doubt, as they were. If a moment has an answer in use, it's the last in the list.
-- A time in the original is uncertain if it's between neighboring answers that differ (in their shifts, or because just one is missing), or at a moment that's waiting for a first answer or a second viewer, or in a gap beside one. Between two answers with different shifts and seconds left to ask about, a time in the export is never called added.
-- Neighboring answers that differ have a question between them, unless no second is left there.
+The proofs are about calls that return, so they don't rule out a request that ends with a 500. Those that involve saved data take the store library's word for what its tables do.
 
-Checked on every write, and tested: only a claim's holder answers it, nobody takes over a live claim, an answer that's out of order isn't saved as in use without a second viewer, a moment keeps its answers in order and gains one at a time, and only an editor discards them.
+**The map,** proved for any set of answers:
+- A matched position converts there and back to the same episode and second, starting from either version.
+- A second is matched just where it was found, or where equal shifts on both sides of it put it, unless that puts two seconds of the original on one of the export.
+- A second is removed just if it was answered as missing, or lies between two missing answers where one of the versions has no room for a 10-second scene.
+- A second of the export is added just if no second of the original is put on it, and it isn't on the export's side of anything unresolved.
+- The original is uncertain at an unanswered or held moment, and in every unresolved gap: beside such a moment, between answers that differ (in their shifts, or because just one is missing), or between missing answers that could hide a scene.
+- The export's side of those is uncertain too, unless a moved scene is matched there, which takes answers that are out of order. That side is between the nearest found answers, or the whole export if those two are out of order.
+- The listed map has every position of both versions, and says of each just what converting it does. No stretch crosses an episode's end.
+
+**The queue and the answers,** proved for any set of answers:
+- Every unanswered moment is asked about, and every held one goes to a second viewer. Neighboring answers that differ have a question between them, unless no second is left there. Every other unresolved gap has one in it or at an end, and nothing that's settled is asked about.
+- An answer that breaks the order of its neighbors is held, unless a different viewer has given the same answer, and then it's used. A moment's first answer is used at once if it keeps the order.
+- An answer changes no other moment, except that a confirmed one puts in doubt each neighbor that it crosses and that only one viewer gave. That neighbor's one answer is then held.
+- A valid answer from a live claim's holder is taken, and added once, as it was sent, to the end of its moment's answers. Any other is refused. Sign-in, the limit on moments and the disk can still refuse a valid one. If a moment has an answer in use, it's the last in the list.
+- What the outvoted and held answers say makes no difference to the map, or to the questions and their order and hints.
+
+**Saved data,** proved for every route and job, and also checked on every write:
+- Only an editor changes a pairing, or discards a moment's answers. Otherwise a moment keeps its answers in order, and gains one at a time.
+- Nobody makes a claim for another viewer, or ends their live claim, except by deleting the pairing. Only a claim's holder answers it, and in their own name.
+- An answer that's out of order isn't saved as in use without a second viewer.
+- Nobody answers a held moment twice. This proof starts from an empty store, so for data that an older build saved there's just the check.
+
+Checked on every write, and tested, but not proved: a pairing has at most 100,000 moments.
 
 Only tested:
-- That the search ends with the true map, on generated recuts, with a moved scene, and with a viewer who gives wrong times. This covers which stretches count as matched, removed or added.
-- That the export's side of an unresolved gap is uncertain, and so is a stretch between two missing answers that could hide a kept scene.
-- That outvoted answers change neither the map nor the queue.
+- That each route passes its request to the proved function and sends the result, and how it's written as JSON. Also sign-in, and who may call which route.
+- That the search ends with the true map, on generated recuts, with a moved scene, and with a viewer who gives wrong times.
+- Which moments are sampled, the order of the queue, a question's `look_in`, and that a viewer who asks is given a free question.
+- That the listed stretches are in order, don't overlap, and are as long as they can be.
+- That no reply to a viewer gives a held answer away before it's confirmed. An editor can read it.
 - That the editor's list shows just the acknowledged answers, and that moments saved in the first stored format still read.
-- Looking up a moment's earlier answers, turning positions into seconds and back, and listing the map as stretches.
-- The routes and roles, viewers who act at the same time, and that answers survive crashes and disk faults.
+- Viewers who act at the same time, and that answers survive crashes and disk faults.
