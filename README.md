@@ -72,7 +72,7 @@ The proofs are about calls that return, so they don't rule out a request that en
 - A second is removed just if it was answered as missing, or lies between two missing answers where one of the versions has no room for a 10-second scene.
 - A second of the export is added just if no second of the original is put on it, and it isn't on the export's side of anything unresolved.
 - The original is uncertain at an unanswered or held moment, and in every unresolved gap: beside such a moment, between answers that differ (in their shifts, or because just one is missing), or between missing answers that could hide a scene.
-- The export's side of those is uncertain too, unless a moved scene is matched there, which takes answers that are out of order. That side is between the nearest found answers, or the whole export if those two are out of order.
+- The export's side of those is uncertain too, unless another part of the original is matched there, as a moved scene may be. That never happens while all the answers in use are in order. That side is between the nearest found answers, or the whole export if those two are out of order.
 - The listed map has every position of both versions, and says of each just what converting it does. No stretch crosses an episode's end.
 
 **The queue and the answers,** proved for any set of answers:
