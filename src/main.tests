@@ -475,6 +475,29 @@ test "a moment that's confirmed as missing still lists where it was found" with 
   })
 }
 
+test "once the moment between them is missing, answers that cross need a second viewer"
+    with scenarios {
+  with_server(() => {
+    (admin, bo) = (log_in("admin"), sign_up("bo"))
+    pairing = start_dispute(admin, sign_up("ann"))
+    expect answer(bo, pairing, 600, position(1, 50)) == "confirmed"
+
+    // Second 300 is now in doubt. Either an editor reopens it, or two viewers outvote Ann.
+    if each(true, false) {
+      expect admin.post("{pairing}/questions", position(1, 300)).status() == 204
+      expect answer(bo, pairing, 300, none) == "accepted"
+    } else {
+      expect answer(bo, pairing, 300, none) == "disputed"
+      expect answer(sign_up("cem"), pairing, 300, none) == "confirmed"
+    }
+
+    // That leaves 0 at 100, on Ann's word alone, as the neighbor of 600 at 50.
+    expect_listed(admin, pairing, 0, "disputed", [100])
+    expect convert(admin, "{pairing}/to-export", 1, 0).text_at("status") == "uncertain"
+    expect claim_next(bo, pairing) == position(1, 0)
+  })
+}
+
 test "a moment's answers outlast a repeat, a deleted account and a kill" with scenarios {
   with_server(() => {
     (admin, ann, cem) = (log_in("admin"), sign_up("ann"), sign_up("cem"))

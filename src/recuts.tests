@@ -50,8 +50,14 @@ fn has_even_swap(scenes: [Scene]) -> Bool {
 data Outcome { survey: Survey, answers: Int }
 
 // Answers one of the first few questions, as viewers who work side by side would, until none is
-// left. Ann is off by each of `slips` in turn, and the other viewers are always right.
-fn work_through(recut: Recut, seed: u64, slips: [Int] = []) -> Outcome {
+// left. Ann is off by each of `slips` in turn. If she `overlooks_cuts`, she puts a moment that was
+// cut at its own second of the export. The other viewers are always right.
+fn work_through(
+  recut: Recut,
+  seed: u64,
+  slips: [Int] = [],
+  overlooks_cuts: Bool = false,
+) -> Outcome {
   opening = samples(Version { episodes: [recut.truth.size] })
   var marks = opening.map(at => asked(at)), rng = random.new(seed)
   for answers in 0..10_000 {
@@ -67,6 +73,8 @@ fn work_through(recut: Recut, seed: u64, slips: [Int] = []) -> Outcome {
     if viewer == "ann" and slips.get(answers) is some(slip) and recut.truth[at] is :found(second) {
       answer = :found((second + slip).floor_mod(recut.export_length))
     }
+
+    if viewer == "ann" and overlooks_cuts and answer is :missing { answer = :found(at) }
 
     ruled = ruling.on(survey, at, Report { viewer, answer })
     for changed in ruled.doubted + [Mark { at, standing: ruled.standing }] {
@@ -131,4 +139,9 @@ type Slip = Int where -200 <= it <= 200
 test "a careless viewer's wrong times are all put right" (slips: List<Slip>, seed: u64) {
   recut = recut_of([:kept(350), :cut(120), :kept(400), :cut(7), :kept(300)])
   expect_exact_map(recut, work_through(recut, seed, slips.map(slip => Int(slip))).survey)
+}
+
+test "times that a viewer gave for a scene that was cut are all put right" (seed: u64) {
+  recut = recut_of([:kept(350), :cut(38), :kept(400)])
+  expect_exact_map(recut, work_through(recut, seed, overlooks_cuts: true).survey)
 }
