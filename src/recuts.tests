@@ -145,3 +145,8 @@ test "times that a viewer gave for a scene that was cut are all put right" (seed
   recut = recut_of([:kept(350), :cut(38), :kept(400)])
   expect_exact_map(recut, work_through(recut, seed, overlooks_cuts: true).survey)
 }
+
+test "a viewer who overlooks a cut of any length is put right" (length: CutLength, seed: u64) {
+  recut = recut_of([:kept(350), :cut(length), :kept(400)])
+  expect_exact_map(recut, work_through(recut, seed, overlooks_cuts: true).survey)
+}

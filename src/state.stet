@@ -129,6 +129,8 @@ pub fn State.record(edit self, id: Str, at: Second, report: Report) -> Standing 
       or (key.0 == id and is_held_again((old self).marks.row(key), @marks.row(key)))
   }
 
+  claim if (old self).has_confirmed_crossings() { @has_confirmed_crossings() }
+
   survey = @survey(id)
   ruled = ruling.on(survey, at, report)
   prove every from: Int {
@@ -277,6 +279,34 @@ spec fn State.has_answerable_claims(self) -> Bool {
 
 pub proof fn starts_with_answerable_claims() { claim State {}.has_answerable_claims() }
 
+// Whether all the moments strictly between these two seconds have been settled as missing.
+spec fn State.is_missing_between(self, id: Text, from: Int, to: Int) -> Bool {
+  every at: Second {
+    if from < at < to and @marks.row((id, at)) is some(standing) {
+      standing.in_use() is some(:missing)
+    }
+  }
+}
+
+// Whether neighbors that are out of order are both confirmed, once no moment between them is open.
+spec fn State.has_confirmed_crossings(self) -> Bool {
+  every id: Text {
+    every left: Second {
+      every right: Second {
+        if left < right
+            and @found_at(id, left) is some(earlier)
+            and @found_at(id, right) is some(later)
+            and earlier >= later
+            and @is_missing_between(id, left, right) {
+          @standing((id, left)) is :confirmed(_) and @standing((id, right)) is :confirmed(_)
+        }
+      }
+    }
+  }
+}
+
+pub proof fn starts_with_confirmed_crossings() { claim State {}.has_confirmed_crossings() }
+
 pub State is saved_state.Stored {
   keeps_members = true
 
@@ -314,6 +344,11 @@ pub State is saved_state.Stored {
     kept_vouched_for =
       tx.keeps_rule("an answer that breaks the order needs a second viewer", vouched_for)
     proved require kept_vouched_for
+
+    // That judges an answer when it's given. This holds whatever becomes of its neighbors.
+    if not tx.skips_proof {
+      proved require if before.has_confirmed_crossings() { after.has_confirmed_crossings() }
+    }
 
     named = marks.all_changes(before.marks, (_, was, now) => {
       names_viewers(was else :asked, now else :asked, tx.user_id)
