@@ -17,7 +17,8 @@ None.
 - An answer's neighbors are the nearest found answers in use on each side, across episodes. Naming a neighbor's own second breaks the order, and "missing" never does.
 - A second viewer isn't shown the first answer, though one who's an editor can look it up. If they disagree, the moment goes to further viewers until two agree, and none of them may answer it twice.
 - A moment that was confirmed in the first stored format (saved/0001) lists just the answer in use, which is all that was saved of it.
-- A confirmed answer is used even though it's out of order, since scenes do get moved. A neighbor that it crosses, and that only one viewer gave, then goes to a second viewer too.
+- A confirmed answer is used even though it's out of order, since scenes do get moved. A neighbor that it crosses, and that only one viewer gave, then goes to a second viewer too. Answers beyond that neighbor stay in use meanwhile.
+- When a moment is settled as missing, and its two neighbors are out of order with each other, each that only one viewer gave goes to a second viewer.
 - A moved scene that lands in the export's side of an unresolved gap is matched there, and the rest of that gap stays uncertain.
 - If two stretches of the original land on the same seconds of the export, as a flashback may, those seconds are uncertain in both versions. Nothing more is asked about them until an editor reopens a moment.
 - The stretch between two missing answers is removed once it's under 10 seconds long, or its found neighbors leave under 10 seconds of the export between them. Until then it's uncertain, and is searched.

@@ -78,7 +78,7 @@ The proofs are about calls that return, so they don't rule out a request that en
 **The queue and the answers,** proved for any set of answers:
 - Every unanswered moment is asked about, and every held one goes to a second viewer. Neighboring answers that differ have a question between them, unless no second is left there. Every other unresolved gap has one in it or at an end, and nothing that's settled is asked about.
 - An answer that breaks the order of its neighbors is held, unless a different viewer has given the same answer, and then it's used. A moment's first answer is used at once if it keeps the order.
-- An answer changes no other moment, except that a confirmed one puts in doubt each neighbor that it crosses and that only one viewer gave. That neighbor's one answer is then held.
+- An answer changes no other moment, except the neighbors that it leaves out of order: those that a confirmed answer crosses, or the two that cross each other around a missing one. If only one viewer gave such a neighbor, that answer is then held.
 - A valid answer from a live claim's holder is taken, and added once, as it was sent, to the end of its moment's answers. Any other is refused. Sign-in, the limit on moments and the disk can still refuse a valid one. If a moment has an answer in use, it's the last in the list.
 - What the outvoted and held answers say makes no difference to the map, or to the questions and their order and hints.
 
@@ -88,11 +88,13 @@ The proofs are about calls that return, so they don't rule out a request that en
 - An answer that's out of order isn't saved as in use without a second viewer.
 - Nobody answers a held moment twice. This proof starts from an empty store, so for data that an older build saved there's just the check.
 
+Proved for every route and job, but not checked: neighbors that are out of order have both been confirmed, unless a moment between them is still unanswered or held. This proof starts from an empty store too, so it doesn't cover data that an older build saved.
+
 Checked on every write, and tested, but not proved: a pairing has at most 100,000 moments.
 
 Only tested:
 - That each route passes its request to the proved function and sends the result, and how it's written as JSON. Also sign-in, and who may call which route.
-- That the search ends with the true map, on generated recuts, with a moved scene, and with a viewer who gives wrong times.
+- That the search ends with the true map, on generated recuts, with a moved scene, and with a viewer who gives wrong times or overlooks a cut.
 - Which moments are sampled, the order of the queue, a question's `look_in`, and that a viewer who asks is given a free question.
 - That the listed stretches are in order, don't overlap, and are as long as they can be.
 - That no reply to a viewer gives a held answer away before it's confirmed. An editor can read it.

@@ -25,6 +25,24 @@ pub spec fn breaks_order(marks: [Mark], at: Int, answer: Answer) -> Bool {
   any mark in marks { crosses(marks, at, answer, mark) }
 }
 
+// Whether these are the neighbors of the moment `at`, and they pass or tie with each other.
+spec fn cross_at(marks: [Mark], at: Int, left: Mark, right: Mark) -> Bool {
+  earlier = left.standing.found() else return false
+  later = right.standing.found() else return false
+  left.at < at < right.at
+    and earlier >= later
+    and is_clear(marks, left.at, at)
+    and is_clear(marks, at, right.at)
+}
+
+// Whether `mark` is a neighbor of the moment `at`, and is out of order once this answer is in use.
+pub spec fn is_upset(marks: [Mark], at: Int, answer: Answer, mark: Mark) -> Bool {
+  if answer is :found(_) { return crosses(marks, at, answer, mark) }
+  any other in marks {
+    cross_at(marks, at, mark, other) or cross_at(marks, at, other, mark)
+  }
+}
+
 // Whether `now` is the same moment, with its one viewer's answer held for a second viewer.
 spec fn is_held_again(was: Mark, now: Mark) -> Bool {
   now.at == was.at
@@ -59,17 +77,17 @@ pub fn on(survey: Survey, at: Second, report: Report) -> Ruling {
     mark.at != at and mark.standing.answers() == survey.standing_at(mark.at).answers()
   }
 
-  // The only other moments that change are the neighbors that a confirmed answer crosses. Each of
-  // those that had one viewer's word is held for a second.
+  // The only other moments that change are the neighbors that a used answer leaves out of order.
+  // Each of those that had one viewer's word is held for a second.
   claim every now in result.doubted {
-    is_seconded(was, report) and any mark in survey.marks {
-      crosses(survey.marks, at, report.answer, mark) and is_held_again(mark, now)
+    is_used and any mark in survey.marks {
+      is_upset(survey.marks, at, report.answer, mark) and is_held_again(mark, now)
     }
   }
 
   claim every mark in survey.marks {
-    if is_seconded(was, report)
-        and crosses(survey.marks, at, report.answer, mark)
+    if is_used
+        and is_upset(survey.marks, at, report.answer, mark)
         and mark.standing is :accepted(_) {
       any now in result.doubted { is_held_again(mark, now) }
     }
@@ -83,14 +101,15 @@ pub fn on(survey: Survey, at: Second, report: Report) -> Ruling {
   standing = survey.standing_at(at).with_report(report, keeps_order: crossed.is_empty())
 
   // Either the scene was moved, or it's the neighbor that's wrong. So a neighbor that has only one
-  // viewer's word against these two now needs a second viewer itself.
-  doubted = if standing is :confirmed(_) {
-    crossed.filter_map(mark => put_in_doubt(mark))
-  } else {
-    []
+  // viewer's word against these two now needs a second viewer itself. A missing moment leaves its
+  // neighbors next to each other, so the same goes for them if they cross.
+  upset = match standing.in_use() {
+    some(:found(_)) => crossed
+    some(:missing) => crossing_pair(survey, at)
+    none => []
   }
 
-  Ruling { standing, doubted }
+  Ruling { standing, doubted: upset.filter_map(mark => put_in_doubt(mark)) }
 }
 
 // The neighbors whose order this answer breaks. Sharing a neighbor's second breaks it too.
@@ -106,8 +125,8 @@ fn crossed_neighbors(survey: Survey, at: Second, answer: Answer) -> List<Mark> {
   }
 
   :found(second) = answer else return []
-  before = survey.marks.last_where(mark => mark.at < at and mark.standing.found() is not none)
-  after = survey.marks.first_where(mark => mark.at > at and mark.standing.found() is not none)
+  before = neighbor_before(survey, at)
+  after = neighbor_after(survey, at)
 
   var crossed = List<Mark>()
   if before is some(mark) and mark.standing.found() is some(its) and its >= second {
@@ -119,6 +138,36 @@ fn crossed_neighbors(survey: Survey, at: Second, answer: Answer) -> List<Mark> {
   }
 
   crossed
+}
+
+// Both of the moment's neighbors if they're out of order with each other, and otherwise neither.
+fn crossing_pair(survey: Survey, at: Second) -> List<Mark> {
+  claim result.size <= 2
+  claim every mark in result {
+    survey.marks.has(mark) and is_upset(survey.marks, at, :missing, mark)
+  }
+
+  claim every mark in survey.marks {
+    if is_upset(survey.marks, at, :missing, mark) { result.has(mark) }
+  }
+
+  before = neighbor_before(survey, at) else return []
+  after = neighbor_after(survey, at) else return []
+  if before.standing.found() is some(earlier)
+      and after.standing.found() is some(later)
+      and earlier >= later {
+    return [before, after]
+  }
+
+  []
+}
+
+fn neighbor_before(survey: Survey, at: Second) -> read Mark? {
+  survey.marks.last_where(mark => mark.at < at and mark.standing.found() is not none)
+}
+
+fn neighbor_after(survey: Survey, at: Second) -> read Mark? {
+  survey.marks.first_where(mark => mark.at > at and mark.standing.found() is not none)
 }
 
 fn put_in_doubt(mark: Mark) -> Mark? {

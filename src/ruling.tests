@@ -43,3 +43,16 @@ test "only the nearest found neighbor is put in doubt, on either side" {
   expect on(survey_of(crossed_twice), 50, says("bo", 50)).doubted
     == [disputed(0, 80), disputed(70, 20)]
 }
+
+test "a missing moment puts its neighbors in doubt just if they pass or tie with each other" {
+  gone = Report { viewer: "bo", answer: :missing }
+  later = each(5, 10)
+  expect on(survey_of([found(0, 10), missing(20), asked(50), found(100, later)]), 50, gone).doubted
+    == [disputed(0, 10), disputed(100, later)]
+  expect on(survey_of([confirmed(0, 10), asked(50), found(100, later)]), 50, gone).doubted
+    == [disputed(100, later)]
+  expect on(survey_of([found(0, 10), asked(50), found(100, 11)]), 50, gone).doubted == []
+
+  // This one isn't in use yet.
+  expect on(survey_of([found(0, 10), disputed(50, 7), found(100, later)]), 50, gone).doubted == []
+}

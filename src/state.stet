@@ -1,5 +1,7 @@
 // The stored data, and the rules that it follows. Rows are kept in memory, and each change is
 // synced to a log on disk before its response is sent.
+part proofs/crossings
+
 import error
 import server/saved_state { Tx }
 import server/store
@@ -141,6 +143,10 @@ pub fn State.record(edit self, id: Str, at: Second, report: Report) -> Standing 
 
   @marks.put((id, at), ruled.standing)
   for mark in ruled.doubted { @marks.put((id, mark.at), mark.standing) }
+
+  prove if (old self).has_confirmed_crossings() { @has_confirmed_crossings() } by {
+    ruling_keeps_crossings(old self, self, id, at, survey)
+  }
 
   ruled.standing
 }
@@ -288,18 +294,24 @@ spec fn State.is_missing_between(self, id: Text, from: Int, to: Int) -> Bool {
   }
 }
 
-// Whether neighbors that are out of order are both confirmed, once no moment between them is open.
+// Whether these two moments are neighbors that pass or tie, with no open moment between them.
+spec fn State.is_crossing(self, id: Text, left: Second, right: Second) -> Bool {
+  left < right
+    and @found_at(id, left) is some(earlier)
+    and @found_at(id, right) is some(later)
+    and earlier >= later
+    and @is_missing_between(id, left, right)
+}
+
+spec fn State.are_confirmed(self, id: Text, left: Second, right: Second) -> Bool {
+  @standing((id, left)) is :confirmed(_) and @standing((id, right)) is :confirmed(_)
+}
+
 spec fn State.has_confirmed_crossings(self) -> Bool {
   every id: Text {
     every left: Second {
       every right: Second {
-        if left < right
-            and @found_at(id, left) is some(earlier)
-            and @found_at(id, right) is some(later)
-            and earlier >= later
-            and @is_missing_between(id, left, right) {
-          @standing((id, left)) is :confirmed(_) and @standing((id, right)) is :confirmed(_)
-        }
+        if @is_crossing(id, left, right) { @are_confirmed(id, left, right) }
       }
     }
   }
