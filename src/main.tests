@@ -498,6 +498,33 @@ test "once the moment between them is missing, answers that cross need a second 
   })
 }
 
+test "a claim is renewed even if its question has left the queue" with scenarios {
+  with_server(() => {
+    (admin, ann, cem) = (log_in("admin"), sign_up("ann"), sign_up("cem"))
+    pairing = create_pairing(admin, `{"title":"Ezel","original":[601],"export":[1000]}`)
+    expect answer(ann, pairing, 0, position(1, 100)) == "accepted"
+    expect answer(ann, pairing, 300, position(1, 350)) == "accepted"
+    moment = position(1, 150)
+    expect cem.put("{pairing}/claim", moment).status() == 200
+
+    // While Cem looks, second 300 is put in doubt, so the gap before it has to wait.
+    expect answer(ann, pairing, 600, position(1, 200)) == "disputed"
+    expect answer(admin, pairing, 600, position(1, 200)) == "confirmed"
+    expect admin.put("{pairing}/claim", moment).text_at("error") == "not_asked"
+
+    wait(29m)
+    renewed = if each(true, false) {
+      cem.post("{pairing}/claim", "")
+    } else {
+      cem.put("{pairing}/claim", moment)
+    }
+
+    expect renewed.status() == 200 and renewed.json_at("question.original") == moment
+    wait(29m)
+    expect send_answer(cem, pairing, moment, position(1, 180)).text_at("standing") == "accepted"
+  })
+}
+
 test "a moment's answers outlast a repeat, a deleted account and a kill" with scenarios {
   with_server(() => {
     (admin, ann, cem) = (log_in("admin"), sign_up("ann"), sign_up("cem"))
