@@ -594,51 +594,62 @@ type Step =
 
 type Steps = List<Step> where it.size <= 24
 
+// The answers that have been acknowledged for each second, since it was last reopened.
+type Ledger = Map<Int, List<Int?>>
+
+fn sign_up_helpers() -> List<TestClient> {
+  Helper.all.map(it => if it is :admin { log_in(it.name) } else { sign_up(it.name) })
+}
+
+fn take_step(edit ledger: Ledger, helpers: [TestClient], pairing: Str, step: Step) {
+  match step {
+    :answer(helper, sample, guess) => {
+      viewer = helpers[Int(helper)]
+      _ = viewer.put("{pairing}/claim", position(1, sample.second))
+      send_and_note(edit ledger, viewer, pairing, sample.second, guess)
+    }
+    :answer_next(helper, guess) => {
+      viewer = helpers[Int(helper)]
+      claimed = viewer.post("{pairing}/claim", "")
+      if claimed.status() == 200 {
+        send_and_note(
+          edit ledger,
+          viewer,
+          pairing,
+          claimed.int_at("question.original.second"),
+          guess,
+        )
+      }
+    }
+    :reopen(sample) => {
+      admin = helpers[Int(Helper.admin)]
+      expect admin.post("{pairing}/questions", position(1, sample.second)).status() == 204
+      ledger[sample.second] = []
+    }
+    :leave(helper) => if helper is not :admin {
+      _ = helpers[Int(helper)].call(
+        "DELETE",
+        "/me",
+        json.object().put("password", "{helper.name} password").finish(),
+      )
+    }
+    :crash => {
+      power_loss()
+      start([])
+    }
+  }
+}
+
 test "the moments list just the answers acknowledged since each was reopened" (steps: Steps)
     with scenarios {
   with_server(() => {
-    helpers = Helper.all.map(it => if it is :admin { log_in(it.name) } else { sign_up(it.name) })
+    helpers = sign_up_helpers()
     admin = helpers[Int(Helper.admin)]
     pairing = start_dispute(admin, helpers[Int(Helper.ann)])
-    var ledger = Map<Int, List<Int?>>.of_pairs([(0, [100]), (300, [400]), (600, [50])])
+    var ledger = Ledger.of_pairs([(0, [100]), (300, [400]), (600, [50])])
 
     for step in steps {
-      match step {
-        :answer(helper, sample, guess) => {
-          viewer = helpers[Int(helper)]
-          _ = viewer.put("{pairing}/claim", position(1, sample.second))
-          send_and_note(edit ledger, viewer, pairing, sample.second, guess)
-        }
-        :answer_next(helper, guess) => {
-          viewer = helpers[Int(helper)]
-          claimed = viewer.post("{pairing}/claim", "")
-          if claimed.status() == 200 {
-            send_and_note(
-              edit ledger,
-              viewer,
-              pairing,
-              claimed.int_at("question.original.second"),
-              guess,
-            )
-          }
-        }
-        :reopen(sample) => {
-          expect admin.post("{pairing}/questions", position(1, sample.second)).status() == 204
-          ledger[sample.second] = []
-        }
-        :leave(helper) => if helper is not :admin {
-          _ = helpers[Int(helper)].call(
-            "DELETE",
-            "/me",
-            json.object().put("password", "{helper.name} password").finish(),
-          )
-        }
-        :crash => {
-          power_loss()
-          start([])
-        }
-      }
-
+      take_step(edit ledger, helpers, pairing, step)
       page = admin.get("{pairing}/moments")
       expect page.int_at("moments.size") == ledger.size
       for i, second in ledger.keys().sorted() {
@@ -649,15 +660,41 @@ test "the moments list just the answers acknowledged since each was reopened" (s
   })
 }
 
+test "whatever others do, a viewer who renews in time keeps their moment and can answer it" (
+  steps: Steps,
+  first: Guess,
+  middle: Guess,
+) with scenarios {
+  with_server(() => {
+    (helpers, eda) = (sign_up_helpers(), sign_up("eda"))
+    (admin, ann) = (helpers[Int(Helper.admin)], helpers[Int(Helper.ann)])
+    pairing = create_pairing(admin, `{"title":"Ezel","original":[601],"export":[1000]}`)
+    var ledger = Ledger()
+    for (second, guess) in [(0, first), (300, middle), (600, Guess.missing)] {
+      _ = answer(ann, pairing, second, guess.second.map(found => position(1, found)))
+    }
+
+    // Depending on those, Eda gets a second opinion, a cut or a search for a hidden scene.
+    moment = claim_next(eda, pairing)
+    for i, step in steps {
+      take_step(edit ledger, helpers, pairing, step)
+      wait(20m)
+      renewed = if i % 2 == 0 {
+        eda.post("{pairing}/claim", "")
+      } else {
+        eda.put("{pairing}/claim", moment)
+      }
+
+      expect renewed.status() == 200 and renewed.json_at("question.original") == moment
+    }
+
+    expect send_answer(eda, pairing, moment, none).status() == 201
+  })
+}
+
 // Sends an answer, and adds it to the ledger if it's acknowledged. It's only refused if the viewer
 // has left, or doesn't hold the moment.
-fn send_and_note(
-  edit ledger: Map<Int, List<Int?>>,
-  viewer: TestClient,
-  pairing: Str,
-  second: Int,
-  guess: Guess,
-) {
+fn send_and_note(edit ledger: Ledger, viewer: TestClient, pairing: Str, second: Int, guess: Guess) {
   export = guess.second.map(found => position(1, found))
   status = send_answer(viewer, pairing, position(1, second), export).status()
   expect status is 201 | 401 | 409
