@@ -23,7 +23,7 @@ None.
 - If two stretches of the original land on the same seconds of the export, as a flashback may, those seconds are uncertain in both versions. Nothing more is asked about them until an editor reopens a moment.
 - The stretch between two missing answers is removed once it's under 10 seconds long, or its found neighbors leave under 10 seconds of the export between them. Until then it's uncertain, and is searched.
 - A wrong "missing" isn't caught. It ends as a removed second, which an editor can reopen.
-- A viewer holds one moment in each pairing. Claiming again renews it, and choosing another gives it up. An answer after the claim has expired gets 409.
+- A viewer holds one moment in each pairing. Claiming again before it expires renews it, even if its question has left the queue meanwhile, and choosing another gives it up. An answer after the claim has expired gets 409.
 - The list of questions includes those that are claimed.
 - A viewer who deletes their account loses their claims, and their answers stay.
 - A version has 1 to 200 episodes of up to 6 hours, and a title up to 200 characters. A pairing holds up to 100,000 moments, and a write that adds another gets 409.

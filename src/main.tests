@@ -521,7 +521,13 @@ test "a claim is renewed even if its question has left the queue" with scenarios
 
     expect renewed.status() == 200 and renewed.json_at("question.original") == moment
     wait(29m)
-    expect send_answer(cem, pairing, moment, position(1, 180)).text_at("standing") == "accepted"
+    if each(true, false) {
+      expect send_answer(cem, pairing, moment, position(1, 180)).text_at("standing") == "accepted"
+    } else {
+      wait(1m)  // Once it has expired, only the queue's questions are on offer.
+      expect cem.put("{pairing}/claim", moment).text_at("error") == "not_asked"
+      expect claim_next(cem, pairing) == position(1, 300)
+    }
   })
 }
 

@@ -1,6 +1,6 @@
 // What to ask viewers next.
 import ./implied
-import ./pieces { Reason }
+import ./pieces { Piece, Reason }
 import ./span { Span }
 import ./survey { Survey }
 import ./version { Second }
@@ -44,18 +44,30 @@ pub fn of(survey: Survey) -> List<Question> {
 
   var questions = pieces.of(survey).filter_map(piece => {
     :open(reason) = piece.finding else return none
-
-    // A second viewer shouldn't be steered toward the neighbors, which may be the ones at fault.
-    anywhere = Span { start: 0, end: survey.export_length }
-    look_in = if reason is :second_opinion {
-      anywhere
-    } else {
-      piece.whereabouts(survey.export_length)
-    }
-
+    look_in = hint(piece, survey.export_length)
     some(Question { at: piece.span.middle(), reason, look_in })
   })
 
   questions.sort_by(question => Int(question.reason))
   questions
+}
+
+// The question for a viewer who already holds this moment. One in the middle of a gap may have left
+// the queue since, because the gap was settled or has to wait for a neighbor.
+pub fn about(survey: Survey, at: Second) -> Question {
+  all = pieces.of(survey)
+  piece = all.first_where(it => it.span.has(at)) else panic("the pieces cover the original")
+  reason = match piece.finding {
+    :open(why) => why
+    :removed => Reason.hidden_scene
+    :matched(_) | :waiting => Reason.cut
+  }
+
+  Question { at, reason, look_in: hint(piece, survey.export_length) }
+}
+
+// A second viewer shouldn't be steered toward the neighbors, which may be the ones at fault.
+fn hint(piece: Piece, export_length: Second) -> Span {
+  if piece.finding is :open(:second_opinion) { return Span { start: 0, end: export_length } }
+  piece.whereabouts(export_length)
 }

@@ -29,3 +29,18 @@ test "a missing stretch is searched only if a scene could hide in it" {
   expect asks([confirmed(0, 9), missing(1), missing(99), confirmed(100, 3)])
     == [(50, :hidden_scene)]
 }
+
+test "a question reads the same to its holder as it does in the queue" {
+  survey =
+    survey_of([found(0, 0), missing(10), missing(99), found(100, 50), asked(200), disputed(300, 5)])
+  for question in of(survey) { expect about(survey, question.at) == question }
+}
+
+test "a question that has left the queue says where to look now" {
+  waiting = survey_of([found(0, 10), disputed(100, 50), found(200, 150)])
+  expect about(waiting, 50)
+    == Question { at: 50, reason: :cut, look_in: Span { start: 11, end: 150 } }
+
+  removed = survey_of([found(0, 0), missing(1), missing(99), found(100, 1)])
+  expect about(removed, 50).reason == :hidden_scene and about(removed, 50).look_in.is_empty()
+}

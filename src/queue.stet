@@ -9,7 +9,7 @@ import ./pairings { PageSize, second_in }
 import ./pieces { Reason }
 import ./questions { Question }
 import ./state { Claim, database, Pairing, State }
-import ./version { Position }
+import ./version { Position, Second }
 
 const claim_lifetime = 30m
 
@@ -64,6 +64,14 @@ fn open_questions(state: State, id: Str) -> List<Question> {
   questions.of(state.survey(id))
 }
 
+// The question at this moment, if it's in the queue or the caller holds it.
+fn question_at(state: State, tx: Tx, id: Str, at: Second) -> Question? {
+  claim if succeeds and result is some(question) { question.at == at }
+
+  if state.holder((id, at), tx.now) == tx.user_id { return questions.about(state.survey(id), at) }
+  open_questions(state, id).first_where(it => it.at == at)
+}
+
 // Why the caller can't claim this open question, if they can't.
 fn refusal(state: State, tx: Tx, id: Str, question: Question) -> error.Error? {
   if state.holder((id, question.at), tx.now) is not none {
@@ -88,11 +96,15 @@ fn grant(edit state: State, tx: Tx, id: Str, question: Question) -> Response {
 // A viewer who asks again keeps their moment, so a lost reply costs nothing.
 fn claim_next(caller: SignedIn<Text>, request: Request, id: Str) -> Response {
   database.write(request, caller, (state, tx) => {
+    if state.claimed_by(id, tx.user_id) is some(at)
+        and question_at(state, tx, id, at) is some(same) {
+      return grant(edit state, tx, id, same)
+    }
+
     open = open_questions(state, id)
-    previous = state.release(id, tx.user_id)
-    question = open.first_where(it => previous == it.at)
-      else open.first_where(it => refusal(state, tx, id, it) is none)
-      else return http.empty(204)
+    _ = state.release(id, tx.user_id)
+    question =
+      open.first_where(it => refusal(state, tx, id, it) is none) else return http.empty(204)
     grant(edit state, tx, id, question)
   })
 }
@@ -100,8 +112,7 @@ fn claim_next(caller: SignedIn<Text>, request: Request, id: Str) -> Response {
 fn claim_chosen(caller: SignedIn<Text>, request: Request, id: Str, chosen: Position) -> Response {
   database.write(request, caller, (state, tx) => {
     at = second_in(state.pairing(id).original, chosen)
-    open = open_questions(state, id)
-    question = open.first_where(it => it.at == at)
+    question = question_at(state, tx, id, at)
       else fail error.conflict("that moment isn't in the queue", code: "not_asked")
 
     _ = state.release(id, tx.user_id)

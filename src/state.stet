@@ -159,11 +159,17 @@ pub fn State.holder(self, key: MomentKey, now: Moment) -> Text? {
   if held.is_live(now) { held.viewer } else { none }
 }
 
+// The moment of the viewer's claim in this pairing, even if it has expired.
+pub fn State.claimed_by(self, id: Str, viewer: Str) -> Second? {
+  (key, _) = try @claims.find(it => it.viewer, (viewer, id))
+  key.1
+}
+
 // Ends the viewer's claim in this pairing, and returns the moment that it was for.
 pub fn State.release(edit self, id: Str, viewer: Str) -> Second? {
-  (key, _) = try @claims.find(it => it.viewer, (viewer, id))
-  @claims.remove(key)
-  key.1
+  at = try @claimed_by(id, viewer)
+  @claims.remove((id, at))
+  at
 }
 
 // A removed member's answers stay, since the maps rest on them.

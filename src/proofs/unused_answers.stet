@@ -4,6 +4,7 @@ import ../pieces
 import ../questions
 import ../survey { Survey }
 import ../time_map
+import ../version { Second }
 
 // Whether the surveys differ at most in the answers that aren't in use, and in who gave any answer.
 spec fn use_same_answers(a: Survey, b: Survey) -> Bool {
@@ -14,10 +15,13 @@ spec fn use_same_answers(a: Survey, b: Survey) -> Bool {
   }
 }
 
-pub proof fn have_no_effect(a: Survey, b: Survey) {
+pub proof fn have_no_effect(a: Survey, b: Survey, at: Second) {
   require use_same_answers(a, b)
   claim time_map.of(a) == time_map.of(b)
   claim questions.of(a) == questions.of(b)
+  claim if questions.about(a, at) returns in_a and questions.about(b, at) returns in_b {
+    in_a == in_b
+  }
 
   same_pieces(a, b, a.marks.size)
 }
