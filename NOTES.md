@@ -5,7 +5,7 @@ None.
 
 ## Rules that must always hold
 1. Within a matched stretch, converting a time there and back returns the same second, from either version.
-2. An answer that breaks the order of its neighbors isn't used until a second viewer, who isn't the first, gives the same answer.
+2. An answer that breaks the order of its neighbors isn't used until a second viewer, who isn't the first, gives the same answer. Neighbors that end up out of order are both confirmed, once no moment between them is unanswered or held.
 3. A time inside an unresolved gap is always reported as uncertain.
 4. Where neighboring answers imply different shifts, a point between them is asked about, until the cut is found to the second.
 5. A moment is held by one viewer at a time, and only that viewer can answer it.

@@ -64,10 +64,13 @@ proof fn pair_is_confirmed(
   claim if after.is_crossing(other, left, right) { after.are_confirmed(other, left, right) }
 
   if not after.is_crossing(other, left, right) { return }
+
+  // A pair that's away from the ruled moment crossed before too, so it was already confirmed.
   if other != id or at < left or right < at {
     prove before.is_crossing(other, left, right)
     return
   }
 
+  // Any other pair is that moment and a neighbor, or its two neighbors, so the ruling saw it.
   prove ruling.is_clear(survey.marks, left, right)
 }
