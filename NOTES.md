@@ -1,7 +1,11 @@
 # Notes
 
 ## Open questions
-None.
+1. **Should a removed stretch need a second viewer?** Today one viewer's word is enough for any answer that keeps the order. Someone who answers "missing" 769 times gets a whole two-hour episode marked as removed, and one wrong time inside a cut can get a kept scene marked as removed. An editor can only reopen moments one at a time, and can't see who answered or bar them. The alternative is to confirm such answers, or to let an editor discard all of one viewer's.
+2. **What should a recap or a flashback map to?** If viewers locate one at the scene that it repeats, both it and that scene stay uncertain, with nothing in the queue. The alternative is to keep the match that's in order, and call the repeat removed.
+3. **Are the limits large enough?** A series of 100 episodes that became 260 is refused, and has to be split into seasons. A removed stretch beside titles that the export added takes about 400 answers an hour to search, so a long original with a partial export can reach 100,000 moments. Viewers are then still given questions, and their answers get 409. The alternative is higher limits, or letting an editor mark a stretch as removed.
+4. **May an editor be a second viewer?** Today they may, though they can read the held answer first. The alternative is to refuse them, or to hide held answers from them.
+5. **May the only admin delete their own account?** Today they may, and nobody can then appoint or dismiss editors until the server is started with a new `ADMIN_NAME`. The alternative is to refuse it.
 
 ## Rules that must always hold
 1. Within a matched stretch, converting a time there and back returns the same second, from either version.
@@ -15,7 +19,7 @@ None.
 ## Other rules
 - The first questions are each original episode's first and last second, and every fifth minute.
 - An answer's neighbors are the nearest found answers in use on each side, across episodes. Naming a neighbor's own second breaks the order, and "missing" never does.
-- A second viewer isn't shown the first answer, though one who's an editor can look it up. If they disagree, the moment goes to further viewers until two agree, and none of them may answer it twice.
+- A second viewer isn't shown the first answer, though one who's an editor can look it up, and an answer that was in use before it was doubted may have been the edge of an earlier `look_in`. If they disagree, the moment goes to further viewers until two agree, and none of them may answer it twice.
 - A moment that was confirmed in the first stored format (saved/0001) lists just the answer in use, which is all that was saved of it.
 - A confirmed answer is used even though it's out of order, since scenes do get moved. A neighbor that it crosses, and that only one viewer gave, then goes to a second viewer too. Answers beyond that neighbor stay in use meanwhile.
 - When a moment is settled as missing, and its two neighbors are out of order with each other, each that only one viewer gave goes to a second viewer.

@@ -60,6 +60,7 @@ Pairings and moments come in pages of `limit`: pass a page's `next` as `from`. A
 
 - **Seconds are compared exactly.** Two answers that differ by one second disagree. An export that runs at another speed (24 against 25 frames) looks like a cut every 25 seconds.
 - **A second viewer means a second account,** and anyone may sign up. So one person with two accounts can confirm their own answer.
+- **An answer that keeps the order is taken on one viewer's word,** and so is "missing". Later answers put most wrong times right, but not all. One inside a cut can stay matched, and get a kept scene nearby marked as removed.
 - **Samples are five minutes apart,** and equal shifts on both sides of a gap count as a match. So the search can miss edits that cancel out exactly between two samples, a kept scene of under 10 seconds inside a removed stretch, and a scene that was moved out of one.
 
 ## What's proved, and what's tested
@@ -94,9 +95,9 @@ Checked on every write, and tested, but not proved: a pairing has at most 100,00
 
 Only tested:
 - That each route passes its request to the proved function and sends the result, and how it's written as JSON. Also sign-in, and who may call which route.
-- That the search ends with the true map, on generated recuts, with a moved scene, and with a viewer who gives wrong times or overlooks a cut.
-- Which moments are sampled, the order of the queue, a question's `look_in`, and that a viewer who asks is given a free question.
+- That the search ends with the true map, on generated recuts with careful viewers. A moved scene, a viewer who gives wrong times and one who overlooks a cut are each tried on one simple recut.
+- Which moments are sampled, the order of the queue, a question's `look_in`, that a viewer who asks is given a free question, and that one who renews a claim keeps it.
 - That the listed stretches are in order, don't overlap, and are as long as they can be.
-- That no reply to a viewer gives a held answer away before it's confirmed. An editor can read it.
+- That no reply to a viewer gives an answer away while it's held. An editor can read it, and one that was in use earlier may have shown in a `look_in` then.
 - That the editor's list shows just the acknowledged answers, and that moments saved in the first stored format still read.
 - Viewers who act at the same time, and that answers survive crashes and disk faults.
