@@ -60,8 +60,11 @@ Pairings and moments come in pages of `limit`: pass a page's `next` as `from`. A
 
 - **Seconds are compared exactly.** Two answers that differ by one second disagree. An export that runs at another speed (24 against 25 frames) looks like a cut every 25 seconds.
 - **A second viewer means a second account,** and anyone may sign up. So one person with two accounts can confirm their own answer.
+- **An editor may be a second viewer,** though they can read the held answer first.
 - **An answer that keeps the order is taken on one viewer's word,** and so is "missing". Later answers put most wrong times right, but not all. One inside a cut can stay matched, and get a kept scene nearby marked as removed.
 - **Samples are five minutes apart,** and equal shifts on both sides of a gap count as a match. So the search can miss edits that cancel out exactly between two samples, a kept scene of under 10 seconds inside a removed stretch, and a scene that was moved out of one.
+- **A recap or a flashback** that's located at the scene that it repeats leaves both uncertain, until an editor reopens it.
+- **A version has at most 200 episodes, and a pairing 100,000 moments.** Split a longer series into seasons.
 
 ## What's proved, and what's tested
 
