@@ -244,7 +244,7 @@ test "an answer that breaks the order goes to a second viewer" with scenarios {
     claimed = bo.post("{pairing}/claim", "")
     expect claimed.json_at("question.original") == position(1, 599)
     expect claimed.text_at("question.reason") == "second_opinion"
-    expect claimed.json_at("question.look_in.first") == position(1, 0)
+    expect claimed.json_at("question.look_in.first") == position(2, 51)
     expect not claimed.json_at("question").contains("77")
     expect answer(bo, pairing, 599, position(1, 77)) == "confirmed"
 
@@ -431,6 +431,32 @@ fn expect_listed(admin: TestClient, pairing: Str, index: Int, standing: Str, ans
   page = admin.get("{pairing}/moments")
   expect page.text_at("moments.{index}.standing") == standing
   expect page.json_at("moments.{index}.answers") == answers_json(answers)
+}
+
+// Expects the queue to have just this question, with that part of the export to look in.
+fn expect_only_second_opinion(
+  viewer: TestClient,
+  pairing: Str,
+  second: Int,
+  first: Int,
+  last: Int,
+) {
+  queue = viewer.get("{pairing}/questions")
+  expect queue.int_at("open") == 1 and queue.text_at("questions.0.reason") == "second_opinion"
+  expect queue.json_at("questions.0.original") == position(1, second)
+  expect queue.json_at("questions.0.look_in.first") == position(1, first)
+  expect queue.json_at("questions.0.look_in.last") == position(1, last)
+}
+
+test "a second viewer looks between the neighbors, or anywhere if those are out of order"
+    with scenarios {
+  with_server(() => {
+    bo = sign_up("bo")
+    pairing = start_dispute(log_in("admin"), sign_up("ann"))
+    expect_only_second_opinion(bo, pairing, 600, first: 401, last: 999)
+    expect answer(bo, pairing, 600, position(1, 50)) == "confirmed"
+    expect_only_second_opinion(bo, pairing, 300, first: 0, last: 999)
+  })
 }
 
 test "an outvoted answer is listed, and stays out of the map" with scenarios {

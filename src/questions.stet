@@ -1,6 +1,6 @@
 // What to ask viewers next.
 import ./implied
-import ./pieces { Piece, Reason }
+import ./pieces { Reason }
 import ./span { Span }
 import ./survey { Survey }
 import ./version { Second }
@@ -44,7 +44,7 @@ pub fn of(survey: Survey) -> List<Question> {
 
   var questions = pieces.of(survey).filter_map(piece => {
     :open(reason) = piece.finding else return none
-    look_in = hint(piece, survey.export_length)
+    look_in = piece.whereabouts(survey.export_length)
     some(Question { at: piece.span.middle(), reason, look_in })
   })
 
@@ -63,11 +63,5 @@ pub fn about(survey: Survey, at: Second) -> Question {
     :matched(_) | :waiting => Reason.cut
   }
 
-  Question { at, reason, look_in: hint(piece, survey.export_length) }
-}
-
-// A second viewer shouldn't be steered toward the neighbors, which may be the ones at fault.
-fn hint(piece: Piece, export_length: Second) -> Span {
-  if piece.finding is :open(:second_opinion) { return Span { start: 0, end: export_length } }
-  piece.whereabouts(export_length)
+  Question { at, reason, look_in: piece.whereabouts(survey.export_length) }
 }

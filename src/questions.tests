@@ -30,6 +30,21 @@ test "a missing stretch is searched only if a scene could hide in it" {
     == [(50, :hidden_scene)]
 }
 
+test "a second opinion gets the hint that an unanswered moment there would" {
+  (earlier, later, start, end) = each(
+    (found(0, 10), found(100, 90), 11, 90),
+    (missing(0), found(100, 90), 0, 90),
+    (found(0, 10), disputed(100, 90), 11, 1000),
+    (found(0, 10), found(100, 11), 11, 11),
+    (found(0, 10), confirmed(100, 10), 0, 1000),
+    (found(0, 10), confirmed(100, 5), 0, 1000),
+  )
+
+  moment = each(asked(50), disputed(50, 3), disputed(50, 500))
+  question = of(survey_of([earlier, moment, later])).first_where(it => it.at == 50)
+  expect question?.look_in == Span { start, end }
+}
+
 test "a question reads the same to its holder as it does in the queue" {
   survey =
     survey_of([found(0, 0), missing(10), missing(99), found(100, 50), asked(200), disputed(300, 5)])
