@@ -10,7 +10,11 @@ pub fn found(at: Second, export: Second) -> Mark {
 }
 
 pub fn missing(at: Second) -> Mark {
-  Mark { at, standing: :accepted(Report { viewer: "ann", answer: :missing }) }
+  Mark { at, standing: :confirmed(Vote { earlier: [:missing], agreed: :missing }) }
+}
+
+pub fn held_as_missing(at: Second) -> Mark {
+  Mark { at, standing: :disputed([Report { viewer: "ann", answer: :missing }]) }
 }
 
 pub fn disputed(at: Second, export: Second) -> Mark {

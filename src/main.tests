@@ -169,7 +169,8 @@ test "answers with different shifts lead to a question between them" with scenar
     expect ann.get("{pairing}/questions").int_at("open") == 1
     expect claim_next(ann, pairing) == position(1, 450)
 
-    expect answer(ann, pairing, 450, none) == "accepted"
+    expect answer(ann, pairing, 450, none) == "disputed"
+    expect answer(sign_up("bo"), pairing, 450, none) == "confirmed"
     expect claim_next(ann, pairing) == position(1, 375)
   })
 }
@@ -304,15 +305,22 @@ fn convert(editor: TestClient, route: Str, episode: Int, second: Int) -> Reply {
   editor.get("{route}?episode={episode}&second={second}")
 }
 
-// Ezel's export opens with 20 seconds of titles, and leaves out seconds 400 to 519.
-fn finish_ezel(viewer: TestClient, pairing: Str) {
+// Ezel's export opens with 20 seconds of titles, and leaves out seconds 400 to 519. The second
+// viewer confirms each of those.
+fn finish_ezel(viewer: TestClient, second_viewer: TestClient, pairing: Str) {
   loop {
     claimed = viewer.post("{pairing}/claim", "")
     if claimed.status() == 204 { return }
 
     at = claimed.int_at("question.original.second")
+    if 400 <= at < 520 {
+      expect send_answer(viewer, pairing, position(1, at), none).text_at("standing") == "disputed"
+      expect answer(second_viewer, pairing, at, none) == "confirmed"
+      continue
+    }
+
     second = if at < 400 { at + 20 } else { at - 100 }
-    export = if 400 <= at < 520 { none } else { some(position(second / 250 + 1, second % 250)) }
+    export = position(second / 250 + 1, second % 250)
     expect send_answer(viewer, pairing, position(1, at), export).text_at("standing") == "accepted"
   }
 }
@@ -327,7 +335,7 @@ test "times are uncertain until the viewers settle them, and then convert both w
       expect convert(admin, route, 1, 100).body == `{"status":"uncertain"}`
     }
 
-    finish_ezel(sign_up("ann"), pairing)
+    finish_ezel(sign_up("ann"), admin, pairing)
     expect convert(admin, there, 1, 520).json_at("maps_to") == position(2, 170)
     expect convert(admin, back, 2, 170).json_at("maps_to") == position(1, 520)
     expect convert(admin, there, 1, 519).body == `{"status":"removed"}`
@@ -358,7 +366,7 @@ test "the map lists both versions' stretches, episode by episode" with scenarios
     expect admin.get("{pairing}/map").json_at("original")
       == `[{"episode":1,"first":0,"last":599,"status":"uncertain"}]`
 
-    finish_ezel(sign_up("ann"), pairing)
+    finish_ezel(sign_up("ann"), admin, pairing)
     original = [
       `{"episode":1,"first":0,"last":229,"status":"matched","maps_to":{"episode":1,"second":20}}`,
       `{"episode":1,"first":230,"last":399,"status":"matched","maps_to":{"episode":2,"second":0}}`,
@@ -381,19 +389,19 @@ test "an editor reads the answers, and has a moment looked at again" with scenar
   with_server(() => {
     (admin, ann) = (log_in("admin"), sign_up("ann"))
     pairing = create_pairing(admin)
-    finish_ezel(ann, pairing)
+    finish_ezel(ann, admin, pairing)
     page = admin.get("{pairing}/moments?limit=1")
     expect page.json_at("moments.0.answers") == `[{"found":{"episode":1,"second":20}}]`
     rest = admin.get("{pairing}/moments?from={page.text_at("next")}")
     expect rest.json_at("moments.0.original") == position(1, 300)
-    expect rest.body.contains(`"standing":"accepted","answers":["missing"]`)
+    expect rest.body.contains(`"standing":"confirmed","answers":["missing","missing"]`)
 
     // Second 300 has an answer, and 150 is inside a matched stretch.
     for second in [300, 150] {
       expect admin.post("{pairing}/questions", position(1, second)).status() == 204
       expect convert(admin, "{pairing}/to-export", 1, 200).text_at("status") == "uncertain"
       expect claim_next(ann, pairing) == position(1, second)
-      finish_ezel(ann, pairing)
+      finish_ezel(ann, admin, pairing)
       expect convert(admin, "{pairing}/to-export", 1, 200).text_at("status") == "matched"
     }
 
@@ -402,11 +410,11 @@ test "an editor reads the answers, and has a moment looked at again" with scenar
 }
 
 // A pairing of one episode each, in which Ann's answer for second 600 is held.
-fn start_dispute(admin: TestClient, ann: TestClient) -> Text {
+fn start_dispute(admin: TestClient, ann: TestClient, held: Int? = 50) -> Text {
   pairing = create_pairing(admin, `{"title":"Ezel","original":[601],"export":[1000]}`)
   expect answer(ann, pairing, 0, position(1, 100)) == "accepted"
   expect answer(ann, pairing, 300, position(1, 400)) == "accepted"
-  expect answer(ann, pairing, 600, position(1, 50)) == "disputed"
+  expect answer(ann, pairing, 600, held.map(found => position(1, found))) == "disputed"
   pairing
 }
 
@@ -459,6 +467,88 @@ test "a second viewer looks between the neighbors, or anywhere if those are out 
   })
 }
 
+const with_one_cut = `{"title":"Ezel","original":[601],"export":[501]}`
+
+// A pairing of one episode each, in which Ann finds both ends, and says that second 300 is missing.
+fn hold_missing(admin: TestClient, ann: TestClient) -> Text {
+  pairing = create_pairing(admin, with_one_cut)
+  expect answer(ann, pairing, 0, position(1, 0)) == "accepted"
+  expect answer(ann, pairing, 600, position(1, 500)) == "accepted"
+  expect answer(ann, pairing, 300, none) == "disputed"
+  pairing
+}
+
+// Each question's second and reason.
+fn queue_of(viewer: TestClient, pairing: Str) -> List<(Int, Text)> {
+  page = viewer.get("{pairing}/questions")
+  List.filled_by(page.int_at("open"), i => {
+    (page.int_at("questions.{i}.original.second"), page.text_at("questions.{i}.reason"))
+  })
+}
+
+fn status_of(editor: TestClient, pairing: Str, second: Int) -> Text {
+  convert(editor, "{pairing}/to-export", 1, second).text_at("status")
+}
+
+test "a missing answer is held, and the gaps beside it are uncertain" with scenarios {
+  with_server(() => {
+    (admin, ann) = (log_in("admin"), sign_up("ann"))
+    pairing = hold_missing(admin, ann)
+    expect_only_second_opinion(ann, pairing, 300, first: 1, last: 499)
+    for second in [150, 300, 450] { expect status_of(admin, pairing, second) == "uncertain" }
+    expect convert(admin, "{pairing}/to-original", 1, 250).text_at("status") == "uncertain"
+    expect ann.post("{pairing}/claim", "").status() == 204
+  })
+}
+
+test "a moment is removed once a second viewer says that it's missing" with scenarios {
+  with_server(() => {
+    admin = log_in("admin")
+    pairing = hold_missing(admin, sign_up("ann"))
+    expect answer(sign_up("bo"), pairing, 300, none) == "confirmed"
+    expect_listed(admin, pairing, 1, "confirmed", [none, none])
+    expect status_of(admin, pairing, 300) == "removed"
+    expect queue_of(admin, pairing) == [(150, "cut"), (450, "cut")]
+  })
+}
+
+test "two viewers who find a moment outvote one who missed it" with scenarios {
+  with_server(() => {
+    admin = log_in("admin")
+    pairing = hold_missing(admin, sign_up("ann"))
+    expect answer(sign_up("bo"), pairing, 300, position(1, 300)) == "disputed"
+    expect answer(sign_up("cem"), pairing, 300, position(1, 300)) == "confirmed"
+    expect_listed(admin, pairing, 1, "confirmed", [none, 300, 300])
+    expect convert(admin, "{pairing}/to-export", 1, 150).json_at("maps_to") == position(1, 150)
+    expect not admin.get("{pairing}/map").contains("removed")
+    expect queue_of(admin, pairing) == [(450, "cut")]
+  })
+}
+
+test "a viewer who says that everything is missing removes nothing" with scenarios {
+  with_server(() => {
+    (admin, ann) = (log_in("admin"), sign_up("ann"))
+    pairing = create_pairing(admin, with_one_cut)
+    for _ in 0..3 {
+      moment = claim_next(ann, pairing)
+      expect send_answer(ann, pairing, moment, none).text_at("standing") == "disputed"
+    }
+
+    expect ann.post("{pairing}/claim", "").status() == 204
+    map = admin.get("{pairing}/map")
+    expect map.json_at("original") == `[{"episode":1,"first":0,"last":600,"status":"uncertain"}]`
+    expect map.json_at("export") == `[{"episode":1,"first":0,"last":500,"status":"uncertain"}]`
+  })
+}
+
+test "the questions are the same whether a held answer is a time or missing" with scenarios {
+  with_server(() => {
+    (admin, ann) = (log_in("admin"), sign_up("ann"))
+    (timed, missed) = (start_dispute(admin, ann), start_dispute(admin, ann, none))
+    expect ann.get("{timed}/questions").body == ann.get("{missed}/questions").body
+  })
+}
+
 test "an outvoted answer is listed, and stays out of the map" with scenarios {
   with_server(() => {
     (admin, ann) = (log_in("admin"), sign_up("ann"))
@@ -508,14 +598,14 @@ test "once the moment between them is missing, answers that cross need a second 
     pairing = start_dispute(admin, sign_up("ann"))
     expect answer(bo, pairing, 600, position(1, 50)) == "confirmed"
 
-    // Second 300 is now in doubt. Either an editor reopens it, or two viewers outvote Ann.
+    // Second 300 is now in doubt. Two viewers miss it, whether or not an editor has reopened it.
     if each(true, false) {
       expect admin.post("{pairing}/questions", position(1, 300)).status() == 204
-      expect answer(bo, pairing, 300, none) == "accepted"
-    } else {
-      expect answer(bo, pairing, 300, none) == "disputed"
-      expect answer(sign_up("cem"), pairing, 300, none) == "confirmed"
     }
+
+    expect answer(bo, pairing, 300, none) == "disputed"
+    expect_listed(admin, pairing, 0, "accepted", [100])
+    expect answer(sign_up("cem"), pairing, 300, none) == "confirmed"
 
     // That leaves 0 at 100, on Ann's word alone, as the neighbor of 600 at 50.
     expect_listed(admin, pairing, 0, "disputed", [100])
@@ -704,6 +794,7 @@ test "whatever others do, a viewer who renews in time keeps their moment and can
     var ledger = Ledger()
     for (second, guess) in [(0, first), (300, middle), (600, Guess.missing)] {
       _ = answer(ann, pairing, second, guess.second.map(found => position(1, found)))
+      if guess is :missing { _ = answer(admin, pairing, second, none) }
     }
 
     // Depending on those, Eda gets a second opinion, a cut or a search for a hidden scene.

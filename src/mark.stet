@@ -18,9 +18,10 @@ pub Vote is store.Row {
   fn upgrade(take agreed: Answer) -> Vote { Vote { earlier: [], agreed } }
 }
 
+// Older builds accepted a "missing" from one viewer too, and those are still in use.
 pub type Standing =
   | asked                   // Nobody has answered yet.
-  | accepted(Report)        // One viewer's answer, which kept the order of its neighbors.
+  | accepted(Report)        // One viewer's time, which kept the order of its neighbors.
   | disputed(List<Report>)  // None of these is used until two viewers agree.
   | confirmed(Vote)         // Two viewers agreed.
 
@@ -91,7 +92,8 @@ pub spec fn Standing.extends(self, was: Standing, report: Report) -> Bool {
 
 pub fn Standing.with_report(self, report: Report, keeps_order: Bool) -> Standing {
   match self {
-    :asked => if keeps_order { :accepted(report) } else { :disputed([report]) }
+    :asked if report.answer is :found(_) and keeps_order => :accepted(report)
+    :asked => :disputed([report])
     :disputed(reports) => {
       is_seconded =
         reports.any(other => other.viewer != report.viewer and other.answer == report.answer)

@@ -1,4 +1,4 @@
-import ./examples { asked, confirmed, disputed, found, missing, survey_of }
+import ./examples { asked, confirmed, disputed, found, held_as_missing, missing, survey_of }
 import ./mark { Mark }
 
 fn asks(marks: [Mark]) -> List<(Second, Reason)> {
@@ -40,7 +40,7 @@ test "a second opinion gets the hint that an unanswered moment there would" {
     (found(0, 10), confirmed(100, 5), 0, 1000),
   )
 
-  moment = each(asked(50), disputed(50, 3), disputed(50, 500))
+  moment = each(asked(50), disputed(50, 3), disputed(50, 500), held_as_missing(50))
   question = of(survey_of([earlier, moment, later])).first_where(it => it.at == 50)
   expect question?.look_in == Span { start, end }
 }

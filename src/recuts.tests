@@ -115,12 +115,16 @@ test "a kept scene is found between two cuts that both have a sample" {
   expect_exact_map(recut, work_through(recut, 1).survey)
 }
 
-test "one cut in a two-hour episode takes its 25 samples and about 20 more answers" {
+test "one cut in a two-hour episode takes its 25 samples and about 20 more moments" {
   half = List.filled(10, Scene.kept(350))
   recut = recut_of(half + [:cut(200)] + half)
   outcome = work_through(recut, 1)
   expect_exact_map(recut, outcome.survey)
-  expect outcome.answers <= 50
+  marks = outcome.survey.marks
+  expect marks.size <= 50
+
+  // Only the missing ones are answered twice.
+  expect outcome.answers == marks.size + marks.count(mark => recut.truth[mark.at] is :missing)
 }
 
 test "a moved scene is matched where the export has it" (seed: u64) {

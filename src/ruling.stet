@@ -59,10 +59,13 @@ spec fn is_seconded(standing: Standing, report: Report) -> Bool {
 }
 
 pub fn on(survey: Survey, at: Second, report: Report) -> Ruling {
-  // An answer is used just when another viewer gave it too, or it's the first and keeps the order.
+  // An answer is used just when another viewer gave it too, or it's the first, and is a time that
+  // keeps the order.
   spec was = survey.standing_at(at)
   spec is_used = is_seconded(was, report)
-    or (was is :asked and not breaks_order(survey.marks, at, report.answer))
+    or (was is :asked
+      and report.answer is :found(_)
+      and not breaks_order(survey.marks, at, report.answer))
   claim result.standing.in_use() == if is_used { some(report.answer) } else { none }
 
   claim (result.standing is :confirmed(_)) == is_seconded(was, report)

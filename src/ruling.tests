@@ -1,11 +1,23 @@
-import ./examples { asked, confirmed, disputed, found, missing, survey_of, voted }
+import ./examples { asked, confirmed, disputed, found, held_as_missing, missing, survey_of, voted }
 
 fn says(viewer: Str, second: Second) -> Report { Report { viewer, answer: :found(second) } }
 
-test "an answer that keeps the order is used at once" {
+test "a time that keeps the order is used at once" {
   survey = survey_of([found(0, 10), asked(50), found(100, 90)])
-  report = each(says("bo", 11), says("bo", 89), Report { viewer: "bo", answer: :missing })
+  report = each(says("bo", 11), says("bo", 89))
   expect on(survey, each(50, 60), report) == Ruling { standing: :accepted(report), doubted: [] }
+}
+
+test "a missing answer is held until someone else gives it too" {
+  (ann, bo) =
+    (Report { viewer: "ann", answer: :missing }, Report { viewer: "bo", answer: :missing })
+  unanswered = survey_of([found(0, 10), asked(50), found(100, 90)])
+  expect on(unanswered, each(50, 60), ann) == Ruling { standing: :disputed([ann]), doubted: [] }
+
+  held = survey_of([found(0, 10), held_as_missing(50), found(100, 90)])
+  expect on(held, 50, bo) == Ruling { standing: missing(50).standing, doubted: [] }
+  other = each(ann, says("bo", 60))
+  expect on(held, 50, other) == Ruling { standing: :disputed([ann, other]), doubted: [] }
 }
 
 test "an answer that passes or ties with a neighbor is held, even across missing moments" {
@@ -46,13 +58,14 @@ test "only the nearest found neighbor is put in doubt, on either side" {
 
 test "a missing moment puts its neighbors in doubt just if they pass or tie with each other" {
   gone = Report { viewer: "bo", answer: :missing }
-  later = each(5, 10)
-  expect on(survey_of([found(0, 10), missing(20), asked(50), found(100, later)]), 50, gone).doubted
+  (held, later) = (held_as_missing(50), each(5, 10))
+  expect on(survey_of([found(0, 10), missing(20), held, found(100, later)]), 50, gone).doubted
     == [disputed(0, 10), disputed(100, later)]
-  expect on(survey_of([confirmed(0, 10), asked(50), found(100, later)]), 50, gone).doubted
+  expect on(survey_of([confirmed(0, 10), held, found(100, later)]), 50, gone).doubted
     == [disputed(100, later)]
-  expect on(survey_of([found(0, 10), asked(50), found(100, 11)]), 50, gone).doubted == []
+  expect on(survey_of([found(0, 10), held, found(100, 11)]), 50, gone).doubted == []
 
-  // This one isn't in use yet.
-  expect on(survey_of([found(0, 10), disputed(50, 7), found(100, later)]), 50, gone).doubted == []
+  // These aren't in use yet.
+  open = each(asked(50), disputed(50, 7))
+  expect on(survey_of([found(0, 10), open, found(100, later)]), 50, gone).doubted == []
 }

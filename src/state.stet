@@ -112,9 +112,12 @@ pub fn State.record(edit self, id: Str, at: Second, report: Report) -> Standing 
 
   claim if succeeds { result.extends(was, report) }
 
-  // A first answer is used just when it keeps the order of the saved neighbors.
+  // A first answer is used just when it's a time that keeps the order of the saved neighbors.
   claim if succeeds {
-    (result is :accepted(_)) == (was is :asked and (old self).keeps_order(id, at, report.answer))
+    (result is :accepted(_))
+      == (was is :asked
+        and report.answer is :found(_)
+        and (old self).keeps_order(id, at, report.answer))
   }
 
   // All of the ruling is saved.
@@ -184,7 +187,8 @@ pub fn State.remove_member(edit self, edit tx: Tx, member_id: Str) {
 fn State.is_vouched_for(self, key: MomentKey, was: Standing, now: Standing, viewer: Str) -> Bool {
   match now {
     :asked | :disputed(_) => true
-    :accepted(report) => was is :asked and @is_in_order(key, report.answer)
+    :accepted(report) =>
+      was is :asked and report.answer is :found(_) and @is_in_order(key, report.answer)
     :confirmed(vote) => was is :disputed(reports)
       and reports.any(report => report.answer == vote.agreed and report.viewer != viewer)
   }
@@ -360,7 +364,7 @@ pub State is saved_state.Stored {
     })
 
     kept_vouched_for =
-      tx.keeps_rule("an answer that breaks the order needs a second viewer", vouched_for)
+      tx.keeps_rule("a missing or out-of-order answer needs a second viewer", vouched_for)
     proved require kept_vouched_for
 
     // That judges an answer when it's given. This holds whatever becomes of its neighbors.

@@ -1,6 +1,7 @@
 // These tests break each rule in `State.rules` on purpose. The routes never do, so nothing else
 // would notice if a rule were weakened or removed.
 import ./examples { voted }
+import ./mark { Vote }
 
 fn is_allowed(before: State, user_id: Str, role: Int, make_edit: fn(edit State)) -> Bool {
   var after = copy before, tx = saved_state.fake_tx(user_id, Moment.epoch(), role)
@@ -81,6 +82,16 @@ test "an answer that breaks the order needs a second viewer" {
   expect not may_mark("bo", "bo", held_answer, voted([3], 4))
   expect not may_mark("ann", "ann", held_answer, voted([3], 3))
   expect may_mark("bo", "bo", held_answer, voted([3], 3))
+}
+
+test "a missing answer needs a second viewer" {
+  role = each(viewer_role, editor_role)
+  gone = Report { viewer: "bo", answer: :missing }
+  agreed = Standing.confirmed(Vote { earlier: [:missing], agreed: :missing })
+  expect not may_mark("bo", "bo", :asked, :accepted(gone), role)
+  expect may_mark("bo", "bo", :asked, :disputed([gone]), role)
+  expect not may_mark("bo", "bo", :disputed([gone]), agreed, role)
+  expect may_mark("ann", "ann", :disputed([gone]), agreed, role)
 }
 
 test "an answer is saved in its own viewer's name" {
