@@ -49,8 +49,8 @@ A *pairing* is the two versions of a series or a season. A *position* is `{"epis
 
 Pairings and moments come in pages of `limit`: pass a page's `next` as `from`. A write may have an `Idempotency-Key` header. An error is `{"error":CODE,"message":TEXT}`.
 
-- A question's `reason` is `second_opinion`, `sample`, `cut` or `hidden_scene`, and the queue is in that order. Its `look_in` says where to start looking in the export.
-- An answer's `standing` is `accepted` (in use), `disputed` (waiting for another viewer) or `confirmed` (two viewers agree, and it's in use).
+- A question's `reason` is `second_opinion`, `sample`, `cut` or `hidden_scene`, and the queue is in that order. Its `look_in` says where to start looking in the export: between the nearest found answers in use, or anywhere if those are out of order.
+- An answer's `standing` is `accepted` (in use), `disputed` (waiting for another viewer) or `confirmed` (two viewers agree, and it's in use). A moment's first answer is `disputed` if it's "missing", or breaks the order of its neighbors.
 - A moment's `answers` lists every answer that was acknowledged for it since an editor last reopened it, once each and oldest first, whatever its standing. Each is `{"found":POSITION}` or `"missing"`, and names no viewer, so equal answers from two viewers are two entries. In a `confirmed` moment, the last entry is the one in use.
 - A time's `status` is `matched`, `removed` (only in the original), `added` (only in the export, such as a recap) or `uncertain`.
 
@@ -59,9 +59,10 @@ Pairings and moments come in pages of `limit`: pass a page's `next` as `from`. A
 ## Limits
 
 - **Seconds are compared exactly.** Two answers that differ by one second disagree. An export that runs at another speed (24 against 25 frames) looks like a cut every 25 seconds.
+- **Finishing a map with a cut in it takes at least two viewers,** since each "missing" needs a second one.
 - **A second viewer means a second account,** and anyone may sign up. So one person with two accounts can confirm their own answer.
 - **An editor may be a second viewer,** though they can read the held answer first.
-- **An answer that keeps the order is taken on one viewer's word,** and so is "missing". Later answers put most wrong times right, but not all. One inside a cut can stay matched, and get a kept scene nearby marked as removed.
+- **A wrong time that keeps the order can stand on one viewer's word.** Later answers put most wrong times right, but not all. One inside a cut can stay matched, and get a kept scene nearby marked as removed.
 - **Samples are five minutes apart,** and equal shifts on both sides of a gap count as a match. So the search can miss edits that cancel out exactly between two samples, a kept scene of under 10 seconds inside a removed stretch, and a scene that was moved out of one.
 - **A recap or a flashback** that's located at the scene that it repeats leaves both uncertain, until an editor reopens it.
 - **A version has at most 200 episodes, and a pairing 100,000 moments.** Split a longer series into seasons.
@@ -81,7 +82,7 @@ The proofs are about calls that return, so they don't rule out a request that en
 
 **The queue and the answers,** proved for any set of answers:
 - Every unanswered moment is asked about, and every held one goes to a second viewer. Neighboring answers that differ have a question between them, unless no second is left there. Every other unresolved gap has one in it or at an end, and nothing that's settled is asked about.
-- An answer that breaks the order of its neighbors is held, unless a different viewer has given the same answer, and then it's used. A moment's first answer is used at once if it keeps the order.
+- An answer that's "missing", or breaks the order of its neighbors, is held, unless a different viewer has given the same answer, and then it's used. A moment's first answer is used at once if it's a time that keeps the order.
 - An answer changes no other moment, except the neighbors that it leaves out of order: those that a confirmed answer crosses, or the two that cross each other around a missing one. If only one viewer gave such a neighbor, that answer is then held.
 - A valid answer from a live claim's holder is taken, and added once, as it was sent, to the end of its moment's answers. Any other is refused. Sign-in, the limit on moments and the disk can still refuse a valid one. If a moment has an answer in use, it's the last in the list.
 - What the outvoted and held answers say makes no difference to the map, or to the questions and their order and hints.
@@ -89,7 +90,7 @@ The proofs are about calls that return, so they don't rule out a request that en
 **Saved data,** proved for every route and job, and also checked on every write:
 - Only an editor changes a pairing, or discards a moment's answers. Otherwise a moment keeps its answers in order, and gains one at a time.
 - Nobody makes a claim for another viewer, or ends their live claim, except by deleting the pairing. Only a claim's holder answers it, and in their own name.
-- An answer that's out of order isn't saved as in use without a second viewer.
+- An answer that's "missing" or out of order isn't saved as in use without a second viewer. A "missing" that an older build accepted stays in use.
 - Nobody answers a held moment twice. This proof starts from an empty store, so for data that an older build saved there's just the check.
 
 Proved for every route and job, but not checked: neighbors that are out of order have both been confirmed, unless a moment between them is still unanswered or held. This proof starts from an empty store too, so it doesn't cover data that an older build saved.
@@ -98,9 +99,9 @@ Checked on every write, and tested, but not proved: a pairing has at most 100,00
 
 Only tested:
 - That each route passes its request to the proved function and sends the result, and how it's written as JSON. Also sign-in, and who may call which route.
-- That the search ends with the true map, on generated recuts with careful viewers. A moved scene, a viewer who gives wrong times and one who overlooks a cut are each tried on one simple recut.
+- That the search ends with the true map, on generated recuts with careful viewers, and with one who often says "missing" by mistake. A moved scene, a viewer who gives wrong times and one who overlooks a cut are each tried on one simple recut.
 - Which moments are sampled, the order of the queue, a question's `look_in`, that a viewer who asks is given a free question, and that one who renews a claim keeps it.
 - That the listed stretches are in order, don't overlap, and are as long as they can be.
 - That no reply to a viewer gives an answer away while it's held. An editor can read it, and one that was in use earlier may have shown in a `look_in` then.
-- That the editor's list shows just the acknowledged answers, and that moments saved in the first stored format still read.
+- That the editor's list shows just the acknowledged answers, that moments saved in the first stored format still read, and that a "missing" that an older build accepted is still used.
 - Viewers who act at the same time, and that answers survive crashes and disk faults.

@@ -6,11 +6,47 @@ import server/request_search
 import server/scenarios {
   Reply, TestClient, anonymous, as_user, day, kill, power_loss, start, wait,
 }
+import server/rules
+import server/store
 import server/two_worlds
-import ./version { Position }
+import ./examples { found }
+import ./mark { Mark, Report, Standing }
+import ./state { Claim, ClaimIndexes, MomentKey, Pairing }
+import ./version { Position, Version }
 
-fn with_server(scenario: fn()) {
-  scenarios.run(main, settings: ["ADMIN_NAME=admin", "ADMIN_PASSWORD=admin password"], scenario)
+const admin_settings: List<Text> = ["ADMIN_NAME=admin", "ADMIN_PASSWORD=admin password"]
+
+fn with_server(scenario: fn()) { scenarios.run(main, settings: admin_settings, scenario) }
+
+// The same tables with no rules, to save what today's routes can't, or would take too long to.
+type Unruled {
+  pairings: store.Table<Text, Pairing> = store.Table(),
+  marks: store.Table<MomentKey, Standing> = store.Table(),
+  claims: store.Table<MomentKey, Claim, store.InMemory, ClaimIndexes> = store.Table(),
+}
+
+Unruled is store.Tables
+
+Unruled is saved_state.Stored {
+  keeps_members = true
+  fn rules(_before: Unruled, _after: Unruled, edit _tx: saved_state.Tx) {}
+}
+
+const saved_pairing = "/pairings/saved"
+
+// Saves that pairing with these marks, before the server starts. Its original ends at the last one.
+fn save_pairing(marks: [Mark], export_length: Int) {
+  unruled = saved_state.Database<Unruled>.new()
+  with saved_state.Store = unruled.open() {
+    unruled.change(rules.no_caller(), (tables, _) => {
+      original = Version { episodes: [marks[marks.size - 1].at + 1] }
+      export = Version { episodes: [export_length] }
+      tables.pairings.put("saved", Pairing { title: "Ezel", original, export })
+      for mark in marks { tables.marks.put(("saved", mark.at), mark.standing) }
+    })
+
+    unruled.close()
+  }
 }
 
 fn sign_up(name: Str) -> TestClient {
@@ -538,6 +574,27 @@ test "a viewer who says that everything is missing removes nothing" with scenari
     map = admin.get("{pairing}/map")
     expect map.json_at("original") == `[{"episode":1,"first":0,"last":600,"status":"uncertain"}]`
     expect map.json_at("export") == `[{"episode":1,"first":0,"last":500,"status":"uncertain"}]`
+  })
+}
+
+fn main_with_accepted_missing() -> u8 {
+  missed = Mark { at: 300, standing: :accepted(Report { viewer: "ann", answer: :missing }) }
+  save_pairing([found(0, 0), missed, found(600, 500)], export_length: 501) catch _ { return 1 }
+  main()
+}
+
+test "a missing answer that an older build accepted is in use until it's reopened" with scenarios {
+  scenarios.run(main_with_accepted_missing, settings: admin_settings, () => {
+    (admin, ann) = (log_in("admin"), sign_up("ann"))
+    expect queue_of(ann, saved_pairing) == [(150, "cut"), (450, "cut")]
+    expect answer(ann, saved_pairing, 150, none) == "disputed"
+    expect status_of(admin, saved_pairing, 150) == "uncertain"
+    expect_listed(admin, saved_pairing, 2, "accepted", [none])
+    expect status_of(admin, saved_pairing, 300) == "removed"
+
+    expect admin.post("{saved_pairing}/questions", position(1, 300)).status() == 204
+    expect answer(ann, saved_pairing, 300, none) == "disputed"
+    expect status_of(admin, saved_pairing, 300) == "uncertain"
   })
 }
 

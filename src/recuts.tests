@@ -47,16 +47,25 @@ fn has_even_swap(scenes: [Scene]) -> Bool {
   Set.of(shifts).size < shifts.size
 }
 
+fn save(edit marks: List<Mark>, at: Second, ruled: ruling.Ruling) {
+  for changed in ruled.doubted + [Mark { at, standing: ruled.standing }] {
+    marks.retain(mark => mark.at != changed.at)
+    marks.insert(marks.partition_point(mark => mark.at < changed.at), changed)
+  }
+}
+
 data Outcome { survey: Survey, answers: Int }
 
 // Answers one of the first few questions, as viewers who work side by side would, until none is
 // left. Ann is off by each of `slips` in turn. If she `overlooks_cuts`, she puts a moment that was
-// cut at its own second of the export. The other viewers are always right.
+// cut at its own second of the export, and if she `misses_scenes`, she says that half of her
+// moments are missing. The other viewers are always right.
 fn work_through(
   recut: Recut,
   seed: u64,
   slips: [Int] = [],
   overlooks_cuts: Bool = false,
+  misses_scenes: Bool = false,
 ) -> Outcome {
   opening = samples(Version { episodes: [recut.truth.size] })
   var marks = opening.map(at => asked(at)), rng = random.new(seed)
@@ -75,12 +84,9 @@ fn work_through(
     }
 
     if viewer == "ann" and overlooks_cuts and answer is :missing { answer = :found(at) }
+    if viewer == "ann" and misses_scenes and rng.below(2) == 0 { answer = :missing }
 
-    ruled = ruling.on(survey, at, Report { viewer, answer })
-    for changed in ruled.doubted + [Mark { at, standing: ruled.standing }] {
-      marks.retain(mark => mark.at != changed.at)
-      marks.insert(marks.partition_point(mark => mark.at < changed.at), changed)
-    }
+    save(edit marks, at, ruling.on(survey, at, Report { viewer, answer }))
   }
 
   panic("the queue never emptied")
@@ -153,4 +159,29 @@ test "times that a viewer gave for a scene that was cut are all put right" (seed
 test "a viewer who overlooks a cut of any length is put right" (length: CutLength, seed: u64) {
   recut = recut_of([:kept(350), :cut(length), :kept(400)])
   expect_exact_map(recut, work_through(recut, seed, overlooks_cuts: true).survey)
+}
+
+test "a viewer who misses scenes gets none of them removed" (scenes: FewScenes, seed: u64) {
+  recut = recut_of(scenes)
+  if recut.truth.is_empty() or recut.export_length == 0 or has_even_swap(scenes) { return }
+  expect_exact_map(recut, work_through(recut, seed, misses_scenes: true).survey)
+}
+
+type ExportSecond = Int where 0 <= it < 1000
+
+// Here she may even answer a held moment again, which the routes refuse.
+test "whatever one viewer alone says, no second is removed" (
+  answers: List<ExportSecond?>,
+  seed: u64,
+) {
+  var marks = samples(Version { episodes: [901] }).map(at => asked(at)), rng = random.new(seed)
+  for export in answers {
+    survey = survey_of(marks)
+    question = rng.choice(questions.of(survey)) else break
+    answer = if export is some(second) { Answer.found(second) } else { Answer.missing }
+    save(edit marks, question.at, ruling.on(survey, question.at, Report { viewer: "ann", answer }))
+  }
+
+  map = time_map.of(survey_of(marks))
+  for at in 0..901 { expect map.to_export(at) is not :removed }
 }
