@@ -33,7 +33,7 @@ A *pairing* is the two versions of a series or a season. A *position* is `{"epis
 | Who | Route | What it does |
 |-|-|-|
 | Anyone | `POST /join`, `POST /login` | Takes `name` and `password`, and returns a `token` |
-| Viewer | `POST /logout`, `DELETE /me` | Ends the session, or with `password` the account |
+| Viewer | `POST /logout`, `DELETE /me` | Ends the session, or with `password` the account. The only admin can't leave, and gets 409 |
 | Viewer | `GET /pairings`, `GET /pairings/:id` | Lists the pairings, or shows one |
 | Viewer | `GET /pairings/:id/questions` | The `open` count and the queue, by `skip` and `limit` |
 | Viewer | `POST /pairings/:id/claim` | Claims the next question for 30 minutes, or gives 204 if there's none for you |
@@ -98,7 +98,7 @@ Proved for every route and job, but not checked: neighbors that are out of order
 Checked on every write, and tested, but not proved: a pairing has at most 100,000 moments.
 
 Only tested:
-- That each route passes its request to the proved function and sends the result, and how it's written as JSON. Also sign-in, and who may call which route.
+- That each route passes its request to the proved function and sends the result, and how it's written as JSON. Also sign-in, who may call which route, and that the only admin can't leave.
 - That the search ends with the true map, on generated recuts with careful viewers, and with one who often says "missing" by mistake. A moved scene, a viewer who gives wrong times and one who overlooks a cut are each tried on one simple recut.
 - Which moments are sampled, the order of the queue, a question's `look_in`, that a viewer who asks is given a free question, and that one who renews a claim keeps it.
 - That the listed stretches are in order, don't overlap, and are as long as they can be.

@@ -1,9 +1,11 @@
 // Signing up, logging in and leaving.
+import error
 import server/account
 import server/http { Anyone, NoLimit, Request, Response, SignedIn }
 import server/members
+import server/saved_state { Tx }
 import server/verbs { Verbs }
-import ./state { database, State }
+import ./state { admin_role, database, State }
 
 pub fn add_routes(edit router: http.Router<Text>) {
   router.write("POST /logout", log_out)
@@ -34,5 +36,20 @@ fn log_out(caller: SignedIn<Text>, request: Request) -> Response {
 // Ten minutes after logging in, a member has to send their password to do this.
 fn leave(caller: SignedIn<Text>, request: Request) -> Response {
   password = account.password_if_sent(request)
-  members.delete_account(request, caller, password, database, password_grace: 600s)
+  members.confirm_caller(request, caller, password, database, grace: 600s)
+
+  // The check is in the same change as the removal, so two admins can't both leave at once.
+  database.write(request, caller, (_, tx) => {
+    if is_only_admin(tx) {
+      fail error.conflict("the only admin can't leave", code: "only_admin")
+    }
+
+    members.remove_account(edit tx, copy tx.user_id, members.as_self(), database)
+    http.empty(204)
+  })
+}
+
+fn is_only_admin(tx: Tx) -> Bool {
+  tx.role >= admin_role
+    and not tx.members.list().items.any(it => it.role >= admin_role and it.id != tx.user_id)
 }

@@ -805,13 +805,7 @@ fn take_step(edit ledger: Ledger, helpers: [TestClient], pairing: Str, step: Ste
       expect admin.post("{pairing}/questions", position(1, sample.second)).status() == 204
       ledger[sample.second] = []
     }
-    :leave(helper) => if helper is not :admin {
-      _ = helpers[Int(helper)].call(
-        "DELETE",
-        "/me",
-        json.object().put("password", "{helper.name} password").finish(),
-      )
-    }
+    :leave(helper) => if helper is not :admin { _ = leave(helpers[Int(helper)], helper.name) }
     :crash => {
       power_loss()
       start([])
@@ -935,5 +929,45 @@ test "an old session needs the password to delete the account" with scenarios {
     wait(day)
     expect ann.delete("/me").status() == 403
     expect ann.call("DELETE", "/me", `{"password":"ann password"}`).status() == 204
+  })
+}
+
+fn leave(member: TestClient, name: Str) -> Reply {
+  member.call("DELETE", "/me", json.object().put("password", "{name} password").finish())
+}
+
+test "the only admin can't delete their account, and everyone else can" with scenarios {
+  with_server(() => {
+    (admin, bo) = (log_in("admin"), sign_up("bo"))
+    pairing = create_pairing(admin)
+    moment = claim_next(admin, pairing)
+    expect admin.delete("/me").status() == 409
+    refused = leave(admin, "admin")
+    expect refused.status() == 409 and refused.text_at("error") == "only_admin"
+
+    // An editor is no substitute for the admin.
+    expect admin.put("/editors/bo", "").status() == 204
+    wait(20m)
+    expect leave(admin, "wrong").status() == 403
+    expect leave(admin, "admin").status() == 409
+    expect send_answer(admin, pairing, moment, none).status() == 201
+
+    expect leave(bo, "bo").status() == 204
+    expect bo.get("/pairings").status() == 401
+  })
+}
+
+test "when both admins leave at the same time, one has to stay" with scenarios {
+  with_server(() => {
+    kill()
+    start(["ADMIN_NAME=ada", "ADMIN_PASSWORD=ada password"])
+    names = ["admin", "ada"]
+    admins = names.map(name => log_in(name))
+    statuses =
+      simulate(only: [], () => tasks.map_index(2, i => leave(admins[i], names[i]).status()))
+    expect statuses.sorted() == [204, 409]
+    for i, admin in admins {
+      expect admin.post("/pairings", ezel).status() == if statuses[i] == 409 { 201 } else { 401 }
+    }
   })
 }
