@@ -12,7 +12,7 @@ import server/two_worlds
 import ./examples { found }
 import ./mark { Mark, Report, Standing }
 import ./state { Claim, ClaimIndexes, MomentKey, Pairing }
-import ./version { Position, Version }
+import ./version { EpisodeLength, Position, Version }
 
 const admin_settings: List<Text> = ["ADMIN_NAME=admin", "ADMIN_PASSWORD=admin password"]
 
@@ -32,6 +32,16 @@ Unruled is saved_state.Stored {
   fn rules(_before: Unruled, _after: Unruled, edit _tx: saved_state.Tx) {}
 }
 
+// It has as few episodes as it can.
+fn version_of(length: Int) -> Version {
+  Version {
+    episodes: List.filled_by(
+      length.ceil_div(21_600),
+      i => EpisodeLength(min(length - i * 21_600, 21_600)),
+    ),
+  }
+}
+
 const saved_pairing = "/pairings/saved"
 
 // Saves that pairing with these marks, before the server starts. Its original ends at the last one.
@@ -39,8 +49,7 @@ fn save_pairing(marks: [Mark], export_length: Int) {
   unruled = saved_state.Database<Unruled>.new()
   with saved_state.Store = unruled.open() {
     unruled.change(rules.no_caller(), (tables, _) => {
-      original = Version { episodes: [marks[marks.size - 1].at + 1] }
-      export = Version { episodes: [export_length] }
+      (original, export) = (version_of(marks[marks.size - 1].at + 1), version_of(export_length))
       tables.pairings.put("saved", Pairing { title: "Ezel", original, export })
       for mark in marks { tables.marks.put(("saved", mark.at), mark.standing) }
     })
@@ -863,6 +872,46 @@ test "whatever others do, a viewer who renews in time keeps their moment and can
     }
 
     expect send_answer(eda, pairing, moment, none).status() == 201
+  })
+}
+
+// Saves a pairing that has room for this many more moments, and two cuts in its queue, at seconds
+// 150 and 450. Then it runs the server.
+fn main_with_room_for(room: Int) -> u8 {
+  rest = List.filled_by(100_000 - room - 2, i => found(600 + i, 580 + i))
+  save_pairing([found(0, 0), found(300, 290)] + rest, export_length: 580 + rest.size) catch _ {
+    return 1
+  }
+
+  main()
+}
+
+test "a full pairing hands out no question that needs a new moment" with scenarios {
+  scenarios.run(() => main_with_room_for(0), settings: admin_settings, () => {
+    (admin, bo) = (log_in("admin"), sign_up("bo"))
+    expect bo.post("{saved_pairing}/claim", "").status() == 204
+    expect bo.put("{saved_pairing}/claim", position(1, 150)).status() == 409
+    expect queue_of(bo, saved_pairing) == [(150, "cut"), (450, "cut")]
+
+    // The moments that it has can still be reopened, claimed and answered.
+    expect admin.post("{saved_pairing}/questions", position(1, 600)).status() == 204
+    expect claim_next(bo, saved_pairing) == position(1, 600)
+    expect answer(bo, saved_pairing, 600, position(1, 580)) == "accepted"
+  })
+}
+
+test "a live claim keeps the last moment's room for its answer" with scenarios {
+  scenarios.run(() => main_with_room_for(1), settings: admin_settings, () => {
+    (admin, bo, cem) = (log_in("admin"), sign_up("bo"), sign_up("cem"))
+    moment = position(1, 150)
+    expect claim_next(bo, saved_pairing) == moment
+    expect cem.post("{saved_pairing}/claim", "").status() == 204
+    expect cem.put("{saved_pairing}/claim", position(1, 450)).status() == 409
+    expect admin.post("{saved_pairing}/questions", position(1, 7)).status() == 409
+
+    expect claim_next(bo, saved_pairing) == moment
+    expect bo.put("{saved_pairing}/claim", moment).status() == 200
+    expect send_answer(bo, saved_pairing, moment, position(1, 150)).status() == 201
   })
 }
 
