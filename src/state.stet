@@ -1,6 +1,6 @@
 // The stored data, and the rules that it follows. Rows are kept in memory, and each change is
 // synced to a log on disk before its response is sent.
-part proofs/crossings
+part proofs/crossings, proofs/room
 
 import error
 import server/saved_state { Tx }
@@ -8,7 +8,7 @@ import server/store
 import ./mark { Answer, Mark, Report, Standing }
 import ./ruling
 import ./survey { Survey, samples }
-import ./version { Second, Version }
+import ./version { max_length, Second, Version }
 
 // Anyone who signs up is a viewer. A higher role includes the lower ones.
 pub const viewer_role = 0
@@ -51,8 +51,18 @@ pub const database = saved_state.Database<State>.new()
 pub fn State.pairing(self, id: Str) -> Pairing { error.found(@pairings.get(id)) }
 
 pub fn State.add_pairing(edit self, id: Str, pairing: Pairing) {
+  require @booked(id) == 0  // The id is a new one.
+  claim @booked_count(id) <= max_marks
+  claim every key: MomentKey { key.0 == id or @marks.row(key) == (old self).marks.row(key) }
+
   @pairings.insert(id, pairing)
-  for at in samples(pairing.original) { @marks.insert((id, at), :asked) }
+  for i, at in samples(pairing.original) {
+    invariant @marks.count_in(:under(id)) == i
+
+    @marks.insert((id, at), :asked)
+  }
+
+  proof reserves_no_more(old self, self, id, [])
 }
 
 pub fn State.remove_pairing(edit self, id: Str) {
@@ -175,6 +185,16 @@ pub fn State.release(edit self, id: Str, viewer: Str) -> Second? {
   at
 }
 
+// How many moments the pairing would have if all of its claims were answered. Expired ones count
+// for as long as they're saved, since setting the clock back would bring them to life.
+fn State.booked(self, id: Str) -> Int {
+  claim result == @booked_count(id)
+
+  claimed = @claims.keys_in(:under(id))
+  proof counts_reserved(self, id, claimed)
+  @marks.count_under(id) + claimed.count(key => not @marks.has(key))
+}
+
 // A removed member's answers stay, since the maps rest on them.
 pub fn State.remove_member(edit self, edit tx: Tx, member_id: Str) {
   require member_id == tx.user_id  // server/members makes this change in their name.
@@ -284,6 +304,17 @@ fn names_viewers(was: Standing, now: Standing, viewer: Str) -> Bool {
       and reports[..reports.size - 1] == earlier
     (:confirmed(_), :disputed(_)) => false  // A vote doesn't record who gave its answers.
   }
+}
+
+// Whether the pairing has room for each new moment that a change claims, renews or adds unclaimed.
+fn keeps_room(before: State, after: State) -> Bool {
+  claims_fit = after.claims.all_changes(before.claims, (key, _, now) => {
+    now is none or after.marks.has(key) or after.booked(key.0) <= max_marks
+  })
+
+  claims_fit and after.marks.all_changes(before.marks, (key, was, _) => {
+    was is not none or before.claims.has(key) or after.booked(key.0) <= max_marks
+  })
 }
 
 // Whether each claim, even an expired one, is on a moment that its viewer may still answer.
@@ -405,6 +436,14 @@ pub State is saved_state.Stored {
     kept_only_adds = tx.keeps_rule("a moment keeps its answers, and gains one at a time", only_adds)
     proved require kept_only_adds
 
+    kept_room =
+      tx.keeps_rule("a pairing has room for each claim's answer", keeps_room(before, after))
+    proved require kept_room
+    if not tx.skips_proof {
+      proved require books_within_limit(before, after)
+    }
+
+    // Given that rule, only a claim from an older build can break this one (proofs/room.stet).
     within_limit = marks.all_changes(before.marks, ((id, _), was, _) => {
       was is not none or marks.count_under(id) <= max_marks
     })

@@ -152,6 +152,29 @@ test "a pairing has at most 100,000 moments" {
   before.marks.put(("p", 100_000), :asked)
   expect not is_allowed(before, "eda", editor_role, state => state.marks.put(("p", 0), :asked))
   expect is_allowed(before, "eda", editor_role, state => state.marks.put(("q", 0), :asked))
+
+  // An older build may have given a claim that there's no room for.
+  before.claims.put(("p", 0), claim_by("bo"))
+  expect not is_allowed(before, "bo", viewer_role, state => state.marks.put(("p", 0), held_by([
+    ("bo", 3),
+  ])))
+}
+
+test "a pairing has room for each claim's answer" {
+  var before = State {}
+  before.pairings.put("p", pairing)
+  for at in 1..100_000 { before.marks.put(("p", at), :asked) }
+  new = ("p", Second(0))
+  other = ("p", Second(100_000))
+  expect is_allowed(before, "bo", viewer_role, state => state.claims.put(new, claim_by("bo")))
+
+  before.claims.put(new, claim_by("ann"))
+  expect not is_allowed(before, "bo", viewer_role, state => state.claims.put(other, claim_by("bo")))
+  expect not is_allowed(before, "eda", editor_role, state => state.marks.put(other, :asked))
+  expect is_allowed(before, "eda", editor_role, state => state.marks.put(new, :asked))
+  for key in [("p", Second(5)), ("q", Second(0))] {
+    expect is_allowed(before, "bo", viewer_role, state => state.claims.put(key, claim_by("bo")))
+  }
 }
 
 test "a removed pairing's marks and claims go with it, and no other's do" {

@@ -18,6 +18,8 @@ pub fn Survey.new(take marks: List<Mark>, export_length: Second) -> Survey {
 
 // The moments to ask about first: both ends of each episode, and regular samples between them.
 pub fn samples(original: Version) -> List<Second> {
+  claim result.size <= 73 * original.episodes.size
+
   var seconds = List<Second>(), start = 0
   for length in original.episodes {
     last = start + length - 1
