@@ -2,6 +2,7 @@
 
 ## Open questions
 1. **Should a second viewer be told that a scene may have moved?** Their `look_in` lies between the neighbors, and a moved scene isn't there. Two viewers who look only there will say "missing", and outvote the one who found it. The hint can't depend on the held answer, so the alternative is for clients to ask for a wider search before any "missing".
+2. **What should become of a claim that an older build gave with no room for its answer?** The limit of 100,000 wins, so that answer still gets 409. Such a claim isn't renewed, since its viewer would be given the same question for ever. The alternative is to renew it like any other live claim.
 
 ## Rules that must always hold
 1. Within a matched stretch, converting a time there and back returns the same second, from either version.
@@ -13,6 +14,7 @@
 7. An outvoted answer is kept for reading, and never affects the map.
 8. No new "missing" answer is used until two different viewers have given it. So one viewer alone can never get a second marked as removed in a new pairing.
 9. The questions that viewers are shown, with their hints, never depend on what a held answer says.
+10. A valid answer to a live claim is never refused for lack of room, and a pairing never has more than 100,000 moments.
 
 ## Other rules
 - The first questions are each original episode's first and last second, and every fifth minute.
@@ -31,4 +33,6 @@
 - The list of questions includes those that are claimed.
 - A viewer who deletes their account loses their claims, and their answers stay.
 - The only admin can't delete their own account: they get 409, and nothing changes. A wrong password still gets 403. If there are several admins, all but the last can leave.
-- A version has 1 to 200 episodes of up to 6 hours, and a title up to 200 characters. A pairing holds up to 100,000 moments, and a write that adds another gets 409.
+- A version has 1 to 200 episodes of up to 6 hours, and a title up to 200 characters.
+- A live claim on a moment that the pairing doesn't have yet counts as one of its 100,000. With no room, claiming the next question passes over those that need a new moment, and gives 204 if no other is free. Choosing one gets 409, as does an editor who adds a moment that nobody holds. The list of questions still has them.
+- In a full pairing, the expired claims on new moments end as soon as anyone claims a question or adds a moment.

@@ -65,7 +65,7 @@ Pairings and moments come in pages of `limit`: pass a page's `next` as `from`. A
 - **A wrong time that keeps the order can stand on one viewer's word.** Later answers put most wrong times right, but not all. One inside a cut can stay matched, and get a kept scene nearby marked as removed.
 - **Samples are five minutes apart,** and equal shifts on both sides of a gap count as a match. So the search can miss edits that cancel out exactly between two samples, a kept scene of under 10 seconds inside a removed stretch, and a scene that was moved out of one.
 - **A recap or a flashback** that's located at the scene that it repeats leaves both uncertain, until an editor reopens it.
-- **A version has at most 200 episodes, and a pairing 100,000 moments.** Split a longer series into seasons.
+- **A version has at most 200 episodes, and a pairing 100,000 moments.** Split a longer series into seasons. A live claim on a new moment counts as one, and a full pairing hands out no question that needs another.
 
 ## What's proved, and what's tested
 
@@ -84,23 +84,22 @@ The proofs are about calls that return, so they don't rule out a request that en
 - Every unanswered moment is asked about, and every held one goes to a second viewer. Neighboring answers that differ have a question between them, unless no second is left there. Every other unresolved gap has one in it or at an end, and nothing that's settled is asked about.
 - An answer that's "missing", or breaks the order of its neighbors, is held, unless a different viewer has given the same answer, and then it's used. A moment's first answer is used at once if it's a time that keeps the order.
 - An answer changes no other moment, except the neighbors that it leaves out of order: those that a confirmed answer crosses, or the two that cross each other around a missing one. If only one viewer gave such a neighbor, that answer is then held.
-- A valid answer from a live claim's holder is taken, and added once, as it was sent, to the end of its moment's answers. Any other is refused. Sign-in, the limit on moments and the disk can still refuse a valid one. If a moment has an answer in use, it's the last in the list.
+- A valid answer from a live claim's holder is taken, and added once, as it was sent, to the end of its moment's answers. Any other is refused. Sign-in and the disk can still refuse a valid one. If a moment has an answer in use, it's the last in the list.
 - What the outvoted and held answers say makes no difference to the map, or to the questions and their order and hints.
 
 **Saved data,** proved for every route and job, and also checked on every write:
 - Only an editor changes a pairing, or discards a moment's answers. Otherwise a moment keeps its answers in order, and gains one at a time.
 - Nobody makes a claim for another viewer, or ends their live claim, except by deleting the pairing. Only a claim's holder answers it, and in their own name.
 - An answer that's "missing" or out of order isn't saved as in use without a second viewer. A "missing" that an older build accepted stays in use.
+- A pairing's moments and its claims on new ones come to at most 100,000, so there's always room for a claim's answer. This proof starts from an empty store. A claim that an older build gave in a full pairing isn't renewed, and its answer is refused, which is only tested.
 - Nobody answers a held moment twice. This proof starts from an empty store, so for data that an older build saved there's just the check.
 
 Proved for every route and job, but not checked: neighbors that are out of order have both been confirmed, unless a moment between them is still unanswered or held. This proof starts from an empty store too, so it doesn't cover data that an older build saved.
 
-Checked on every write, and tested, but not proved: a pairing has at most 100,000 moments.
-
 Only tested:
 - That each route passes its request to the proved function and sends the result, and how it's written as JSON. Also sign-in, who may call which route, and that the only admin can't leave.
 - That the search ends with the true map, on generated recuts with careful viewers, and with one who often says "missing" by mistake. A moved scene, a viewer who gives wrong times and one who overlooks a cut are each tried on one simple recut.
-- Which moments are sampled, the order of the queue, a question's `look_in`, that a viewer who asks is given a free question, and that one who renews a claim keeps it.
+- Which moments are sampled, the order of the queue, a question's `look_in`, that a viewer who asks is given a free question if there's room for it, and that one who renews a claim keeps it.
 - That the listed stretches are in order, don't overlap, and are as long as they can be.
 - That no reply to a viewer gives an answer away while it's held. An editor can read it, and one that was in use earlier may have shown in a `look_in` then.
 - That the editor's list shows just the acknowledged answers, that moments saved in the first stored format still read, and that a "missing" that an older build accepted is still used.

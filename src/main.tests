@@ -4,7 +4,7 @@ import tasks
 import server/access_test { Customer }
 import server/request_search
 import server/scenarios {
-  Reply, TestClient, anonymous, as_user, day, kill, power_loss, start, wait,
+  Reply, TestClient, anonymous, as_user, day, kill, move_clock, power_loss, start, wait,
 }
 import server/rules
 import server/store
@@ -12,7 +12,7 @@ import server/two_worlds
 import ./examples { found }
 import ./mark { Mark, Report, Standing }
 import ./state { Claim, ClaimIndexes, MomentKey, Pairing }
-import ./version { EpisodeLength, Position, Version }
+import ./version { EpisodeLength, Position, Second, Version }
 
 const admin_settings: List<Text> = ["ADMIN_NAME=admin", "ADMIN_PASSWORD=admin password"]
 
@@ -44,14 +44,19 @@ fn version_of(length: Int) -> Version {
 
 const saved_pairing = "/pairings/saved"
 
-// Saves that pairing with these marks, before the server starts. Its original ends at the last one.
-fn save_pairing(marks: [Mark], export_length: Int) {
+// Saves that pairing with these marks, before the server starts. Its original ends at the last one,
+// and the admin holds any second that's `claimed`.
+fn save_pairing(marks: [Mark], export_length: Int, claimed: Second? = none) {
   unruled = saved_state.Database<Unruled>.new()
   with saved_state.Store = unruled.open() {
-    unruled.change(rules.no_caller(), (tables, _) => {
+    members.add_admin_from_env("ADMIN_NAME", "ADMIN_PASSWORD", unruled, role: admin_role)
+    unruled.change(rules.no_caller(), (tables, tx) => {
       (original, export) = (version_of(marks[marks.size - 1].at + 1), version_of(export_length))
       tables.pairings.put("saved", Pairing { title: "Ezel", original, export })
       for mark in marks { tables.marks.put(("saved", mark.at), mark.standing) }
+      if claimed is some(at) and tx.members.by_name("admin") is some(admin) {
+        tables.claims.put(("saved", at), Claim { viewer: admin.id, expires: tx.now + 30m })
+      }
     })
 
     unruled.close()
@@ -877,9 +882,13 @@ test "whatever others do, a viewer who renews in time keeps their moment and can
 
 // Saves a pairing that has room for this many more moments, and two cuts in its queue, at seconds
 // 150 and 450. Then it runs the server.
-fn main_with_room_for(room: Int) -> u8 {
+fn main_with_room_for(room: Int, claimed: Second? = none) -> u8 {
   rest = List.filled_by(100_000 - room - 2, i => found(600 + i, 580 + i))
-  save_pairing([found(0, 0), found(300, 290)] + rest, export_length: 580 + rest.size) catch _ {
+  save_pairing(
+    [found(0, 0), found(300, 290)] + rest,
+    export_length: 580 + rest.size,
+    claimed,
+  ) catch _ {
     return 1
   }
 
@@ -912,6 +921,61 @@ test "a live claim keeps the last moment's room for its answer" with scenarios {
     expect claim_next(bo, saved_pairing) == moment
     expect bo.put("{saved_pairing}/claim", moment).status() == 200
     expect send_answer(bo, saved_pairing, moment, position(1, 150)).status() == 201
+  })
+}
+
+test "viewers and an editor who go for the last room at the same time don't all get it"
+    with scenarios {
+  scenarios.run(() => main_with_room_for(1), settings: admin_settings, () => {
+    (admin, bo, cem) = (log_in("admin"), sign_up("bo"), sign_up("cem"))
+    statuses = tasks.map_index(3, i => match i {
+      0 => bo.put("{saved_pairing}/claim", position(1, 150)).status()
+      1 => cem.put("{saved_pairing}/claim", position(1, 450)).status()
+      else => admin.post("{saved_pairing}/questions", position(1, 7)).status()
+    })
+
+    expect [[200, 409, 409], [409, 200, 409], [409, 409, 204]].any(it => it == statuses)
+  })
+}
+
+test "a claim's room goes with it when it's moved, given up or added by an editor" with scenarios {
+  scenarios.run(() => main_with_room_for(1), settings: admin_settings, () => {
+    (admin, bo, cem) = (log_in("admin"), sign_up("bo"), sign_up("cem"))
+    expect claim_next(bo, saved_pairing) == position(1, 150)
+    expect bo.put("{saved_pairing}/claim", position(1, 450)).status() == 200
+    expect bo.delete("{saved_pairing}/claim").status() == 204
+
+    moment = claim_next(cem, saved_pairing)
+    expect admin.post("{saved_pairing}/questions", moment).status() == 204
+    expect send_answer(cem, saved_pairing, moment, none).status() == 201
+  })
+}
+
+test "an expired claim loses its room for good, even if the clock is set back" with scenarios {
+  scenarios.run(() => main_with_room_for(1), settings: admin_settings, () => {
+    (admin, bo, cem) = (log_in("admin"), sign_up("bo"), sign_up("cem"))
+    moment = claim_next(bo, saved_pairing)
+    move_clock(31m)
+    other = position(1, 450)
+    if each(true, false) {
+      expect admin.post("{saved_pairing}/questions", other).status() == 204
+    }
+
+    expect cem.put("{saved_pairing}/claim", other).status() == 200
+
+    move_clock(-31m)
+    expect send_answer(bo, saved_pairing, moment, none).text_at("error") == "not_claimed"
+    expect bo.post("{saved_pairing}/claim", "").status() == 204
+    expect send_answer(cem, saved_pairing, other, none).status() == 201
+  })
+}
+
+test "a claim that an older build gave with no room for its answer isn't renewed" with scenarios {
+  scenarios.run(() => main_with_room_for(0, claimed: 150), settings: admin_settings, () => {
+    (admin, moment) = (log_in("admin"), position(1, 150))
+    expect send_answer(admin, saved_pairing, moment, none).contains("too many moments")
+    expect admin.put("{saved_pairing}/claim", moment).status() == 409
+    expect admin.post("{saved_pairing}/claim", "").status() == 204
   })
 }
 

@@ -8,7 +8,7 @@ import ./mark { Answer, Report, Standing }
 import ./pairings { PageSize, second_in }
 import ./pieces { Reason }
 import ./questions { Question }
-import ./state { Claim, database, Pairing, State }
+import ./state { Claim, database, no_room, Pairing, State }
 import ./version { Position, Second }
 
 const claim_lifetime = 30m
@@ -73,7 +73,7 @@ fn question_at(state: State, tx: Tx, id: Str, at: Second) -> Question? {
 }
 
 // Why the caller can't claim this open question, if they can't.
-fn refusal(state: State, tx: Tx, id: Str, question: Question) -> error.Error? {
+fn refusal(state: State, tx: Tx, id: Str, question: Question, has_room: Bool) -> error.Error? {
   if state.holder((id, question.at), tx.now) is not none {
     return error.conflict("another viewer holds that moment", code: "claimed")
   }
@@ -82,6 +82,7 @@ fn refusal(state: State, tx: Tx, id: Str, question: Question) -> error.Error? {
     return error.conflict("that moment needs a different viewer", code: "already_answered")
   }
 
+  if not has_room and not state.marks.has((id, question.at)) { return no_room() }
   none
 }
 
@@ -89,22 +90,28 @@ data ClaimView is Json { question: QuestionView, expires: Moment }
 
 fn grant(edit state: State, tx: Tx, id: Str, question: Question) -> Response {
   expires = tx.now + claim_lifetime
-  state.claims.put((id, question.at), Claim { viewer: tx.user_id, expires })
+  state.hold(id, question.at, Claim { viewer: tx.user_id, expires })
   http.json_of(200, ClaimView { question: view(state.pairing(id), question), expires })
 }
 
 // A viewer who asks again keeps their moment, so a lost reply costs nothing.
 fn claim_next(caller: SignedIn<Text>, request: Request, id: Str) -> Response {
   database.write(request, caller, (state, tx) => {
-    if state.claimed_by(id, tx.user_id) is some(at)
-        and question_at(state, tx, id, at) is some(same) {
+    own = if state.claimed_by(id, tx.user_id) is some(at) {
+      question_at(state, tx, id, at)
+    } else {
+      none
+    }
+
+    _ = state.release(id, tx.user_id)
+    has_room = state.make_room(id, tx.now)
+    if own is some(same) and refusal(state, tx, id, same, has_room) is none {
       return grant(edit state, tx, id, same)
     }
 
     open = open_questions(state, id)
-    _ = state.release(id, tx.user_id)
-    question =
-      open.first_where(it => refusal(state, tx, id, it) is none) else return http.empty(204)
+    question = open.first_where(it => refusal(state, tx, id, it, has_room) is none)
+      else return http.empty(204)
     grant(edit state, tx, id, question)
   })
 }
@@ -116,7 +123,8 @@ fn claim_chosen(caller: SignedIn<Text>, request: Request, id: Str, chosen: Posit
       else fail error.conflict("that moment isn't in the queue", code: "not_asked")
 
     _ = state.release(id, tx.user_id)
-    if refusal(state, tx, id, question) is some(reason) { fail reason }
+    has_room = state.make_room(id, tx.now)
+    if refusal(state, tx, id, question, has_room) is some(reason) { fail reason }
     grant(edit state, tx, id, question)
   })
 }

@@ -4,7 +4,7 @@ import server/http { Request, Response, Staff }
 import server/verbs { Verbs }
 import ./mark { Standing }
 import ./pairings { second_in, WantedPage }
-import ./state { database }
+import ./state { database, no_room }
 import ./version { Position, Version }
 
 pub fn add_routes(edit router: http.Router<Text>) {
@@ -43,9 +43,13 @@ fn list(_: Staff<Text>, request: Request, id: Str, wanted: WantedPage) -> Moment
 
 // Puts any moment in the queue, and discards the answers that it had.
 fn ask(editor: Staff<Text>, request: Request, id: Str, moment: Position) -> Response {
-  database.write(request, editor, (state, _) => {
+  database.write(request, editor, (state, tx) => {
     at = second_in(state.pairing(id).original, moment)
-    state.marks.put((id, at), :asked)
+
+    // A moment that's claimed already has its room.
+    is_new = not state.marks.has((id, at)) and state.holder((id, at), tx.now) is none
+    if is_new and not state.make_room(id, tx.now) { fail no_room() }
+    state.reopen(id, at)
     http.empty(204)
   })
 }

@@ -195,6 +195,58 @@ fn State.booked(self, id: Str) -> Int {
   @marks.count_under(id) + claimed.count(key => not @marks.has(key))
 }
 
+// Whether the claims are those of `before`, but for some that had expired.
+spec fn State.lacks_only_expired(self, before: State, now: Moment) -> Bool {
+  every key: MomentKey {
+    @claims.row(key) == before.claims.row(key)
+      or (@claims.row(key) is none and before.claims.row(key) is some(held) and held.expires <= now)
+  }
+}
+
+// Returns whether the pairing can take one more moment. If it's full, this first ends its expired
+// claims on new moments, so that none can come back for room that has gone to someone else.
+pub fn State.make_room(edit self, id: Str, now: Moment) -> Bool {
+  claim result == (@booked_count(id) < max_marks)
+  claim identical(self, State { ..old self, claims: @claims })
+    and @lacks_only_expired(old self, now)
+
+  // Only live claims keep anyone out.
+  claim result or every at: Second {
+    if @marks.row((id, at)) is none and @claims.row((id, at)) is some(held) { now < held.expires }
+  }
+
+  if @booked(id) < max_marks { return true }
+  keys = @claims.keys_in(:under(id))
+  for done, key in keys {
+    invariant @lacks_only_expired(old self, now)
+    invariant every i in 0..done {
+      if @marks.row(keys[i]) is none and @claims.row(keys[i]) is some(held) { now < held.expires }
+    }
+
+    if not @marks.has(key) and @holder(key, now) is none { @claims.remove(key) }
+  }
+
+  @booked(id) < max_marks
+}
+
+pub fn no_room() -> error.Error { error.conflict("This pairing has too many moments.") }
+
+pub fn State.hold(edit self, id: Str, at: Second, held: Claim) {
+  claim @booked_count(id) <= (old self).booked_count(id) + 1
+  claim @claims.differs_only_at((old self).claims, (id, at)) and @claims.row((id, at)) == held
+
+  @claims.put((id, at), held)
+  proof reserves_no_more(old self, self, id, except: [at])
+}
+
+// Puts a moment in the queue, and discards the answers that it had.
+pub fn State.reopen(edit self, id: Str, at: Second) {
+  claim @booked_count(id) <= (old self).booked_count(id) + 1
+
+  @marks.put((id, at), :asked)
+  proof reserves_no_more(old self, self, id, except: [])
+}
+
 // A removed member's answers stay, since the maps rest on them.
 pub fn State.remove_member(edit self, edit tx: Tx, member_id: Str) {
   require member_id == tx.user_id  // server/members makes this change in their name.
