@@ -3,6 +3,7 @@
 import exec
 import json { Json }
 import settings
+import tasks
 import unix
 import web
 
@@ -10,7 +11,7 @@ data Login is Json { name: Text, password: Text }
 data Joined is Json { token: Text }
 data NewPairing is Json { title: Text, original: List<Int>, export: List<Int> }
 data Pairing is Json { id: Text }
-data Position { episode: Int, second: Int }
+data Position is Json { episode: Int, second: Int }
 data Question { original: Position }
 data Queue is Json { open: Int }
 data Claim is Json { question: Question }
@@ -39,6 +40,47 @@ fn start() -> exec.Child {
   server
 }
 
+fn status_of(api: web.Client, method: Str, path: Url, body: Str) -> Int {
+  request = web.Request { method, body: :bytes("application/json", body.bytes) }
+  :response(response) = api.send(path, request) else panic("the server didn't respond")
+  response.status
+}
+
+fn choose(api: web.Client, id: Str, moment: Position) -> Int {
+  status_of(api, "PUT", "/pairings/{id}/claim", json.encode(moment))
+}
+
+fn add(api: web.Client, id: Str, moment: Position) -> Int {
+  status_of(api, "POST", "/pairings/{id}/questions", json.encode(moment))
+}
+
+fn answer_in_next_episode(api: web.Client, id: Str, original: Position, second: Int) {
+  answer = Answer { original, export: Position { episode: original.episode + 1, second } }
+  _ = api.post_json<Receipt>("/pairings/{id}/answers", json.encode(answer))
+}
+
+// Fills a pairing that has only its 14,600 samples, and has a claim take the last room.
+fn fill(api: web.Client, id: Str) {
+  added = tasks.map_index(99_999 - 14_600, max_tasks: 64, i => {
+    add(api, id, Position { episode: 200 - i / 299 % 100, second: i / 29_900 * 300 + i % 299 + 1 })
+  })
+
+  if added.any(status => status != 204) { panic("a moment wasn't added") }
+
+  // These leave cuts to look for at seconds 150 and 450.
+  for i in 0..3 {
+    sample = Position { episode: 3, second: i * 300 }
+    if choose(api, id, sample) != 200 { panic("a sample wasn't claimed") }
+    answer_in_next_episode(api, id, sample, i * 290)
+  }
+
+  (first, second) = (Position { episode: 3, second: 150 }, Position { episode: 3, second: 450 })
+  if choose(api, id, first) != 200 { panic("the last room was refused") }
+  if add(api, id, second) != 409 { panic("the claim's room was taken") }
+  answer_in_next_episode(api, id, first, 150)
+  if choose(api, id, second) != 409 { panic("a full pairing gave out a new moment") }
+}
+
 fn main() {
   url = settings.url("URL") else panic("URL isn't set")
   var api = web.Client { site: web.site(url) }, server = start()
@@ -52,8 +94,7 @@ fn main() {
   // The first episode's 73 samples are all found in the export's second episode.
   for _ in 0..73 {
     original = api.post_json<Claim>("/pairings/{id}/claim", `{}`).question.original
-    answer = Answer { original, export: Position { episode: 2, second: original.second } }
-    _ = api.post_json<Receipt>("/pairings/{id}/answers", json.encode(answer))
+    answer_in_next_episode(api, id, original, original.second)
   }
 
   _ = exec.stop(server, :kill, 0s)
@@ -67,6 +108,7 @@ fn main() {
 
   stretches = api.get_json<TimeMap>("/pairings/{id}/map").original
   if stretches.count(it => it.status == "uncertain") != 199 { panic("the map is wrong") }
+  fill(api, id)
   _ = api.request("/pairings/{id}", web.Request { method: "DELETE" })
 
   // On Windows, :term is a kill.
