@@ -10,7 +10,9 @@ pub fn add_routes(edit router: http.Router<Text>) {
   router.write("POST /pairings", create)
   router.read("GET /pairings", list)
   router.read("GET /pairings/:id", show)
-  router.write("DELETE /pairings/:id", delete)
+
+  // Deleting a full pairing takes about a second, which is all that a change usually gets.
+  router.with(http.Options { cpu: 10s }, group => group.write("DELETE /pairings/:id", delete))
 }
 
 // Reads a position that a caller sent.
