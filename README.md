@@ -84,7 +84,7 @@ The proofs are about calls that return, so they don't rule out a request that en
 - Every unanswered moment is asked about, and every held one goes to a second viewer. Neighboring answers that differ have a question between them, unless no second is left there. Every other unresolved gap has one in it or at an end, and nothing that's settled is asked about.
 - An answer that's "missing", or breaks the order of its neighbors, is held, unless a different viewer has given the same answer, and then it's used. A moment's first answer is used at once if it's a time that keeps the order.
 - An answer changes no other moment, except the neighbors that it leaves out of order: those that a confirmed answer crosses, or the two that cross each other around a missing one. If only one viewer gave such a neighbor, that answer is then held.
-- A valid answer from a live claim's holder is taken, and added once, as it was sent, to the end of its moment's answers. Any other is refused. Sign-in and the disk can still refuse a valid one. If a moment has an answer in use, it's the last in the list.
+- A valid answer from a live claim's holder is taken, and added once, as it was sent, to the end of its moment's answers. Any other is refused. Sign-in and the disk can still refuse a valid one, and so can a full pairing if an older build gave the claim. If a moment has an answer in use, it's the last in the list.
 - What the outvoted and held answers say makes no difference to the map, or to the questions and their order and hints.
 
 **Saved data,** proved for every route and job, and also checked on every write:

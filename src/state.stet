@@ -195,14 +195,6 @@ fn State.booked(self, id: Str) -> Int {
   @marks.count_under(id) + claimed.count(key => not @marks.has(key))
 }
 
-// Whether the claims are those of `before`, but for some that had expired.
-spec fn State.lacks_only_expired(self, before: State, now: Moment) -> Bool {
-  every key: MomentKey {
-    @claims.row(key) == before.claims.row(key)
-      or (@claims.row(key) is none and before.claims.row(key) is some(held) and held.expires <= now)
-  }
-}
-
 // Returns whether the pairing can take one more moment. If it's full, this first ends its expired
 // claims on new moments, so that none can come back for room that has gone to someone else.
 pub fn State.make_room(edit self, id: Str, now: Moment) -> Bool {
@@ -491,11 +483,13 @@ pub State is saved_state.Stored {
     kept_room =
       tx.keeps_rule("a pairing has room for each claim's answer", keeps_room(before, after))
     proved require kept_room
+
+    // This is the same rule, in the terms that `always_has_room` needs.
     if not tx.skips_proof {
       proved require books_within_limit(before, after)
     }
 
-    // Given that rule, only a claim from an older build can break this one (proofs/room.stet).
+    // Given that rule, only a claim from an older build can break this one.
     within_limit = marks.all_changes(before.marks, ((id, _), was, _) => {
       was is not none or marks.count_under(id) <= max_marks
     })

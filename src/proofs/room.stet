@@ -19,13 +19,15 @@ spec fn State.reserved(self, id: Text) -> [Int] {
   range_list(0, max_length + 1).filter(at => @is_reserved(id, at))
 }
 
+// What `State.booked` returns.
 spec fn State.booked_count(self, id: Text) -> Int {
   @marks.count_in(:under(id)) + @reserved(id).size
 }
 
 pub proof fn starts_with_room(id: Text) { claim State {}.booked_count(id) == 0 }
 
-// So the limit on moments never refuses an answer.
+// A pairing that's within its limit stays so after any change that passes the rules, so the limit
+// on moments never refuses an answer. `was` and `now` list its moments.
 pub proof fn always_has_room(
   before: State,
   after: State,
@@ -54,6 +56,14 @@ spec fn books_within_limit(before: State, after: State) -> Bool {
 spec fn books_nothing(before: State, after: State, id: Text) -> Bool {
   every at: Second {
     if after.is_booked((id, at)) { before.is_booked((id, at)) }
+  }
+}
+
+// Whether the claims are those of `before`, but for some that had expired.
+spec fn State.lacks_only_expired(self, before: State, now: Moment) -> Bool {
+  every key: MomentKey {
+    @claims.row(key) == before.claims.row(key)
+      or (@claims.row(key) is none and before.claims.row(key) is some(held) and held.expires <= now)
   }
 }
 
