@@ -49,7 +49,7 @@ A *pairing* is the two versions of a series or a season. A *position* is `{"epis
 
 Pairings and moments come in pages of `limit`: pass a page's `next` as `from`. A write may have an `Idempotency-Key` header. An error is `{"error":CODE,"message":TEXT}`.
 
-- A question's `reason` is `second_opinion`, `sample`, `cut` or `hidden_scene`, and the queue is in that order. Its `look_in` says where to start looking in the export: between the nearest found answers in use, or anywhere if those are out of order.
+- A question's `reason` is `second_opinion`, `sample`, `cut` or `hidden_scene`, and the queue is in that order. Its `look_in` says where to start looking in the export: between the nearest found answers in use, or anywhere if those are out of order. It's only a start: a moved scene lies outside it, so viewers should look further before they say "missing".
 - An answer's `standing` is `accepted` (in use), `disputed` (waiting for another viewer) or `confirmed` (two viewers agree, and it's in use). A moment's first answer is `disputed` if it's "missing", or breaks the order of its neighbors.
 - A moment's `answers` lists every answer that was acknowledged for it since an editor last reopened it, once each and oldest first, whatever its standing. Each is `{"found":POSITION}` or `"missing"`, and names no viewer, so equal answers from two viewers are two entries. In a `confirmed` moment, the last entry is the one in use.
 - A time's `status` is `matched`, `removed` (only in the original), `added` (only in the export, such as a recap) or `uncertain`.
@@ -65,7 +65,7 @@ Pairings and moments come in pages of `limit`: pass a page's `next` as `from`. A
 - **A wrong time that keeps the order can stand on one viewer's word.** Later answers put most wrong times right, but not all. One inside a cut can stay matched, and get a kept scene nearby marked as removed.
 - **Samples are five minutes apart,** and equal shifts on both sides of a gap count as a match. So the search can miss edits that cancel out exactly between two samples, a kept scene of under 10 seconds inside a removed stretch, and a scene that was moved out of one.
 - **A recap or a flashback** that's located at the scene that it repeats leaves both uncertain, until an editor reopens it.
-- **A version has at most 200 episodes, and a pairing 100,000 moments.** Split a longer series into seasons. A live claim on a new moment counts as one, and a full pairing hands out no question that needs another.
+- **A version has at most 200 episodes, and a pairing 100,000 moments.** Split a longer series into seasons. A live claim on a new moment counts as one, and a full pairing hands out no question that needs another. A claim that an older build gave with no room for its answer isn't renewed.
 
 ## What's proved, and what's tested
 
