@@ -40,7 +40,8 @@ A *pairing* is the two versions of a series or a season. A *position* is `{"epis
 | Viewer | `PUT /pairings/:id/claim` | Claims the question at the position in the body |
 | Viewer | `DELETE /pairings/:id/claim` | Gives the claim up |
 | Viewer | `POST /pairings/:id/answers` | Takes the claimed `original` position, and an `export` position or `"missing":true` |
-| Editor | `POST /pairings`, `DELETE /pairings/:id` | Creates a pairing, or deletes it with its answers |
+| Editor | `POST /pairings`, `DELETE /pairings/:id` | Creates a pairing, which may have a `tolerance`, or deletes it with its answers |
+| Editor | `PUT /pairings/:id/tolerance` | Takes `{"tolerance":2}`, in whole seconds from 0 to 5 |
 | Editor | `GET /pairings/:id/map` | Both versions as stretches, each with `episode`, `first`, `last`, `status`, and where `first` `maps_to` |
 | Editor | `GET /pairings/:id/to-export`, `…/to-original` | Converts `?episode=&second=` |
 | Editor | `GET /pairings/:id/moments` | Each moment's `original` position, `standing` and `answers` |

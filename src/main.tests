@@ -11,16 +11,19 @@ import server/store
 import server/two_worlds
 import ./examples { found }
 import ./mark { Mark, Report, Standing }
-import ./state { Claim, ClaimIndexes, MomentKey, Pairing }
+import ./state { Claim, ClaimIndexes, MomentKey }
 import ./version { EpisodeLength, Position, Second, Version }
 
 const admin_settings: List<Text> = ["ADMIN_NAME=admin", "ADMIN_PASSWORD=admin password"]
 
 fn with_server(scenario: fn()) { scenarios.run(main, settings: admin_settings, scenario) }
 
+// A pairing as it was saved before it had a tolerance.
+data OldPairing { title: Text, original: Version, export: Version }
+
 // The same tables with no rules, to save what today's routes can't, or would take too long to.
 type Unruled {
-  pairings: store.Table<Text, Pairing> = store.Table(),
+  pairings: store.Table<Text, OldPairing> = store.Table(),
   marks: store.Table<MomentKey, Standing> = store.Table(),
   claims: store.Table<MomentKey, Claim, store.InMemory, ClaimIndexes> = store.Table(),
 }
@@ -52,7 +55,7 @@ fn save_pairing(marks: [Mark], export_length: Int, claimed: Second? = none) {
     members.add_admin_from_env("ADMIN_NAME", "ADMIN_PASSWORD", unruled, role: admin_role)
     unruled.change(rules.no_caller(), (tables, tx) => {
       (original, export) = (version_of(marks[marks.size - 1].at + 1), version_of(export_length))
-      tables.pairings.put("saved", Pairing { title: "Ezel", original, export })
+      tables.pairings.put("saved", OldPairing { title: "Ezel", original, export })
       for mark in marks { tables.marks.put(("saved", mark.at), mark.standing) }
       if claimed is some(at) and tx.members.by_name("admin") is some(admin) {
         tables.claims.put(("saved", at), Claim { viewer: admin.id, expires: tx.now + 30m })
@@ -999,6 +1002,78 @@ test "an editor deletes a pairing, even while a viewer holds one of its moments"
   })
 }
 
+// The body of a new pairing that has one episode in each version.
+fn tolerant(tolerance: Int, export_length: Int = 1000) -> Text {
+  json.object()
+    .put("title", "Ezel")
+    .put("original", [601])
+    .put("export", [export_length])
+    .put("tolerance", tolerance)
+    .finish()
+}
+
+fn set_tolerance(editor: TestClient, pairing: Str, tolerance: Int) -> Int {
+  editor.put("{pairing}/tolerance", json.object().put("tolerance", tolerance).finish()).status()
+}
+
+test "a pairing shows its tolerance, which is 0 unless it's given one" with scenarios {
+  with_server(() => {
+    (admin, ann) = (log_in("admin"), sign_up("ann"))
+    (body, tolerance) = each((ezel, 0), (tolerant(0), 0), (tolerant(5), 5))
+    created = admin.post("/pairings", body)
+    expect created.int_at("tolerance") == tolerance
+    expect ann.get("/pairings/{created.text_at("id")}").int_at("tolerance") == tolerance
+    expect ann.get("/pairings").int_at("pairings.0.tolerance") == tolerance
+  })
+}
+
+test "a tolerance is a whole number from 0 to 5" with scenarios {
+  with_server(() => {
+    admin = log_in("admin")
+    pairing = create_pairing(admin, tolerant(2))
+    for bad in ["6", "-1", "1.5", "null", `"1"`] {
+      field = `"tolerance":` + bad
+      expect admin.post("/pairings", tolerant(2).replace(`"tolerance":2`, field)).status() == 400
+      expect admin.put("{pairing}/tolerance", "\{{field}\}").status() == 400
+    }
+
+    expect admin.put("{pairing}/tolerance", `{}`).status() == 400
+    expect admin.get(pairing).int_at("tolerance") == 2
+  })
+}
+
+test "only an editor changes the tolerance, and it outlasts a restart" with scenarios {
+  with_server(() => {
+    (admin, ann) = (log_in("admin"), sign_up("ann"))
+    (pairing, other) = (create_pairing(admin), create_pairing(admin))
+    expect set_tolerance(admin, pairing, 5) == 204
+    expect set_tolerance(ann, pairing, 1) == 403
+    expect set_tolerance(admin, "/pairings/unknown", 1) == 404
+
+    power_loss()
+    start([])
+    expect ann.get(pairing).int_at("tolerance") == 5 and ann.get(other).int_at("tolerance") == 0
+  })
+}
+
+fn main_with_slips() -> u8 {
+  save_pairing([found(0, 101), found(300, 399), found(600, 700)], export_length: 1000) catch _ {
+    return 1
+  }
+
+  main()
+}
+
+test "a pairing that an older build saved has a tolerance of 0" with scenarios {
+  scenarios.run(main_with_slips, settings: admin_settings, () => {
+    admin = log_in("admin")
+    expect admin.get(saved_pairing).int_at("tolerance") == 0
+    expect queue_of(admin, saved_pairing) == [(150, "cut"), (450, "cut")]
+    expect convert(admin, "{saved_pairing}/to-export", 1, 300).json_at("maps_to")
+      == position(1, 399)
+  })
+}
+
 // The next two tests find each route by themselves. This gives them a viewer, and one request that
 // works for each route that they couldn't reach by chance.
 fn set_up_viewer(name: Str) -> Customer {
@@ -1008,6 +1083,7 @@ fn set_up_viewer(name: Str) -> Customer {
   _ = answer(viewer, pairing, 599, position(1, 2))
   _ = answer(admin, pairing, 599, position(1, 2))
   _ = viewer.put("{pairing}/claim", position(1, 300))
+  _ = set_tolerance(admin, pairing, 1)
   for route in ["to-export", "to-original"] { _ = convert(admin, "{pairing}/{route}", 1, 2) }
   Customer {
     people: [viewer],
@@ -1015,6 +1091,7 @@ fn set_up_viewer(name: Str) -> Customer {
     staff_only: [
       "POST /pairings",
       "DELETE /pairings/:id",
+      "/pairings/:id/tolerance",
       "/editors/*",
       "/pairings/:id/moments",
       "POST /pairings/:id/questions",

@@ -6,6 +6,9 @@ import ./version { Second }
 pub type Answer = found(Second) | missing
 pub Answer is store.Row
 
+// How many seconds a viewer's time may be off by.
+pub type Tolerance = Int where 0 <= it <= 5
+
 pub data Report { viewer: Text, answer: Answer }
 
 // How a dispute ended. `agreed` is the last answer, which repeated one of the `earlier` ones. Those

@@ -3,6 +3,7 @@ import error
 import json { Json }
 import server/http { Created, Reply, Request, Response, SignedIn, Staff }
 import server/verbs { Verbs }
+import ./mark { Tolerance }
 import ./state { database, Pairing, Title }
 import ./version { EpisodeLengths, Position, Second, Version }
 
@@ -10,6 +11,7 @@ pub fn add_routes(edit router: http.Router<Text>) {
   router.write("POST /pairings", create)
   router.read("GET /pairings", list)
   router.read("GET /pairings/:id", show)
+  router.write("PUT /pairings/:id/tolerance", set_tolerance)
 
   // Deleting a full pairing takes about a second, which is all that a change usually gets.
   router.with(http.Options { cpu: 10s }, group => group.write("DELETE /pairings/:id", delete))
@@ -21,8 +23,20 @@ pub fn second_in(version: Version, position: Position) -> Second {
     else fail error.bad_request("that version has no such episode and second", code: "no_such_time")
 }
 
-data NewPairing is Json { title: Title, original: EpisodeLengths, export: EpisodeLengths }
-data PairingView is Json { id: Text, title: Text, original: EpisodeLengths, export: EpisodeLengths }
+data NewPairing is Json {
+  title: Title,
+  original: EpisodeLengths,
+  export: EpisodeLengths,
+  tolerance: Tolerance = 0,
+}
+
+data PairingView is Json {
+  id: Text,
+  title: Text,
+  original: EpisodeLengths,
+  export: EpisodeLengths,
+  tolerance: Tolerance,
+}
 
 fn view(id: Str, pairing: Pairing) -> PairingView {
   PairingView {
@@ -30,6 +44,7 @@ fn view(id: Str, pairing: Pairing) -> PairingView {
     title: pairing.title,
     original: pairing.original.episodes,
     export: pairing.export.episodes,
+    tolerance: pairing.tolerance,
   }
 }
 
@@ -38,6 +53,7 @@ fn create(editor: Staff<Text>, request: Request, new: NewPairing) -> Response {
     title: new.title,
     original: Version { episodes: new.original },
     export: Version { episodes: new.export },
+    tolerance: new.tolerance,
   }
 
   database.write(request, editor, (state, tx) => {
@@ -61,6 +77,15 @@ fn list(_: SignedIn<Text>, request: Request, wanted: WantedPage) -> PairingPage 
 }
 
 fn show(_: SignedIn<Text>, id: Str) -> PairingView { view(id, database.state().pairing(id)) }
+
+data NewTolerance is Json { tolerance: Tolerance }
+
+fn set_tolerance(editor: Staff<Text>, request: Request, id: Str, new: NewTolerance) -> Response {
+  database.write(request, editor, (state, _) => {
+    state.set_tolerance(id, new.tolerance)
+    http.empty(204)
+  })
+}
 
 fn delete(editor: Staff<Text>, request: Request, id: Str) -> Response {
   database.write(request, editor, (state, _) => {

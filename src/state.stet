@@ -5,7 +5,7 @@ part proofs/crossings, proofs/room
 import error
 import server/saved_state { Tx }
 import server/store
-import ./mark { Answer, Mark, Report, Standing }
+import ./mark { Answer, Mark, Report, Standing, Tolerance }
 import ./ruling
 import ./survey { Survey, samples }
 import ./version { max_length, Second, Version }
@@ -21,7 +21,7 @@ const max_marks = 100_000
 pub type Title = Text where 1 <= it.char_count() <= 200
 
 // The two versions of a series, or of one season, that are to be matched.
-pub data Pairing { title: Title, original: Version, export: Version }
+pub data Pairing { title: Title, original: Version, export: Version, tolerance: Tolerance = 0 }
 
 // A pairing's id, and a second of its original.
 pub type MomentKey = (Text, Second)
@@ -63,6 +63,17 @@ pub fn State.add_pairing(edit self, id: Str, pairing: Pairing) {
   }
 
   proof reserves_no_more(old self, self, id, [])
+}
+
+pub fn State.set_tolerance(edit self, id: Str, tolerance: Tolerance) {
+  claim succeeds == ((old self).pairings.row(id) is not none)
+  claim identical(self, State { ..old self, pairings: @pairings })
+  claim @pairings.differs_only_at((old self).pairings, id)
+  claim if (old self).pairings.row(id) is some(was) {
+    @pairings.row(id) == Pairing { ..was, tolerance }
+  }
+
+  @pairings.put(id, Pairing { ..@pairing(id), tolerance })
 }
 
 pub fn State.remove_pairing(edit self, id: Str) {
@@ -350,6 +361,11 @@ fn names_viewers(was: Standing, now: Standing, viewer: Str) -> Bool {
   }
 }
 
+fn keeps_marks_and_claims(before: State, after: State) -> Bool {
+  after.marks.all_changes(before.marks, (_, _, _) => false)
+    and after.claims.all_changes(before.claims, (_, _, _) => false)
+}
+
 // Whether the pairing has room for each new moment that a change claims, renews or adds unclaimed.
 fn keeps_room(before: State, after: State) -> Bool {
   claims_fit = after.claims.all_changes(before.claims, (key, _, now) => {
@@ -416,6 +432,14 @@ pub State is saved_state.Stored {
     by_editor = pairings.all_changes(before.pairings, (_, _, _) => is_editor)
     kept_by_editor = tx.keeps_rule("only an editor changes a pairing", by_editor)
     proved require kept_by_editor
+
+    tolerance_alone = pairings.all_changes(before.pairings, (_, was, now) => {
+      was is none or now is none or keeps_marks_and_claims(before, after)
+    })
+
+    kept_tolerance_alone =
+      tx.keeps_rule("changing the tolerance changes no answer or claim", tolerance_alone)
+    proved require kept_tolerance_alone
 
     own_claims = claims.all_changes(before.claims, (key, _, new_claim) => {
       if new_claim is none and not pairings.has(key.0) { return true }  // It went with its pairing.

@@ -40,6 +40,22 @@ test "nobody makes or takes over another viewer's claim" {
   expect not is_allowed(before, "bo", viewer_role, state => state.claims.remove(("p", 5)))
 }
 
+test "changing the tolerance changes no answer or claim" {
+  var before = State {}
+  before.add_pairing("p", pairing)
+  before.marks.put(("p", 0), held_answer)
+  before.claims.put(("p", 5), claim_by("eda"))
+  expect is_allowed(before, "eda", editor_role, state => state.set_tolerance("p", 2))
+  expect not is_allowed(before, "ann", viewer_role, state => state.set_tolerance("p", 2))
+
+  // An editor could do either of these by itself.
+  reopens = each(true, false)
+  expect not is_allowed(before, "eda", editor_role, state => {
+    state.set_tolerance("p", 2)
+    if reopens { state.reopen("p", 0) } else { state.claims.remove(("p", 5)) }
+  })
+}
+
 fn accepted(viewer: Str, second: Second) -> Standing {
   :accepted(Report { viewer, answer: :found(second) })
 }
