@@ -1,5 +1,5 @@
 // Short ways for tests to write marks and surveys.
-import ./mark { Answer, Mark, Report, Standing, Vote }
+import ./mark { Answer, Mark, Report, Standing, Tolerance, Vote }
 import ./survey { Survey }
 import ./version { Second }
 
@@ -30,6 +30,6 @@ pub fn confirmed(at: Second, export: Second) -> Mark {
   Mark { at, standing: voted([export], export) }
 }
 
-pub fn survey_of(marks: [Mark], export_length: Second = 1000) -> Survey {
-  Survey(marks, export_length)
+pub fn survey_of(marks: [Mark], export_length: Second = 1000, tolerance: Tolerance = 0) -> Survey {
+  Survey(marks, export_length, tolerance)
 }

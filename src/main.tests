@@ -1056,6 +1056,49 @@ test "only an editor changes the tolerance, and it outlasts a restart" with scen
   })
 }
 
+test "times that are a second apart agree across the export's episodes" with scenarios {
+  with_server(() => {
+    (admin, ann) = (log_in("admin"), sign_up("ann"))
+    pairing = create_pairing(admin)
+    expect set_tolerance(admin, pairing, 1) == 204
+    expect answer(ann, pairing, 300, position(2, 50)) == "accepted"
+    expect answer(ann, pairing, 599, position(1, 249)) == "disputed"
+    expect answer(admin, pairing, 599, position(2, 0)) == "confirmed"
+    expect convert(admin, "{pairing}/to-export", 1, 599).json_at("maps_to") == position(2, 0)
+  })
+}
+
+test "raising the tolerance confirms nothing, and lowering it undoes nothing" with scenarios {
+  with_server(() => {
+    admin = log_in("admin")
+    pairing = start_dispute(admin, sign_up("ann"))
+    expect answer(sign_up("bo"), pairing, 600, position(1, 700)) == "disputed"
+    expect answer(sign_up("cem"), pairing, 600, position(1, 701)) == "disputed"
+    expect set_tolerance(admin, pairing, 1) == 204
+    expect_listed(admin, pairing, 2, "disputed", [50, 700, 701])
+
+    expect answer(sign_up("dua"), pairing, 600, position(1, 699)) == "confirmed"
+    expect set_tolerance(admin, pairing, 0) == 204
+    expect_listed(admin, pairing, 2, "confirmed", [50, 700, 701, 699])
+  })
+}
+
+test "an answer that races with a new tolerance is ruled on by one or the other" with scenarios {
+  with_server(() => {
+    (admin, bo) = (log_in("admin"), sign_up("bo"))
+    pairing = start_dispute(admin, sign_up("ann"))
+    moment = claim_next(bo, pairing)
+    replies = simulate(only: [], () => tasks.map_index(2, i => match i {
+      0 => send_answer(bo, pairing, moment, position(1, 51))
+      else => admin.put("{pairing}/tolerance", `{"tolerance":1}`)
+    }))
+
+    expect replies.map(reply => reply.status()) == [201, 204]
+    expect_listed(admin, pairing, 2, replies[0].text_at("standing"), [50, 51])
+    expect admin.get(pairing).int_at("tolerance") == 1
+  })
+}
+
 fn main_with_slips() -> u8 {
   save_pairing([found(0, 101), found(300, 399), found(600, 700)], export_length: 1000) catch _ {
     return 1

@@ -9,10 +9,29 @@ pub Answer is store.Row
 // How many seconds a viewer's time may be off by.
 pub type Tolerance = Int where 0 <= it <= 5
 
+// Whether these count as the same answer, when it takes two viewers to give one.
+pub fn Answer.agrees_with(self, other: Answer, tolerance: Tolerance) -> Bool {
+  claim result == @is_near(other, tolerance)
+
+  match (self, other) {
+    (:found(mine), :found(theirs)) => (Int(mine) - theirs).abs() <= tolerance
+    else => self == other
+  }
+}
+
+// Whether both are "missing", or they're times that are at most the tolerance apart.
+pub spec fn Answer.is_near(self, other: Answer, tolerance: Int) -> Bool {
+  match (self, other) {
+    (:found(mine), :found(theirs)) => theirs - tolerance <= mine <= theirs + tolerance
+    (:missing, :missing) => true
+    else => false
+  }
+}
+
 pub data Report { viewer: Text, answer: Answer }
 
-// How a dispute ended. `agreed` is the last answer, which repeated one of the `earlier` ones. Those
-// are oldest first, and are kept only for editors to read.
+// How a dispute ended. `agreed` is the last answer, which agreed with one of the `earlier` ones.
+// Those are oldest first, and are kept only for editors to read.
 pub data Vote { earlier: List<Answer>, agreed: Answer }
 
 // Version 1 saved only the agreed answer, so such a vote has no earlier ones.
@@ -79,7 +98,7 @@ pub spec fn Standing.is_open_to(self, viewer: Text) -> Bool {
 }
 
 // Whether this is `was` with just that report added, and is confirmed only by a second viewer.
-pub spec fn Standing.extends(self, was: Standing, report: Report) -> Bool {
+pub spec fn Standing.extends(self, was: Standing, report: Report, tolerance: Int) -> Bool {
   match (was, self) {
     (:asked, :accepted(only)) => only == report
     (:asked, :disputed(reports)) => reports == [report]
@@ -87,19 +106,26 @@ pub spec fn Standing.extends(self, was: Standing, report: Report) -> Bool {
     (:disputed(earlier), :confirmed(vote)) => vote.agreed == report.answer
       and vote.earlier == earlier.map(first => first.answer)
       and any first in earlier {
-        first.viewer != report.viewer and first.answer == report.answer
+        first.viewer != report.viewer and first.answer.is_near(report.answer, tolerance)
       }
     else => false
   }
 }
 
-pub fn Standing.with_report(self, report: Report, keeps_order: Bool) -> Standing {
+pub fn Standing.with_report(
+  self,
+  report: Report,
+  keeps_order: Bool,
+  tolerance: Tolerance,
+) -> Standing {
   match self {
     :asked if report.answer is :found(_) and keeps_order => :accepted(report)
     :asked => :disputed([report])
     :disputed(reports) => {
-      is_seconded =
-        reports.any(other => other.viewer != report.viewer and other.answer == report.answer)
+      is_seconded = reports.any(other => {
+        other.viewer != report.viewer and other.answer.agrees_with(report.answer, tolerance)
+      })
+
       if is_seconded {
         :confirmed(Vote { earlier: @answers(), agreed: report.answer })
       } else {

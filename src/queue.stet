@@ -184,7 +184,7 @@ fn take_answer(edit state: State, tx: Tx, id: Str, new: NewAnswer) -> Standing {
       and any report: Report {
         report.viewer == tx.user_id
           and new.says(report.answer, pairing)
-          and result.extends((old state).standing((id, at)), report)
+          and result.extends((old state).standing((id, at)), report, pairing.tolerance)
       }
   }
 

@@ -51,30 +51,30 @@ spec fn is_held_again(was: Mark, now: Mark) -> Bool {
     and reports == [report]
 }
 
-spec fn is_seconded(standing: Standing, report: Report) -> Bool {
+spec fn is_seconded(standing: Standing, report: Report, tolerance: Int) -> Bool {
   :disputed(reports) = standing else return false
   any first in reports {
-    first.viewer != report.viewer and first.answer == report.answer
+    first.viewer != report.viewer and first.answer.is_near(report.answer, tolerance)
   }
 }
 
 pub fn on(survey: Survey, at: Second, report: Report) -> Ruling {
-  // An answer is used just when another viewer gave it too, or it's the first, and is a time that
-  // keeps the order.
+  // An answer is used just when it's within the tolerance of another viewer's, or it's the first,
+  // and is a time that keeps the order.
   spec was = survey.standing_at(at)
-  spec is_used = is_seconded(was, report)
+  spec is_used = is_seconded(was, report, survey.tolerance)
     or (was is :asked
       and report.answer is :found(_)
       and not breaks_order(survey.marks, at, report.answer))
   claim result.standing.in_use() == if is_used { some(report.answer) } else { none }
 
-  claim (result.standing is :confirmed(_)) == is_seconded(was, report)
+  claim (result.standing is :confirmed(_)) == is_seconded(was, report, survey.tolerance)
 
   // Otherwise it's kept for a second viewer.
   claim is_used or (result.standing is :disputed(reports) and reports.has(report))
 
   // Either way it's listed once, after all the moment's others, and no other moment's list changes.
-  claim result.standing.extends(was, report)
+  claim result.standing.extends(was, report, survey.tolerance)
   claim if result.standing.answers() returns listed { listed == was.answers() + [report.answer] }
   claim every mark in result.doubted {
     mark.at != at and mark.standing.answers() == survey.standing_at(mark.at).answers()
@@ -101,7 +101,8 @@ pub fn on(survey: Survey, at: Second, report: Report) -> Ruling {
   claim result.doubted.size <= 2
 
   crossed = crossed_neighbors(survey, at, report.answer)
-  standing = survey.standing_at(at).with_report(report, keeps_order: crossed.is_empty())
+  standing =
+    survey.standing_at(at).with_report(report, keeps_order: crossed.is_empty(), survey.tolerance)
 
   // Either the scene was moved, or it's the neighbor that's wrong. So a neighbor that has only one
   // viewer's word against these two now needs a second viewer itself. A missing moment leaves its

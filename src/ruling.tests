@@ -34,6 +34,26 @@ test "a held answer needs the same answer from someone else" {
     == Ruling { standing: :disputed([says("ann", 5), report]), doubted: [] }
 }
 
+test "a time within the tolerance confirms a held one, and is the one in use" {
+  survey = survey_of([found(0, 10), disputed(50, 60), found(100, 90)], tolerance: 2)
+  near = each(58, 60, 62)
+  expect on(survey, 50, says("bo", near)) == Ruling { standing: voted([60], near), doubted: [] }
+
+  other =
+    each(says("ann", 61), says("bo", 57), says("bo", 63), Report { viewer: "bo", answer: :missing })
+  expect on(survey, 50, other).standing == :disputed([says("ann", 60), other])
+  expect on(survey_of([held_as_missing(50)], tolerance: 5), 50, says("bo", 0)).standing
+    is :disputed(_)
+}
+
+test "the order is judged on the given times, whatever the tolerance" {
+  survey = survey_of([found(0, 10), disputed(50, 8), found(100, 90)], tolerance: 5)
+  expect on(survey, 60, says("bo", each(10, 90))).standing is :disputed(_)
+  expect on(survey, 60, says("bo", each(11, 89))).standing is :accepted(_)
+  expect on(survey, 50, says("bo", 10)).doubted == [disputed(0, 10)]
+  expect on(survey, 50, says("bo", 11)).doubted == []
+}
+
 test "a third viewer can side with the second" {
   split = Mark { at: 50, standing: :disputed([says("ann", 5), says("bo", 60)]) }
   expect on(survey_of([found(0, 10), split]), 50, says("cem", 60))

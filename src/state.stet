@@ -86,7 +86,9 @@ pub fn State.remove_pairing(edit self, id: Str) {
 pub fn State.survey(self, id: Str) -> Survey {
   claim succeeds == (@pairings.row(id) is not none)
   claim if succeeds {
-    @pairings.row(id) is some(pairing) and result.export_length == pairing.export.episodes.sum()
+    @pairings.row(id) is some(pairing)
+      and result.export_length == pairing.export.episodes.sum()
+      and result.tolerance == pairing.tolerance
   }
 
   claim if succeeds {
@@ -101,7 +103,7 @@ pub fn State.survey(self, id: Str) -> Survey {
     }
   }
 
-  export_length = @pairing(id).export.length()
+  pairing = @pairing(id)
   var marks = List<Mark>()
   for row in @marks.all().under(id) {
     invariant every at: Second {
@@ -113,7 +115,7 @@ pub fn State.survey(self, id: Str) -> Survey {
     marks.push(Mark { at: row.key().1, standing: row.value() })
   }
 
-  Survey(marks, export_length)
+  Survey(marks, pairing.export.length(), pairing.tolerance)
 }
 
 // What's saved of a moment. One that has no row counts as unanswered.
@@ -131,7 +133,9 @@ pub fn State.record(edit self, id: Str, at: Second, report: Report) -> Standing 
     @marks.row((id, at)) == result and was is :asked | :disputed(_)
   }
 
-  claim if succeeds { result.extends(was, report) }
+  claim if succeeds {
+    @pairings.row(id) is some(pairing) and result.extends(was, report, pairing.tolerance)
+  }
 
   // A first answer is used just when it's a time that keeps the order of the saved neighbors.
   claim if succeeds {
@@ -265,7 +269,10 @@ fn State.is_vouched_for(self, key: MomentKey, was: Standing, now: Standing, view
     :accepted(report) =>
       was is :asked and report.answer is :found(_) and @is_in_order(key, report.answer)
     :confirmed(vote) => was is :disputed(reports)
-      and reports.any(report => report.answer == vote.agreed and report.viewer != viewer)
+      and @pairings.get(key.0) is some(pairing)
+      and reports.any(report => {
+        report.answer.agrees_with(vote.agreed, pairing.tolerance) and report.viewer != viewer
+      })
   }
 }
 

@@ -68,8 +68,10 @@ fn may_mark(
   was: Standing,
   now: Standing,
   role: Int = viewer_role,
+  tolerance: Tolerance = 0,
 ) -> Bool {
   var before = State {}
+  before.pairings.put("p", Pairing { ..pairing, tolerance })
   before.marks.put(("p", 0), voted([99], 99))
   before.marks.put(("p", 1), voted([10], 10))
   before.marks.put(("p", 5), was)
@@ -98,6 +100,12 @@ test "an answer that breaks the order needs a second viewer" {
   expect not may_mark("bo", "bo", held_answer, voted([3], 4))
   expect not may_mark("ann", "ann", held_answer, voted([3], 3))
   expect may_mark("bo", "bo", held_answer, voted([3], 3))
+}
+
+test "a second viewer's time has to be within the tolerance, and the order gets no allowance" {
+  expect may_mark("bo", "bo", held_answer, voted([3], each(1, 5)), tolerance: 2)
+  expect not may_mark("bo", "bo", held_answer, voted([3], each(0, 6)), tolerance: 2)
+  expect not may_mark("bo", "bo", :asked, accepted("bo", each(10, 20)), tolerance: 2)
 }
 
 test "a missing answer needs a second viewer" {

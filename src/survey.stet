@@ -1,19 +1,23 @@
 // All the marks of one pairing, in the order of the original.
-import ./mark { Mark, Standing }
+import ./mark { Mark, Standing, Tolerance }
 import ./span { Span }
 import ./version { max_length, Second, Version }
 
 const sample_spacing = 5 * 60
 
-pub type Survey { pub readonly marks: List<Mark>, pub readonly export_length: Second }
+pub type Survey {
+  pub readonly marks: List<Mark>,
+  pub readonly export_length: Second,
+  pub readonly tolerance: Tolerance,
+}
   claim every j in 0..@marks.size {
     every i in 0..j { @marks[i].at < @marks[j].at }
   }
 
-pub fn Survey.new(take marks: List<Mark>, export_length: Second) -> Survey {
+pub fn Survey.new(take marks: List<Mark>, export_length: Second, tolerance: Tolerance) -> Survey {
   require every i in 1..marks.size { marks[i - 1].at < marks[i].at }
 
-  Survey { marks, export_length }
+  Survey { marks, export_length, tolerance }
 }
 
 // The moments to ask about first: both ends of each episode, and regular samples between them.
