@@ -6,6 +6,10 @@ pub fn Span.length(self) -> Int { @end - @start }
 pub fn Span.is_empty(self) -> Bool { @end <= @start }
 pub fn Span.middle(self) -> Int { @start + @length() / 2 }
 
+pub fn Span.overlap(self, other: Span) -> Span {
+  Span { start: max(@start, other.start), end: min(@end, other.end) }
+}
+
 pub spec fn Span.is_apart_from(self, other: Span) -> Bool {
   @end <= other.start or other.end <= @start
 }
