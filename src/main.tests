@@ -1099,6 +1099,155 @@ test "an answer that races with a new tolerance is ruled on by one or the other"
   })
 }
 
+// The viewer finds each of these seconds of the original at that one of the export.
+fn find_all(viewer: TestClient, pairing: Str, finds: [(Int, Int)]) {
+  for (second, export) in finds {
+    expect answer(viewer, pairing, second, position(1, export)) == "accepted"
+  }
+}
+
+fn export_of(editor: TestClient, pairing: Str, second: Int) -> Int {
+  convert(editor, "{pairing}/to-export", 1, second).int_at("maps_to.second")
+}
+
+fn first_hint(viewer: TestClient, pairing: Str) -> (Int, Int) {
+  page = viewer.get("{pairing}/questions")
+  (page.int_at("questions.0.look_in.first.second"), page.int_at("questions.0.look_in.last.second"))
+}
+
+// A pairing with a tolerance of 1, whose shift is 100. Two of Ann's three answers are a second off.
+fn slip_twice(admin: TestClient, ann: TestClient) -> Text {
+  pairing = create_pairing(admin, tolerant(1))
+  find_all(ann, pairing, [(0, 101), (300, 399), (600, 700)])
+  pairing
+}
+
+test "answers that are a second off make one stretch" with scenarios {
+  with_server(() => {
+    admin = log_in("admin")
+    pairing = slip_twice(admin, sign_up("ann"))
+    expect queue_of(admin, pairing) == []
+    expect admin.get("{pairing}/map").json_at("original")
+      == `[{"episode":1,"first":0,"last":600,"status":"matched","maps_to":{"episode":1,"second":100}}]`
+    expect export_of(admin, pairing, 150) == 250
+    expect convert(admin, "{pairing}/to-original", 1, 250).json_at("maps_to") == position(1, 150)
+    expect convert(admin, "{pairing}/to-original", 1, 99).text_at("status") == "added"
+  })
+}
+
+test "the map and the queue follow the tolerance at once, and a claim outlasts it" with scenarios {
+  with_server(() => {
+    (admin, bo) = (log_in("admin"), sign_up("bo"))
+    pairing = slip_twice(admin, sign_up("ann"))
+    map = admin.get("{pairing}/map").body
+    expect set_tolerance(admin, pairing, 0) == 204
+    expect queue_of(bo, pairing) == [(150, "cut"), (450, "cut")]
+    expect status_of(admin, pairing, 150) == "uncertain" and export_of(admin, pairing, 300) == 399
+
+    moment = claim_next(bo, pairing)
+    expect moment == position(1, 150)
+    expect set_tolerance(admin, pairing, 1) == 204
+    expect admin.get("{pairing}/map").body == map and queue_of(bo, pairing) == []
+
+    if each(true, false) {
+      hint = bo.post("{pairing}/claim", "").json_at("question.look_in")
+      expect hint == "\{\"first\":{position(1, 101)},\"last\":{position(1, 399)}\}"
+    }
+
+    receipt = send_answer(bo, pairing, moment, position(1, 251))
+    expect receipt.status() == 201 and receipt.text_at("standing") == "accepted"
+    expect export_of(admin, pairing, 150) == 250
+  })
+}
+
+test "a run reaches across an open moment, but not a missing one" with scenarios {
+  with_server(() => {
+    (admin, ann) = (log_in("admin"), sign_up("ann"))
+    pairing = create_pairing(admin, tolerant(2))
+    find_all(ann, pairing, [(0, 100), (600, 701)])
+    expect export_of(admin, pairing, 600) == 700 and status_of(admin, pairing, 150) == "uncertain"
+    expect queue_of(ann, pairing) == [(300, "sample")] and first_hint(ann, pairing) == (101, 699)
+
+    expect answer(ann, pairing, 300, none) == "disputed"
+    expect export_of(admin, pairing, 600) == 700
+    expect answer(sign_up("bo"), pairing, 300, none) == "confirmed"
+    expect export_of(admin, pairing, 600) == 701
+    expect queue_of(ann, pairing) == [(150, "cut"), (450, "cut")]
+  })
+}
+
+test "shifts that are over twice the tolerance apart get a question between them" with scenarios {
+  with_server(() => {
+    (admin, ann) = (log_in("admin"), sign_up("ann"))
+    (near, far) = (create_pairing(admin, tolerant(2)), create_pairing(admin, tolerant(2)))
+    find_all(ann, near, [(0, 100), (300, 400), (600, 704)])
+    expect queue_of(ann, near) == [] and export_of(admin, near, 0) == 102
+
+    find_all(ann, far, [(0, 100), (300, 400), (600, 705)])
+    expect export_of(admin, far, 0) == 100
+    expect queue_of(ann, far) == [(450, "cut")] and first_hint(ann, far) == (401, 704)
+  })
+}
+
+test "a run stays inside the export" with scenarios {
+  with_server(() => {
+    (admin, ann) = (log_in("admin"), sign_up("ann"))
+    equal = create_pairing(admin, tolerant(1, export_length: 601))
+    find_all(ann, equal, [(0, 1), (300, 301), (600, 600)])
+    expect queue_of(ann, equal) == []
+    for side in ["original", "export"] {
+      expect admin.get("{equal}/map").json_at(side)
+        == `[{"episode":1,"first":0,"last":600,"status":"matched","maps_to":{"episode":1,"second":0}}]`
+    }
+
+    shorter = create_pairing(admin, tolerant(1, export_length: 600))
+    find_all(ann, shorter, [(0, 0), (300, 300), (600, 599)])
+    expect export_of(admin, shorter, 600) == 599 and queue_of(ann, shorter) == [(450, "cut")]
+  })
+}
+
+test "a second where two runs overlap is uncertain in both versions" with scenarios {
+  with_server(() => {
+    (admin, ann) = (log_in("admin"), sign_up("ann"))
+    pairing = create_pairing(admin, tolerant(1))
+    for second in [200, 310] {
+      expect admin.post("{pairing}/questions", position(1, second)).status() == 204
+    }
+
+    find_all(ann, pairing, [(0, 101), (200, 301), (300, 400), (310, 401), (600, 691)])
+    expect export_of(admin, pairing, 299) == 400 and export_of(admin, pairing, 311) == 402
+    for second in [300, 310] { expect status_of(admin, pairing, second) == "uncertain" }
+    expect convert(admin, "{pairing}/to-original", 1, 401).text_at("status") == "uncertain"
+    expect queue_of(ann, pairing) == [(305, "cut")]
+  })
+}
+
+test "the order is judged on the given times, and not the aligned ones" with scenarios {
+  with_server(() => {
+    (admin, ann) = (log_in("admin"), sign_up("ann"))
+    pairing = slip_twice(admin, ann)
+
+    // Second 300 was found at 399, and is aligned to 400.
+    (second, export, standing) = each((299, 399, "disputed"), (301, 400, "accepted"))
+    expect admin.post("{pairing}/questions", position(1, second)).status() == 204
+    expect answer(ann, pairing, second, position(1, export)) == standing
+  })
+}
+
+test "a run goes on across the episodes of both versions" with scenarios {
+  with_server(() => {
+    (admin, ann) = (log_in("admin"), sign_up("ann"))
+    pairing =
+      create_pairing(admin, `{"title":"Ezel","original":[11,11],"export":[20,20],"tolerance":1}`)
+    for export in [position(1, 10), position(1, 19), position(2, 0), position(2, 11)] {
+      expect send_answer(ann, pairing, claim_next(ann, pairing), export).status() == 201
+    }
+
+    expect queue_of(ann, pairing) == []
+    expect convert(admin, "{pairing}/to-export", 2, 10).json_at("maps_to") == position(2, 10)
+  })
+}
+
 fn main_with_slips() -> u8 {
   save_pairing([found(0, 101), found(300, 399), found(600, 700)], export_length: 1000) catch _ {
     return 1

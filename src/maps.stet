@@ -57,12 +57,12 @@ fn in_export(state: State, id: Str, position: Position) -> Converted {
   claim if succeeds {
     state.pairings.row(id) is some(pairing)
       and pairing.original.second_at(position) is some(second)
-      and result.reports(time_map.of(state.survey(id)).to_export(second), pairing.export)
+      and result.reports(time_map.of(state.survey(id).aligned()).to_export(second), pairing.export)
   }
 
   pairing = state.pairing(id)
   second = second_in(pairing.original, position)
-  converted(time_map.of(state.survey(id)).to_export(second), pairing.export)
+  converted(time_map.of(state.survey(id).aligned()).to_export(second), pairing.export)
 }
 
 fn in_original(state: State, id: Str, position: Position) -> Converted {
@@ -70,12 +70,15 @@ fn in_original(state: State, id: Str, position: Position) -> Converted {
   claim if succeeds {
     state.pairings.row(id) is some(pairing)
       and pairing.export.second_at(position) is some(second)
-      and result.reports(time_map.of(state.survey(id)).to_original(second), pairing.original)
+      and result.reports(
+        time_map.of(state.survey(id).aligned()).to_original(second),
+        pairing.original,
+      )
   }
 
   pairing = state.pairing(id)
   second = second_in(pairing.export, position)
-  converted(time_map.of(state.survey(id)).to_original(second), pairing.original)
+  converted(time_map.of(state.survey(id).aligned()).to_original(second), pairing.original)
 }
 
 fn to_export(_: Staff<Text>, request: Request, id: Str, wanted: Wanted) -> Converted {
@@ -121,7 +124,7 @@ spec fn show_all(views: [StretchView], all: [Stretch], own: Version, other: Vers
 fn listing(state: State, id: Str) -> MapView {
   claim succeeds == (state.pairings.row(id) is not none)
   claim if succeeds and state.pairings.row(id) is some(it) {
-    map = time_map.of(state.survey(id))
+    map = time_map.of(state.survey(id).aligned())
     show_all(
       result.original,
       stretches.of_original(map, it.original, it.export),
@@ -138,7 +141,7 @@ fn listing(state: State, id: Str) -> MapView {
 
   pairing = state.pairing(id)
   (original, export) = (pairing.original, pairing.export)
-  map = time_map.of(state.survey(id))
+  map = time_map.of(state.survey(id).aligned())
   MapView {
     original: stretches.of_original(map, original, export).map(it => view(it, original, export)),
     export: stretches.of_export(map, original, export).map(it => view(it, export, original)),

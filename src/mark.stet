@@ -84,6 +84,15 @@ pub fn Standing.found(self) -> Second? {
   if @in_use() is some(:found(second)) { second } else { none }
 }
 
+// Replaces the answer in use with this time.
+pub fn Standing.move_to(edit self, second: Second) {
+  match edit self {
+    :accepted(report) => report.answer = :found(second)
+    :confirmed(vote) => vote.agreed = :found(second)
+    :asked | :disputed(_) => panic("only an answer in use is moved")
+  }
+}
+
 pub fn Standing.has_heard(self, viewer: Str) -> Bool {
   self is :disputed(reports) and reports.any(report => report.viewer == viewer)
 }

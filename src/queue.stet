@@ -61,14 +61,17 @@ fn open_questions(state: State, id: Str) -> List<Question> {
     every question in result { state.standing((id, question.at)) is :asked | :disputed(_) }
   }
 
-  questions.of(state.survey(id))
+  questions.of(state.survey(id).aligned())
 }
 
 // The question at this moment, if it's in the queue or the caller holds it.
 fn question_at(state: State, tx: Tx, id: Str, at: Second) -> Question? {
   claim if succeeds and result is some(question) { question.at == at }
 
-  if state.holder((id, at), tx.now) == tx.user_id { return questions.about(state.survey(id), at) }
+  if state.holder((id, at), tx.now) == tx.user_id {
+    return questions.about(state.survey(id).aligned(), at)
+  }
+
   open_questions(state, id).first_where(it => it.at == at)
 }
 

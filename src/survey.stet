@@ -1,5 +1,6 @@
 // All the marks of one pairing, in the order of the original.
 import ./mark { Mark, Standing, Tolerance }
+import ./runs { Reading }
 import ./span { Span }
 import ./version { max_length, Second, Version }
 
@@ -18,6 +19,19 @@ pub fn Survey.new(take marks: List<Mark>, export_length: Second, tolerance: Tole
   require every i in 1..marks.size { marks[i - 1].at < marks[i].at }
 
   Survey { marks, export_length, tolerance }
+}
+
+// The survey with aligned times in place of the given ones, for the map and the queue to read. It's
+// never ruled on or saved, since those aren't what viewers said.
+pub fn Survey.aligned(take self) -> Survey {
+  readings = @marks.map(mark => Reading { at: mark.at, answer: mark.standing.in_use() })
+  times = runs.aligned_times(readings, @export_length, @tolerance)
+  var marks = take @marks
+  for i, time in times {
+    if time is some(second) { marks[i].standing.move_to(second) }
+  }
+
+  Survey { marks, export_length: @export_length, tolerance: @tolerance }
 }
 
 // The moments to ask about first: both ends of each episode, and regular samples between them.
