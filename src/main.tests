@@ -1135,6 +1135,59 @@ test "answers that are a second off make one stretch" with scenarios {
   })
 }
 
+// An accepted moment as an editor's list has it.
+fn accepted_json(second: Int, given: Int, aligned: Int?) -> Text {
+  rest = if aligned is some(time) { `,"aligned":` + position(1, time) } else { "" }
+  answers = answers_json([given])
+  "\{\"original\":{position(1, second)},\"standing\":\"accepted\",\"answers\":{answers}{rest}\}"
+}
+
+test "a moment lists its aligned time if that differs, even on a page of its own" with scenarios {
+  with_server(() => {
+    admin = log_in("admin")
+    pairing = slip_twice(admin, sign_up("ann"))
+    moments = [
+      accepted_json(0, 101, 100),
+      accepted_json(300, 399, 400),
+      accepted_json(600, 700, none),
+    ]
+    expect admin.get("{pairing}/moments").json_at("moments") == "[{moments.join(",")}]"
+
+    var page = admin.get("{pairing}/moments?limit=1")
+    for i, moment in moments {
+      if i > 0 {
+        page = admin.get("{pairing}/moments?limit=1&from={page.text_at("next")}")
+      }
+
+      expect page.json_at("moments") == "[{moment}]"
+    }
+
+    expect page.body.contains(`"next":null`)
+    expect set_tolerance(admin, pairing, 0) == 204
+    expect not admin.get("{pairing}/moments").contains("aligned")
+  })
+}
+
+test "the later of two times that agree is in use, and is aligned like any other" with scenarios {
+  with_server(() => {
+    (admin, ann, bo) = (log_in("admin"), sign_up("ann"), sign_up("bo"))
+    pairing = create_pairing(admin, tolerant(1))
+    find_all(ann, pairing, [(0, 100), (600, 700)])
+    expect answer(ann, pairing, 300, none) == "disputed"
+    expect answer(bo, pairing, 300, position(1, 399)) == "disputed"
+    expect answer(sign_up("cem"), pairing, 300, position(1, 401)) == "disputed"
+    expect not admin.get("{pairing}/moments").contains("aligned")
+
+    expect answer(sign_up("dua"), pairing, 300, position(1, 402)) == "confirmed"
+    expect_listed(admin, pairing, 1, "confirmed", [none, 399, 401, 402])
+    expect admin.get("{pairing}/moments").json_at("moments.1.aligned") == position(1, 401)
+    expect queue_of(ann, pairing) == [] and export_of(admin, pairing, 0) == 101
+
+    expect admin.post("{pairing}/questions", position(1, 301)).status() == 204
+    expect answer(bo, pairing, 301, position(1, 402)) == "disputed"
+  })
+}
+
 test "the map and the queue follow the tolerance at once, and a claim outlasts it" with scenarios {
   with_server(() => {
     (admin, bo) = (log_in("admin"), sign_up("bo"))

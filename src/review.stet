@@ -5,7 +5,8 @@ import server/verbs { Verbs }
 import ./mark { Standing }
 import ./pairings { second_in, WantedPage }
 import ./state { database, no_room }
-import ./version { Position, Version }
+import ./survey { Survey }
+import ./version { Position, Second, Version }
 
 pub fn add_routes(edit router: http.Router<Text>) {
   router.read("GET /pairings/:id/moments", list)
@@ -15,7 +16,14 @@ pub fn add_routes(edit router: http.Router<Text>) {
 // In JSON, this is {"found":POSITION} or "missing".
 type AnswerView = found(Position) | missing
 
-data MomentView { original: Position, standing: Text, answers: List<AnswerView> }
+// `aligned` is left out unless it differs from the answer in use.
+data MomentView is Json {
+  original: Position,
+  standing: Text,
+  answers: List<AnswerView>,
+  aligned: Position?,
+}
+
 data MomentPage { moments: List<MomentView>, next: Text? }
 MomentPage is Json { writes_null = true }
 
@@ -26,14 +34,25 @@ fn answers_in(standing: Standing, export: Version) -> List<AnswerView> {
   })
 }
 
+// The moment's time in the aligned survey, if that isn't the one that was given.
+fn moved_time(aligned: Survey, at: Second, given: Standing) -> Second? {
+  time = aligned.marks[aligned.marks.partition_point(mark => mark.at < at)].standing.found()
+  if time == given.found() { none } else { time }
+}
+
 fn list(_: Staff<Text>, request: Request, id: Str, wanted: WantedPage) -> MomentPage {
   database.read(request, state => {
     pairing = state.pairing(id)
+
+    // A run reaches past the page, so this reads every moment. With no tolerance, none is moved.
+    aligned = if pairing.tolerance > 0 { some(state.survey(id).aligned()) } else { none }
     page = state.marks.all().under(id).page(wanted.from, wanted.limit, ((_, at), standing) => {
+      moved = if aligned is some(survey) { moved_time(survey, at, standing) } else { none }
       MomentView {
         original: pairing.original.position_of(at),
         standing: standing.label(),
         answers: answers_in(standing, pairing.export),
+        aligned: moved.map(second => pairing.export.position_of(second)),
       }
     })
 
