@@ -10,7 +10,7 @@ import server/rules
 import server/store
 import server/two_worlds
 import ./examples { found }
-import ./mark { Mark, Report, Standing }
+import ./mark { Mark, Report, Standing, Tolerance }
 import ./state { Claim, ClaimIndexes, MomentKey }
 import ./version { EpisodeLength, Position, Second, Version }
 
@@ -778,6 +778,7 @@ table Sample | second: Int {
 table Guess | second: Int? {
   early     | 50
   late      | 700
+  later     | 702
   missing   | none
 }
 
@@ -785,6 +786,7 @@ type Step =
   | answer(Helper, Sample, Guess)
   | answer_next(Helper, Guess)
   | reopen(Sample)
+  | set_tolerance(Tolerance)
   | leave(Helper)
   | crash
 
@@ -821,6 +823,9 @@ fn take_step(edit ledger: Ledger, helpers: [TestClient], pairing: Str, step: Ste
       admin = helpers[Int(Helper.admin)]
       expect admin.post("{pairing}/questions", position(1, sample.second)).status() == 204
       ledger[sample.second] = []
+    }
+    :set_tolerance(tolerance) => {
+      expect set_tolerance(helpers[Int(Helper.admin)], pairing, tolerance) == 204
     }
     :leave(helper) => if helper is not :admin { _ = leave(helpers[Int(helper)], helper.name) }
     :crash => {
@@ -880,6 +885,37 @@ test "whatever others do, a viewer who renews in time keeps their moment and can
     }
 
     expect send_answer(eda, pairing, moment, none).status() == 201
+  })
+}
+
+// Each moment's standing and answers.
+fn standings_of(editor: TestClient, pairing: Str) -> List<Text> {
+  page = editor.get("{pairing}/moments")
+  List.filled_by(page.int_at("moments.size"), i => {
+    page.text_at("moments.{i}.standing") + page.json_at("moments.{i}.answers")
+  })
+}
+
+test "a tolerance that's changed and set back leaves everything as it was" (
+  steps: Steps,
+  other: Tolerance,
+) with scenarios {
+  with_server(() => {
+    helpers = sign_up_helpers()
+    admin = helpers[Int(Helper.admin)]
+    pairing = slip_twice(admin, helpers[Int(Helper.ann)])
+    var ledger = Ledger()
+    for step in steps { take_step(edit ledger, helpers, pairing, step) }
+
+    tolerance = admin.get(pairing).int_at("tolerance")
+    routes = ["map", "questions", "moments"]
+    replies = routes.map(route => admin.get("{pairing}/{route}").body)
+    standings = standings_of(admin, pairing)
+    expect set_tolerance(admin, pairing, other) == 204
+    expect standings_of(admin, pairing) == standings
+
+    expect set_tolerance(admin, pairing, tolerance) == 204
+    expect routes.map(route => admin.get("{pairing}/{route}").body) == replies
   })
 }
 

@@ -2,9 +2,10 @@
 // is compared with that recut, second by second.
 import random
 import ./examples { asked, survey_of }
-import ./mark { Answer, Mark, Report }
+import ./mark { Answer, Mark, Report, Tolerance }
 import ./questions
 import ./ruling
+import ./stretches
 import ./survey { Survey, samples }
 import ./time_map
 import ./version { Second, Version }
@@ -54,31 +55,40 @@ fn save(edit marks: List<Mark>, at: Second, ruled: ruling.Ruling) {
   }
 }
 
+// The survey is aligned.
 data Outcome { survey: Survey, answers: Int }
 
 // Answers one of the first few questions, as viewers who work side by side would, until none is
 // left. Ann is off by each of `slips` in turn. If she `overlooks_cuts`, she puts a moment that was
 // cut at its own second of the export, and if she `misses_scenes`, she says that half of her
-// moments are missing. The other viewers are always right.
+// moments are missing. The other viewers are right, but everyone pauses up to `tolerance` seconds
+// early or late.
 fn work_through(
   recut: Recut,
   seed: u64,
   slips: [Int] = [],
   overlooks_cuts: Bool = false,
   misses_scenes: Bool = false,
+  tolerance: Tolerance = 0,
 ) -> Outcome {
   opening = samples(Version { episodes: [recut.truth.size] })
   var marks = opening.map(at => asked(at)), rng = random.new(seed)
   for answers in 0..10_000 {
-    survey = survey_of(marks, recut.export_length)
-    queue = questions.of(survey)
-    if queue.is_empty() { return Outcome { survey, answers } }
+    survey = survey_of(marks, recut.export_length, tolerance)
+    aligned = survey.aligned()
+    queue = questions.of(aligned)
+    if queue.is_empty() { return Outcome { survey: aligned, answers } }
 
     at = queue[rng.below(min(queue.size, 3))].at
     viewer = ["ann", "bo", "cem"].first_where(name => not survey.standing_at(at).has_heard(name))
       else panic("two of three viewers are right, so they agree")
 
     var answer = recut.truth[at]
+    if tolerance > 0 and recut.truth[at] is :found(second) {
+      paused = second + rng.below(2 * tolerance + 1) - tolerance
+      answer = :found(paused.clamp(0, recut.export_length - 1))
+    }
+
     if viewer == "ann" and slips.get(answers) is some(slip) and recut.truth[at] is :found(second) {
       answer = :found((second + slip).floor_mod(recut.export_length))
     }
@@ -165,6 +175,53 @@ test "a viewer who misses scenes gets none of them removed" (scenes: FewScenes, 
   recut = recut_of(scenes)
   if recut.truth.is_empty() or recut.export_length == 0 or has_even_swap(scenes) { return }
   expect_exact_map(recut, work_through(recut, seed, misses_scenes: true).survey)
+}
+
+// A 130-minute episode with 12 cuts.
+fn long_episode() -> Recut {
+  var scenes = List<Scene>()
+  for i in 0..12 {
+    scenes += [:kept(250), :kept(150 + 20 * i), :cut(30 + 13 * i)]
+  }
+
+  recut_of(scenes + [:kept(231), :kept(231)])
+}
+
+test "viewers who are a second off finish a long episode in about 350 answers" {
+  recut = long_episode()
+  (original, export) =
+    (Version { episodes: [recut.truth.size] }, Version { episodes: [recut.export_length] })
+
+  var answers = 0
+  for seed in 0..10 {
+    outcome = work_through(recut, u64(seed), tolerance: 1)
+    answers += outcome.answers
+    all = stretches.of_original(time_map.of(outcome.survey), original, export)
+    expect all.count(it => it.conversion is :matched(_)) == 13
+    expect all.filter(it => it.conversion is :uncertain).sum(it => it.span.length()) <= 4
+  }
+
+  expect answers <= 10 * 350
+}
+
+// A viewer can be off by the tolerance, and the map can be that far from the viewer.
+test "viewers who are within the tolerance find every cut, and only its edges stay uncertain" (
+  tolerance: Tolerance,
+  seed: u64,
+) {
+  // The second cut is the shortest that slips on both sides of it can't hide.
+  error = 2 * Int(tolerance)
+  recut = recut_of([:kept(350), :cut(120), :kept(400), :cut(2 * error + 1), :kept(300)])
+  map = time_map.of(work_through(recut, seed, tolerance: tolerance).survey)
+  for at, answer in recut.truth {
+    match (answer, map.to_export(at)) {
+      (:found(truth), :matched(second)) => {
+        expect (second - truth).abs() <= error and map.to_original(second) == :matched(at)
+      }
+      (:found(_), :uncertain) => expect recut.truth[at - 2 * error..=at + 2 * error].has(:missing)
+      (_, conversion) => expect answer is :missing and conversion is :removed
+    }
+  }
 }
 
 type ExportSecond = Int where 0 <= it < 1000

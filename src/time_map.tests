@@ -1,5 +1,5 @@
 import ./examples { asked, confirmed, disputed, found, missing, survey_of, voted }
-import ./mark { Mark }
+import ./mark { Mark, Tolerance }
 import ./questions
 
 test "equal shifts match everything between them, in both directions" {
@@ -70,6 +70,27 @@ test "outvoted answers change neither the map nor the queue" (ballots: List<Ball
 
   expect of(contested) == of(clean)
   expect questions.of(contested) == questions.of(clean)
+}
+
+type Slip = Int where 0 <= it <= 12
+data Contest { is_held: Bool, unused: (Slip, Slip), agreed: Slip }
+
+test "at any tolerance, held and outvoted answers change neither the map nor the queue" (
+  contests: List<Contest>,
+  tolerance: Tolerance,
+) {
+  [one, other] = [true, false].map(is_first => {
+    marks = List.filled_by(contests.size, i => {
+      (at, contest) = (10 * i, contests[i])
+      unused = Second(at + if is_first { contest.unused.0 } else { contest.unused.1 })
+      if contest.is_held { return disputed(at, unused) }
+      Mark { at, standing: voted([unused], at + contest.agreed) }
+    })
+
+    survey_of(marks, 10 * contests.size + 3, tolerance).aligned()
+  }) else panic("there are two")
+
+  expect of(one) == of(other) and questions.of(one) == questions.of(other)
 }
 
 type Edge = Int where 0 <= it <= 12
