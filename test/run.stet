@@ -19,6 +19,8 @@ data Answer is Json { original: Position, export: Position }
 data Receipt is Json { standing: Text }
 data Converted is Json { status: Text, maps_to: Position? }
 data TimeMap is Json { original: List<Converted> }
+data Listed { aligned: Position? }
+data MomentPage is Json { moments: List<Listed> }
 
 const admin = Login { name: "admin", password: "a long password" }
 
@@ -81,6 +83,21 @@ fn fill(api: web.Client, id: Str) {
   if choose(api, id, second) != 409 { panic("a full pairing gave out a new moment") }
 }
 
+// In the full pairing, the first episode's run takes in one more answer, which is 5 seconds late.
+fn allow_for_slips(api: web.Client, id: Str) {
+  status = status_of(api, "PUT", "/pairings/{id}/tolerance", `{"tolerance":5}`)
+  if status != 204 { panic("the tolerance wasn't set") }
+
+  start = Position { episode: 1, second: 0 }
+  if add(api, id, start) != 204 or choose(api, id, start) != 200 { panic("it wasn't reopened") }
+  answer_in_next_episode(api, id, start, 5)
+
+  exact = Position { episode: 2, second: 0 }
+  there = api.get_json<Converted>("/pairings/{id}/to-export?episode=1&second=0")
+  listed = api.get_json<MomentPage>("/pairings/{id}/moments?limit=200").moments
+  if there.maps_to != exact or listed[0].aligned != exact { panic("the answer wasn't aligned") }
+}
+
 fn main() {
   url = settings.url("URL") else panic("URL isn't set")
   var api = web.Client { site: web.site(url) }, server = start()
@@ -109,6 +126,7 @@ fn main() {
   stretches = api.get_json<TimeMap>("/pairings/{id}/map").original
   if stretches.count(it => it.status == "uncertain") != 199 { panic("the map is wrong") }
   fill(api, id)
+  allow_for_slips(api, id)
   _ = api.request("/pairings/{id}", web.Request { method: "DELETE" })
 
   // On Windows, :term is a kill.
