@@ -24,6 +24,8 @@ pub fn Survey.new(take marks: List<Mark>, export_length: Second, tolerance: Tole
 // The survey with aligned times in place of the given ones, for the map and the queue to read. It's
 // never ruled on or saved, since those aren't what viewers said.
 pub fn Survey.aligned(take self) -> Survey {
+  if @tolerance == 0 { return self }  // No time would move, so this only saves the work.
+
   readings = @marks.map(mark => Reading { at: mark.at, answer: mark.standing.in_use() })
   times = runs.aligned_times(readings, @export_length, @tolerance)
   var marks = take @marks
