@@ -155,3 +155,9 @@ pub spec fn Mark.differs_from(self, other: Mark) -> Bool {
     else => false
   }
 }
+
+// Whether this is `given`, except that a time in use may be up to the tolerance away.
+pub spec fn Mark.is_moved_from(self, given: Mark, tolerance: Int) -> Bool {
+  was = given.standing.found() else return self == given
+  @at == given.at and @standing.found() is some(now) and was - tolerance <= now <= was + tolerance
+}

@@ -59,9 +59,24 @@ fn first_run(readings: [Reading], export_length: Second, tolerance: Tolerance) -
   claim result.size <= readings.size
   claim fits(readings[..result.size], result.shift, export_length, tolerance)
 
+  // It ends at the first answer that's missing, or that would leave no shift fitting.
+  claim every reading in readings[..result.size] { reading.answer is not some(:missing) }
+  claim if result.size < readings.size and readings[result.size].answer is not some(:missing) {
+    every shift: Int {
+      not fits(readings[..=result.size], shift, export_length, tolerance)
+    }
+  }
+
   var size = 0, shifts = List<Int>()
   var fitting = Span { start: Int.min_value(), end: Int.max_value() }
-  for reading in readings {
+  for i, reading in readings {
+    invariant size == i
+    invariant every shift: Int {
+      if shift < Int.max_value() {
+        fitting.has(shift) == fits(readings[..i], shift, export_length, tolerance)
+      }
+    }
+
     if reading.answer is some(:missing) { break }
     if reading.answer is some(:found(given)) {
       shift = Int(given) - reading.at

@@ -21,19 +21,43 @@ pub fn Survey.new(take marks: List<Mark>, export_length: Second, tolerance: Tole
   Survey { marks, export_length, tolerance }
 }
 
+pub fn Survey.readings(self) -> List<Reading> {
+  @marks.map(mark => Reading { at: mark.at, answer: mark.standing.in_use() })
+}
+
+fn Survey.aligned_times(self) -> List<Second?> {
+  runs.aligned_times(@readings(), @export_length, @tolerance)
+}
+
 // The survey with aligned times in place of the given ones, for the map and the queue to read. It's
 // never ruled on or saved, since those aren't what viewers said.
 pub fn Survey.aligned(take self) -> Survey {
-  if @tolerance == 0 { return self }  // No time would move, so this only saves the work.
-
-  readings = @marks.map(mark => Reading { at: mark.at, answer: mark.standing.in_use() })
-  times = runs.aligned_times(readings, @export_length, @tolerance)
-  var marks = take @marks
-  for i, time in times {
-    if time is some(second) { marks[i].standing.move_to(second) }
+  claim result.export_length == @export_length and result.marks.size == @marks.size
+  claim every i, mark in result.marks { mark.is_moved_from(@marks[i], @tolerance) }
+  claim if @tolerance == 0 {
+    result == self
+  } else {
+    @aligned_times() returns _
+      and every i, mark in result.marks { mark.standing.found() == @aligned_times()[i] }
   }
 
-  Survey { marks, export_length: @export_length, tolerance: @tolerance }
+  if @tolerance == 0 { return self }  // No time would move, so this only saves the work.
+
+  times = @aligned_times()
+  spec given = self
+  var aligned = self
+  for i, time in times {
+    invariant aligned.marks.size == given.marks.size
+    invariant every j in i..given.marks.size { aligned.marks[j] == given.marks[j] }
+    invariant every j in 0..i {
+      aligned.marks[j].is_moved_from(given.marks[j], given.tolerance)
+        and aligned.marks[j].standing.found() == times[j]
+    }
+
+    if time is some(second) { aligned.marks[i].standing.move_to(second) }
+  }
+
+  aligned
 }
 
 // The moments to ask about first: both ends of each episode, and regular samples between them.

@@ -16,6 +16,17 @@ pub proof fn converts_as_implied(survey: Survey, second: Int, there: Int) {
   }
 }
 
+// The map never puts a moment more than the tolerance away from its answer in use.
+pub proof fn stays_near_answer(survey: Survey, i: Int, given: Second, there: Int) {
+  require 0 <= i < survey.marks.size, survey.marks[i].standing.found() == given
+  claim if survey.aligned() returns aligned and time_map.of(aligned) returns map {
+    at = survey.marks[i].at
+    if map.to_export(at) == :matched(there) or map.to_original(there) == :matched(at) {
+      given - survey.tolerance <= there <= given + survey.tolerance
+    }
+  }
+}
+
 // Every kind of unresolved gap is uncertain in the original, even one between two missing answers.
 pub proof fn original_side_is_uncertain(survey: Survey, i: Int, second: Int) {
   require implied.gap_is_unresolved(survey, i), implied.is_in_gap(survey, i, second)

@@ -18,7 +18,8 @@ pub proof fn there_and_back(state: State, id: Str, position: Position) {
   }
 
   if state.pairings.row(id) is some(pairing)
-      and state.survey(id).aligned() returns survey
+      and state.survey(id) returns given
+      and given.aligned() returns survey
       and time_map.of(survey) returns map {
     if pairing.original.second_at(position) is some(second) {
       time_map.there_and_back(map, second)
@@ -73,7 +74,8 @@ pub proof fn listing_agrees(state: State, id: Str, position: Position) {
 
   if listing(state, id) returns listed
       and state.pairings.row(id) is some(it)
-      and state.survey(id).aligned() returns survey
+      and state.survey(id) returns given
+      and given.aligned() returns survey
       and time_map.of(survey) returns map {
     if in_export(state, id, position) returns reply
         and it.original.second_at(position) is some(second)

@@ -15,6 +15,16 @@ spec fn use_same_answers(a: Survey, b: Survey) -> Bool {
   }
 }
 
+// Aligning keeps two such surveys alike, so `have_no_effect` holds at any tolerance.
+pub proof fn move_no_time(a: Survey, b: Survey) {
+  require use_same_answers(a, b), a.tolerance == b.tolerance
+  claim if a.aligned() returns from_a and b.aligned() returns from_b {
+    use_same_answers(from_a, from_b)
+  }
+
+  prove if a.readings() returns in_a and b.readings() returns in_b { in_a == in_b }
+}
+
 pub proof fn have_no_effect(a: Survey, b: Survey, at: Second) {
   require use_same_answers(a, b)
   claim time_map.of(a) == time_map.of(b)
