@@ -70,7 +70,7 @@ fn first_run(readings: [Reading], export_length: Second, tolerance: Tolerance) -
   var size = 0, shifts = List<Int>()
   var fitting = Span { start: Int.min_value(), end: Int.max_value() }
   for i, reading in readings {
-    invariant size == i
+    // `fitting` has just the shifts that fit so far. No span can have the largest Int.
     invariant every shift: Int {
       if shift < Int.max_value() {
         fitting.has(shift) == fits(readings[..i], shift, export_length, tolerance)

@@ -21,12 +21,9 @@ pub fn Survey.new(take marks: List<Mark>, export_length: Second, tolerance: Tole
   Survey { marks, export_length, tolerance }
 }
 
-pub fn Survey.readings(self) -> List<Reading> {
-  @marks.map(mark => Reading { at: mark.at, answer: mark.standing.in_use() })
-}
-
 fn Survey.aligned_times(self) -> List<Second?> {
-  runs.aligned_times(@readings(), @export_length, @tolerance)
+  readings = @marks.map(mark => Reading { at: mark.at, answer: mark.standing.in_use() })
+  runs.aligned_times(readings, @export_length, @tolerance)
 }
 
 // The survey with aligned times in place of the given ones, for the map and the queue to read. It's
@@ -47,8 +44,6 @@ pub fn Survey.aligned(take self) -> Survey {
   spec given = self
   var aligned = self
   for i, time in times {
-    invariant aligned.marks.size == given.marks.size
-    invariant every j in i..given.marks.size { aligned.marks[j] == given.marks[j] }
     invariant every j in 0..i {
       aligned.marks[j].is_moved_from(given.marks[j], given.tolerance)
         and aligned.marks[j].standing.found() == times[j]

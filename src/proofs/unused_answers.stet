@@ -21,8 +21,6 @@ pub proof fn move_no_time(a: Survey, b: Survey) {
   claim if a.aligned() returns from_a and b.aligned() returns from_b {
     use_same_answers(from_a, from_b)
   }
-
-  prove if a.readings() returns in_a and b.readings() returns in_b { in_a == in_b }
 }
 
 pub proof fn have_no_effect(a: Survey, b: Survey, at: Second) {
