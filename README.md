@@ -44,22 +44,31 @@ A *pairing* is the two versions of a series or a season. A *position* is `{"epis
 | Editor | `PUT /pairings/:id/tolerance` | Takes `{"tolerance":2}`, in whole seconds from 0 to 5 |
 | Editor | `GET /pairings/:id/map` | Both versions as stretches, each with `episode`, `first`, `last`, `status`, and where `first` `maps_to` |
 | Editor | `GET /pairings/:id/to-export`, `…/to-original` | Converts `?episode=&second=` |
-| Editor | `GET /pairings/:id/moments` | Each moment's `original` position, `standing` and `answers` |
+| Editor | `GET /pairings/:id/moments` | Each moment's `original` position, `standing`, `answers` and any `aligned` time |
 | Editor | `POST /pairings/:id/questions` | Puts the position in the body in the queue, and discards its answers |
 | Admin | `PUT /editors/:name`, `DELETE /editors/:name` | Appoints or dismisses an editor |
 
 Pairings and moments come in pages of `limit`: pass a page's `next` as `from`. A write may have an `Idempotency-Key` header. An error is `{"error":CODE,"message":TEXT}`.
 
-- A question's `reason` is `second_opinion`, `sample`, `cut` or `hidden_scene`, and the queue is in that order. Its `look_in` says where to start looking in the export: between the nearest found answers in use, or anywhere if those are out of order. It's only a start: a moved scene lies outside it, so viewers should look further before they say "missing".
+- A question's `reason` is `second_opinion`, `sample`, `cut` or `hidden_scene`, and the queue is in that order. Its `look_in` says where to start looking in the export: between the aligned times of the nearest found answers in use, or anywhere if those are out of order. It's only a start: a moved scene lies outside it, so viewers should look further before they say "missing".
 - An answer's `standing` is `accepted` (in use), `disputed` (waiting for another viewer) or `confirmed` (two viewers agree, and it's in use). A moment's first answer is `disputed` if it's "missing", or breaks the order of its neighbors.
-- A moment's `answers` lists every answer that was acknowledged for it since an editor last reopened it, once each and oldest first, whatever its standing. Each is `{"found":POSITION}` or `"missing"`, and names no viewer, so equal answers from two viewers are two entries. In a `confirmed` moment, the last entry is the one in use.
+- A moment's `answers` lists every answer that was acknowledged for it since an editor last reopened it, once each and oldest first, whatever its standing. Each is `{"found":POSITION}` or `"missing"`, and names no viewer, so equal answers from two viewers are two entries. In a `confirmed` moment, the last entry is the one in use. If the answer in use has an aligned time that differs from it, the moment also has that position as `aligned`.
 - A time's `status` is `matched`, `removed` (only in the original), `added` (only in the export, such as a recap) or `uncertain`.
+
+### Viewers who are a second off
+
+People pause a little early or late, and each slip would look like a cut. So **set a pairing's `tolerance` to the most that a viewer is usually off.** It's 0 unless it's given, and every reply that shows a pairing has it. An editor can change it at any time: the map and the queue follow at once, and no answer, standing or claim changes.
+
+- Two viewers' times agree if they're at most the tolerance apart, and the later answer is the one in use. The order of neighbors is still judged on the given times.
+- Consecutive found answers are grouped into *runs*, for as long as one shift is within the tolerance of them all. An answer's *aligned* time is its moment plus its run's shift, and can move as other answers come and go. The map, the conversions and the questions go by aligned times.
 
 [NOTES.md](NOTES.md) has the finer rules.
 
 ## Limits
 
-- **Seconds are compared exactly.** Two answers that differ by one second disagree. An export that runs at another speed (24 against 25 frames) looks like a cut every 25 seconds.
+- **An edit of up to twice the tolerance can go unnoticed,** and so can a slightly longer one, if viewers' slips happen to hide the rest.
+- **With a tolerance, a cut's edge can keep a few uncertain or added seconds.** Where two runs overlap in the export, those seconds are uncertain in both versions.
+- **The tolerance doesn't handle another frame rate.** An export that runs at another speed (24 against 25 frames) looks like a cut every 25 seconds, or every few minutes with a tolerance.
 - **Finishing a map with a cut in it takes at least two viewers,** since each "missing" needs a second one.
 - **A second viewer means a second account,** and anyone may sign up. So one person with two accounts can confirm their own answer.
 - **An editor may be a second viewer,** though they can read the held answer first.
@@ -72,24 +81,30 @@ Pairings and moments come in pages of `limit`: pass a page's `next` as `from`. A
 
 The proofs are about calls that return, so they don't rule out a request that ends with a 500. Those that involve saved data take the store library's word for what its tables do.
 
-**The map,** proved for any set of answers:
+**The tolerance,** proved for any set of answers:
+- The map never puts a moment more than the tolerance away from its answer in use.
+- Aligning changes only the times in use, and at 0 it changes nothing.
+- A run's shift is within the tolerance of each of its answers, and keeps them inside the export. A run goes on just until a "missing", or an answer that would leave no such shift. That each run starts where the last one ended, and takes the shift nearest its median, is only tested, against a slow model.
+
+**The map,** proved for any set of answers and any tolerance. Here an answer's time and shift are its aligned ones:
 - A matched position converts there and back to the same episode and second, starting from either version.
 - A second is matched just where it was found, or where equal shifts on both sides of it put it, unless that puts two seconds of the original on one of the export.
 - A second is removed just if it was answered as missing, or lies between two missing answers where one of the versions has no room for a 10-second scene.
 - A second of the export is added just if no second of the original is put on it, and it isn't on the export's side of anything unresolved.
 - The original is uncertain at an unanswered or held moment, and in every unresolved gap: beside such a moment, between answers that differ (in their shifts, or because just one is missing), or between missing answers that could hide a scene.
-- The export's side of those is uncertain too, unless another part of the original is matched there, as a moved scene may be. That never happens while all the answers in use are in order. That side is between the nearest found answers, or the whole export if those two are out of order.
+- The export's side of those is uncertain too, unless another part of the original is matched there, as a moved scene may be. That never happens while all the aligned times are in order, though those can cross at the end of a run even if the given ones don't. That side is between the nearest found answers, or the whole export if those two are out of order.
 - The listed map has every position of both versions, and says of each just what converting it does. No stretch crosses an episode's end.
 
-**The queue and the answers,** proved for any set of answers:
-- Every unanswered moment is asked about, and every held one goes to a second viewer. Neighboring answers that differ have a question between them, unless no second is left there. Every other unresolved gap has one in it or at an end, and nothing that's settled is asked about.
-- An answer that's "missing", or breaks the order of its neighbors, is held, unless a different viewer has given the same answer, and then it's used. A moment's first answer is used at once if it's a time that keeps the order.
+**The queue and the answers,** proved for any set of answers and any tolerance:
+- Every unanswered moment is asked about, and every held one goes to a second viewer. Neighboring answers that differ once they're aligned have a question between them, unless no second is left there. Every other unresolved gap has one in it or at an end, and nothing that's settled is asked about.
+- An answer that's "missing", or breaks the order of its neighbors, is held, unless a different viewer has given the same answer or a time within the tolerance of it, and then it's used. A moment's first answer is used at once if it's a time that keeps the order.
 - An answer changes no other moment, except the neighbors that it leaves out of order: those that a confirmed answer crosses, or the two that cross each other around a missing one. If only one viewer gave such a neighbor, that answer is then held.
 - A valid answer from a live claim's holder is taken, and added once, as it was sent, to the end of its moment's answers. Any other is refused. Sign-in and the disk can still refuse a valid one, and so can a full pairing if an older build gave the claim. If a moment has an answer in use, it's the last in the list.
 - What the outvoted and held answers say makes no difference to the map, or to the questions and their order and hints.
 
 **Saved data,** proved for every route and job, and also checked on every write:
 - Only an editor changes a pairing, or discards a moment's answers. Otherwise a moment keeps its answers in order, and gains one at a time.
+- A write that changes a pairing's tolerance changes no answer, standing or claim.
 - Nobody makes a claim for another viewer, or ends their live claim, except by deleting the pairing. Only a claim's holder answers it, and in their own name.
 - An answer that's "missing" or out of order isn't saved as in use without a second viewer. A "missing" that an older build accepted stays in use.
 - A pairing's moments and its claims on new ones come to at most 100,000, so there's always room for a claim's answer. This proof starts from an empty store. A claim that an older build gave in a full pairing isn't renewed, and its answer is refused, which is only tested.
@@ -100,8 +115,10 @@ Proved for every route and job, but not checked: neighbors that are out of order
 Only tested:
 - That each route passes its request to the proved function and sends the result, and how it's written as JSON. Also sign-in, who may call which route, and that the only admin can't leave.
 - That the search ends with the true map, on generated recuts with careful viewers, and with one who often says "missing" by mistake. A moved scene, a viewer who gives wrong times and one who overlooks a cut are each tried on one simple recut.
+- That viewers who are a second off finish a 130-minute episode with 12 cuts in under 350 answers on average. At each tolerance, viewers who stay within it are tried on one simple recut.
+- That the questions are made from the aligned times, that a moment's `aligned` is right, and that setting the tolerance back gives the same map and queue.
 - Which moments are sampled, the order of the queue, a question's `look_in`, that a viewer who asks is given a free question if there's room for it, and that one who renews a claim keeps it.
 - That the listed stretches are in order, don't overlap, and are as long as they can be.
 - That no reply to a viewer gives an answer away while it's held. An editor can read it, and one that was in use earlier may have shown in a `look_in` then.
-- That the editor's list shows just the acknowledged answers, that moments saved in the first stored format still read, and that a "missing" that an older build accepted is still used.
+- That the editor's list shows just the acknowledged answers, that moments saved in the first stored format still read, that an older pairing has a tolerance of 0, and that a "missing" that an older build accepted is still used.
 - Viewers who act at the same time, and that answers survive crashes and disk faults.
