@@ -84,7 +84,7 @@ The proofs are about calls that return, so they don't rule out a request that en
 **The tolerance,** proved for any set of answers:
 - The map never puts a moment more than the tolerance away from its answer in use.
 - Aligning changes only the times in use, and at 0 it changes nothing.
-- A run's shift is within the tolerance of each of its answers, and keeps them inside the export. A run goes on just until a "missing", or an answer that would leave no such shift. That each run starts where the last one ended, and takes the shift nearest its median, is only tested, against a slow model.
+- A run's shift is within the tolerance of each of its answers, and keeps them inside the export. A run goes on just until a "missing", or an answer that would leave no such shift. That each run starts at the next found answer, and takes the fitting shift nearest its median, is only tested, against a slow model.
 
 **The map,** proved for any set of answers and any tolerance. Here an answer's time and shift are its aligned ones:
 - A matched position converts there and back to the same episode and second, starting from either version.
@@ -115,7 +115,7 @@ Proved for every route and job, but not checked: neighbors that are out of order
 Only tested:
 - That each route passes its request to the proved function and sends the result, and how it's written as JSON. Also sign-in, who may call which route, and that the only admin can't leave.
 - That the search ends with the true map, on generated recuts with careful viewers, and with one who often says "missing" by mistake. A moved scene, a viewer who gives wrong times and one who overlooks a cut are each tried on one simple recut.
-- That viewers who are a second off finish a 130-minute episode with 12 cuts in under 350 answers on average. At each tolerance, viewers who stay within it are tried on one simple recut.
+- That viewers who are a second off finish a 130-minute episode with 12 cuts in at most 350 answers on average. At each tolerance, viewers who stay within it are tried on one simple recut.
 - That the questions are made from the aligned times, that a moment's `aligned` is right, and that setting the tolerance back gives the same map and queue.
 - Which moments are sampled, the order of the queue, a question's `look_in`, that a viewer who asks is given a free question if there's room for it, and that one who renews a claim keeps it.
 - That the listed stretches are in order, don't overlap, and are as long as they can be.
