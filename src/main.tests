@@ -1295,19 +1295,78 @@ test "a run stays inside the export" with scenarios {
   })
 }
 
+fn add_moments(editor: TestClient, pairing: Str, seconds: [Int]) {
+  for second in seconds {
+    expect editor.post("{pairing}/questions", position(1, second)).status() == 204
+  }
+}
+
+// A pairing with a tolerance of 1. Ann finds seconds 300 and 310 in order, at 400 and 401, and both
+// are aligned to 401.
+fn overlap_two_runs(admin: TestClient, ann: TestClient) -> Text {
+  pairing = create_pairing(admin, tolerant(1))
+  add_moments(admin, pairing, [200, 310])
+  find_all(ann, pairing, [(0, 101), (200, 301), (300, 400), (310, 401), (600, 691)])
+  pairing
+}
+
 test "a second where two runs overlap is uncertain in both versions" with scenarios {
   with_server(() => {
     (admin, ann) = (log_in("admin"), sign_up("ann"))
-    pairing = create_pairing(admin, tolerant(1))
-    for second in [200, 310] {
-      expect admin.post("{pairing}/questions", position(1, second)).status() == 204
-    }
-
-    find_all(ann, pairing, [(0, 101), (200, 301), (300, 400), (310, 401), (600, 691)])
+    pairing = overlap_two_runs(admin, ann)
     expect export_of(admin, pairing, 299) == 400 and export_of(admin, pairing, 311) == 402
     for second in [300, 310] { expect status_of(admin, pairing, second) == "uncertain" }
     expect convert(admin, "{pairing}/to-original", 1, 401).text_at("status") == "uncertain"
     expect queue_of(ann, pairing) == [(305, "cut")]
+  })
+}
+
+fn export_status_of(editor: TestClient, pairing: Str, second: Int) -> Text {
+  convert(editor, "{pairing}/to-original", 1, second).text_at("status")
+}
+
+// The `look_in` in the reply to a claim on this second.
+fn claimed_hint(viewer: TestClient, pairing: Str, second: Int) -> (Int, Int) {
+  reply = viewer.put("{pairing}/claim", position(1, second))
+  (reply.int_at("question.look_in.first.second"), reply.int_at("question.look_in.last.second"))
+}
+
+test "where two runs overlap, viewers look there, and the export's titles stay added"
+    with scenarios {
+  with_server(() => {
+    (admin, ann) = (log_in("admin"), sign_up("ann"))
+    pairing = overlap_two_runs(admin, ann)
+    expect first_hint(ann, pairing) == (401, 401)
+    expect export_status_of(admin, pairing, 50) == "added"
+    expect status_of(admin, pairing, 305) == "uncertain"
+
+    // The second claim renews the first.
+    for _ in 0..2 { expect claimed_hint(ann, pairing, 305) == (401, 401) }
+
+    expect answer(ann, pairing, 305, each(some(position(1, 900)), none)) == "disputed"
+    expect_only_second_opinion(ann, pairing, 305, first: 401, last: 401)
+    expect export_status_of(admin, pairing, 50) == "added"
+  })
+}
+
+test "neighbors that cross by under four times the tolerance meet, and others don't"
+    with scenarios {
+  with_server(() => {
+    (tolerance, crossing, hint, titles) = each(
+      (1, 397, (397, 400), "added"),
+      (1, 396, (0, 999), "uncertain"),
+      (0, 400, (0, 999), "uncertain"),
+    )
+
+    (admin, ann) = (log_in("admin"), sign_up("ann"))
+    pairing = create_pairing(admin, tolerant(tolerance))
+    find_all(ann, pairing, [(0, 100), (300, 400)])
+    expect answer(ann, pairing, 600, position(1, crossing)) == "disputed"
+    expect answer(sign_up("bo"), pairing, 600, position(1, crossing)) == "confirmed"
+    expect answer(sign_up("cem"), pairing, 300, position(1, 400)) == "confirmed"
+
+    expect queue_of(ann, pairing) == [(450, "cut")] and first_hint(ann, pairing) == hint
+    expect export_status_of(admin, pairing, 50) == titles
   })
 }
 
