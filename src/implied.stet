@@ -1,6 +1,7 @@
 // What a survey's answers imply about each second, as NOTES.md puts it. The claims on the pieces
 // and the map are in these terms. Nothing here is built, or calls the code that it judges.
 import ./mark { Mark }
+import ./span { Span }
 import ./survey { Survey }
 
 pub spec fn has_shift(mark: Mark, shift: Int) -> Bool {
@@ -20,6 +21,13 @@ pub spec fn is_in_gap(survey: Survey, i: Int, second: Int) -> Bool {
 
 pub spec fn gap_has_shift(survey: Survey, i: Int, shift: Int) -> Bool {
   has_gap(survey, i) and has_shift(survey.marks[i - 1], shift) and has_shift(survey.marks[i], shift)
+}
+
+// Whether the nearest found answers around gap i are on consecutive seconds, or else tie or cross
+// by less than four times the tolerance.
+pub spec fn neighbors_meet(survey: Survey, i: Int) -> Bool {
+  (before, after) = (survey.window_start(i) - 1, survey.window_end(i))
+  after == before + 1 or (after <= before and before - after < 4 * survey.tolerance)
 }
 
 // Both of its ends are missing, and one of the versions has no room there for a 10-second scene.
@@ -69,10 +77,23 @@ pub spec fn is_unresolved(survey: Survey, i: Int) -> Bool {
 }
 
 // The export's side of mark i and the gap before it is between the nearest found answers. If those
-// are out of order, it's the whole export.
+// cross but still meet, it's from one to the other. If they cross by more, it's the whole export.
+pub spec fn export_side(survey: Survey, i: Int) -> Span {
+  (before, after) = (survey.window_start(i) - 1, survey.window_end(i))
+  if before < after { return Span { start: before + 1, end: after } }
+  if neighbors_meet(survey, i) { return Span { start: after, end: before + 1 } }
+  Span { start: 0, end: survey.export_length }
+}
+
 pub spec fn is_on_export_side(survey: Survey, i: Int, there: Int) -> Bool {
-  (start, end) = (survey.window_start(i), survey.window_end(i))
-  if start <= end { start <= there < end } else { 0 <= there < survey.export_length }
+  export_side(survey, i).start <= there < export_side(survey, i).end
+}
+
+// Whether `look_in` is the export's side of the mark or the gap that has this second.
+pub spec fn is_hint_for(survey: Survey, second: Int, look_in: Span) -> Bool {
+  any i, mark in survey.marks {
+    (mark.at == second or is_in_gap(survey, i, second)) and look_in == export_side(survey, i)
+  }
 }
 
 // Whether no second of the original is put on this one of the export, or may yet be.

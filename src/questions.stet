@@ -42,6 +42,8 @@ pub fn of(survey: Survey) -> List<Question> {
     }
   }
 
+  claim every question in result { implied.is_hint_for(survey, question.at, question.look_in) }
+
   var questions = pieces.of(survey).filter_map(piece => {
     :open(reason) = piece.finding else return none
     look_in = piece.whereabouts(survey.export_length)
@@ -55,6 +57,8 @@ pub fn of(survey: Survey) -> List<Question> {
 // The question for a viewer who already holds this moment. One in the middle of a gap may have left
 // the queue since, because the gap was settled or has to wait for a neighbor.
 pub fn about(survey: Survey, at: Second) -> Question {
+  claim result.at == at and implied.is_hint_for(survey, at, result.look_in)
+
   all = pieces.of(survey)
   piece = all.first_where(it => it.span.has(at)) else panic("the pieces cover the original")
   reason = match piece.finding {

@@ -3,7 +3,7 @@
 import random
 import ./examples { asked, survey_of }
 import ./mark { Answer, Mark, Report, Tolerance }
-import ./questions
+import ./questions { Question }
 import ./ruling
 import ./stretches
 import ./survey { Survey, samples }
@@ -55,8 +55,20 @@ fn save(edit marks: List<Mark>, at: Second, ruled: ruling.Ruling) {
   }
 }
 
+// A question that was answered, and the nearest moments on each side that had been found by then.
+data Asked { question: Question, before: Second?, after: Second? }
+
+fn with_neighbors(question: Question, marks: [Mark]) -> Asked {
+  found = marks.filter(mark => mark.standing.found() is not none).map(mark => mark.at)
+  Asked {
+    question,
+    before: found.last_where(at => at < question.at),
+    after: found.first_where(at => at > question.at),
+  }
+}
+
 // The survey is aligned.
-data Outcome { survey: Survey, answers: Int }
+data Outcome { survey: Survey, history: List<Asked> }
 
 // Answers one of the first few questions, as viewers who work side by side would, until none is
 // left. Ann is off by each of `slips` in turn. If she `overlooks_cuts`, she puts a moment that was
@@ -73,13 +85,16 @@ fn work_through(
 ) -> Outcome {
   opening = samples(Version { episodes: [recut.truth.size] })
   var marks = opening.map(at => asked(at)), rng = random.new(seed)
+  var history = List<Asked>()
   for answers in 0..10_000 {
     survey = survey_of(marks, recut.export_length, tolerance)
     aligned = survey.aligned()
     queue = questions.of(aligned)
-    if queue.is_empty() { return Outcome { survey: aligned, answers } }
+    if queue.is_empty() { return Outcome { survey: aligned, history } }
 
-    at = queue[rng.below(min(queue.size, 3))].at
+    question = queue[rng.below(min(queue.size, 3))]
+    history.push(with_neighbors(question, marks))
+    at = question.at
     viewer = ["ann", "bo", "cem"].first_where(name => not survey.standing_at(at).has_heard(name))
       else panic("two of three viewers are right, so they agree")
 
@@ -140,7 +155,7 @@ test "one cut in a two-hour episode takes its 25 samples and about 20 more momen
   expect marks.size <= 50
 
   // Only the missing ones are answered twice.
-  expect outcome.answers == marks.size + marks.count(mark => recut.truth[mark.at] is :missing)
+  expect outcome.history.size == marks.size + marks.count(mark => recut.truth[mark.at] is :missing)
 }
 
 test "a moved scene is matched where the export has it" (seed: u64) {
@@ -195,7 +210,7 @@ test "viewers who are a second off finish a long episode in about 350 answers" {
   var answers = 0
   for seed in 0..10 {
     outcome = work_through(recut, u64(seed), tolerance: 1)
-    answers += outcome.answers
+    answers += outcome.history.size
     all = stretches.of_original(time_map.of(outcome.survey), original, export)
     expect all.count(it => it.conversion is :matched(_)) == 13
     expect all.filter(it => it.conversion is :uncertain).sum(it => it.span.length()) <= 4
@@ -221,6 +236,29 @@ test "viewers who are within the tolerance find every cut, and only its edges st
       (:found(_), :uncertain) => expect recut.truth[at - 2 * error..=at + 2 * error].has(:missing)
       (_, conversion) => expect answer is :missing and conversion is :removed
     }
+  }
+}
+
+// Where the export really has a neighbor, or else `edge` if there's no such neighbor.
+fn true_time(recut: Recut, neighbor: Second?, edge: Int) -> Int {
+  at = neighbor else return edge
+  :found(second) = recut.truth[at] else panic("only a moment that was kept is found")
+  second
+}
+
+test "viewers who are within the tolerance are never sent far beyond a question's neighbors" (
+  scenes: FewScenes,
+  tolerance: Tolerance,
+  seed: u64,
+) {
+  recut = recut_of(scenes)
+  if recut.truth.is_empty() or recut.export_length == 0 { return }
+
+  error = 2 * Int(tolerance)
+  for it in work_through(recut, seed, tolerance: tolerance).history {
+    look_in = it.question.look_in
+    expect look_in.start >= true_time(recut, it.before, 0) - error
+    expect look_in.end - 1 <= true_time(recut, it.after, recut.export_length - 1) + error
   }
 }
 

@@ -29,7 +29,8 @@ fn Survey.aligned_times(self) -> List<Second?> {
 // The survey with aligned times in place of the given ones, for the map and the queue to read. It's
 // never ruled on or saved, since those aren't what viewers said.
 pub fn Survey.aligned(take self) -> Survey {
-  claim result.export_length == @export_length and result.marks.size == @marks.size
+  claim result.export_length == @export_length and result.tolerance == @tolerance
+  claim result.marks.size == @marks.size
   claim every i, mark in result.marks { mark.is_moved_from(@marks[i], @tolerance) }
   claim if @tolerance == 0 {
     result == self

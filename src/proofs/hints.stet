@@ -1,0 +1,51 @@
+// Proves what viewers can count on in a question, in terms of the times that were given.
+import ../questions { Question }
+import ../survey { Survey }
+import ../version { Second }
+
+// Whether these marks have the nearest found answers in use on each side of this second.
+spec fn are_neighbors(survey: Survey, second: Int, left: Int, right: Int) -> Bool {
+  0 <= left < right < survey.marks.size
+    and survey.marks[left].at < second < survey.marks[right].at
+    and survey.marks[left].standing.found() is not none
+    and survey.marks[right].standing.found() is not none
+    and every i in left + 1..right { survey.marks[i].standing.found() is none }
+}
+
+// If a question's neighbors were given in order, viewers are never sent more than the tolerance
+// beyond them, by the queue or when they renew a claim.
+pub proof fn stays_near_neighbors(given: Survey, question: Question, left: Int, right: Int) {
+  require are_neighbors(given, question.at, left, right)
+  claim if given.aligned() returns survey
+      and (questions.of(survey).has(question) or questions.about(survey, question.at) == question)
+      and given.marks[left].standing.found() is some(before)
+      and given.marks[right].standing.found() is some(after)
+      and before < after {
+    before - given.tolerance <= question.look_in.start
+      and question.look_in.end - 1 <= after + given.tolerance
+  }
+
+  if given.aligned() returns survey {
+    prove every i in left + 1..=right {
+      survey.marks[left].standing.found() is some(before)
+        and survey.marks[right].standing.found() is some(after)
+        and survey.window_start(i) == before + 1
+        and survey.window_end(i) == after
+    } by {
+      window_starts_after(survey, left, i)
+      window_ends_at(survey, right, i)
+    }
+  }
+}
+
+proof fn window_starts_after(survey: Survey, left: Int, i: Int) {
+  require 0 <= left < i <= survey.marks.size
+  require every j in left + 1..i { survey.marks[j].standing.found() is none }
+  claim if survey.marks[left].standing.found() is some(its) { survey.window_start(i) == its + 1 }
+}
+
+proof fn window_ends_at(survey: Survey, right: Int, i: Int) {
+  require 0 <= i <= right < survey.marks.size
+  require every j in i..right { survey.marks[j].standing.found() is none }
+  claim if survey.marks[right].standing.found() is some(its) { survey.window_end(i) == its }
+}
