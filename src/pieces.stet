@@ -4,7 +4,7 @@ part proofs/pieces
 
 import json { Json }
 import ./implied
-import ./mark { Mark }
+import ./mark { Mark, Tolerance }
 import ./span { Span }
 import ./survey { Survey }
 import ./version { max_length }
@@ -26,9 +26,18 @@ pub type Finding =
 // `window` is where the piece would be in the export version if it kept its neighbors' order.
 pub data Piece { span: Span, finding: Finding, window: Span }
 
-// Where to look for an unresolved piece. If its neighbors are out of order, that's anywhere.
-pub fn Piece.whereabouts(self, export_length: Int) -> Span {
-  if @window.start <= @window.end { @window } else { Span { start: 0, end: export_length } }
+// Whether the neighbors around this window are on consecutive seconds, or cross by no more than
+// slips can explain. A viewer can be off by the tolerance, and an aligned time that far from the
+// viewer.
+fn neighbors_meet(window: Span, tolerance: Tolerance) -> Bool {
+  0 <= window.start - window.end <= 4 * tolerance
+}
+
+// Where to look for an unresolved piece. If its neighbors are far out of order, that's anywhere.
+pub fn Piece.whereabouts(self, export_length: Int, tolerance: Tolerance) -> Span {
+  if @window.start <= @window.end { return @window }
+  if neighbors_meet(@window, tolerance) { return Span { start: @window.end, end: @window.start } }
+  Span { start: 0, end: export_length }
 }
 
 fn finding_at(mark: Mark) -> Finding {

@@ -46,7 +46,7 @@ pub fn of(survey: Survey) -> List<Question> {
 
   var questions = pieces.of(survey).filter_map(piece => {
     :open(reason) = piece.finding else return none
-    look_in = piece.whereabouts(survey.export_length)
+    look_in = piece.whereabouts(survey.export_length, survey.tolerance)
     some(Question { at: piece.span.middle(), reason, look_in })
   })
 
@@ -67,5 +67,5 @@ pub fn about(survey: Survey, at: Second) -> Question {
     :matched(_) | :waiting => Reason.cut
   }
 
-  Question { at, reason, look_in: piece.whereabouts(survey.export_length) }
+  Question { at, reason, look_in: piece.whereabouts(survey.export_length, survey.tolerance) }
 }

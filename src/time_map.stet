@@ -1,5 +1,6 @@
 // The two-way map between the versions' timelines.
 import ./implied
+import ./mark { Tolerance }
 import ./pieces { are_in_order, Piece }
 import ./span { cover, Span, uncovered }
 import ./survey { Survey }
@@ -162,15 +163,15 @@ pub fn of(survey: Survey) -> TimeMap {
   }
 
   prove every there in 0..survey.export_length {
-    pieces.add(all, there, survey.export_length) == implied.adds(survey, there)
+    pieces.add(all, there, survey.export_length, survey.tolerance) == implied.adds(survey, there)
   } by {
     pieces.add_what_is_implied(all, survey, there)
   }
 
-  of_pieces(all, survey.export_length)
+  of_pieces(all, survey.export_length, survey.tolerance)
 }
 
-fn of_pieces(all: [Piece], export_length: Second) -> TimeMap {
+fn of_pieces(all: [Piece], export_length: Second, tolerance: Tolerance) -> TimeMap {
   proved require are_in_order(all), every piece in all { piece.is_in_range() }
   claim every second: Int {
     every there: Int {
@@ -182,7 +183,7 @@ fn of_pieces(all: [Piece], export_length: Second) -> TimeMap {
 
   claim every second: Int { result.calls_removed(second) == pieces.remove(all, second) }
   claim every there in 0..export_length {
-    result.calls_added(there) == pieces.add(all, there, export_length)
+    result.calls_added(there) == pieces.add(all, there, export_length, tolerance)
   }
 
   claim every piece in all {
@@ -220,7 +221,7 @@ fn of_pieces(all: [Piece], export_length: Second) -> TimeMap {
     invariant every there: Int {
       cover(spoken_for, there)
         == ((any m in matches { m.has(there) })
-          or any j in 0..i { all[j].may_be_at(there, export_length) })
+          or any j in 0..i { all[j].may_be_at(there, export_length, tolerance) })
     }
 
     invariant every span in removed {
@@ -238,7 +239,7 @@ fn of_pieces(all: [Piece], export_length: Second) -> TimeMap {
         spoken_for.push(export)
       }
       :removed => removed.push(piece.span)
-      :open(_) | :waiting => spoken_for.push(piece.whereabouts(export_length))
+      :open(_) | :waiting => spoken_for.push(piece.whereabouts(export_length, tolerance))
     }
   }
 

@@ -1,5 +1,8 @@
 // Proves what viewers can count on in a question, in terms of the times that were given.
-import ../questions { Question }
+import ../implied
+import ../mark { Mark }
+import ../questions
+import ../span { Span }
 import ../survey { Survey }
 import ../version { Second }
 
@@ -12,29 +15,54 @@ spec fn are_neighbors(survey: Survey, second: Int, left: Int, right: Int) -> Boo
     and every i in left + 1..right { survey.marks[i].standing.found() is none }
 }
 
+// Whether it reaches at most the tolerance beyond these marks' times, if those are in order.
+spec fn is_near(look_in: Span, given: Survey, left: Mark, right: Mark) -> Bool {
+  if left.standing.found() is some(before)
+      and right.standing.found() is some(after)
+      and before < after {
+    before - given.tolerance <= look_in.start and look_in.end - 1 <= after + given.tolerance
+  }
+}
+
 // If a question's neighbors were given in order, viewers are never sent more than the tolerance
 // beyond them, by the queue or when they renew a claim.
-pub proof fn stays_near_neighbors(given: Survey, question: Question, left: Int, right: Int) {
-  require are_neighbors(given, question.at, left, right)
-  claim if given.aligned() returns survey
-      and (questions.of(survey).has(question) or questions.about(survey, question.at) == question)
-      and given.marks[left].standing.found() is some(before)
-      and given.marks[right].standing.found() is some(after)
-      and before < after {
-    before - given.tolerance <= question.look_in.start
-      and question.look_in.end - 1 <= after + given.tolerance
+pub proof fn stays_near_neighbors(given: Survey, at: Second, left: Int, right: Int) {
+  require are_neighbors(given, at, left, right)
+  claim if given.aligned() returns survey and questions.of(survey) returns queue {
+    every question in queue {
+      if question.at == at {
+        is_near(question.look_in, given, given.marks[left], given.marks[right])
+      }
+    }
   }
 
-  if given.aligned() returns survey {
-    prove every i in left + 1..=right {
+  claim if given.aligned() returns survey and questions.about(survey, at) returns question {
+    is_near(question.look_in, given, given.marks[left], given.marks[right])
+  }
+
+  if given.aligned() returns survey { window_is_between(survey, at, left, right) }
+}
+
+// The mark or the gap that has this second has its window between these neighbors.
+proof fn window_is_between(survey: Survey, second: Int, left: Int, right: Int) {
+  require are_neighbors(survey, second, left, right)
+  claim every i, mark in survey.marks {
+    if mark.at == second or implied.is_in_gap(survey, i, second) {
       survey.marks[left].standing.found() is some(before)
         and survey.marks[right].standing.found() is some(after)
         and survey.window_start(i) == before + 1
         and survey.window_end(i) == after
-    } by {
-      window_starts_after(survey, left, i)
-      window_ends_at(survey, right, i)
     }
+  }
+
+  prove every i in left + 1..=right {
+    survey.marks[left].standing.found() is some(before)
+      and survey.marks[right].standing.found() is some(after)
+      and survey.window_start(i) == before + 1
+      and survey.window_end(i) == after
+  } by {
+    window_starts_after(survey, left, i)
+    window_ends_at(survey, right, i)
   }
 }
 

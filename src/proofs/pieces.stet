@@ -88,23 +88,25 @@ pub spec fn remove(all: [Piece], second: Int) -> Bool {
   }
 }
 
-pub spec fn Piece.may_be_at(self, there: Int, export_length: Int) -> Bool {
+pub spec fn Piece.may_be_at(self, there: Int, export_length: Int, tolerance: Int) -> Bool {
   @finding is :open(_) | :waiting
     and if @window.start <= @window.end {
       @window.start <= there < @window.end
+    } else if @window.start - @window.end <= 4 * tolerance {
+      @window.end <= there < @window.start
     } else {
       0 <= there < export_length
     }
 }
 
-pub spec fn add(all: [Piece], there: Int, export_length: Int) -> Bool {
+pub spec fn add(all: [Piece], there: Int, export_length: Int, tolerance: Int) -> Bool {
   (every second: Int { not put(all, second, there) })
-    and every piece in all { not piece.may_be_at(there, export_length) }
+    and every piece in all { not piece.may_be_at(there, export_length, tolerance) }
 }
 
 pub proof fn add_what_is_implied(all: [Piece], survey: Survey, there: Int) {
   require cover_first(all, survey, survey.marks.size)
-  claim add(all, there, survey.export_length) == implied.adds(survey, there)
+  claim add(all, there, survey.export_length, survey.tolerance) == implied.adds(survey, there)
 }
 
 // What `of` returns for a survey's first `count` marks. It lets a proof compare two surveys.

@@ -8,16 +8,19 @@ import ../version { Second }
 
 // Whether the surveys differ at most in the answers that aren't in use, and in who gave any answer.
 spec fn use_same_answers(a: Survey, b: Survey) -> Bool {
-  a.export_length == b.export_length and a.marks.size == b.marks.size and every i, mark in a.marks {
-    mark.at == b.marks[i].at
-      and mark.standing.in_use() == b.marks[i].standing.in_use()
-      and (mark.standing is :asked) == (b.marks[i].standing is :asked)
-  }
+  a.export_length == b.export_length
+    and a.tolerance == b.tolerance
+    and a.marks.size == b.marks.size
+    and every i, mark in a.marks {
+      mark.at == b.marks[i].at
+        and mark.standing.in_use() == b.marks[i].standing.in_use()
+        and (mark.standing is :asked) == (b.marks[i].standing is :asked)
+    }
 }
 
 // Aligning keeps two such surveys alike, so `have_no_effect` holds at any tolerance.
 pub proof fn move_no_time(a: Survey, b: Survey) {
-  require use_same_answers(a, b), a.tolerance == b.tolerance
+  require use_same_answers(a, b)
   claim if a.aligned() returns from_a and b.aligned() returns from_b {
     use_same_answers(from_a, from_b)
   }
