@@ -1370,6 +1370,44 @@ test "neighbors that cross by under four times the tolerance meet, and others do
   })
 }
 
+test "where neighbors are a second apart, viewers look at both of them" with scenarios {
+  with_server(() => {
+    (admin, ann) = (log_in("admin"), sign_up("ann"))
+    pairing = create_pairing(admin, tolerant(0))
+    find_all(ann, pairing, [(0, 100), (300, 400), (600, 401)])
+    expect queue_of(ann, pairing) == [(450, "cut")] and first_hint(ann, pairing) == (400, 401)
+    for _ in 0..2 { expect claimed_hint(ann, pairing, 450) == (400, 401) }
+
+    expect export_of(admin, pairing, 300) == 400 and status_of(admin, pairing, 450) == "uncertain"
+    expect convert(admin, "{pairing}/to-original", 1, 400).json_at("maps_to") == position(1, 300)
+  })
+}
+
+test "neighbors meet across the export's episodes" with scenarios {
+  with_server(() => {
+    (admin, ann) = (log_in("admin"), sign_up("ann"))
+    pairing = create_pairing(admin, `{"title":"Ezel","original":[601],"export":[401,599]}`)
+    find_all(ann, pairing, [(0, 100), (300, 400)])
+    expect answer(ann, pairing, 600, position(2, 0)) == "accepted"
+    expect queue_of(ann, pairing) == [(450, "cut")]
+
+    queue = ann.get("{pairing}/questions")
+    expect queue.json_at("questions.0.look_in.first") == position(1, 400)
+    expect queue.json_at("questions.0.look_in.last") == position(2, 0)
+  })
+}
+
+test "beyond a neighbor at either end of the export, viewers look at that second" with scenarios {
+  with_server(() => {
+    (export, before, after) = each((0, (0, 0), (1, 999)), (999, (0, 998), (999, 999)))
+    (admin, ann) = (log_in("admin"), sign_up("ann"))
+    pairing = create_pairing(admin, tolerant(0))
+    find_all(ann, pairing, [(300, export)])
+    expect queue_of(ann, pairing) == [(0, "sample"), (600, "sample")]
+    expect first_hint(ann, pairing) == before and claimed_hint(ann, pairing, 600) == after
+  })
+}
+
 test "the order is judged on the given times, and not the aligned ones" with scenarios {
   with_server(() => {
     (admin, ann) = (log_in("admin"), sign_up("ann"))
