@@ -77,11 +77,16 @@ pub spec fn is_unresolved(survey: Survey, i: Int) -> Bool {
 }
 
 // The export's side of mark i and the gap before it is between the nearest found answers. If those
-// cross but still meet, it's from one to the other. If they cross by more, it's the whole export.
+// meet, it's from one to the other, with both included. If they cross by more, it's the whole export.
+// Where there's no such answer, the second just outside that end of the export stands in for it.
 pub spec fn export_side(survey: Survey, i: Int) -> Span {
   (before, after) = (survey.window_start(i) - 1, survey.window_end(i))
+  if neighbors_meet(survey, i) {
+    (first, last) = (min(before, after), max(before, after))
+    return Span { start: max(first, 0), end: min(last + 1, survey.export_length) }
+  }
+
   if before < after { return Span { start: before + 1, end: after } }
-  if neighbors_meet(survey, i) { return Span { start: after, end: before + 1 } }
   Span { start: 0, end: survey.export_length }
 }
 

@@ -246,7 +246,7 @@ fn true_time(recut: Recut, neighbor: Second?, edge: Int) -> Int {
   second
 }
 
-test "viewers who are within the tolerance are never sent far beyond a question's neighbors" (
+test "viewers who are within the tolerance are always told where to look, near the neighbors" (
   scenes: FewScenes,
   tolerance: Tolerance,
   seed: u64,
@@ -257,6 +257,7 @@ test "viewers who are within the tolerance are never sent far beyond a question'
   error = 2 * Int(tolerance)
   for it in work_through(recut, seed, tolerance: tolerance).history {
     look_in = it.question.look_in
+    expect 0 <= look_in.start < look_in.end <= recut.export_length
     expect look_in.start >= true_time(recut, it.before, 0) - error
     expect look_in.end - 1 <= true_time(recut, it.after, recut.export_length - 1) + error
   }

@@ -6,6 +6,42 @@ import ../span { Span }
 import ../survey { Survey }
 import ../version { Second }
 
+// Whether the export has a second or more, and has every time that's in use.
+spec fn is_inside_export(survey: Survey) -> Bool {
+  survey.export_length > 0 and every mark in survey.marks {
+    if mark.standing.found() is some(second) { second < survey.export_length }
+  }
+}
+
+// Every question has a second or more of the export to look in, and none outside it.
+pub proof fn is_never_empty(given: Survey, at: Second) {
+  require is_inside_export(given)
+  claim if given.aligned() returns survey and questions.of(survey) returns queue {
+    every question in queue {
+      0 <= question.look_in.start < question.look_in.end <= given.export_length
+    }
+  }
+
+  claim if given.aligned() returns survey and questions.about(survey, at) returns question {
+    0 <= question.look_in.start < question.look_in.end <= given.export_length
+  }
+
+  if given.aligned() returns survey {
+    prove is_inside_export(survey)
+    prove every i: Int {
+      survey.window_start(i) <= survey.export_length and survey.window_end(i) <= survey.export_length
+    } by {
+      window_is_inside(survey, i)
+    }
+  }
+}
+
+proof fn window_is_inside(survey: Survey, i: Int) {
+  require is_inside_export(survey)
+  claim survey.window_start(i) <= survey.export_length
+  claim survey.window_end(i) <= survey.export_length
+}
+
 // Whether these marks have the nearest found answers in use on each side of this second.
 spec fn are_neighbors(survey: Survey, second: Int, left: Int, right: Int) -> Bool {
   0 <= left < right < survey.marks.size
