@@ -16,7 +16,7 @@ None.
 10. A valid answer to a live claim is never refused for lack of room, and a pairing never has more than 100,000 moments.
 11. The map never puts a moment more than the tolerance away from its answer in use. So at 0, it follows the given times exactly.
 12. Changing the tolerance changes no answer, standing or claim. Setting it back, with nothing else done meanwhile, gives the same map and queue.
-13. If a question's two neighbors are in order as they were given, its `look_in` never reaches more than the tolerance beyond their given times.
+13. Every question has a `look_in`. If its two neighbors are in order as they were given, its `look_in` never reaches more than the tolerance beyond their given times.
 
 ## Other rules
 - The first questions are each original episode's first and last second, and every fifth minute.
@@ -26,7 +26,8 @@ None.
 - The found answers in use are grouped into *runs*, from the start of the original and across episodes. A shift *fits* a run if it's at most the tolerance away from each answer's own shift, and puts each of the run's moments inside the export. The next answer joins the current run if some shift would still fit, and otherwise starts a new one.
 - A "missing" that's in use ends a run. Unanswered and held moments don't, though they and the gaps beside them stay uncertain.
 - A run's shift is the median of its answers' shifts, or the lower of the middle two. If that doesn't fit, it's the nearest shift that does. An answer's *aligned* time is its moment plus its run's shift, and the map and the queue go by those.
-- A question's `look_in` is between the aligned times of the nearest found answers in use. If those tie, or cross by less than four times the tolerance, it's from one to the other. If they cross by more, it's the whole export. That goes for a second opinion too, and for the export's side of an unresolved gap.
+- A question's `look_in` is between the aligned times of the nearest found answers in use. If those *meet*, it's from one to the other, with both included. They meet if they're on consecutive seconds, or tie or cross by less than four times the tolerance. If they cross by more, it's the whole export. That goes for a second opinion too, and for the export's side of an unresolved gap.
+- With nothing found before a moment, and its next neighbor at the export's first second, `look_in` is just that second. The same goes for the export's last.
 - A second viewer isn't shown the first answer, though one who's an editor can look it up, and an answer that was in use before it was doubted may have been the edge of an earlier `look_in`. If they disagree, the moment goes to further viewers until two agree, and none of them may answer it twice.
 - A moment that was confirmed in the first stored format (saved/0001) lists just the answer in use, which is all that was saved of it.
 - A confirmed answer is used even though it's out of order, since scenes do get moved. A neighbor that it crosses, and that only one viewer gave, then goes to a second viewer too. Answers beyond that neighbor stay in use meanwhile.

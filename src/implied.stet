@@ -77,8 +77,9 @@ pub spec fn is_unresolved(survey: Survey, i: Int) -> Bool {
 }
 
 // The export's side of mark i and the gap before it is between the nearest found answers. If those
-// meet, it's from one to the other, with both included. If they cross by more, it's the whole export.
-// Where there's no such answer, the second just outside that end of the export stands in for it.
+// meet, it's from one to the other, with both included. If they cross by more, it's the whole
+// export. Where there's no such answer, the second just outside that end of the export stands in
+// for it.
 pub spec fn export_side(survey: Survey, i: Int) -> Span {
   (before, after) = (survey.window_start(i) - 1, survey.window_end(i))
   if neighbors_meet(survey, i) {

@@ -35,9 +35,14 @@ fn neighbors_meet(window: Span, tolerance: Tolerance) -> Bool {
 
 // Where to look for an unresolved piece. If its neighbors are far out of order, that's anywhere.
 pub fn Piece.whereabouts(self, export_length: Int, tolerance: Tolerance) -> Span {
-  if @window.start <= @window.end { return @window }
-  if neighbors_meet(@window, tolerance) { return Span { start: @window.end, end: @window.start } }
-  Span { start: 0, end: export_length }
+  if not @window.is_empty() { return @window }
+
+  export = Span { start: 0, end: export_length }
+  if not neighbors_meet(@window, tolerance) { return export }
+
+  // With no neighbor on one side, that one is the second just outside the export.
+  (before, after) = (@window.start - 1, @window.end)
+  Span { start: min(before, after), end: max(before, after) + 1 }.overlap(export)
 }
 
 fn finding_at(mark: Mark) -> Finding {

@@ -1,5 +1,5 @@
 import ./examples { asked, confirmed, disputed, found, held_as_missing, missing, survey_of }
-import ./mark { Mark }
+import ./mark { Mark, Tolerance }
 
 fn asks(marks: [Mark]) -> List<(Second, Reason)> {
   of(survey_of(marks)).map(question => (question.at, question.reason))
@@ -35,7 +35,7 @@ test "a second opinion gets the hint that an unanswered moment there would" {
     (found(0, 10), found(100, 90), 11, 90),
     (missing(0), found(100, 90), 0, 90),
     (found(0, 10), disputed(100, 90), 11, 1000),
-    (found(0, 10), found(100, 11), 11, 11),
+    (found(0, 10), found(100, 11), 10, 12),
     (found(0, 10), confirmed(100, 10), 0, 1000),
     (found(0, 10), confirmed(100, 5), 0, 1000),
   )
@@ -43,6 +43,25 @@ test "a second opinion gets the hint that an unanswered moment there would" {
   moment = each(asked(50), disputed(50, 3), disputed(50, 500), held_as_missing(50))
   question = of(survey_of([earlier, moment, later])).first_where(it => it.at == 50)
   expect question?.look_in == Span { start, end }
+}
+
+test "neighbors meet until they cross by four times the tolerance" {
+  tolerance = Tolerance(each(0..=5))
+  after = Second(each(470..=501))
+  question = about(survey_of([confirmed(0, 500), confirmed(100, after)], tolerance: tolerance), 50)
+  expect question.look_in
+    == if after == 501 {
+      Span { start: 500, end: 502 }
+    } else if 500 - after < 4 * tolerance {
+      Span { start: after, end: 501 }
+    } else {
+      Span { start: 0, end: 1000 }
+    }
+}
+
+test "an export of one second is all that there is to look in" {
+  survey = survey_of([asked(0), found(1, 0), asked(2)], 1, Tolerance(each(0, 5)))
+  expect of(survey).map(question => question.look_in) == List.filled(2, Span { start: 0, end: 1 })
 }
 
 test "a question reads the same to its holder as it does in the queue" {
@@ -57,5 +76,6 @@ test "a question that has left the queue says where to look now" {
     == Question { at: 50, reason: :cut, look_in: Span { start: 11, end: 150 } }
 
   removed = survey_of([found(0, 0), missing(1), missing(99), found(100, 1)])
-  expect about(removed, 50).reason == :hidden_scene and about(removed, 50).look_in.is_empty()
+  expect about(removed, 50)
+    == Question { at: 50, reason: :hidden_scene, look_in: Span { start: 0, end: 2 } }
 }

@@ -23,24 +23,17 @@ pub fn add_routes(edit router: http.Router<Text>) {
 
 data Range { first: Position, last: Position }
 
-// `look_in` is where to start looking in the export. It's left out if the neighbors leave no room.
-data QuestionView is Json { original: Position, reason: Reason, look_in: Range? }
+// `look_in` is where to start looking in the export.
+data QuestionView is Json { original: Position, reason: Reason, look_in: Range }
 
 fn view(pairing: Pairing, question: Question) -> QuestionView {
-  hint = question.look_in
-  look_in = if hint.is_empty() {
-    none
-  } else {
-    some(Range {
-      first: pairing.export.position_of(hint.start),
-      last: pairing.export.position_of(hint.end - 1),
-    })
-  }
-
   QuestionView {
     original: pairing.original.position_of(question.at),
     reason: question.reason,
-    look_in,
+    look_in: Range {
+      first: pairing.export.position_of(question.look_in.start),
+      last: pairing.export.position_of(question.look_in.end - 1),
+    },
   }
 }
 

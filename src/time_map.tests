@@ -37,6 +37,19 @@ test "while a moved scene's edge is open, nothing is called added" {
   expect map.to_original(each(0, 19, 21, 499, 501, 999)) == :uncertain
 }
 
+test "neighbors on consecutive seconds leave none of the export uncertain" {
+  map = of(survey_of([found(0, 500), found(100, 501)]))
+  expect map.to_original(500) == :matched(0) and map.to_original(501) == :matched(100)
+  expect map.to_original(each(499, 502)) == :added and map.to_export(50) == :uncertain
+}
+
+test "neighbors that cross but meet leave just the export's seconds between them uncertain" {
+  map = of(survey_of([confirmed(0, 500), confirmed(100, 497)], tolerance: 1))
+  expect map.to_original(500) == :matched(0) and map.to_original(497) == :matched(100)
+  expect map.to_original(each(498, 499)) == :uncertain and map.to_export(50) == :uncertain
+  expect map.to_original(each(496, 501)) == :added
+}
+
 test "only the seconds that two stretches share are uncertain" {
   map = of(survey_of([found(0, 0), confirmed(100, 100), confirmed(101, 40), found(110, 49)]))
   expect map.to_export(39) == :matched(39) and map.to_export(50) == :matched(50)

@@ -90,10 +90,12 @@ pub spec fn remove(all: [Piece], second: Int) -> Bool {
 
 pub spec fn Piece.may_be_at(self, there: Int, export_length: Int, tolerance: Int) -> Bool {
   @finding is :open(_) | :waiting
-    and if @window.start <= @window.end {
+    and if @window.start < @window.end {
       @window.start <= there < @window.end
+    } else if @window.start == @window.end {
+      @window.start - 1 <= there <= @window.end and 0 <= there < export_length
     } else if @window.start - @window.end <= 4 * tolerance {
-      @window.end <= there < @window.start
+      @window.end <= there < @window.start and 0 <= there < export_length
     } else {
       0 <= there < export_length
     }
