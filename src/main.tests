@@ -1370,6 +1370,23 @@ test "neighbors that cross by under four times the tolerance meet, and others do
   })
 }
 
+test "a missing stretch where two runs overlap is removed, and isn't searched" with scenarios {
+  with_server(() => {
+    (admin, ann, bo) = (log_in("admin"), sign_up("ann"), sign_up("bo"))
+    pairing = create_pairing(admin, tolerant(1))
+    add_moments(admin, pairing, [200, 301, 399, 400])
+    find_all(ann, pairing, [(0, 101), (200, 301), (300, 400), (400, 401), (600, 601)])
+    for second in [301, 399] {
+      expect answer(ann, pairing, second, none) == "disputed"
+      expect answer(bo, pairing, second, none) == "confirmed"
+    }
+
+    expect queue_of(ann, pairing) == [] and status_of(admin, pairing, 350) == "removed"
+    expect export_status_of(admin, pairing, 50) == "added"
+    for second in [300, 400] { expect status_of(admin, pairing, second) == "uncertain" }
+  })
+}
+
 test "where neighbors are a second apart, viewers look at both of them" with scenarios {
   with_server(() => {
     (admin, ann) = (log_in("admin"), sign_up("ann"))
