@@ -36,7 +36,9 @@ pub spec fn gap_is_removed(survey: Survey, i: Int) -> Bool {
   (left, right) = (survey.marks[i - 1], survey.marks[i])
   is_missing(left)
     and is_missing(right)
-    and (right.at - left.at - 1 < 10 or 0 <= survey.window_end(i) - survey.window_start(i) < 10)
+    and (right.at - left.at - 1 < 10
+      or 0 <= survey.window_end(i) - survey.window_start(i) < 10
+      or neighbors_meet(survey, i))
 }
 
 // One of its ends is open, their answers differ, or a kept scene could hide between them.

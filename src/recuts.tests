@@ -263,6 +263,21 @@ test "viewers who are within the tolerance are always told where to look, near t
   }
 }
 
+test "viewers who are within the tolerance only look for a scene where one could hide" (
+  scenes: FewScenes,
+  tolerance: Tolerance,
+  seed: u64,
+) {
+  recut = recut_of(scenes)
+  if recut.truth.is_empty() or recut.export_length == 0 { return }
+
+  error = 2 * Int(tolerance)
+  for it in work_through(recut, seed, tolerance: tolerance).history {
+    room = true_time(recut, it.after, recut.export_length) - true_time(recut, it.before, -1) - 1
+    if it.question.reason is :hidden_scene { expect room + 2 * error >= 10 }
+  }
+}
+
 type ExportSecond = Int where 0 <= it < 1000
 
 // Here she may even answer a held moment again, which the routes refuse.
