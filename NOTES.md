@@ -34,7 +34,7 @@ None.
 - When a moment is settled as missing, and its two neighbors are out of order with each other, each that only one viewer gave goes to a second viewer.
 - A moved scene that lands in the export's side of an unresolved gap is matched there, and the rest of that gap stays uncertain.
 - If two stretches of the original land on the same seconds of the export, as a flashback or the ends of two runs may, those seconds are uncertain in both versions. Nothing more is asked about them until an editor reopens a moment.
-- The stretch between two missing answers is removed once it's under 10 seconds long, or its found neighbors leave under 10 seconds of the export between them. Until then it's uncertain, and is searched.
+- The stretch between two missing answers is removed once it's under 10 seconds long, or its found neighbors meet, or leave under 10 seconds of the export between them. Until then it's uncertain, and is searched.
 - A wrong "missing" that two viewers give isn't caught. It ends as a removed second, which an editor can reopen.
 - A viewer holds one moment in each pairing. Claiming again before it expires renews it, even if its question has left the queue meanwhile, and choosing another gives it up. An answer after the claim has expired gets 409.
 - The list of questions includes those that are claimed.

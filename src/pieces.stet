@@ -53,12 +53,18 @@ fn finding_at(mark: Mark) -> Finding {
   }
 }
 
-fn finding_between(left: Mark, right: Mark, gap: Span, window: Span) -> Finding {
+fn finding_between(
+  left: Mark,
+  right: Mark,
+  gap: Span,
+  window: Span,
+  tolerance: Tolerance,
+) -> Finding {
   match (finding_at(left), finding_at(right)) {
     (:open(_) | :waiting, _) | (_, :open(_) | :waiting) => :waiting
     (:matched(shift), :matched(next)) => if shift == next { :matched(shift) } else { :open(:cut) }
     (:matched(_), :removed) | (:removed, :matched(_)) => :open(:cut)
-    (:removed, :removed) => if may_hide_scene(gap, window) {
+    (:removed, :removed) => if may_hide_scene(gap, window, tolerance) {
       :open(:hidden_scene)
     } else {
       :removed
@@ -67,9 +73,11 @@ fn finding_between(left: Mark, right: Mark, gap: Span, window: Span) -> Finding 
 }
 
 // Two missing moments may lie in different cuts, with a kept scene between them. That takes room in
-// both versions. A window that's out of order doesn't say how much the export has.
-fn may_hide_scene(gap: Span, window: Span) -> Bool {
-  gap.length() >= shortest_scene and not (0 <= window.length() < shortest_scene)
+// both versions. Neighbors that are far out of order don't say how much the export has.
+fn may_hide_scene(gap: Span, window: Span, tolerance: Tolerance) -> Bool {
+  gap.length() >= shortest_scene
+    and not (0 <= window.length() < shortest_scene)
+    and not neighbors_meet(window, tolerance)
 }
 
 pub fn of(survey: Survey) -> List<Piece> {
@@ -103,7 +111,8 @@ pub fn of(survey: Survey) -> List<Piece> {
       left = survey.marks[i - 1]
       gap = Span { start: left.at + 1, end: mark.at }
       if not gap.is_empty() {
-        pieces.push(Piece { span: gap, finding: finding_between(left, mark, gap, window), window })
+        finding = finding_between(left, mark, gap, window, survey.tolerance)
+        pieces.push(Piece { span: gap, finding, window })
       }
     }
 

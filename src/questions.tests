@@ -30,6 +30,12 @@ test "a missing stretch is searched only if a scene could hide in it" {
     == [(50, :hidden_scene)]
 }
 
+test "a missing stretch isn't searched where its neighbors meet" {
+  (after, searched) = each((501, []), (500, []), (481, []), (480, [50]))
+  marks = [confirmed(0, 500), missing(1), missing(99), confirmed(100, Second(after))]
+  expect of(survey_of(marks, tolerance: 5)).map(question => Int(question.at)) == searched
+}
+
 test "a second opinion gets the hint that an unanswered moment there would" {
   (earlier, later, start, end) = each(
     (found(0, 10), found(100, 90), 11, 90),

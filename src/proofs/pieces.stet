@@ -122,6 +122,6 @@ pub spec fn of_first(survey: Survey, count: Int) -> [Piece] {
 
   left = survey.marks[i - 1]
   gap = Span { start: left.at + 1, end: mark.at }
-  of_first(survey, i)
-    + [Piece { span: gap, finding: finding_between(left, mark, gap, window), window }, moment]
+  finding = finding_between(left, mark, gap, window, survey.tolerance)
+  of_first(survey, i) + [Piece { span: gap, finding, window }, moment]
 }
