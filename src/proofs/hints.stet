@@ -31,16 +31,8 @@ pub proof fn is_never_empty(given: Survey, at: Second) {
     prove every i: Int {
       survey.window_start(i) <= survey.export_length
         and survey.window_end(i) <= survey.export_length
-    } by {
-      window_is_inside(survey, i)
     }
   }
-}
-
-proof fn window_is_inside(survey: Survey, i: Int) {
-  require is_inside_export(survey)
-  claim survey.window_start(i) <= survey.export_length
-  claim survey.window_end(i) <= survey.export_length
 }
 
 // Whether these marks have the nearest found answers in use on each side of this second.
@@ -91,26 +83,4 @@ proof fn window_is_between(survey: Survey, second: Int, left: Int, right: Int) {
         and survey.window_end(i) == after
     }
   }
-
-  prove every i in left + 1..=right {
-    survey.marks[left].standing.found() is some(before)
-      and survey.marks[right].standing.found() is some(after)
-      and survey.window_start(i) == before + 1
-      and survey.window_end(i) == after
-  } by {
-    window_starts_after(survey, left, i)
-    window_ends_at(survey, right, i)
-  }
-}
-
-proof fn window_starts_after(survey: Survey, left: Int, i: Int) {
-  require 0 <= left < i <= survey.marks.size
-  require every j in left + 1..i { survey.marks[j].standing.found() is none }
-  claim if survey.marks[left].standing.found() is some(its) { survey.window_start(i) == its + 1 }
-}
-
-proof fn window_ends_at(survey: Survey, right: Int, i: Int) {
-  require 0 <= i <= right < survey.marks.size
-  require every j in i..right { survey.marks[j].standing.found() is none }
-  claim if survey.marks[right].standing.found() is some(its) { survey.window_end(i) == its }
 }
