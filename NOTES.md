@@ -26,15 +26,13 @@ None.
 - The found answers in use are grouped into *runs*, from the start of the original and across episodes. A shift *fits* a run if it's at most the tolerance away from each answer's own shift, and puts each of the run's moments inside the export. The next answer joins the current run if some shift would still fit, and otherwise starts a new one.
 - A "missing" that's in use ends a run. Unanswered and held moments don't, though they and the gaps beside them stay uncertain.
 - A run's shift is the median of its answers' shifts, or the lower of the middle two. If that doesn't fit, it's the nearest shift that does. An answer's *aligned* time is its moment plus its run's shift, and the map and the queue go by those.
-- A question's `look_in` is between the aligned times of the nearest found answers in use. If those *meet*, it's from one to the other, with both included. They meet if they're on consecutive seconds, or tie or cross by less than four times the tolerance. If they cross by more, it's the whole export. That goes for a second opinion too, and for the export's side of an unresolved gap.
-- With nothing found before a moment, and its next neighbor at the export's first second, `look_in` is just that second. The same goes for the export's last.
 - A second viewer isn't shown the first answer, though one who's an editor can look it up, and an answer that was in use before it was doubted may have been the edge of an earlier `look_in`. If they disagree, the moment goes to further viewers until two agree, and none of them may answer it twice.
 - A moment that was confirmed in the first stored format (saved/0001) lists just the answer in use, which is all that was saved of it.
 - A confirmed answer is used even though it's out of order, since scenes do get moved. A neighbor that it crosses, and that only one viewer gave, then goes to a second viewer too. Answers beyond that neighbor stay in use meanwhile.
 - When a moment is settled as missing, and its two neighbors are out of order with each other, each that only one viewer gave goes to a second viewer.
 - A moved scene that lands in the export's side of an unresolved gap is matched there, and the rest of that gap stays uncertain.
 - If two stretches of the original land on the same seconds of the export, as a flashback or the ends of two runs may, those seconds are uncertain in both versions. Nothing more is asked about them until an editor reopens a moment.
-- The stretch between two missing answers is removed once it's under 10 seconds long, or its found neighbors meet, or leave under 10 seconds of the export between them. Until then it's uncertain, and is searched.
+- The stretch between two missing answers is removed once it's under 10 seconds long, or its found neighbors meet (README.md says when), or leave under 10 seconds of the export between them. Until then it's uncertain, and is searched.
 - A wrong "missing" that two viewers give isn't caught. It ends as a removed second, which an editor can reopen.
 - A viewer holds one moment in each pairing. Claiming again before it expires renews it, even if its question has left the queue meanwhile, and choosing another gives it up. An answer after the claim has expired gets 409.
 - The list of questions includes those that are claimed.

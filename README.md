@@ -50,7 +50,7 @@ A *pairing* is the two versions of a series or a season. A *position* is `{"epis
 
 Pairings and moments come in pages of `limit`: pass a page's `next` as `from`. A write may have an `Idempotency-Key` header. An error is `{"error":CODE,"message":TEXT}`.
 
-- A question's `reason` is `second_opinion`, `sample`, `cut` or `hidden_scene`, and the queue is in that order. Its `look_in` says where to start looking in the export: between the aligned times of the nearest found answers in use, or anywhere if those are out of order. It's only a start: a moved scene lies outside it, so viewers should look further before they say "missing".
+- A question's `reason` is `second_opinion`, `sample`, `cut` or `hidden_scene`, and the queue is in that order. Every question has a `look_in`, with the `first` and `last` position of the export to [start looking in](#where-to-look). It's only a start: a moved scene lies outside it, so viewers should look further before they say "missing".
 - An answer's `standing` is `accepted` (in use), `disputed` (waiting for another viewer) or `confirmed` (two viewers agree, and it's in use). A moment's first answer is `disputed` if it's "missing", or breaks the order of its neighbors.
 - A moment's `answers` lists every answer that was acknowledged for it since an editor last reopened it, once each and oldest first, whatever its standing. Each is `{"found":POSITION}` or `"missing"`, and names no viewer, so equal answers from two viewers are two entries. In a `confirmed` moment, the last entry is the one in use. If the answer in use has an aligned time that differs from it, the moment also has that position as `aligned`.
 - A time's `status` is `matched`, `removed` (only in the original), `added` (only in the export, such as a recap) or `uncertain`.
@@ -62,18 +62,33 @@ People pause a little early or late, and each slip would look like a cut. So **s
 - Two viewers' times agree if they're at most the tolerance apart, and the later answer is the one in use. The order of neighbors is still judged on the given times.
 - Consecutive found answers are grouped into *runs*, for as long as one shift is within the tolerance of them all. An answer's *aligned* time is its moment plus its run's shift, and can move as other answers come and go. The map, the conversions and the questions go by aligned times.
 
+### Where to look
+
+The *neighbors* of a moment or a gap are the nearest found answers in use on each side. Call the aligned time of the one before it A, and of the one after it B, counting across episodes. They *meet* if B is A + 1. They also meet if B is at most A, and A − B is less than four times the tolerance, since slips alone can do that.
+
+| The neighbors | `look_in` |
+|-|-|
+| Have room between them | The seconds between A and B |
+| Meet | From the lesser of A and B to the greater, with both included |
+| Are out of order, and don't meet | The whole export |
+
+That goes for every reason, in the list of questions and in the reply to a claim. If nothing was found before a moment, `look_in` starts at the export's first second, and is just that second if B is there. Likewise it ends at the last second if nothing was found after it, and is just that one if A is there.
+
+- Where the neighbors meet, the export has no room for a hidden scene. So a stretch between two missing answers is `removed`, and isn't searched.
+- An unresolved gap is `uncertain` in the original, even if its neighbors meet. In the export, it makes no second uncertain outside its `look_in`.
+
 [NOTES.md](NOTES.md) has the finer rules.
 
 ## Limits
 
-- **An edit of up to twice the tolerance can go unnoticed,** and so can a slightly longer one, if viewers' slips happen to hide the rest.
+- **An edit of up to four times the tolerance can hide,** if the slips on its two sides point towards each other. One of up to twice the tolerance can go unnoticed even if nobody slips.
 - **With a tolerance, a cut's edge can keep a few uncertain or added seconds.** Where two runs overlap in the export, those seconds are uncertain in both versions.
 - **The tolerance doesn't handle another frame rate.** An export that runs at another speed (24 against 25 frames) looks like a cut every 25 seconds, or every few minutes with a tolerance.
 - **Finishing a map with a cut in it takes at least two viewers,** since each "missing" needs a second one.
 - **A second viewer means a second account,** and anyone may sign up. So one person with two accounts can confirm their own answer.
 - **An editor may be a second viewer,** though they can read the held answer first.
 - **A wrong time that keeps the order can stand on one viewer's word.** Later answers put most wrong times right, but not all. One inside a cut can stay matched, and get a kept scene nearby marked as removed.
-- **Samples are five minutes apart,** and equal shifts on both sides of a gap count as a match. So the search can miss edits that cancel out exactly between two samples, a kept scene of under 10 seconds inside a removed stretch, and a scene that was moved out of one.
+- **Samples are five minutes apart,** and equal shifts on both sides of a gap count as a match. So the search can miss edits that cancel out exactly between two samples, a kept scene of under 10 seconds inside a removed stretch, and a scene that was moved out of one. Slips can hide a kept scene that's longer by up to four times the tolerance.
 - **A recap or a flashback** that's located at the scene that it repeats leaves both uncertain, until an editor reopens it.
 - **A version has at most 200 episodes, and a pairing 100,000 moments.** Split a longer series into seasons. A live claim on a new moment counts as one, and a full pairing hands out no question that needs another. A claim that an older build gave with no room for its answer isn't renewed.
 
@@ -89,14 +104,16 @@ The proofs are about calls that return, so they don't rule out a request that en
 **The map,** proved for any set of answers and any tolerance. Here an answer's time and shift are its aligned ones:
 - A matched position converts there and back to the same episode and second, starting from either version.
 - A second is matched just where it was found, or where equal shifts on both sides of it put it, unless that puts two seconds of the original on one of the export.
-- A second is removed just if it was answered as missing, or lies between two missing answers where one of the versions has no room for a 10-second scene.
+- A second is removed just if it was answered as missing, or lies between two missing answers where one of the versions has no room for a 10-second scene. The export has none where the neighbors meet.
 - A second of the export is added just if no second of the original is put on it, and it isn't on the export's side of anything unresolved.
 - The original is uncertain at an unanswered or held moment, and in every unresolved gap: beside such a moment, between answers that differ (in their shifts, or because just one is missing), or between missing answers that could hide a scene.
-- The export's side of those is uncertain too, unless another part of the original is matched there, as a moved scene may be. That never happens while all the aligned times are in order, though those can cross at the end of a run even if the given ones don't. That side is between the nearest found answers, or the whole export if those two are out of order.
+- The export's side of those is what [Where to look](#where-to-look) gives as `look_in`. It's uncertain too, unless another part of the original is matched there, such as a moved scene, or the neighbors themselves where they meet. While all the aligned times are in order, every second between the two neighbors is uncertain. Aligned times can cross at the end of a run even if the given ones don't.
 - The listed map has every position of both versions, and says of each just what converting it does. No stretch crosses an episode's end.
 
 **The queue and the answers,** proved for any set of answers and any tolerance:
 - Every unanswered moment is asked about, and every held one goes to a second viewer. Neighboring answers that differ once they're aligned have a question between them, unless no second is left there. Every other unresolved gap has one in it or at an end, and nothing that's settled is asked about.
+- Each question's `look_in` is as [Where to look](#where-to-look) says, in the queue and when a claim is renewed. If the answers are inside the export, it has a second or more, and none outside the export.
+- If a question's two neighbors are in order as they were given, its `look_in` reaches at most the tolerance beyond their given times.
 - An answer that's "missing", or breaks the order of its neighbors, is held, unless a different viewer has given the same answer or a time within the tolerance of it, and then it's used. A moment's first answer is used at once if it's a time that keeps the order.
 - An answer changes no other moment, except the neighbors that it leaves out of order: those that a confirmed answer crosses, or the two that cross each other around a missing one. If only one viewer gave such a neighbor, that answer is then held.
 - A valid answer from a live claim's holder is taken, and added once, as it was sent, to the end of its moment's answers. Any other is refused. Sign-in and the disk can still refuse a valid one, and so can a full pairing if an older build gave the claim. If a moment has an answer in use, it's the last in the list.
@@ -116,8 +133,9 @@ Only tested:
 - That each route passes its request to the proved function and sends the result, and how it's written as JSON. Also sign-in, who may call which route, and that the only admin can't leave.
 - That the search ends with the true map, on generated recuts with careful viewers, and with one who often says "missing" by mistake. A moved scene, a viewer who gives wrong times and one who overlooks a cut are each tried on one simple recut.
 - That viewers who are a second off finish a 130-minute episode with 12 cuts in at most 350 answers on average. At each tolerance, viewers who stay within it are tried on one simple recut.
+- That viewers who stay within the tolerance, on generated recuts with no moved scene, are never sent more than twice the tolerance beyond where a question's neighbors really are, or after a hidden scene that couldn't fit even allowing for slips.
 - That the questions are made from the aligned times, that a moment's `aligned` is right, and that setting the tolerance back gives the same map and queue.
-- Which moments are sampled, the order of the queue, a question's `look_in`, that a viewer who asks is given a free question if there's room for it, and that one who renews a claim keeps it.
+- Which moments are sampled, the order of the queue, that a viewer who asks is given a free question if there's room for it, and that one who renews a claim keeps it.
 - That the listed stretches are in order, don't overlap, and are as long as they can be.
 - That no reply to a viewer gives an answer away while it's held. An editor can read it, and one that was in use earlier may have shown in a `look_in` then.
 - That the editor's list shows just the acknowledged answers, that moments saved in the first stored format still read, that an older pairing has a tolerance of 0, and that a "missing" that an older build accepted is still used.

@@ -1,5 +1,6 @@
-// What a survey's answers imply about each second, as NOTES.md puts it. The claims on the pieces
-// and the map are in these terms. Nothing here is built, or calls the code that it judges.
+// What a survey's answers imply about each second, as README.md and NOTES.md put it. The claims on
+// the pieces, the questions and the map are in these terms. Nothing here is built, or calls the
+// code that it judges.
 import ./mark { Mark }
 import ./span { Span }
 import ./survey { Survey }

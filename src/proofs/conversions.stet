@@ -42,7 +42,7 @@ spec fn is_reached_across(marks: [Mark], i: Int, there: Int) -> Bool {
 }
 
 // The export's side of an unresolved gap, or of an unanswered or held moment, is uncertain, unless
-// a moved scene is matched there.
+// a moved scene, or a neighbor that meets the other, is matched there.
 pub proof fn export_side_is_uncertain(survey: Survey, i: Int, there: Second) {
   require implied.is_unresolved(survey, i), there < survey.export_length
 
