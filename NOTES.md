@@ -1,12 +1,12 @@
 # Notes
 
 ## Open questions
-None.
+- What should a scene note get if some of its seconds are uncertain? Its ticket doesn't say. Today it's `uncertain`, as rule 3 asks, even if another part of it is known to be cut, and its `places` has the seconds that do convert, as rule 14 asks. So an editor is told to shorten a note only once all of it is settled.
 
 ## Rules that must always hold
 1. Within a matched stretch, converting a time there and back returns the same second, from either version and at any tolerance.
 2. An answer that breaks the order of its neighbors isn't used until a second viewer, who isn't the first, gives the same answer, or a time that's at most the tolerance away from it. Neighbors that end up out of order are both confirmed, once no moment between them is unanswered or held.
-3. A time inside an unresolved gap is always reported as uncertain.
+3. A time inside an unresolved gap is always reported as uncertain, and so is a scene note that has such a time.
 4. Where neighboring answers have different aligned shifts, a point between them is asked about, until the cut is found to the second.
 5. A moment is held by one viewer at a time, and only that viewer can answer it.
 6. An answer that was acknowledged is never lost, changed, or counted or listed twice, whatever any viewer does afterwards. Only an editor discards one.
@@ -17,6 +17,8 @@ None.
 11. The map never puts a moment more than the tolerance away from its answer in use. So at 0, it follows the given times exactly.
 12. Changing the tolerance changes no answer, standing or claim. Setting it back, with nothing else done meanwhile, gives the same map and queue.
 13. Every question has a `look_in`. If its two neighbors are in order as they were given, its `look_in` never reaches more than the tolerance beyond their given times.
+14. A scene note's places have just the seconds that its own seconds convert to, one at a time, and in the note's order. No place crosses an episode's end.
+15. A conversion without `last` answers for that one second, with no `places`, and is never `trimmed`.
 
 ## Other rules
 - The first questions are each original episode's first and last second, and every fifth minute.
@@ -42,3 +44,5 @@ None.
 - A live claim on a moment that the pairing doesn't have yet counts as one of its 100,000. With no room, claiming the next question passes over those that need a new moment, and gives 204 if no other is free. Choosing one gets 409, as does an editor who adds a moment that nobody holds. The list of questions still has them.
 - A claim that an older build gave with no room for its answer isn't renewed, and its answer gets 409.
 - In a full pairing, the expired claims on new moments end as soon as anyone claims a question or adds a moment.
+- A scene note's places are joined wherever one picks up on the next second of the same episode, even if the note has uncertain seconds between them.
+- An empty `last=` isn't a whole number, so it gets 400.
