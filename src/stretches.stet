@@ -80,6 +80,20 @@ pub fn of_export(map: TimeMap, original: Version, export: Version) -> List<Stret
   lay_out(matched + added, export, original)
 }
 
+// What each second of the span converts to, in order. Asking the map for each would search all of
+// its matches every time.
+pub fn conversions_in(stretches: [Stretch], span: Span) -> List<Conversion> {
+  var conversions = List.filled(span.length(), Conversion.uncertain)
+  for stretch in stretches {
+    common = stretch.span.overlap(span)
+    for second in common.start..common.end {
+      conversions[second - span.start] = stretch.conversion_at(second)
+    }
+  }
+
+  conversions
+}
+
 fn lay_out(settled: [Stretch], own: Version, other: Version) -> List<Stretch> {
   proved require every stretch in settled { stretch.span.start < stretch.span.end }
   claim every second in 0..own.episodes.sum() { have(result, second) }

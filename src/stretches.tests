@@ -33,9 +33,7 @@ fn expect_same_as(
   expect reached == own.length()
 }
 
-test "the stretches cover each episode, and agree with converting each second" (
-  steps: List<(Step, Said)>,
-) {
+fn map_of(steps: [(Step, Said)]) -> TimeMap {
   var marks: List<Mark> = [asked(0)], at = 0
   for (step, said) in steps {
     at += step
@@ -47,7 +45,13 @@ test "the stretches cover each episode, and agree with converting each second" (
     })
   }
 
-  map = time_map.of(survey_of(marks, export.length()))
+  time_map.of(survey_of(marks, export.length()))
+}
+
+test "the stretches cover each episode, and agree with converting each second" (
+  steps: List<(Step, Said)>,
+) {
+  map = map_of(steps)
   expect_same_as(
     of_original(map, original, export),
     original,
@@ -60,4 +64,18 @@ test "the stretches cover each episode, and agree with converting each second" (
     original,
     second => map.to_original(second),
   )
+}
+
+type Start = Int where 0 <= it <= 25
+
+test "a span's conversions are those of its seconds, in either version" (
+  steps: List<(Step, Said)>,
+  start: Start,
+  length: Step,
+) {
+  (map, span) = (map_of(steps), Span { start, end: start + length })
+  expect conversions_in(of_original(map, original, export), span)
+    == List.filled_by(length, i => map.to_export(start + i))
+  expect conversions_in(of_export(map, original, export), span)
+    == List.filled_by(length, i => map.to_original(start + i))
 }
