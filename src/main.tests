@@ -1469,6 +1469,160 @@ test "a pairing that an older build saved has a tolerance of 0" with scenarios {
   })
 }
 
+fn move_note(editor: TestClient, route: Str, episode: Int, second: Int, last: Int) -> Reply {
+  editor.get("{route}?episode={episode}&second={second}&last={last}")
+}
+
+// The reply for a scene note. Each place is its episode, and its first and last second.
+fn note_json(status: Str, places: [(Int, Int, Int)]) -> Text {
+  listed = places.map(
+    ((episode, first, last)) => "\{\"episode\":{episode},\"first\":{first},\"last\":{last}\}"
+  )
+  "\{\"status\":\"{status}\",\"places\":[{listed.join(",")}]\}"
+}
+
+// The export leaves out seconds 100 to 149, and its episodes open with 30 and 20 seconds of their
+// own. Returns the routes to the export and to the original.
+fn cut_and_split(admin: TestClient, ann: TestClient) -> (Text, Text) {
+  pairing = create_pairing(admin, `{"title":"Ezel","original":[601],"export":[300,400]}`)
+  add_moments(admin, pairing, [99, 100, 149, 150, 319, 320])
+  find_all(ann, pairing, [(0, 30), (99, 129), (150, 130), (300, 280), (319, 299)])
+  expect answer(ann, pairing, 320, position(2, 20)) == "accepted"
+  expect answer(ann, pairing, 600, position(2, 300)) == "accepted"
+
+  bo = sign_up("bo")
+  for second in [100, 149] {
+    expect answer(ann, pairing, second, none) == "disputed"
+    expect answer(bo, pairing, second, none) == "confirmed"
+  }
+
+  ("{pairing}/to-export", "{pairing}/to-original")
+}
+
+test "a note that's all in the export is matched, and a single time converts as before"
+    with scenarios {
+  with_server(() => {
+    admin = log_in("admin")
+    (there, _) = cut_and_split(admin, sign_up("ann"))
+    expect move_note(admin, there, 1, 10, 60).body
+      == `{"status":"matched","places":[{"episode":1,"first":40,"last":90}]}`
+    expect move_note(admin, there, 1, 10, 10).body == note_json("matched", [(1, 40, 40)])
+    expect convert(admin, there, 1, 10).body
+      == `{"status":"matched","maps_to":{"episode":1,"second":40}}`
+  })
+}
+
+test "a note with a cut in it is trimmed to one place, and one inside a cut is removed"
+    with scenarios {
+  with_server(() => {
+    admin = log_in("admin")
+    (there, _) = cut_and_split(admin, sign_up("ann"))
+    expect move_note(admin, there, 1, 90, 160).body == note_json("trimmed", [(1, 120, 140)])
+    expect move_note(admin, there, 1, 120, 160).body == note_json("trimmed", [(1, 130, 140)])
+    expect move_note(admin, there, 1, 90, 120).body == note_json("trimmed", [(1, 120, 129)])
+    expect move_note(admin, there, 1, 100, 149).body == `{"status":"removed","places":[]}`
+  })
+}
+
+test "a note has a place in each of the export's episodes that it plays in" with scenarios {
+  with_server(() => {
+    admin = log_in("admin")
+    (there, _) = cut_and_split(admin, sign_up("ann"))
+    expect move_note(admin, there, 1, 310, 330).body
+      == note_json("matched", [(1, 290, 299), (2, 20, 30)])
+    expect move_note(admin, there, 1, 0, 600).body
+      == note_json("trimmed", [(1, 30, 299), (2, 20, 300)])
+  })
+}
+
+test "a note moves from the export to the original, without what was added" with scenarios {
+  with_server(() => {
+    admin = log_in("admin")
+    (_, back) = cut_and_split(admin, sign_up("ann"))
+    expect move_note(admin, back, 1, 120, 140).body
+      == note_json("matched", [(1, 90, 99), (1, 150, 160)])
+    expect move_note(admin, back, 2, 10, 30).body == note_json("trimmed", [(1, 320, 330)])
+    expect move_note(admin, back, 2, 0, 19).body == `{"status":"added","places":[]}`
+  })
+}
+
+test "a note's places are in its own order where scenes were moved" with scenarios {
+  with_server(() => {
+    (admin, ann) = (log_in("admin"), sign_up("ann"))
+    pairing = create_pairing(admin, tolerant(0, export_length: 601))
+    add_moments(admin, pairing, [299])
+    find_all(ann, pairing, [(0, 301), (299, 600)])
+    expect answer(ann, pairing, 300, position(1, 0)) == "disputed"
+    expect answer(sign_up("bo"), pairing, 300, position(1, 0)) == "confirmed"
+    expect answer(sign_up("cem"), pairing, 299, position(1, 600)) == "confirmed"
+    find_all(ann, pairing, [(600, 300)])
+
+    expect move_note(admin, "{pairing}/to-export", 1, 290, 310).body
+      == note_json("matched", [(1, 591, 600), (1, 0, 10)])
+    expect move_note(admin, "{pairing}/to-export", 1, 0, 600).body
+      == note_json("matched", [(1, 301, 600), (1, 0, 300)])
+  })
+}
+
+test "a note goes by the aligned times, and is split where an episode ends" with scenarios {
+  with_server(() => {
+    (admin, ann) = (log_in("admin"), sign_up("ann"))
+    pairing =
+      create_pairing(admin, `{"title":"Ezel","original":[601],"export":[300,301],"tolerance":1}`)
+    for (second, export) in [(0, position(1, 0)), (300, position(2, 1)), (600, position(2, 300))] {
+      expect answer(ann, pairing, second, export) == "accepted"
+    }
+
+    expect move_note(admin, "{pairing}/to-export", 1, 290, 310).body
+      == note_json("matched", [(1, 290, 299), (2, 0, 10)])
+    expect move_note(admin, "{pairing}/to-original", 2, 0, 10).body
+      == note_json("matched", [(1, 300, 310)])
+  })
+}
+
+test "a note that reaches into an unresolved gap is uncertain, and has the places that are known"
+    with scenarios {
+  with_server(() => {
+    admin = log_in("admin")
+    (there, back) = cut_and_split(admin, sign_up("ann"))
+    add_moments(admin, there.trim_suffix("/to-export"), [200])  // This opens 151 to 299.
+    expect move_note(admin, there, 1, 160, 170).body == `{"status":"uncertain","places":[]}`
+    expect move_note(admin, there, 1, 90, 150).body == note_json("trimmed", [(1, 120, 130)])
+    expect move_note(admin, there, 1, 90, 151).body == note_json("uncertain", [(1, 120, 130)])
+    expect move_note(admin, there, 1, 150, 310).body
+      == note_json("uncertain", [(1, 130, 130), (1, 280, 290)])
+    expect move_note(admin, back, 1, 270, 290).body == note_json("uncertain", [(1, 300, 310)])
+  })
+}
+
+test "a note ends at or after its start, inside its episode, and only an editor moves it"
+    with scenarios {
+  with_server(() => {
+    (admin, ann) = (log_in("admin"), sign_up("ann"))
+    (there, back) = cut_and_split(admin, ann)
+    for route in [there, back] {
+      for last in ["9", "-1", "x", "10.5", ""] {
+        refused = admin.get("{route}?episode=1&second=10&last={last}")
+        expect refused.status() == 400 and refused.text_at("error") != "no_such_time"
+      }
+
+      expect move_note(ann, route, 1, 10, 60).status() == 403
+    }
+
+    for refused in [
+      move_note(admin, there, 1, 10, 601),
+      move_note(admin, there, 1, 10, Int.max_value()),
+      move_note(admin, there, 1, -1, 10),
+      move_note(admin, there, 2, 0, 10),
+      move_note(admin, back, 1, 290, 300),
+    ] {
+      expect refused.status() == 400 and refused.text_at("error") == "no_such_time"
+    }
+
+    expect move_note(admin, "/pairings/unknown/to-export", 1, 10, 60).status() == 404
+  })
+}
+
 // The next two tests find each route by themselves. This gives them a viewer, and one request that
 // works for each route that they couldn't reach by chance.
 fn set_up_viewer(name: Str) -> Customer {
@@ -1479,7 +1633,11 @@ fn set_up_viewer(name: Str) -> Customer {
   _ = answer(admin, pairing, 599, position(1, 2))
   _ = viewer.put("{pairing}/claim", position(1, 300))
   _ = set_tolerance(admin, pairing, 1)
-  for route in ["to-export", "to-original"] { _ = convert(admin, "{pairing}/{route}", 1, 2) }
+  for route in ["to-export", "to-original"] {
+    _ = convert(admin, "{pairing}/{route}", 1, 2)
+    _ = move_note(admin, "{pairing}/{route}", 1, 2, 20)
+  }
+
   Customer {
     people: [viewer],
     staff: [admin],

@@ -1,10 +1,13 @@
 // The editors' routes for reading a pairing's time map.
 part proofs/maps
 
+import error
 import json { Json }
-import server/http { Request, Staff }
+import server/http { Reply, Request, Response, Staff }
 import server/verbs { Verbs }
 import ./pairings { second_in }
+import ./scene_notes { MovedNote }
+import ./span { Span }
 import ./state { database, State }
 import ./stretches { Stretch }
 import ./time_map { Conversion }
@@ -16,7 +19,10 @@ pub fn add_routes(edit router: http.Router<Text>) {
   router.read("GET /pairings/:id/to-original", to_original)
 }
 
-data Wanted is http.Query { episode: Int, second: Int }
+// With `last`, it's a scene note from `second` to that one. An empty `last` is refused, since the
+// editor meant a note.
+data Wanted { episode: Int, second: Int, last: Int? }
+Wanted is http.Query { null_is_none = false }
 
 fn Wanted.position(self) -> Position { Position { episode: @episode, second: @second } }
 
@@ -81,12 +87,41 @@ fn in_original(state: State, id: Str, position: Position) -> Converted {
   converted(time_map.of(state.survey(id).aligned()).to_original(second), pairing.original)
 }
 
-fn to_export(_: Staff<Text>, request: Request, id: Str, wanted: Wanted) -> Converted {
-  database.read(request, state => in_export(state, id, wanted.position()))
+// Reads a scene note that a caller sent.
+fn note_in(version: Version, first: Position, last: Int) -> Span {
+  start = second_in(version, first)
+  if last < first.second { fail error.bad_request("last can't be before second") }
+  Span { start, end: second_in(version, Position { episode: first.episode, second: last }) + 1 }
 }
 
-fn to_original(_: Staff<Text>, request: Request, id: Str, wanted: Wanted) -> Converted {
-  database.read(request, state => in_original(state, id, wanted.position()))
+fn note_in_export(state: State, id: Str, first: Position, last: Int) -> MovedNote {
+  pairing = state.pairing(id)
+  note = note_in(pairing.original, first, last)
+  map = time_map.of(state.survey(id).aligned())
+  all = stretches.of_original(map, pairing.original, pairing.export)
+  scene_notes.moved(stretches.conversions_in(all, note), pairing.export)
+}
+
+fn note_in_original(state: State, id: Str, first: Position, last: Int) -> MovedNote {
+  pairing = state.pairing(id)
+  note = note_in(pairing.export, first, last)
+  map = time_map.of(state.survey(id).aligned())
+  all = stretches.of_export(map, pairing.original, pairing.export)
+  scene_notes.moved(stretches.conversions_in(all, note), pairing.original)
+}
+
+fn to_export(_: Staff<Text>, request: Request, id: Str, wanted: Wanted) -> Response {
+  database.read(request, state => match wanted.last {
+    some(last) => Reply.respond(note_in_export(state, id, wanted.position(), last))
+    none => Reply.respond(in_export(state, id, wanted.position()))
+  })
+}
+
+fn to_original(_: Staff<Text>, request: Request, id: Str, wanted: Wanted) -> Response {
+  database.read(request, state => match wanted.last {
+    some(last) => Reply.respond(note_in_original(state, id, wanted.position(), last))
+    none => Reply.respond(in_original(state, id, wanted.position()))
+  })
 }
 
 // `first` and `last` are seconds of the episode, and `maps_to` is where `first` is in the other
