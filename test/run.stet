@@ -18,6 +18,8 @@ data Claim is Json { question: Question }
 data Answer is Json { original: Position, export: Position }
 data Receipt is Json { standing: Text }
 data Converted is Json { status: Text, maps_to: Position? }
+data Place { episode: Int, first: Int, last: Int }
+data MovedNote is Json { status: Text, places: List<Place> }
 data TimeMap is Json { original: List<Converted> }
 data Listed { aligned: Position? }
 data MomentPage is Json { moments: List<Listed> }
@@ -98,6 +100,16 @@ fn allow_for_slips(api: web.Client, id: Str) {
   if there.maps_to != exact or listed[0].aligned != exact { panic("the answer wasn't aligned") }
 }
 
+// The longest note is a whole episode, and the original's first is the export's second.
+fn move_longest_note(api: web.Client, id: Str) {
+  there = api.get_json<MovedNote>("/pairings/{id}/to-export?episode=1&second=0&last=21599")
+  back = api.get_json<MovedNote>("/pairings/{id}/to-original?episode=2&second=0&last=21599")
+  for (moved, episode) in [(there, 2), (back, 1)] {
+    whole = Place { episode, first: 0, last: 21_599 }
+    if moved.status != "matched" or moved.places != [whole] { panic("the note wasn't moved") }
+  }
+}
+
 fn main() {
   url = settings.url("URL") else panic("URL isn't set")
   var api = web.Client { site: web.site(url) }, server = start()
@@ -127,6 +139,7 @@ fn main() {
   if stretches.count(it => it.status == "uncertain") != 199 { panic("the map is wrong") }
   fill(api, id)
   allow_for_slips(api, id)
+  move_longest_note(api, id)
   _ = api.request("/pairings/{id}", web.Request { method: "DELETE" })
 
   // On Windows, :term is a kill.
