@@ -87,14 +87,36 @@ fn in_original(state: State, id: Str, position: Position) -> Converted {
   converted(time_map.of(state.survey(id).aligned()).to_original(second), pairing.original)
 }
 
+spec fn has_note(version: Version, first: Position, last: Int) -> Bool {
+  version.has(first) and first.second <= last < version.episodes[first.episode - 1]
+}
+
 // Reads a scene note that a caller sent.
 fn note_in(version: Version, first: Position, last: Int) -> Span {
+  claim succeeds == has_note(version, first, last)
+  claim if succeeds {
+    version.second_at(first) == result.start
+      and result.end - result.start == last - first.second + 1
+      and result.end <= version.episodes.sum()
+  }
+
   start = second_in(version, first)
   if last < first.second { fail error.bad_request("last can't be before second") }
   Span { start, end: second_in(version, Position { episode: first.episode, second: last }) + 1 }
 }
 
 fn note_in_export(state: State, id: Str, first: Position, last: Int) -> MovedNote {
+  claim succeeds == (state.pairings.row(id) is some(it) and has_note(it.original, first, last))
+  claim if succeeds {
+    map = time_map.of(state.survey(id).aligned())
+    state.pairings.row(id) is some(it)
+      and it.original.second_at(first) is some(start)
+      and result.reports(
+        List.filled_by(last - first.second + 1, i => map.to_export(start + i)),
+        it.export,
+      )
+  }
+
   pairing = state.pairing(id)
   note = note_in(pairing.original, first, last)
   map = time_map.of(state.survey(id).aligned())
@@ -103,6 +125,17 @@ fn note_in_export(state: State, id: Str, first: Position, last: Int) -> MovedNot
 }
 
 fn note_in_original(state: State, id: Str, first: Position, last: Int) -> MovedNote {
+  claim succeeds == (state.pairings.row(id) is some(it) and has_note(it.export, first, last))
+  claim if succeeds {
+    map = time_map.of(state.survey(id).aligned())
+    state.pairings.row(id) is some(it)
+      and it.export.second_at(first) is some(start)
+      and result.reports(
+        List.filled_by(last - first.second + 1, i => map.to_original(start + i)),
+        it.original,
+      )
+  }
+
   pairing = state.pairing(id)
   note = note_in(pairing.export, first, last)
   map = time_map.of(state.survey(id).aligned())

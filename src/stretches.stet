@@ -80,11 +80,22 @@ pub fn of_export(map: TimeMap, original: Version, export: Version) -> List<Stret
   lay_out(matched + added, export, original)
 }
 
+// Whether one of the stretches gives the second this conversion, or else none has that second.
+spec fn take_from(stretches: [Stretch], second: Int, conversion: Conversion) -> Bool {
+  not have(stretches, second)
+    or any stretch in stretches { stretch.has(second) and stretch.says(second, conversion) }
+}
+
 // What each second of the span converts to, in order. Asking the map for each would search all of
 // its matches every time.
 pub fn conversions_in(stretches: [Stretch], span: Span) -> List<Conversion> {
+  claim result.size == span.end - span.start
+  claim every i, conversion in result { take_from(stretches, span.start + i, conversion) }
+
   var conversions = List.filled(span.length(), Conversion.uncertain)
-  for stretch in stretches {
+  for done, stretch in stretches {
+    invariant every i, it in conversions { take_from(stretches[..done], span.start + i, it) }
+
     common = stretch.span.overlap(span)
     for second in common.start..common.end {
       conversions[second - span.start] = stretch.conversion_at(second)
