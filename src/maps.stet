@@ -5,6 +5,7 @@ import error
 import json { Json }
 import server/http { Reply, Request, Response, Staff }
 import server/verbs { Verbs }
+import ./implied
 import ./pairings { second_in }
 import ./scene_notes { MovedNote }
 import ./span { Span }

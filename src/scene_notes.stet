@@ -19,6 +19,10 @@ pub spec fn MovedNote.reports(self, conversions: [Conversion], other: Version) -
     and are_joined(@places)
 }
 
+pub spec fn MovedNote.plays_at(self, second: Int, other: Version) -> Bool {
+  seconds_in(@places, other).has(second)
+}
+
 spec fn Status.describes(self, conversions: [Conversion]) -> Bool {
   match self {
     :matched => every it in conversions { it is :matched(_) }
@@ -32,6 +36,8 @@ spec fn Status.describes(self, conversions: [Conversion]) -> Bool {
 }
 
 spec fn matched_seconds(conversions: [Conversion]) -> [Int] {
+  claim every second in result { conversions.has(:matched(second)) }
+
   last = conversions.last() else return []
   matched_seconds(conversions[..conversions.size - 1])
     + if last is :matched(second) { [second] } else { [] }

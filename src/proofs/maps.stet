@@ -129,3 +129,64 @@ proof fn side_agrees(
 
   claim agree(views, position, reply)
 }
+
+// Whether this second of the version is one of the note's.
+spec fn is_in_note(version: Version, first: Position, last: Int, second: Int) -> Bool {
+  version.second_at(first) is some(start) and start <= second <= start + last - first.second
+}
+
+// A note never lands on another scene: each second of its places converts back into the note.
+pub proof fn note_stays_on_its_scene(
+  state: State,
+  id: Str,
+  first: Position,
+  last: Int,
+  there: Int,
+) {
+  claim if note_in_export(state, id, first, last) returns note
+      and state.pairings.row(id) is some(it)
+      and note.plays_at(there, it.export) {
+    time_map.of(state.survey(id).aligned()).to_original(there) is :matched(back)
+      and is_in_note(it.original, first, last, back)
+  }
+
+  claim if note_in_original(state, id, first, last) returns note
+      and state.pairings.row(id) is some(it)
+      and note.plays_at(there, it.original) {
+    time_map.of(state.survey(id).aligned()).to_export(there) is :matched(back)
+      and is_in_note(it.export, first, last, back)
+  }
+}
+
+// An editor is never told that a note is settled while it reaches into an unresolved gap.
+pub proof fn note_in_gap_is_uncertain(
+  state: State,
+  id: Str,
+  first: Position,
+  last: Int,
+  i: Int,
+  second: Int,
+) {
+  claim if note_in_export(state, id, first, last) returns note
+      and state.pairings.row(id) is some(it)
+      and is_in_note(it.original, first, last, second)
+      and implied.gap_is_unresolved(state.survey(id).aligned(), i)
+      and implied.is_in_gap(state.survey(id).aligned(), i, second) {
+    note.status is :uncertain
+  }
+
+  if note_in_export(state, id, first, last) returns note
+      and state.pairings.row(id) is some(it)
+      and it.original.second_at(first) is some(start)
+      and is_in_note(it.original, first, last, second)
+      and state.survey(id) returns given
+      and given.aligned() returns survey
+      and time_map.of(survey) returns map
+      and implied.gap_is_unresolved(survey, i)
+      and implied.is_in_gap(survey, i, second) {
+    prove map.to_export(second) is :uncertain
+    all = List.filled_by(last - first.second + 1, k => map.to_export(start + k))
+    prove all[second - start] is :uncertain
+    prove note.reports(all, it.export)
+  }
+}
