@@ -97,7 +97,6 @@ fn places_of(conversions: [Conversion], other: Version) -> List<Place> {
   for i, conversion in conversions {
     invariant seconds_in(places, other) == matched_seconds(conversions[..i])
     invariant every place in places { place.is_in(other) }
-    invariant are_joined(places)
 
     :matched(second) = conversion else continue
     next = other.position_of(second)

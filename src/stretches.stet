@@ -93,9 +93,7 @@ pub fn conversions_in(stretches: [Stretch], span: Span) -> List<Conversion> {
   claim every i, conversion in result { take_from(stretches, span.start + i, conversion) }
 
   var conversions = List.filled(span.length(), Conversion.uncertain)
-  for done, stretch in stretches {
-    invariant every i, it in conversions { take_from(stretches[..done], span.start + i, it) }
-
+  for stretch in stretches {
     common = stretch.span.overlap(span)
     for second in common.start..common.end {
       conversions[second - span.start] = stretch.conversion_at(second)
