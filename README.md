@@ -26,6 +26,12 @@ It listens on `HOST` and `PORT` (127.0.0.1:8080), and keeps its data in the fold
     curl -s "$api/pairings/$id/to-export?episode=1&second=100" -H "$editor"
     # {"status":"uncertain"}
 
+    # Ann finds second 300 with the same shift, so a scene note from 90 to 160 can be moved.
+    curl -s -X POST $api/pairings/$id/claim -H "$viewer"
+    curl -s $api/pairings/$id/answers -H "$viewer" --json '{"original":{"episode":1,"second":300},"export":{"episode":1,"second":345}}'
+    curl -s "$api/pairings/$id/to-export?episode=1&second=90&last=160" -H "$editor"
+    # {"status":"matched","places":[{"episode":1,"first":135,"last":205}]}
+
 ## Routes
 
 A *pairing* is the two versions of a series or a season. A *position* is `{"episode":1,"second":0}`, with episodes from 1 and seconds from 0. Anyone who joins is a viewer. Editors can do what viewers can, and the admin is an editor too.
@@ -43,7 +49,7 @@ A *pairing* is the two versions of a series or a season. A *position* is `{"epis
 | Editor | `POST /pairings`, `DELETE /pairings/:id` | Creates a pairing, which may have a `tolerance`, or deletes it with its answers |
 | Editor | `PUT /pairings/:id/tolerance` | Takes `{"tolerance":2}`, in whole seconds from 0 to 5 |
 | Editor | `GET /pairings/:id/map` | Both versions as stretches, each with `episode`, `first`, `last`, `status`, and where `first` `maps_to` |
-| Editor | `GET /pairings/:id/to-export`, `…/to-original` | Converts `?episode=&second=` |
+| Editor | `GET /pairings/:id/to-export`, `…/to-original` | Converts `?episode=&second=`, or with `&last=` [moves a scene note](#moving-a-scene-note) |
 | Editor | `GET /pairings/:id/moments` | Each moment's `original` position, `standing`, `answers` and any `aligned` time |
 | Editor | `POST /pairings/:id/questions` | Puts the position in the body in the queue, and discards its answers |
 | Admin | `PUT /editors/:name`, `DELETE /editors/:name` | Appoints or dismisses an editor |
@@ -54,6 +60,24 @@ Pairings and moments come in pages of `limit`: pass a page's `next` as `from`. A
 - An answer's `standing` is `accepted` (in use), `disputed` (waiting for another viewer) or `confirmed` (two viewers agree, and it's in use). A moment's first answer is `disputed` if it's "missing", or breaks the order of its neighbors.
 - A moment's `answers` lists every answer that was acknowledged for it since an editor last reopened it, once each and oldest first, whatever its standing. Each is `{"found":POSITION}` or `"missing"`, and names no viewer, so equal answers from two viewers are two entries. In a `confirmed` moment, the last entry is the one in use. If the answer in use has an aligned time that differs from it, the moment also has that position as `aligned`.
 - A time's `status` is `matched`, `removed` (only in the original), `added` (only in the export, such as a recap) or `uncertain`.
+
+### Moving a scene note
+
+With `last`, a conversion moves the note that runs from `second` to `last` of that episode, with both included. The reply has `places` instead of `maps_to`. Say that the export opens with 30 seconds of titles, and cuts seconds 100 to 149:
+
+    GET /pairings/:id/to-export?episode=1&second=90&last=160
+    {"status":"trimmed","places":[{"episode":1,"first":120,"last":140}]}
+
+`places` has the seconds that the note's own seconds convert to, in the note's order. A place that picks up on the very next second after the one before it, in the same episode, is joined to it. No place crosses an episode's end.
+
+| `status` | When | `places` |
+|-|-|-|
+| `matched` | The whole note is in the other version | One or more |
+| `trimmed` | A part of it is, and the rest is removed or added, so its text needs shortening | One or more |
+| `removed`, `added` | All of it was cut, or only the export has it | Empty |
+| `uncertain` | Any of its seconds is uncertain, whatever the others are | Just what's matched so far, which may be nothing |
+
+A `last` that's before `second`, or isn't a whole number, gets 400. One past the episode's end gets 400 with `no_such_time`.
 
 ### Viewers who are a second off
 
@@ -109,6 +133,12 @@ The proofs are about calls that return, so they don't rule out a request that en
 - The original is uncertain at an unanswered or held moment, and in every unresolved gap: beside such a moment, between answers that differ (in their shifts, or because just one is missing), or between missing answers that could hide a scene.
 - The export's side of those is what [Where to look](#where-to-look) gives as `look_in`. It's uncertain too, unless another part of the original is matched there, such as a moved scene, or the neighbors themselves where they meet. While all the aligned times are in order, every second between the two neighbors is uncertain. Aligned times can cross at the end of a run even if the given ones don't.
 - The listed map has every position of both versions, and says of each just what converting it does. No stretch crosses an episode's end.
+
+**Scene notes,** proved for any set of answers and any tolerance, in both directions:
+- A note's places have just the seconds that its own seconds convert to, one at a time, and in the note's order. Each of those converts back into the note.
+- No place is empty or crosses an episode's end, and none picks up on the very next second after the one before it in the same episode.
+- A note's status is as [Moving a scene note](#moving-a-scene-note) says. So one that has an uncertain second, as in an unresolved gap of the original, is `uncertain`.
+- A note is refused just if its pairing or one of its ends doesn't exist, or it ends before it starts. Which error it gets is only tested.
 
 **The queue and the answers,** proved for any set of answers and any tolerance:
 - Every unanswered moment is asked about, and every held one goes to a second viewer. Neighboring answers that differ once they're aligned have a question between them, unless no second is left there. Every other unresolved gap has one in it or at an end, and nothing that's settled is asked about.
