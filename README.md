@@ -138,7 +138,7 @@ The proofs are about calls that return, so they don't rule out a request that en
 - A note's places have just the seconds that its own seconds convert to, one at a time, and in the note's order. Each of those converts back into the note.
 - No place is empty or crosses an episode's end, and none picks up on the very next second after the one before it in the same episode.
 - A note's status is as [Moving a scene note](#moving-a-scene-note) says. So one that has an uncertain second, as in an unresolved gap of the original, is `uncertain`.
-- A note is refused just if its pairing or one of its ends doesn't exist, or it ends before it starts. Which error it gets is only tested.
+- A note is refused just if its pairing or one of its ends doesn't exist, or it ends before it starts. Reading `last` from the query, and which error a note gets, are only tested.
 
 **The queue and the answers,** proved for any set of answers and any tolerance:
 - Every unanswered moment is asked about, and every held one goes to a second viewer. Neighboring answers that differ once they're aligned have a question between them, unless no second is left there. Every other unresolved gap has one in it or at an end, and nothing that's settled is asked about.
