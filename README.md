@@ -118,20 +118,22 @@ That goes for every reason, in the list of questions and in the reply to a claim
 
 ## What's proved, and what's tested
 
-The proofs are about calls that return, so they don't rule out a request that ends with a 500. Those that involve saved data take the store library's word for what its tables do.
+The proofs show that the map follows from the viewers' answers. It can still differ from the real export, as [Limits](#limits) says. They're about calls that return, so they don't rule out a request that ends with a 500. Those that involve saved data take the store library's word for what its tables do.
 
 **The tolerance,** proved for any set of answers:
 - The map never puts a moment more than the tolerance away from its answer in use.
 - Aligning changes only the times in use, and at 0 it changes nothing.
-- A run's shift is within the tolerance of each of its answers, and keeps them inside the export. A run goes on just until a "missing", or an answer that would leave no such shift. That each run starts at the next found answer, and takes the fitting shift nearest its median, is only tested, against a slow model.
+- A run's shift is within the tolerance of each of its answers, and keeps them inside the export. A run ends only at a "missing", or at an answer that would leave no such shift, and never goes past either.
+
+That slips really are evened out is only tested, against a slow model: where each run starts, which shift it takes, and that all of its answers get that shift.
 
 **The map,** proved for any set of answers and any tolerance. Here an answer's time and shift are its aligned ones:
 - A matched position converts there and back to the same episode and second, starting from either version.
 - A second is matched just where it was found, or where equal shifts on both sides of it put it, unless that puts two seconds of the original on one of the export.
-- A second is removed just if it was answered as missing, or lies between two missing answers where one of the versions has no room for a 10-second scene. The export has none where the neighbors meet.
-- A second of the export is added just if no second of the original is put on it, and it isn't on the export's side of anything unresolved.
+- A second is removed just if it was answered as missing, or lies between two missing answers in a row with no room for a 10-second scene. There's no room if under 10 seconds lie between those two in the original, or between their neighbors in the export, or if the neighbors meet.
+- A second of the export is added just if no second of the original is put on it, and it isn't in an unresolved part's `look_in`. So it can still become matched, if a moved scene is found there later.
 - The original is uncertain at an unanswered or held moment, and in every unresolved gap: beside such a moment, between answers that differ (in their shifts, or because just one is missing), or between missing answers that could hide a scene.
-- The export's side of those is what [Where to look](#where-to-look) gives as `look_in`. It's uncertain too, unless another part of the original is matched there, such as a moved scene, or the neighbors themselves where they meet. While all the aligned times are in order, every second between the two neighbors is uncertain. Aligned times can cross at the end of a run even if the given ones don't.
+- The export is uncertain in the [`look_in`](#where-to-look) of each such moment or gap, except where another part of the original is matched, such as a moved scene, or neighbors that meet. If all the aligned times are in order, every second between the two neighbors is uncertain. Aligned times can cross at the end of a run even if the given ones don't.
 - The listed map has every position of both versions, and says of each just what converting it does. No stretch crosses an episode's end.
 
 **Scene notes,** proved for any set of answers and any tolerance, in both directions:
@@ -141,11 +143,11 @@ The proofs are about calls that return, so they don't rule out a request that en
 - A note is refused just if its pairing or one of its ends doesn't exist, or it ends before it starts. Reading `last` from the query, and which error a note gets, are only tested.
 
 **The queue and the answers,** proved for any set of answers and any tolerance:
-- Every unanswered moment is asked about, and every held one goes to a second viewer. Neighboring answers that differ once they're aligned have a question between them, unless no second is left there. Every other unresolved gap has one in it or at an end, and nothing that's settled is asked about.
+- Every unanswered moment is asked about, and every held one goes to a second viewer. Two answers in a row have a question between them if their aligned shifts differ, or just one is "missing", unless no second is left there. Every other unresolved gap has one in it or at an end, and nothing that's settled is asked about.
 - Each question's `look_in` is as [Where to look](#where-to-look) says, in the queue and when a claim is renewed. If the answers are inside the export, it has a second or more, and none outside the export.
 - If a question's two neighbors are in order as they were given, its `look_in` reaches at most the tolerance beyond their given times.
 - An answer that's "missing", or breaks the order of its neighbors, is held, unless a different viewer has given the same answer or a time within the tolerance of it, and then it's used. A moment's first answer is used at once if it's a time that keeps the order.
-- An answer changes no other moment, except the neighbors that it leaves out of order: those that a confirmed answer crosses, or the two that cross each other around a missing one. If only one viewer gave such a neighbor, that answer is then held.
+- A confirmed answer sends a neighbor that it leaves out of order to a second viewer, if only one viewer gave it. That's a neighbor that it crosses, or for a "missing", two that cross each other. No other moment loses or gains an answer. That no further answer is sent back is proved of the decision, and only tested of saving it.
 - A valid answer from a live claim's holder is taken, and added once, as it was sent, to the end of its moment's answers. Any other is refused. Sign-in and the disk can still refuse a valid one, and so can a full pairing if an older build gave the claim. If a moment has an answer in use, it's the last in the list.
 - What the outvoted and held answers say makes no difference to the map, or to the questions and their order and hints.
 
@@ -153,7 +155,7 @@ The proofs are about calls that return, so they don't rule out a request that en
 - Only an editor changes a pairing, or discards a moment's answers. Otherwise a moment keeps its answers in order, and gains one at a time.
 - A write that changes a pairing's tolerance changes no answer, standing or claim.
 - Nobody makes a claim for another viewer, or ends their live claim, except by deleting the pairing. Only a claim's holder answers it, and in their own name.
-- An answer that's "missing" or out of order isn't saved as in use without a second viewer. A "missing" that an older build accepted stays in use.
+- An answer that's "missing" or out of order isn't saved as in use without a second viewer. This doesn't cover a "missing" that an older build had already accepted.
 - A pairing's moments and its claims on new ones come to at most 100,000, so there's always room for a claim's answer. This proof starts from an empty store. A claim that an older build gave in a full pairing isn't renewed, and its answer is refused, which is only tested.
 - Nobody answers a held moment twice. This proof starts from an empty store, so for data that an older build saved there's just the check.
 
