@@ -49,12 +49,12 @@ const saved_pairing = "/pairings/saved"
 
 // Saves that pairing with these marks, before the server starts. Its original ends at the last one,
 // and the admin holds any second that's `claimed`.
-fn save_pairing(marks: [Mark], export_length: Int, claimed: Second? = none) {
+fn save_pairing(marks: [Mark], export: Version, claimed: Second? = none) {
   unruled = saved_state.Database<Unruled>.new()
   with saved_state.Store = unruled.open() {
     members.add_admin_from_env("ADMIN_NAME", "ADMIN_PASSWORD", unruled, role: admin_role)
     unruled.change(rules.no_caller(), (tables, tx) => {
-      (original, export) = (version_of(marks[marks.size - 1].at + 1), version_of(export_length))
+      original = version_of(marks[marks.size - 1].at + 1)
       tables.pairings.put("saved", OldPairing { title: "Ezel", original, export })
       for mark in marks { tables.marks.put(("saved", mark.at), mark.standing) }
       if claimed is some(at) and tx.members.by_name("admin") is some(admin) {
@@ -596,7 +596,7 @@ test "a viewer who says that everything is missing removes nothing" with scenari
 
 fn main_with_accepted_missing() -> u8 {
   missed = Mark { at: 300, standing: :accepted(Report { viewer: "ann", answer: :missing }) }
-  save_pairing([found(0, 0), missed, found(600, 500)], export_length: 501) catch _ { return 1 }
+  save_pairing([found(0, 0), missed, found(600, 500)], version_of(501)) catch _ { return 1 }
   main()
 }
 
@@ -923,14 +923,8 @@ test "a tolerance that's changed and set back leaves everything as it was" (
 // 150 and 450. Then it runs the server.
 fn main_with_room_for(room: Int, claimed: Second? = none) -> u8 {
   rest = List.filled_by(100_000 - room - 2, i => found(600 + i, 580 + i))
-  save_pairing(
-    [found(0, 0), found(300, 290)] + rest,
-    export_length: 580 + rest.size,
-    claimed,
-  ) catch _ {
-    return 1
-  }
-
+  marks = [found(0, 0), found(300, 290)] + rest
+  save_pairing(marks, version_of(580 + rest.size), claimed) catch _ { return 1 }
   main()
 }
 
@@ -1452,7 +1446,7 @@ test "a run goes on across the episodes of both versions" with scenarios {
 }
 
 fn main_with_slips() -> u8 {
-  save_pairing([found(0, 101), found(300, 399), found(600, 700)], export_length: 1000) catch _ {
+  save_pairing([found(0, 101), found(300, 399), found(600, 700)], version_of(1000)) catch _ {
     return 1
   }
 
@@ -1620,6 +1614,76 @@ test "a note ends at or after its start, inside its episode, and only an editor 
     }
 
     expect move_note(admin, "/pairings/unknown/to-export", 1, 10, 60).status() == 404
+  })
+}
+
+// The viewer finds each of these seconds of the original at that episode and second of the export.
+fn find_in_episodes(viewer: TestClient, pairing: Str, finds: [(Int, Int, Int)]) {
+  for (at, episode, second) in finds {
+    expect answer(viewer, pairing, at, position(episode, second)) == "accepted"
+  }
+}
+
+fn look_in_json(first: Str, last: Str) -> Text { "\{\"first\":{first},\"last\":{last}\}" }
+
+// The export cuts seconds 390 to 464, and has just as many of credits and titles in their place. So
+// all of Ann's answers have the same shift.
+fn cut_at_break(admin: TestClient, ann: TestClient) -> Text {
+  pairing = create_pairing(admin, `{"title":"Ezel","original":[900],"export":[420,480]}`)
+  find_in_episodes(ann, pairing, [(0, 1, 0), (300, 1, 300), (600, 2, 180), (899, 2, 479)])
+  pairing
+}
+
+fn expect_break_is_searched(admin: TestClient, pairing: Str) {
+  there = "{pairing}/to-export"
+  expect move_note(admin, there, 1, 390, 464).body == note_json("uncertain", [])
+  expect export_status_of(admin, pairing, 400) == "uncertain"
+  expect move_note(admin, there, 1, 0, 300).body == note_json("matched", [(1, 0, 300)])
+  expect move_note(admin, there, 1, 600, 899).body == note_json("matched", [(2, 180, 479)])
+
+  expect queue_of(admin, pairing) == [(450, "cut")]
+  expect admin.get("{pairing}/questions").json_at("questions.0.look_in")
+    == look_in_json(position(1, 301), position(2, 179))
+}
+
+test "a cut that's as long as a break's credits and titles is searched for, and removed"
+    with scenarios {
+  with_server(() => {
+    (admin, ann) = (log_in("admin"), sign_up("ann"))
+    pairing = cut_at_break(admin, ann)
+    expect_break_is_searched(admin, pairing)
+
+    while queue_of(ann, pairing).first() is some((at, _)) {
+      if 390 <= at <= 464 {
+        expect answer(ann, pairing, at, none) == "disputed"
+        expect answer(admin, pairing, at, none) == "confirmed"
+      } else {
+        find_in_episodes(ann, pairing, [if at < 390 { (at, 1, at) } else { (at, 2, at - 420) }])
+      }
+    }
+
+    (there, back) = ("{pairing}/to-export", "{pairing}/to-original")
+    expect move_note(admin, there, 1, 390, 464).body == note_json("removed", [])
+    expect move_note(admin, there, 1, 380, 470).body
+      == note_json("trimmed", [(1, 380, 389), (2, 45, 50)])
+    expect move_note(admin, back, 1, 390, 419).body == note_json("added", [])
+    expect move_note(admin, back, 2, 0, 44).body == note_json("added", [])
+  })
+}
+
+// The admin holds second 450, as they could if it had been asked about under another tolerance.
+fn main_with_cut_at_break() -> u8 {
+  marks = [found(0, 0), found(300, 300), found(600, 600), found(899, 899)]
+  save_pairing(marks, Version { episodes: [420, 480] }, claimed: 450) catch _ { return 1 }
+  main()
+}
+
+test "a match across a break that an older build took on trust is searched too" with scenarios {
+  scenarios.run(main_with_cut_at_break, settings: admin_settings, () => {
+    admin = log_in("admin")
+    expect_break_is_searched(admin, saved_pairing)
+    expect_listed(admin, saved_pairing, 1, "accepted", [300])
+    expect send_answer(admin, saved_pairing, position(1, 450), none).status() == 201
   })
 }
 
