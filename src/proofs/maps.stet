@@ -190,3 +190,33 @@ pub proof fn note_in_gap_is_uncertain(
     prove note.reports(all, it.export)
   }
 }
+
+// Whether these are one episode's last second, and the following episode's first.
+spec fn is_break(version: Version, end: Position, start: Position) -> Bool {
+  version.has(end)
+    and end.second == version.episodes[end.episode - 1] - 1
+    and start.episode == end.episode + 1
+    and start.second == 0
+}
+
+// Credits and titles are never taken for a scene on trust. A match only runs from one of the
+// export's episodes into the next if viewers found the seconds on both sides of the break.
+pub proof fn no_match_crosses_a_break_on_trust(
+  state: State,
+  id: Str,
+  earlier: Position,
+  later: Position,
+) {
+  claim if state.pairings.row(id) is some(it)
+      and it.original.second_at(earlier) is some(second)
+      and it.original.second_at(later) is some(next)
+      and next == second + 1
+      and in_export(state, id, earlier) returns before
+      and in_export(state, id, later) returns after
+      and before.maps_to is some(end)
+      and after.maps_to is some(start)
+      and is_break(it.export, end, start) {
+    state.standing((id, second)).found() is not none
+      and state.standing((id, next)).found() is not none
+  }
+}
