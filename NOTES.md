@@ -7,7 +7,7 @@
 1. Within a matched stretch, converting a time there and back returns the same second, from either version and at any tolerance.
 2. An answer that breaks the order of its neighbors isn't used until a second viewer, who isn't the first, gives the same answer, or a time that's at most the tolerance away from it. Neighbors that end up out of order are both confirmed, once no moment between them is unanswered or held.
 3. A time inside an unresolved gap is always reported as uncertain, and so is a scene note that has such a time.
-4. Where neighboring answers have different aligned shifts, a point between them is asked about, until the cut is found to the second.
+4. Where neighboring answers have different aligned shifts, or aligned times in different episodes of the export, a point between them is asked about, until no second is left there.
 5. A moment is held by one viewer at a time, and only that viewer can answer it.
 6. An answer that was acknowledged is never lost, changed, or counted or listed twice, whatever any viewer does afterwards. Only an editor discards one.
 7. An outvoted answer is kept for reading. At any tolerance, answers that are held or outvoted affect neither the map nor the queue.
@@ -19,6 +19,7 @@
 13. Every question has a `look_in`. If its two neighbors are in order as they were given, its `look_in` never reaches more than the tolerance beyond their given times.
 14. A scene note's places have just the seconds that its own seconds convert to, one at a time, and in the note's order. No place crosses an episode's end.
 15. A conversion without `last` answers for that one second, with no `places`, and is never `trimmed`.
+16. No match crosses the end of an export episode on trust. If one second of the original is matched to an export episode's last second, and the next to the following episode's first, both have found answers in use.
 
 ## Other rules
 - The first questions are each original episode's first and last second, and every fifth minute.

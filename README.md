@@ -1,6 +1,6 @@
 # Matching two episode cuts
 
-An HTTP service that maps the long original episodes of a series onto their shorter export version. Viewers claim a moment of the original and say where it is in the export, or that it's missing. Where neighboring answers imply different shifts, the service asks about the second halfway between them, until each cut is found. Catalog editors get a two-way time map.
+An HTTP service that maps the long original episodes of a series onto their shorter export version. Viewers claim a moment of the original and say where it is in the export, or that it's missing. Where neighboring answers imply different shifts, or lie in different episodes of the export, the service asks about the second halfway between them, until each cut is found. Catalog editors get a two-way time map.
 
 ## Running it
 
@@ -86,6 +86,10 @@ People pause a little early or late, and each slip would look like a cut. So **s
 - Two viewers' times agree if they're at most the tolerance apart, and the later answer is the one in use. The order of neighbors is still judged on the given times.
 - Consecutive found answers are grouped into *runs*, for as long as one shift is within the tolerance of them all. An answer's *aligned* time is its moment plus its run's shift, and can move as other answers come and go. The map, the conversions and the questions go by aligned times.
 
+### Breaks between the export's episodes
+
+One episode's credits and the next one's titles can be just as long as a cut nearby. So a gap between two found answers is unresolved if their aligned times lie in different episodes of the export, even if their shifts are equal. Like a gap between different shifts, it's `uncertain`, and gets a `cut` question at its middle until no second is left in it. A break with no edit at it takes about eight answers.
+
 ### Where to look
 
 The *neighbors* of a moment or a gap are the nearest found answers in use on each side. Call the aligned time of the one before it A, and of the one after it B, counting across episodes. They *meet* if B is A + 1. They also meet if B is at most A, and A − B is less than four times the tolerance, since slips alone can do that.
@@ -112,7 +116,7 @@ That goes for every reason, in the list of questions and in the reply to a claim
 - **A second viewer means a second account,** and anyone may sign up. So one person with two accounts can confirm their own answer.
 - **An editor may be a second viewer,** though they can read the held answer first.
 - **A wrong time that keeps the order can stand on one viewer's word.** Later answers put most wrong times right, but not all. One inside a cut can stay matched, and get a kept scene nearby marked as removed.
-- **Samples are five minutes apart,** and equal shifts on both sides of a gap count as a match. So the search can miss edits that cancel out exactly between two samples, a kept scene of under 10 seconds inside a removed stretch, and a scene that was moved out of one. Slips can hide a kept scene that's longer by up to four times the tolerance.
+- **Samples are five minutes apart,** and equal shifts on both sides of a gap count as a match within one episode of the export. So the search can miss edits in one such episode that cancel out exactly between two samples, a kept scene of under 10 seconds inside a removed stretch, and a scene that was moved out of one. Slips can hide a kept scene that's longer by up to four times the tolerance.
 - **A recap or a flashback** that's located at the scene that it repeats leaves both uncertain, until an editor reopens it.
 - **A version has at most 200 episodes, and a pairing 100,000 moments.** Split a longer series into seasons. A live claim on a new moment counts as one, and a full pairing hands out no question that needs another. A claim that an older build gave with no room for its answer isn't renewed.
 
@@ -129,10 +133,11 @@ That slips really are evened out is only tested, against a slow model: where eac
 
 **The map,** proved for any set of answers and any tolerance. Here an answer's time and shift are its aligned ones:
 - A matched position converts there and back to the same episode and second, starting from either version.
-- A second is matched just where it was found, or where equal shifts on both sides of it put it, unless that puts two seconds of the original on one of the export.
+- A second is matched just where it was found, or where equal shifts on both sides of it put it, if those two answers lie in one episode of the export. It isn't if that puts two seconds of the original on one of the export.
+- If one second of the original is matched to an export episode's last second, and the next to the following episode's first, both have found answers in use.
 - A second is removed just if it was answered as missing, or lies between two missing answers in a row with no room for a 10-second scene. There's no room if under 10 seconds lie between those two in the original, or between their neighbors in the export, or if the neighbors meet.
 - A second of the export is added just if no second of the original is put on it, and it isn't in an unresolved part's `look_in`. So it can still become matched, if a moved scene is found there later.
-- The original is uncertain at an unanswered or held moment, and in every unresolved gap: beside such a moment, between answers that differ (in their shifts, or because just one is missing), or between missing answers that could hide a scene.
+- The original is uncertain at an unanswered or held moment, and in every unresolved gap: beside such a moment, between answers that differ (in their shifts, or because just one is missing), between answers in different episodes of the export, or between missing answers that could hide a scene.
 - The export is uncertain in the [`look_in`](#where-to-look) of each such moment or gap, except where another part of the original is matched, such as a moved scene, or neighbors that meet. If all the aligned times are in order, every second between the two neighbors is uncertain. Aligned times can cross at the end of a run even if the given ones don't.
 - The listed map has every position of both versions, and says of each just what converting it does. No stretch crosses an episode's end.
 
@@ -143,7 +148,7 @@ That slips really are evened out is only tested, against a slow model: where eac
 - A note is refused just if its pairing or one of its ends doesn't exist, or it ends before it starts. Reading `last` from the query, and which error a note gets, are only tested.
 
 **The queue and the answers,** proved for any set of answers and any tolerance:
-- Every unanswered moment is asked about, and every held one goes to a second viewer. Two answers in a row have a question between them if their aligned shifts differ, or just one is "missing", unless no second is left there. Every other unresolved gap has one in it or at an end, and nothing that's settled is asked about.
+- Every unanswered moment is asked about, and every held one goes to a second viewer. Two answers in a row have a question between them if their aligned shifts differ, their aligned times lie in different episodes of the export, or just one is "missing", unless no second is left there. Every other unresolved gap has one in it or at an end, and nothing that's settled is asked about.
 - Each question's `look_in` is as [Where to look](#where-to-look) says, in the queue and when a claim is renewed. If the answers are inside the export, it has a second or more, and none outside the export.
 - If a question's two neighbors are in order as they were given, its `look_in` reaches at most the tolerance beyond their given times.
 - An answer that's "missing", or breaks the order of its neighbors, is held, unless a different viewer has given the same answer or a time within the tolerance of it, and then it's used. A moment's first answer is used at once if it's a time that keeps the order.

@@ -1,7 +1,7 @@
 // Short ways for tests to write marks and surveys.
 import ./mark { Answer, Mark, Report, Standing, Tolerance, Vote }
 import ./survey { Survey }
-import ./version { Second }
+import ./version { Second, Version }
 
 pub fn asked(at: Second) -> Mark { Mark { at, standing: :asked } }
 
@@ -30,6 +30,7 @@ pub fn confirmed(at: Second, export: Second) -> Mark {
   Mark { at, standing: voted([export], export) }
 }
 
+// Its export has one episode.
 pub fn survey_of(marks: [Mark], export_length: Second = 1000, tolerance: Tolerance = 0) -> Survey {
-  Survey(marks, export_length, tolerance)
+  Survey(marks, Version { episodes: [export_length] }, tolerance)
 }

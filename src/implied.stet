@@ -20,8 +20,19 @@ pub spec fn is_in_gap(survey: Survey, i: Int, second: Int) -> Bool {
   has_gap(survey, i) and survey.marks[i - 1].at < second < survey.marks[i].at
 }
 
+// Whether its two ends were found in different episodes of the export.
+pub spec fn gap_crosses_break(survey: Survey, i: Int) -> Bool {
+  has_gap(survey, i)
+    and survey.marks[i - 1].standing.found() is some(from)
+    and survey.marks[i].standing.found() is some(to)
+    and any start in survey.export_breaks { from < start <= to or to < start <= from }
+}
+
 pub spec fn gap_has_shift(survey: Survey, i: Int, shift: Int) -> Bool {
-  has_gap(survey, i) and has_shift(survey.marks[i - 1], shift) and has_shift(survey.marks[i], shift)
+  has_gap(survey, i)
+    and has_shift(survey.marks[i - 1], shift)
+    and has_shift(survey.marks[i], shift)
+    and not gap_crosses_break(survey, i)
 }
 
 // Whether the nearest found answers around gap i are on consecutive seconds, or else tie or cross
@@ -42,18 +53,20 @@ pub spec fn gap_is_removed(survey: Survey, i: Int) -> Bool {
       or neighbors_meet(survey, i))
 }
 
-// One of its ends is open, their answers differ, or a kept scene could hide between them.
+// One of its ends is open, their answers differ or lie in different episodes of the export, or a
+// kept scene could hide between them.
 pub spec fn gap_is_unresolved(survey: Survey, i: Int) -> Bool {
   if not has_gap(survey, i) { return false }
   (left, right) = (survey.marks[i - 1], survey.marks[i])
   left.is_open()
     or right.is_open()
     or left.differs_from(right)
+    or gap_crosses_break(survey, i)
     or (is_missing(left) and is_missing(right) and not gap_is_removed(survey, i))
 }
 
 // Whether this second of the original was found `there` in the export, or lies between neighbors
-// with equal shifts that put it there.
+// with equal shifts, in one episode of the export, that put it there.
 pub spec fn puts(survey: Survey, second: Int, there: Int) -> Bool {
   any i, mark in survey.marks {
     (mark.at == second and has_shift(mark, there - second))

@@ -219,12 +219,14 @@ test "answers with different shifts lead to a question between them" with scenar
     expect answer(ann, pairing, 0, position(1, 0)) == "accepted"
     expect answer(ann, pairing, 300, position(2, 50)) == "accepted"
     expect answer(ann, pairing, 599, position(2, 249)) == "accepted"
-    expect ann.get("{pairing}/questions").int_at("open") == 1
-    expect claim_next(ann, pairing) == position(1, 450)
+
+    // The first two have the same shift, but lie in different episodes of the export.
+    expect queue_of(ann, pairing) == [(150, "cut"), (450, "cut")]
+    expect claim_next(ann, pairing) == position(1, 150)
 
     expect answer(ann, pairing, 450, none) == "disputed"
     expect answer(sign_up("bo"), pairing, 450, none) == "confirmed"
-    expect claim_next(ann, pairing) == position(1, 375)
+    expect queue_of(ann, pairing) == [(150, "cut"), (375, "cut"), (525, "cut")]
   })
 }
 
@@ -446,16 +448,16 @@ test "an editor reads the answers, and has a moment looked at again" with scenar
     page = admin.get("{pairing}/moments?limit=1")
     expect page.json_at("moments.0.answers") == `[{"found":{"episode":1,"second":20}}]`
     rest = admin.get("{pairing}/moments?from={page.text_at("next")}")
-    expect rest.json_at("moments.0.original") == position(1, 300)
+    expect rest.json_at("moments.0.original") == position(1, 150)
     expect rest.body.contains(`"standing":"confirmed","answers":["missing","missing"]`)
 
-    // Second 300 has an answer, and 150 is inside a matched stretch.
-    for second in [300, 150] {
+    // Second 300 has an answer, and 270 is inside a matched stretch.
+    for second in [300, 270] {
       expect admin.post("{pairing}/questions", position(1, second)).status() == 204
-      expect convert(admin, "{pairing}/to-export", 1, 200).text_at("status") == "uncertain"
+      expect convert(admin, "{pairing}/to-export", 1, 280).text_at("status") == "uncertain"
       expect claim_next(ann, pairing) == position(1, second)
       finish_ezel(ann, admin, pairing)
-      expect convert(admin, "{pairing}/to-export", 1, 200).text_at("status") == "matched"
+      expect convert(admin, "{pairing}/to-export", 1, 280).text_at("status") == "matched"
     }
 
     expect admin.post("{pairing}/questions", position(1, 600)).status() == 400
@@ -1563,10 +1565,15 @@ test "a note goes by the aligned times, and is split where an episode ends" with
     (admin, ann) = (log_in("admin"), sign_up("ann"))
     pairing =
       create_pairing(admin, `{"title":"Ezel","original":[601],"export":[300,301],"tolerance":1}`)
-    for (second, export) in [(0, position(1, 0)), (300, position(2, 1)), (600, position(2, 300))] {
-      expect answer(ann, pairing, second, export) == "accepted"
-    }
+    find_in_episodes(ann, pairing, [(0, 1, 0), (300, 2, 1), (600, 2, 300)])
+    expect queue_of(ann, pairing) == [(150, "cut")]
+    expect move_note(admin, "{pairing}/to-export", 1, 290, 310).body
+      == note_json("uncertain", [(2, 0, 10)])
 
+    add_moments(admin, pairing, [299])
+    find_in_episodes(ann, pairing, [(299, 2, 0)])
+    expect admin.get("{pairing}/moments").json_at("moments.1.aligned") == position(1, 299)
+    expect queue_of(ann, pairing) == []
     expect move_note(admin, "{pairing}/to-export", 1, 290, 310).body
       == note_json("matched", [(1, 290, 299), (2, 0, 10)])
     expect move_note(admin, "{pairing}/to-original", 2, 0, 10).body
@@ -1684,6 +1691,36 @@ test "a match across a break that an older build took on trust is searched too" 
     expect_break_is_searched(admin, saved_pairing)
     expect_listed(admin, saved_pairing, 1, "accepted", [300])
     expect send_answer(admin, saved_pairing, position(1, 450), none).status() == 201
+  })
+}
+
+test "a break with no edit at it is matched once both of its sides are found" with scenarios {
+  with_server(() => {
+    (admin, ann) = (log_in("admin"), sign_up("ann"))
+    pairing = create_pairing(admin, `{"title":"Ezel","original":[601],"export":[300,301]}`)
+    find_in_episodes(ann, pairing, [(0, 1, 0), (300, 2, 0), (600, 2, 300)])
+    for second in [150, 225, 263, 282, 291, 296, 298, 299] {
+      expect queue_of(ann, pairing) == [(second, "cut")]
+      find_all(ann, pairing, [(second, second)])
+    }
+
+    expect queue_of(ann, pairing) == []
+    expect move_note(admin, "{pairing}/to-export", 1, 0, 600).body
+      == note_json("matched", [(1, 0, 299), (2, 0, 300)])
+  })
+}
+
+test "an answer's side of a break goes by its aligned time" with scenarios {
+  with_server(() => {
+    (admin, ann) = (log_in("admin"), sign_up("ann"))
+    pairing =
+      create_pairing(admin, `{"title":"Ezel","original":[601],"export":[301,300],"tolerance":1}`)
+    find_in_episodes(ann, pairing, [(0, 1, 0), (300, 2, 0), (600, 2, 299)])
+    expect move_note(admin, "{pairing}/to-export", 1, 0, 300).body
+      == note_json("matched", [(1, 0, 300)])
+    expect queue_of(ann, pairing) == [(450, "cut")]
+    expect ann.get("{pairing}/questions").json_at("questions.0.look_in")
+      == look_in_json(position(2, 0), position(2, 298))
   })
 }
 

@@ -11,6 +11,7 @@ import ./scene_notes { MovedNote }
 import ./span { Span }
 import ./state { database, State }
 import ./stretches { Stretch }
+import ./survey { Survey }
 import ./time_map { Conversion }
 import ./version { Position, Version }
 

@@ -53,18 +53,17 @@ fn finding_at(mark: Mark) -> Finding {
   }
 }
 
-fn finding_between(
-  left: Mark,
-  right: Mark,
-  gap: Span,
-  window: Span,
-  tolerance: Tolerance,
-) -> Finding {
+fn finding_between(left: Mark, right: Mark, gap: Span, window: Span, survey: Survey) -> Finding {
   match (finding_at(left), finding_at(right)) {
     (:open(_) | :waiting, _) | (_, :open(_) | :waiting) => :waiting
-    (:matched(shift), :matched(next)) => if shift == next { :matched(shift) } else { :open(:cut) }
+    (:matched(shift), :matched(next)) => {
+      // Equal shifts aren't enough across a break, where credits and titles may make up for a cut.
+      is_in_one_episode =
+        survey.export_episode_at(left.at + shift) == survey.export_episode_at(right.at + next)
+      if shift == next and is_in_one_episode { :matched(shift) } else { :open(:cut) }
+    }
     (:matched(_), :removed) | (:removed, :matched(_)) => :open(:cut)
-    (:removed, :removed) => if may_hide_scene(gap, window, tolerance) {
+    (:removed, :removed) => if may_hide_scene(gap, window, survey.tolerance) {
       :open(:hidden_scene)
     } else {
       :removed
@@ -111,7 +110,7 @@ pub fn of(survey: Survey) -> List<Piece> {
       left = survey.marks[i - 1]
       gap = Span { start: left.at + 1, end: mark.at }
       if not gap.is_empty() {
-        finding = finding_between(left, mark, gap, window, survey.tolerance)
+        finding = finding_between(left, mark, gap, window, survey)
         pieces.push(Piece { span: gap, finding, window })
       }
     }

@@ -17,6 +17,13 @@ pub fn of(survey: Survey) -> List<Question> {
     }
   }
 
+  // So do those that were found in different episodes of the export, whatever their shifts.
+  claim every i in 1..marks.size {
+    if implied.gap_crosses_break(survey, i) {
+      any question in result { marks[i - 1].at < question.at < marks[i].at }
+    }
+  }
+
   // Every unanswered moment is asked about, and every held one goes to a second viewer.
   claim every mark in marks {
     if mark.is_open() {

@@ -88,6 +88,7 @@ pub fn State.survey(self, id: Str) -> Survey {
   claim if succeeds {
     @pairings.row(id) is some(pairing)
       and result.export_length == pairing.export.episodes.sum()
+      and pairing.export.has_breaks(result.export_breaks)
       and result.tolerance == pairing.tolerance
   }
 
@@ -115,7 +116,7 @@ pub fn State.survey(self, id: Str) -> Survey {
     marks.push(Mark { at: row.key().1, standing: row.value() })
   }
 
-  Survey(marks, pairing.export.length(), pairing.tolerance)
+  Survey(marks, pairing.export, pairing.tolerance)
 }
 
 // What's saved of a moment. One that has no row counts as unanswered.

@@ -9,16 +9,23 @@ const sample_spacing = 5 * 60
 pub type Survey {
   pub readonly marks: List<Mark>,
   pub readonly export_length: Second,
+  pub readonly export_breaks: List<Second>,
   pub readonly tolerance: Tolerance,
 }
   claim every j in 0..@marks.size {
     every i in 0..j { @marks[i].at < @marks[j].at }
   }
+  claim @export_breaks.is_sorted()
 
-pub fn Survey.new(take marks: List<Mark>, export_length: Second, tolerance: Tolerance) -> Survey {
+pub fn Survey.new(take marks: List<Mark>, export: Version, tolerance: Tolerance) -> Survey {
   require every i in 1..marks.size { marks[i - 1].at < marks[i].at }
 
-  Survey { marks, export_length, tolerance }
+  Survey { marks, export_length: export.length(), export_breaks: export.breaks(), tolerance }
+}
+
+// Which of the export's episodes has this second, counting from 1.
+pub fn Survey.export_episode_at(self, second: Int) -> Int {
+  @export_breaks.partition_point(start => start <= second) + 1
 }
 
 fn Survey.aligned_times(self) -> List<Second?> {
@@ -30,6 +37,7 @@ fn Survey.aligned_times(self) -> List<Second?> {
 // never ruled on or saved, since those aren't what viewers said.
 pub fn Survey.aligned(take self) -> Survey {
   claim result.export_length == @export_length and result.tolerance == @tolerance
+  claim result.export_breaks == @export_breaks
   claim result.marks.size == @marks.size
   claim every i, mark in result.marks { mark.is_moved_from(@marks[i], @tolerance) }
   claim if @tolerance == 0 {

@@ -1,5 +1,5 @@
 // One version of a series. Its episodes are laid end to end on one timeline, so the matching works
-// on plain seconds and doesn't care where either version breaks its episodes.
+// on plain seconds.
 import json { Json }
 
 const max_episodes = 200
@@ -21,6 +21,23 @@ pub Position is Json
 pub data Version { episodes: EpisodeLengths }
 
 pub fn Version.length(self) -> Second { @episodes.sum() }
+
+// A break is where one episode gives way to the next, and goes by the later one's first second.
+pub fn Version.breaks(self) -> List<Second> {
+  claim @has_breaks(result) and result.is_sorted()
+
+  var breaks = List<Second>(), end = 0
+  for length in @episodes[..@episodes.size - 1] {
+    end += length
+    breaks.push(end)
+  }
+
+  breaks
+}
+
+pub spec fn Version.has_breaks(self, breaks: [Second]) -> Bool {
+  breaks.size == @episodes.size - 1 and every i, start in breaks { start == @episodes[..=i].sum() }
+}
 
 pub spec fn Version.has(self, position: Position) -> Bool {
   1 <= position.episode <= @episodes.size and 0 <= position.second < @episodes[position.episode - 1]

@@ -1,6 +1,8 @@
 const version = Version { episodes: [100, 1, 50] }
 
 expect version.length() == 151
+expect version.breaks() == [100, 101]
+expect Version { episodes: [100] }.breaks() == []
 expect version.second_at(Position { episode: 3, second: 49 }) == 150
 expect version.position_of(99) == Position { episode: 1, second: 99 }
 expect version.position_of(100) == Position { episode: 2, second: 0 }

@@ -219,4 +219,30 @@ pub proof fn no_match_crosses_a_break_on_trust(
     state.standing((id, second)).found() is not none
       and state.standing((id, next)).found() is not none
   }
+
+  if state.pairings.row(id) is some(it)
+      and it.original.second_at(earlier) is some(second)
+      and it.original.second_at(later) is some(next)
+      and next == second + 1
+      and in_export(state, id, earlier) returns before
+      and in_export(state, id, later) returns after
+      and before.maps_to is some(end)
+      and after.maps_to is some(start)
+      and is_break(it.export, end, start)
+      and state.survey(id) returns given
+      and given.aligned() returns survey
+      and time_map.of(survey) returns map {
+    there = survey.export_breaks[end.episode - 1]
+    prove map.to_export(second) == :matched(there - 1) and map.to_export(next) == :matched(there)
+    prove implied.puts(survey, second, there - 1) and implied.puts(survey, next, there)
+    both_sides_are_found(survey, second, end.episode - 1)
+  }
+}
+
+proof fn both_sides_are_found(survey: Survey, second: Int, index: Int) {
+  require 0 <= index < survey.export_breaks.size
+  require implied.puts(survey, second, survey.export_breaks[index] - 1)
+  require implied.puts(survey, second + 1, survey.export_breaks[index])
+  claim any mark in survey.marks { mark.at == second and mark.standing.found() is not none }
+  claim any mark in survey.marks { mark.at == second + 1 and mark.standing.found() is not none }
 }

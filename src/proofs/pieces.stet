@@ -122,6 +122,6 @@ pub spec fn of_first(survey: Survey, count: Int) -> [Piece] {
 
   left = survey.marks[i - 1]
   gap = Span { start: left.at + 1, end: mark.at }
-  finding = finding_between(left, mark, gap, window, survey.tolerance)
+  finding = finding_between(left, mark, gap, window, survey)
   of_first(survey, i) + [Piece { span: gap, finding, window }, moment]
 }

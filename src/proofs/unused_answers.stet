@@ -9,6 +9,7 @@ import ../version { Second }
 // Whether the surveys differ at most in the answers that aren't in use, and in who gave any answer.
 spec fn use_same_answers(a: Survey, b: Survey) -> Bool {
   a.export_length == b.export_length
+    and a.export_breaks == b.export_breaks
     and a.tolerance == b.tolerance
     and a.marks.size == b.marks.size
     and every i, mark in a.marks {
