@@ -168,7 +168,7 @@ Proved for every route and job, but not checked: neighbors that are out of order
 
 Only tested:
 - That each route passes its request to the proved function and sends the result, and how it's written as JSON. Also sign-in, who may call which route, and that the only admin can't leave.
-- That the search ends with the true map, on generated recuts with careful viewers, and with one who often says "missing" by mistake. A moved scene, a viewer who gives wrong times and one who overlooks a cut are each tried on one simple recut.
+- That the search ends with the true map, on generated recuts into several episodes with careful viewers, even where a cut is just as long as a break's credits and titles, and with one who often says "missing" by mistake. A moved scene, a viewer who gives wrong times and one who overlooks a cut are each tried on one simple recut.
 - That viewers who are a second off finish a 130-minute episode with 12 cuts in at most 350 answers on average. At each tolerance, viewers who stay within it are tried on one simple recut.
 - That viewers who stay within the tolerance, on generated recuts with no moved scene, are never sent more than twice the tolerance beyond where a question's neighbors really are, or after a hidden scene that couldn't fit even allowing for slips.
 - That the questions are made from the aligned times, that a moment's `aligned` is right, and that setting the tolerance back gives the same map and queue.

@@ -8,18 +8,18 @@ import ./ruling
 import ./stretches
 import ./survey { Survey, samples }
 import ./time_map
-import ./version { Second, Version }
+import ./version { EpisodeLength, Second, Version }
 
 type KeptLength = Int where 10 <= it <= 400
 type CutLength = Int where 1 <= it <= 400
 type AddedLength = Int where 3 <= it <= 90
-type Scene = kept(KeptLength) | cut(CutLength) | added(AddedLength)
+type Scene = kept(KeptLength) | cut(CutLength) | added(AddedLength) | next_episode
 
 // `truth` has the right answer for each second of the original.
-data Recut { truth: List<Answer>, export_length: Second }
+data Recut { truth: List<Answer>, export_length: Second, breaks: List<Second> = [] }
 
 fn recut_of(scenes: [Scene]) -> Recut {
-  var truth = List<Answer>(), export_length = 0
+  var truth = List<Answer>(), export_length = 0, breaks = List<Second>()
   for scene in scenes {
     match scene {
       :kept(length) => {
@@ -28,20 +28,30 @@ fn recut_of(scenes: [Scene]) -> Recut {
       }
       :cut(length) => truth.grow_by(length, :missing)
       :added(length) => export_length += length
+      :next_episode => breaks.push(export_length)
     }
   }
 
-  Recut { truth, export_length }
+  Recut { truth, export_length, breaks }
 }
 
-// Whether cuts and additions cancel out exactly, which sampling can't be sure to see (README.md).
+// An episode with nothing in it is left out.
+fn Recut.export(self) -> Version {
+  edges = [Second(0)] + @breaks + [@export_length]
+  lengths = List.filled_by(edges.size - 1, i => edges[i + 1] - edges[i])
+  Version { episodes: lengths.filter_map(length => EpisodeLength.of(length)) }
+}
+
+// Whether cuts and additions cancel out exactly within one of the export's episodes, which sampling
+// can't be sure to see (README.md).
 fn has_even_swap(scenes: [Scene]) -> Bool {
-  var shift = 0, shifts = List<Int>()
+  var episode = 1, shift = 0, shifts = List<(Int, Int)>()
   for i, scene in scenes {
     match scene {
-      :kept(_) => if i == 0 or scenes[i - 1] is not :kept(_) { shifts.push(shift) }
+      :kept(_) => if i == 0 or scenes[i - 1] is not :kept(_) { shifts.push((episode, shift)) }
       :cut(length) => shift -= length
       :added(length) => shift += length
+      :next_episode => episode += 1
     }
   }
 
@@ -87,7 +97,7 @@ fn work_through(
   var marks = opening.map(at => asked(at)), rng = random.new(seed)
   var history = List<Asked>()
   for answers in 0..10_000 {
-    survey = survey_of(marks, recut.export_length, tolerance)
+    survey = Survey(marks, recut.export(), tolerance)
     aligned = survey.aligned()
     queue = questions.of(aligned)
     if queue.is_empty() { return Outcome { survey: aligned, history } }
@@ -138,6 +148,24 @@ type FewScenes = List<Scene> where it.size <= 10
 test "careful viewers find every cut to the second" (scenes: FewScenes, seed: u64) {
   recut = recut_of(scenes)
   if recut.truth.is_empty() or recut.export_length == 0 or has_even_swap(scenes) { return }
+  expect_exact_map(recut, work_through(recut, seed).survey)
+}
+
+test "a cut that's as long as the credits and titles of a break is found, on either side of it" (
+  scenes: FewScenes,
+  kept: [KeptLength; 3],
+  credits: AddedLength,
+  titles: AddedLength,
+  seed: u64,
+) {
+  cut: List<Scene> = [:cut(Int(credits) + titles)]
+  pause: List<Scene> = [:added(credits), :next_episode, :added(titles)]
+  between: List<Scene> = [:kept(kept[1])]
+  edits = each(cut + pause, cut + between + pause, pause + between + cut)
+  all = scenes + [:kept(kept[0])] + edits + [Scene.kept(kept[2])]
+  if has_even_swap(all) { return }
+
+  recut = recut_of(all)
   expect_exact_map(recut, work_through(recut, seed).survey)
 }
 
