@@ -1780,6 +1780,30 @@ fn leave(member: TestClient, name: Str) -> Reply {
   member.call("DELETE", "/me", json.object().put("password", "{name} password").finish())
 }
 
+test "a session needs the right password to delete the account, however new it is" with scenarios {
+  with_server(() => {
+    (pairing, ann) = (create_pairing(log_in("admin")), sign_up("ann"))
+    moment = claim_next(ann, pairing)
+    move_clock(each(0s, 9m, 11m, -1m))
+    for body in ["", `{}`, `{"password":""}`, `{"password":"admin password"}`] {
+      refused = ann.call("DELETE", "/me", body)
+      expect refused.status() == 403 and refused.text_at("error") == "bad_password"
+    }
+
+    expect send_answer(ann, pairing, moment, none).status() == 201
+    expect leave(ann, "ann").status() == 204
+  })
+}
+
+test "the only admin is refused for a wrong password first, even just after logging in"
+    with scenarios {
+  with_server(() => {
+    admin = log_in("admin")
+    expect leave(admin, "wrong").status() == 403
+    expect leave(admin, "admin").status() == 409
+  })
+}
+
 test "the only admin can't delete their account, and everyone else can" with scenarios {
   with_server(() => {
     (admin, bo) = (log_in("admin"), sign_up("bo"))
