@@ -17,6 +17,14 @@ import ./queue
 import ./review
 import ./state { admin_role, database, editor_role }
 
+// Nobody deletes an account without its right password. `members.delete_account` is the only other
+// way to remove one.
+claim before members.remove_account(_, _, _, _) inside accounts.leave {
+  members.confirm_password returned _
+}
+
+claim never uses members.delete_account
+
 fn add_routes(edit router: http.Router<Text>) {
   accounts.add_routes(edit router)
   editors.add_routes(edit router)
