@@ -20,6 +20,7 @@
 14. A scene note's places have just the seconds that its own seconds convert to, one at a time, and in the note's order. No place crosses an episode's end.
 15. A conversion without `last` answers for that one second, with no `places`, and is never `trimmed`.
 16. No match crosses the end of an export episode on trust. If one second of the original is matched to an export episode's last second, and the next to the following episode's first, both have found answers in use.
+17. Nobody deletes an account without its right password, however recently they signed in.
 
 ## Other rules
 - The first questions are each original episode's first and last second, and every fifth minute.
@@ -40,7 +41,7 @@
 - A viewer holds one moment in each pairing. Claiming again before it expires renews it, even if its question has left the queue meanwhile, and choosing another gives it up. An answer after the claim has expired gets 409.
 - The list of questions includes those that are claimed.
 - A viewer who deletes their account loses their claims, and their answers stay.
-- The only admin can't delete their own account: they get 409, and nothing changes. A wrong password still gets 403. If there are several admins, all but the last can leave.
+- The only admin can't delete their own account: they get 409, and nothing changes. A wrong or missing password gets 403 first. If there are several admins, all but the last can leave.
 - A version has 1 to 200 episodes of up to 6 hours, and a title up to 200 characters.
 - A live claim on a moment that the pairing doesn't have yet counts as one of its 100,000. With no room, claiming the next question passes over those that need a new moment, and gives 204 if no other is free. Choosing one gets 409, as does an editor who adds a moment that nobody holds. The list of questions still has them.
 - A claim that an older build gave with no room for its answer isn't renewed, and its answer gets 409.

@@ -39,7 +39,7 @@ A *pairing* is the two versions of a series or a season. A *position* is `{"epis
 | Who | Route | What it does |
 |-|-|-|
 | Anyone | `POST /join`, `POST /login` | Takes `name` and `password`, and returns a `token` |
-| Viewer | `POST /logout`, `DELETE /me` | Ends the session, or with `password` the account. The only admin can't leave, and gets 409 |
+| Viewer | `POST /logout`, `DELETE /me` | Ends the session, or with `password` the account. A wrong or missing one gets 403. The only admin can't leave, and gets 409 |
 | Viewer | `GET /pairings`, `GET /pairings/:id` | Lists the pairings, or shows one |
 | Viewer | `GET /pairings/:id/questions` | The `open` count and the queue, by `skip` and `limit` |
 | Viewer | `POST /pairings/:id/claim` | Claims the next question for 30 minutes, or gives 204 if there's none for you |
@@ -165,6 +165,8 @@ That slips really are evened out is only tested, against a slow model: where eac
 - Nobody answers a held moment twice. This proof starts from an empty store, so for data that an older build saved there's just the check.
 
 Proved for every route and job, but not checked: neighbors that are out of order have both been confirmed, unless a moment between them is still unanswered or held. This proof starts from an empty store too, so it doesn't cover data that an older build saved.
+
+**Accounts,** proved for every route and job: an account is only removed by a request in which the members library has accepted a password. That this is the sent password and the account's own is only tested.
 
 Only tested:
 - That each route passes its request to the proved function and sends the result, and how it's written as JSON. Also sign-in, who may call which route, and that the only admin can't leave.

@@ -33,10 +33,11 @@ fn log_out(caller: SignedIn<Text>, request: Request) -> Response {
   members.log_out(request, caller, database)
 }
 
-// Ten minutes after logging in, a member has to send their password to do this.
+// A session alone is never enough for this, however new it is.
 fn leave(caller: SignedIn<Text>, request: Request) -> Response {
   password = account.password_if_sent(request)
-  members.confirm_caller(request, caller, password, database, grace: 600s)
+    else fail error.forbidden("the password is wrong", code: "bad_password")
+  members.confirm_password(request, caller, password, database)
 
   // The check is in the same change as the removal, so two admins can't both leave at once.
   database.write(request, caller, (_, tx) => {

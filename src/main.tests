@@ -66,8 +66,9 @@ fn save_pairing(marks: [Mark], export: Version, claimed: Second? = none) {
   }
 }
 
-fn sign_up(name: Str) -> TestClient {
-  as_user(name).with_login(anonymous().post("/join", "name={name}&password={name}+password", :form))
+fn sign_up(name: Str, password_of: Str? = none) -> TestClient {
+  form = "name={name}&password={password_of else name}+password"
+  as_user(name).with_login(anonymous().post("/join", form, :form))
 }
 
 fn log_in(name: Str) -> TestClient {
@@ -1739,6 +1740,9 @@ fn set_up_viewer(name: Str) -> Customer {
     _ = move_note(admin, "{pairing}/{route}", 1, 2, 20)
   }
 
+  // This one has the viewer's password, so that the request works for the viewer too.
+  _ = leave(sign_up("{name}2", password_of: name), name)
+
   Customer {
     people: [viewer],
     staff: [admin],
@@ -1809,7 +1813,7 @@ test "the only admin can't delete their account, and everyone else can" with sce
     (admin, bo) = (log_in("admin"), sign_up("bo"))
     pairing = create_pairing(admin)
     moment = claim_next(admin, pairing)
-    expect admin.delete("/me").status() == 409
+    expect admin.delete("/me").status() == 403
     refused = leave(admin, "admin")
     expect refused.status() == 409 and refused.text_at("error") == "only_admin"
 
