@@ -139,6 +139,44 @@ test "only the admin appoints and dismisses editors" with scenarios {
   })
 }
 
+fn credentials(name: Str) -> Text {
+  json.object().put("name", name).put("password", "a long password").finish()
+}
+
+// Returns none if the name is refused.
+fn try_to_join(name: Str) -> TestClient? {
+  reply = anonymous().post("/join", credentials(name))
+  if reply.status() is 400 | 409 { return none }
+  as_user(name).with_login(reply)
+}
+
+fn join_all(names: [Str]) -> List<TestClient> {
+  names.map(name => try_to_join(name) else panic("{name} couldn't join"))
+}
+
+fn choose_editor(admin: TestClient, method: Str, name: Str) -> Int {
+  admin.call(method, "/editors/{name.percent_encode()}", "").status()
+}
+
+// What each of them gets for the pairing's map, which only an editor may read.
+fn map_statuses(people: [TestClient], pairing: Str) -> List<Int> {
+  people.map(person => person.get("{pairing}/map").status())
+}
+
+test "an editor is appointed and dismissed only by their exact name" with scenarios {
+  with_server(() => {
+    admin = log_in("admin")
+    (pairing, people) = (create_pairing(admin), join_all(["ılgın", "ilgın", "Bo"]))
+    for name in ["Ilgın", "bo"] { expect choose_editor(admin, "PUT", name) == 404 }
+    expect map_statuses(people, pairing) == [403, 403, 403]
+
+    for name in ["ılgın", "Bo"] { expect choose_editor(admin, "PUT", name) == 204 }
+    expect choose_editor(admin, "DELETE", "BO") == 404
+    expect map_statuses(people, pairing) == [200, 403, 200]
+    expect anonymous().post("/login", credentials("bo")).status() == 200
+  })
+}
+
 test "a new pairing starts with samples in its queue" with scenarios {
   with_server(() => {
     (pairing, ann) = (create_pairing(log_in("admin")), sign_up("ann"))
