@@ -1,6 +1,7 @@
 // These tests run the real server on a simulated network, disk and clock.
 import json
 import tasks
+import unicode
 import server/access_test { Customer }
 import server/request_search
 import server/scenarios {
@@ -174,6 +175,52 @@ test "an editor is appointed and dismissed only by their exact name" with scenar
     expect choose_editor(admin, "DELETE", "BO") == 404
     expect map_statuses(people, pairing) == [200, 403, 200]
     expect anonymous().post("/login", credentials("bo")).status() == 200
+  })
+}
+
+// Names made of these are often alike, and have what a path has to escape.
+table NamePart | text: Str {
+  small_i      | "i"
+  capital_i    | "I"
+  dotless_i    | "ı"
+  dotted_i     | "İ"
+  cedilla      | "ş"
+  space        | " "
+  dot          | "."
+  escape       | "%2F"
+  slash        | "/"
+  backslash    | "\\"
+  query        | "?"
+}
+
+type NameParts = List<NamePart> where 1 <= it.size <= 4
+type FewNames = List<NameParts> where it.size <= 4
+
+fn spellings(name: Str) -> List<Text> {
+  [unicode.upper(name), unicode.lower(name), unicode.nfd(name), "{name} ", name]
+}
+
+test "whoever can join is chosen by their exact name, and nobody else's role changes" (
+  wanted: FewNames,
+) with scenarios {
+  with_server(() => {
+    admin = log_in("admin")
+    pairing = create_pairing(admin)
+    var names = List<Text>(), people = List<TestClient>()
+    for parts in wanted {
+      name = parts.map(part => part.text).join("")
+      people.push(try_to_join(name) else continue)
+      names.push(name)
+    }
+
+    var statuses = List.filled(names.size, 403)
+    for (method, map_status) in [("PUT", 200), ("DELETE", 403)] {
+      for spelled in names.flat_map(name => spellings(name)) {
+        expect choose_editor(admin, method, spelled) == if names.has(spelled) { 204 } else { 404 }
+        if names.find(spelled) is some(i) { statuses[i] = map_status }
+        expect map_statuses(people, pairing) == statuses
+      }
+    }
   })
 }
 
