@@ -21,6 +21,7 @@
 15. A conversion without `last` answers for that one second, with no `places`, and is never `trimmed`.
 16. No match crosses the end of an export episode on trust. If one second of the original is matched to an export episode's last second, and the next to the following episode's first, both have found answers in use.
 17. Nobody deletes an account without its right password, however recently they signed in.
+18. The admin can appoint or dismiss any viewer or editor by their exact name, and nobody else's role changes.
 
 ## Other rules
 - The first questions are each original episode's first and last second, and every fifth minute.

@@ -52,7 +52,7 @@ A *pairing* is the two versions of a series or a season. A *position* is `{"epis
 | Editor | `GET /pairings/:id/to-export`, `…/to-original` | Converts `?episode=&second=`, or with `&last=` [moves a scene note](#moving-a-scene-note) |
 | Editor | `GET /pairings/:id/moments` | Each moment's `original` position, `standing`, `answers` and any `aligned` time |
 | Editor | `POST /pairings/:id/questions` | Puts the position in the body in the queue, and discards its answers |
-| Admin | `PUT /editors/:name`, `DELETE /editors/:name` | Appoints or dismisses an editor |
+| Admin | `PUT /editors/:name`, `DELETE /editors/:name` | Appoints or dismisses an editor. It takes the name exactly as its member joined with it, capitals included, and any other spelling gets 404 |
 
 Pairings and moments come in pages of `limit`: pass a page's `next` as `from`. A write may have an `Idempotency-Key` header. An error is `{"error":CODE,"message":TEXT}`.
 

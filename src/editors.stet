@@ -2,6 +2,7 @@
 import error
 import server/http { Request, Response, Staff }
 import server/members
+import server/saved_state { Tx }
 import server/verbs { Verbs }
 import ./state { admin_role, database, editor_role, viewer_role }
 
@@ -22,8 +23,14 @@ fn set_role(caller: Staff<Text>, request: Request, name: Str, role: Int) -> Resp
   if caller.role < admin_role { fail error.forbidden("only the admin chooses editors") }
 
   database.write(request, caller, (_, tx) => {
-    member = error.found(tx.members.by_name(name))
+    member = error.found(member_named(tx, name))
     members.set_role(edit tx, member.id, role, members.as_staff(caller), database)
     http.empty(204)
   })
+}
+
+// The library ignores case by English rules, so by itself it would take Ilgın for ilgın.
+fn member_named(tx: Tx, name: Str) -> members.Member? {
+  member = try tx.members.by_name(name)
+  if member.name == name { member } else { none }
 }
