@@ -178,6 +178,29 @@ test "an editor is appointed and dismissed only by their exact name" with scenar
   })
 }
 
+test "a member who's named by an email address is chosen like any other" with scenarios {
+  with_server(() => {
+    admin = log_in("admin")
+    pairing = create_pairing(admin)
+    people = join_all(["ılgın", "ilgın", "Bo", "ayse@example.com", "ayse@"])
+    if each(false, true) {
+      kill()
+      start([])
+    }
+
+    expect choose_editor(admin, "PUT", "Ayse@example.com") == 404
+    expect map_statuses(people, pairing) == [403, 403, 403, 403, 403]
+
+    for name in ["ılgın", "Bo", "ayse@example.com", "ayse@"] {
+      expect choose_editor(admin, "PUT", name) == 204
+    }
+
+    expect map_statuses(people, pairing) == [200, 403, 200, 200, 200]
+    expect admin.delete("/editors/ayse@example.com").status() == 204
+    expect map_statuses(people, pairing) == [200, 403, 200, 403, 200]
+  })
+}
+
 // Names made of these are often alike, and have what a path has to escape.
 table NamePart | text: Str {
   small_i      | "i"
