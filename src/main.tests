@@ -217,7 +217,7 @@ table NamePart | text: Str {
 }
 
 type NameParts = List<NamePart> where 1 <= it.size <= 4
-type FewNames = List<NameParts> where it.size <= 4
+type FewNames = List<NameParts> where it.size <= 2
 
 fn spellings(name: Str) -> List<Text> {
   [unicode.upper(name), unicode.lower(name), unicode.nfd(name), "{name} ", name]
@@ -231,9 +231,11 @@ test "whoever can join is chosen by their exact name, and nobody else's role cha
     pairing = create_pairing(admin)
     var names = List<Text>(), people = List<TestClient>()
     for parts in wanted {
-      name = parts.map(part => part.text).join("")
-      people.push(try_to_join(name) else continue)
-      names.push(name)
+      word = parts.map(part => part.text).join("")
+      for name in [word, "@{word}", "{word}@", "{word}@example.com"] {
+        people.push(try_to_join(name) else continue)
+        names.push(name)
+      }
     }
 
     var statuses = List.filled(names.size, 403)
