@@ -114,6 +114,7 @@ That goes for every reason, in the list of questions and in the reply to a claim
 - **The tolerance doesn't handle another frame rate.** An export that runs at another speed (24 against 25 frames) looks like a cut every 25 seconds, or every few minutes with a tolerance.
 - **Finishing a map with a cut in it takes at least two viewers,** since each "missing" needs a second one.
 - **A second viewer means a second account,** and anyone may sign up. So one person with two accounts can confirm their own answer.
+- **Nobody checks that an email address belongs to the member who took it as a name.** So before you appoint `ayse@example.com`, ask Ayşe whether that account is hers.
 - **An editor may be a second viewer,** though they can read the held answer first.
 - **A wrong time that keeps the order can stand on one viewer's word.** Later answers put most wrong times right, but not all. One inside a cut can stay matched, and get a kept scene nearby marked as removed.
 - **Samples are five minutes apart,** and equal shifts on both sides of a gap count as a match within one episode of the export. So the search can miss edits in one such episode that cancel out exactly between two samples, a kept scene of under 10 seconds inside a removed stretch, and a scene that was moved out of one. Slips can hide a kept scene that's longer by up to four times the tolerance.

@@ -29,8 +29,9 @@ fn set_role(caller: Staff<Text>, request: Request, name: Str, role: Int) -> Resp
   })
 }
 
-// The library ignores case by English rules, so by itself it would take Ilgın for ilgın.
+// The library ignores case by English rules, so by itself it would take Ilgın for ilgın. Its
+// `by_name` also passes over an email address that isn't confirmed, and this service confirms none.
 fn member_named(tx: Tx, name: Str) -> members.Member? {
-  member = try tx.members.by_name(name)
+  member = try tx.members.any_by_name(name)
   if member.name == name { member } else { none }
 }
