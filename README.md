@@ -115,6 +115,7 @@ That goes for every reason, in the list of questions and in the reply to a claim
 - **Finishing a map with a cut in it takes at least two viewers,** since each "missing" needs a second one.
 - **A second viewer means a second account,** and anyone may sign up. So one person with two accounts can confirm their own answer.
 - **Nobody checks that an email address belongs to the member who took it as a name.** So before you appoint `ayse@example.com`, ask Ayşe whether that account is hers.
+- **An admin's password can't be changed.** After a restart with a new `ADMIN_PASSWORD`, the old one still logs in, and the new one gets 401. If it has leaked, restart with a new `ADMIN_NAME`, one that nobody has had, and a new password. Then log in as the old admin, and send `DELETE /me` with the old password. That ends all of its sessions. The pairings stay, and so do the editors, including any that were appointed with the leaked password.
 - **An editor may be a second viewer,** though they can read the held answer first.
 - **A wrong time that keeps the order can stand on one viewer's word.** Later answers put most wrong times right, but not all. One inside a cut can stay matched, and get a kept scene nearby marked as removed.
 - **Samples are five minutes apart,** and equal shifts on both sides of a gap count as a match within one episode of the export. So the search can miss edits in one such episode that cancel out exactly between two samples, a kept scene of under 10 seconds inside a removed stretch, and a scene that was moved out of one. Slips can hide a kept scene that's longer by up to four times the tolerance.
@@ -170,7 +171,8 @@ Proved for every route and job, but not checked: neighbors that are out of order
 **Accounts,** proved for every route and job: an account is only removed by a request in which the members library has accepted a password. That this is the sent password and the account's own is only tested.
 
 Only tested:
-- That each route passes its request to the proved function and sends the result, and how it's written as JSON. Also sign-in, who may call which route, and that the only admin can't leave.
+- That each route passes its request to the proved function and sends the result, and how it's written as JSON. Also sign-in, who may call which route, that the only admin can't leave, and replacing an admin.
+- That an editor is appointed and dismissed by just their exact name, on generated names that include email addresses.
 - That the search ends with the true map, on generated recuts into several episodes with careful viewers, even where a cut is just as long as a break's credits and titles, and with one who often says "missing" by mistake. A moved scene, a viewer who gives wrong times and one who overlooks a cut are each tried on one simple recut.
 - That viewers who are a second off finish a 130-minute episode with 12 cuts in at most 350 answers on average. At each tolerance, viewers who stay within it are tried on one simple recut.
 - That viewers who stay within the tolerance, on generated recuts with no moved scene, are never sent more than twice the tolerance beyond where a question's neighbors really are, or after a hidden scene that couldn't fit even allowing for slips.

@@ -1953,3 +1953,32 @@ test "when both admins leave at the same time, one has to stay" with scenarios {
     }
   })
 }
+
+fn login_status(name: Str, password: Str) -> Int {
+  anonymous().post("/login", "name={name}&password={password}+password", :form).status()
+}
+
+test "a leaked admin password works until a new admin is added and the old one leaves"
+    with scenarios {
+  with_server(() => {
+    (admin, leaked, eda, ann) = (log_in("admin"), log_in("admin"), sign_up("eda"), sign_up("ann"))
+    pairing = cut_at_break(admin, ann)
+    expect choose_editor(admin, "PUT", "eda") == 204
+    map = admin.get("{pairing}/map").body
+
+    // A new password alone changes nothing, and nor does a name that's taken.
+    for name in ["admin", "ann"] {
+      kill()
+      start(["ADMIN_NAME={name}", "ADMIN_PASSWORD=chief password"])
+      expect login_status(name, name) == 200 and login_status(name, "chief") == 401
+      expect leave(admin, "admin").status() == 409
+    }
+
+    kill()
+    start(["ADMIN_NAME=chief", "ADMIN_PASSWORD=chief password"])
+    expect leave(admin, "admin").status() == 204
+    expect login_status("admin", "admin") == 401 and leaked.get("/pairings").status() == 401
+    expect choose_editor(log_in("chief"), "PUT", "ann") == 204
+    for editor in [eda, ann] { expect editor.get("{pairing}/map").body == map }
+  })
+}
