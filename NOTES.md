@@ -1,7 +1,7 @@
 # Notes
 
 ## Open questions
-- What should a scene note get if some of its seconds are uncertain? Its ticket doesn't say. Today it's `uncertain`, as rule 3 asks, even if another part of it is known to be cut, and its `places` has the seconds that do convert, as rule 14 asks. So an editor is told to shorten a note only once all of it is settled.
+None.
 
 ## Rules that must always hold
 1. Within a matched stretch, converting a time there and back returns the same second, from either version and at any tolerance.

@@ -119,6 +119,8 @@ That goes for every reason, in the list of questions and in the reply to a claim
 - **An editor may be a second viewer,** though they can read the held answer first.
 - **A wrong time that keeps the order can stand on one viewer's word.** Later answers put most wrong times right, but not all. One inside a cut can stay matched, and get a kept scene nearby marked as removed.
 - **Samples are five minutes apart,** and equal shifts on both sides of a gap count as a match within one episode of the export. So the search can miss edits in one such episode that cancel out exactly between two samples, a kept scene of under 10 seconds inside a removed stretch, and a scene that was moved out of one. Slips can hide a kept scene that's longer by up to four times the tolerance.
+- **Credits beside a long removed stretch can have all of that stretch searched,** since they leave room in the export for a hidden scene. Thirty seconds of credits beside a dropped two-hour episode take about 1,500 more answers.
+- **Nobody can end a claim that its viewer keeps renewing,** short of deleting the pairing. Its moment stays unanswered meanwhile, even if an editor reopens it.
 - **A recap or a flashback** that's located at the scene that it repeats leaves both uncertain, until an editor reopens it.
 - **A version has at most 200 episodes, and a pairing 100,000 moments.** Split a longer series into seasons. A live claim on a new moment counts as one, and a full pairing hands out no question that needs another. A claim that an older build gave with no room for its answer isn't renewed.
 
