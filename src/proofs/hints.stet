@@ -27,7 +27,6 @@ pub proof fn is_never_empty(given: Survey, at: Second) {
   }
 
   if given.aligned() returns survey {
-    prove is_inside_export(survey)
     prove every i: Int {
       survey.window_start(i) <= survey.export_length
         and survey.window_end(i) <= survey.export_length
