@@ -1789,7 +1789,7 @@ test "a cut that's as long as a break's credits and titles is searched for, and 
   })
 }
 
-// The admin holds second 450, as they could if it had been asked about under another tolerance.
+// Saves the answers of `cut_at_break`, and a claim that the admin has on second 450.
 fn main_with_cut_at_break() -> u8 {
   marks = [found(0, 0), found(300, 300), found(600, 600), found(899, 899)]
   save_pairing(marks, Version { episodes: [420, 480] }, claimed: 450) catch _ { return 1 }
