@@ -184,6 +184,8 @@ pub proof fn note_in_gap_is_uncertain(
       and time_map.of(survey) returns map
       and implied.gap_is_unresolved(survey, i)
       and implied.is_in_gap(survey, i, second) {
+    // Without this lemma, the next step takes a long search.
+    conversions.original_side_is_uncertain(survey, i, second)
     prove map.to_export(second) is :uncertain
     all = List.filled_by(last - first.second + 1, k => map.to_export(start + k))
     prove all[second - start] is :uncertain
