@@ -39,7 +39,7 @@ A *pairing* is the two versions of a series or a season. A *position* is `{"epis
 | Who | Route | What it does |
 |-|-|-|
 | Anyone | `POST /join`, `POST /login` | Takes `name` and `password`, and returns a `token` |
-| Viewer | `POST /logout`, `DELETE /me` | Ends the session, or with `password` the account. A wrong or missing one gets 403. The only admin can't leave, and gets 409 |
+| Viewer | `POST /logout`, `DELETE /me` | Ends the session, or with `password` the account. A wrong or missing one gets 403. After that, the only admin gets 409, and stays |
 | Viewer | `GET /pairings`, `GET /pairings/:id` | Lists the pairings, or shows one |
 | Viewer | `GET /pairings/:id/questions` | The `open` count and the queue, by `skip` and `limit` |
 | Viewer | `POST /pairings/:id/claim` | Claims the next question for 30 minutes, or gives 204 if there's none for you |
@@ -77,14 +77,13 @@ With `last`, a conversion moves the note that runs from `second` to `last` of th
 | `removed`, `added` | All of it was cut, or only the export has it | Empty |
 | `uncertain` | Any of its seconds is uncertain, whatever the others are | Just what's matched so far, which may be nothing |
 
-A `last` that's before `second`, or isn't a whole number, gets 400. One past the episode's end gets 400 with `no_such_time`.
+A `last` that's before `second`, or is empty or not a whole number, gets 400. One past the episode's end gets 400 with `no_such_time`.
 
 ### Viewers who are a second off
 
-People pause a little early or late, and each slip would look like a cut. So **set a pairing's `tolerance` to the most that a viewer is usually off.** It's 0 unless it's given, and every reply that shows a pairing has it. An editor can change it at any time: the map and the queue follow at once, and no answer, standing or claim changes.
+People pause a little early or late, and each slip would look like a cut. So **set a pairing's `tolerance` to the most that a viewer is usually off.** It's 0 unless it's given, and every reply that shows a pairing has it. An editor can change it at any time, and the map and the queue follow at once.
 
-- Two viewers' times agree if they're at most the tolerance apart, and the later answer is the one in use. The order of neighbors is still judged on the given times.
-- Consecutive found answers are grouped into *runs*, for as long as one shift is within the tolerance of them all. An answer's *aligned* time is its moment plus its run's shift, and can move as other answers come and go. The map, the conversions and the questions go by aligned times.
+Found answers with nearly the same shift are grouped into *runs*. An answer's *aligned* time is its moment plus its run's shift, and can move as other answers come and go. The map, the conversions and the questions go by aligned times.
 
 ### Breaks between the export's episodes
 
@@ -122,7 +121,7 @@ That goes for every reason, in the list of questions and in the reply to a claim
 - **Credits beside a long removed stretch can have all of that stretch searched,** since they leave room in the export for a hidden scene. Thirty seconds of credits beside a dropped two-hour episode take about 1,500 more answers.
 - **Nobody can end a claim that its viewer keeps renewing,** short of deleting the pairing. Its moment stays unanswered meanwhile, even if an editor reopens it.
 - **A recap or a flashback** that's located at the scene that it repeats leaves both uncertain, until an editor reopens it.
-- **A version has at most 200 episodes, and a pairing 100,000 moments.** Split a longer series into seasons. A live claim on a new moment counts as one, and a full pairing hands out no question that needs another. A claim that an older build gave with no room for its answer isn't renewed.
+- **A version has 1 to 200 episodes of up to 6 hours, a title up to 200 characters, and a pairing up to 100,000 moments.** A live claim on a new moment counts as one of those. Split a longer series into seasons.
 
 ## What's proved, and what's tested
 
