@@ -67,14 +67,31 @@ fn save_pairing(marks: [Mark], export: Version, claimed: Second? = none) {
   }
 }
 
-fn sign_up(name: Str, password_of: Str? = none) -> TestClient {
-  form = "name={name}&password={password_of else name}+password"
-  as_user(name).with_login(anonymous().post("/join", form, :form))
+// Everyone's password is their name and then " password". `password_of` borrows another's.
+fn send_credentials(route: Str, name: Str, password_of: Str? = none) -> Reply {
+  body = json.object().put("name", name).put("password", "{password_of else name} password")
+  anonymous().post(route, body.finish())
 }
 
-fn log_in(name: Str) -> TestClient {
-  as_user(name)
-    .with_login(anonymous().post("/login", "name={name}&password={name}+password", :form))
+fn sign_up(name: Str, password_of: Str? = none) -> TestClient {
+  as_user(name).with_login(send_credentials("/join", name, password_of))
+}
+
+fn log_in(name: Str) -> TestClient { as_user(name).with_login(send_credentials("/login", name)) }
+
+// Asks to delete the member's account.
+fn leave(member: TestClient, password_of: Str? = none) -> Reply {
+  body = json.object().put("password", "{password_of else member.name} password")
+  member.call("DELETE", "/me", body.finish())
+}
+
+test "a viewer can join and log in with a form as well as JSON" with scenarios {
+  with_server(() => {
+    for route in ["/join", "/login"] {
+      reply = anonymous().post(route, "name=ann&password=ann+password", :form)
+      expect as_user("ann").with_login(reply).get("/pairings").status() == 200
+    }
+  })
 }
 
 const ezel = `{"title":"Ezel","original":[600],"export":[250,250]}`
@@ -127,36 +144,22 @@ test "viewers see the pairings, a page at a time" with scenarios {
 test "only the admin appoints and dismisses editors" with scenarios {
   with_server(() => {
     (admin, eda, ann) = (log_in("admin"), sign_up("eda"), sign_up("ann"))
-    expect admin.put("/editors/eda", "").status() == 204
+    expect choose_editor(admin, "PUT", "eda") == 204
     expect eda.post("/pairings", ezel).status() == 201
 
-    expect ann.put("/editors/ann", "").status() == 403
-    expect eda.put("/editors/ann", "").status() == 403
-    expect admin.put("/editors/nobody", "").status() == 404
-    expect admin.delete("/editors/admin").status() == 403
+    expect choose_editor(ann, "PUT", "ann") == 403
+    expect choose_editor(eda, "PUT", "ann") == 403
+    expect choose_editor(admin, "PUT", "nobody") == 404
+    expect choose_editor(admin, "DELETE", "admin") == 403
 
-    expect admin.delete("/editors/eda").status() == 204
+    expect choose_editor(admin, "DELETE", "eda") == 204
     expect eda.post("/pairings", ezel).status() == 403
   })
 }
 
-fn credentials(name: Str) -> Text {
-  json.object().put("name", name).put("password", "a long password").finish()
-}
-
-// Returns none if the name is refused.
-fn try_to_join(name: Str) -> TestClient? {
-  reply = anonymous().post("/join", credentials(name))
-  if reply.status() is 400 | 409 { return none }
-  as_user(name).with_login(reply)
-}
-
-fn join_all(names: [Str]) -> List<TestClient> {
-  names.map(name => try_to_join(name) else panic("{name} couldn't join"))
-}
-
-fn choose_editor(admin: TestClient, method: Str, name: Str) -> Int {
-  admin.call(method, "/editors/{name.percent_encode()}", "").status()
+// PUT appoints the member, and DELETE dismisses them. Returns the status.
+fn choose_editor(caller: TestClient, method: Str, name: Str) -> Int {
+  caller.call(method, "/editors/{name.percent_encode()}", "").status()
 }
 
 // What each of them gets for the pairing's map, which only an editor may read.
@@ -167,14 +170,15 @@ fn map_statuses(people: [TestClient], pairing: Str) -> List<Int> {
 test "an editor is appointed and dismissed only by their exact name" with scenarios {
   with_server(() => {
     admin = log_in("admin")
-    (pairing, people) = (create_pairing(admin), join_all(["ılgın", "ilgın", "Bo"]))
+    pairing = create_pairing(admin)
+    people = ["ılgın", "ilgın", "Bo"].map(name => sign_up(name))
     for name in ["Ilgın", "bo"] { expect choose_editor(admin, "PUT", name) == 404 }
     expect map_statuses(people, pairing) == [403, 403, 403]
 
     for name in ["ılgın", "Bo"] { expect choose_editor(admin, "PUT", name) == 204 }
     expect choose_editor(admin, "DELETE", "BO") == 404
     expect map_statuses(people, pairing) == [200, 403, 200]
-    expect anonymous().post("/login", credentials("bo")).status() == 200
+    expect send_credentials("/login", "bo", password_of: "Bo").status() == 200
   })
 }
 
@@ -182,7 +186,7 @@ test "a member who's named by an email address is chosen like any other" with sc
   with_server(() => {
     admin = log_in("admin")
     pairing = create_pairing(admin)
-    people = join_all(["ılgın", "ilgın", "Bo", "ayse@example.com", "ayse@"])
+    people = ["ılgın", "ilgın", "Bo", "ayse@example.com", "ayse@"].map(name => sign_up(name))
     if each(false, true) {
       kill()
       start([])
@@ -196,6 +200,8 @@ test "a member who's named by an email address is chosen like any other" with sc
     }
 
     expect map_statuses(people, pairing) == [200, 403, 200, 200, 200]
+
+    // The @ needn't be escaped.
     expect admin.delete("/editors/ayse@example.com").status() == 204
     expect map_statuses(people, pairing) == [200, 403, 200, 403, 200]
   })
@@ -233,7 +239,10 @@ test "whoever can join is chosen by their exact name, and nobody else's role cha
     for parts in wanted {
       word = parts.map(part => part.text).join("")
       for name in [word, "@{word}", "{word}@", "{word}@example.com"] {
-        people.push(try_to_join(name) else continue)
+        // The password is a plain one, so only the name can be refused.
+        joined = send_credentials("/join", name, password_of: "ann")
+        if joined.status() is 400 | 409 { continue }
+        people.push(as_user(name).with_login(joined))
         names.push(name)
       }
     }
@@ -306,7 +315,7 @@ test "a moment is free again once its claim expires, is released or loses its vi
     expect bo.delete("{pairing}/claim").status() == 204
     expect claim_next(ann, pairing) == first
 
-    expect ann.call("DELETE", "/me", `{"password":"ann password"}`).status() == 204
+    expect leave(ann).status() == 204
     wait(1m)
     expect claim_next(bo, pairing) == first
   })
@@ -840,7 +849,7 @@ test "a moment's answers outlast a repeat, a deleted account and a kill" with sc
     pairing = start_dispute(admin, ann)
     outvote_ann(pairing, sign_up("bo"), cem)
     expect send_answer(cem, pairing, position(1, 600), position(1, 700)).status() == 409
-    expect ann.call("DELETE", "/me", `{"password":"ann password"}`).status() == 204
+    expect leave(ann).status() == 204
     wait(1m)
     kill()
     start([])
@@ -940,7 +949,7 @@ fn take_step(edit ledger: Ledger, helpers: [TestClient], pairing: Str, step: Ste
     :set_tolerance(tolerance) => {
       expect set_tolerance(helpers[Int(Helper.admin)], pairing, tolerance) == 204
     }
-    :leave(helper) => if helper is not :admin { _ = leave(helpers[Int(helper)], helper.name) }
+    :leave(helper) => if helper is not :admin { _ = leave(helpers[Int(helper)]) }
     :crash => {
       power_loss()
       start([])
@@ -1851,7 +1860,7 @@ fn set_up_viewer(name: Str) -> Customer {
   }
 
   // This one has the viewer's password, so that the request works for the viewer too.
-  _ = leave(sign_up("{name}2", password_of: name), name)
+  _ = leave(sign_up("{name}2", password_of: name), password_of: name)
 
   Customer {
     people: [viewer],
@@ -1881,17 +1890,13 @@ test "no sequence of requests breaks a rule" (seed: request_search.Seed) with sc
   request_search.run(with_server, seed, set_up_viewer)
 }
 
-test "an old session needs the password to delete the account" with scenarios {
+test "a day after signing in, deleting the account needs its password" with scenarios {
   with_server(() => {
     ann = sign_up("ann")
     wait(day)
     expect ann.delete("/me").status() == 403
-    expect ann.call("DELETE", "/me", `{"password":"ann password"}`).status() == 204
+    expect leave(ann).status() == 204
   })
-}
-
-fn leave(member: TestClient, name: Str) -> Reply {
-  member.call("DELETE", "/me", json.object().put("password", "{name} password").finish())
 }
 
 test "a session needs the right password to delete the account, however new it is" with scenarios {
@@ -1905,7 +1910,7 @@ test "a session needs the right password to delete the account, however new it i
     }
 
     expect send_answer(ann, pairing, moment, none).status() == 201
-    expect leave(ann, "ann").status() == 204
+    expect leave(ann).status() == 204
   })
 }
 
@@ -1913,8 +1918,8 @@ test "the only admin is refused for a wrong password first, even just after logg
     with scenarios {
   with_server(() => {
     admin = log_in("admin")
-    expect leave(admin, "wrong").status() == 403
-    expect leave(admin, "admin").status() == 409
+    expect leave(admin, password_of: "nobody").status() == 403
+    expect leave(admin).status() == 409
   })
 }
 
@@ -1924,17 +1929,17 @@ test "the only admin can't delete their account, and everyone else can" with sce
     pairing = create_pairing(admin)
     moment = claim_next(admin, pairing)
     expect admin.delete("/me").status() == 403
-    refused = leave(admin, "admin")
+    refused = leave(admin)
     expect refused.status() == 409 and refused.text_at("error") == "only_admin"
 
     // An editor is no substitute for the admin.
-    expect admin.put("/editors/bo", "").status() == 204
+    expect choose_editor(admin, "PUT", "bo") == 204
     wait(20m)
-    expect leave(admin, "wrong").status() == 403
-    expect leave(admin, "admin").status() == 409
+    expect leave(admin, password_of: "nobody").status() == 403
+    expect leave(admin).status() == 409
     expect send_answer(admin, pairing, moment, none).status() == 201
 
-    expect leave(bo, "bo").status() == 204
+    expect leave(bo).status() == 204
     expect bo.get("/pairings").status() == 401
   })
 }
@@ -1943,19 +1948,13 @@ test "when both admins leave at the same time, one has to stay" with scenarios {
   with_server(() => {
     kill()
     start(["ADMIN_NAME=ada", "ADMIN_PASSWORD=ada password"])
-    names = ["admin", "ada"]
-    admins = names.map(name => log_in(name))
-    statuses =
-      simulate(only: [], () => tasks.map_index(2, i => leave(admins[i], names[i]).status()))
+    admins = [log_in("admin"), log_in("ada")]
+    statuses = simulate(only: [], () => tasks.map_index(2, i => leave(admins[i]).status()))
     expect statuses.sorted() == [204, 409]
     for i, admin in admins {
       expect admin.post("/pairings", ezel).status() == if statuses[i] == 409 { 201 } else { 401 }
     }
   })
-}
-
-fn login_status(name: Str, password: Str) -> Int {
-  anonymous().post("/login", "name={name}&password={password}+password", :form).status()
 }
 
 test "a leaked admin password works until a new admin is added and the old one leaves"
@@ -1970,14 +1969,16 @@ test "a leaked admin password works until a new admin is added and the old one l
     for name in ["admin", "ann"] {
       kill()
       start(["ADMIN_NAME={name}", "ADMIN_PASSWORD=chief password"])
-      expect login_status(name, name) == 200 and login_status(name, "chief") == 401
-      expect leave(admin, "admin").status() == 409
+      expect send_credentials("/login", name).status() == 200
+      expect send_credentials("/login", name, password_of: "chief").status() == 401
+      expect leave(admin).status() == 409
     }
 
     kill()
     start(["ADMIN_NAME=chief", "ADMIN_PASSWORD=chief password"])
-    expect leave(admin, "admin").status() == 204
-    expect login_status("admin", "admin") == 401 and leaked.get("/pairings").status() == 401
+    expect leave(admin).status() == 204
+    expect send_credentials("/login", "admin").status() == 401
+    expect leaked.get("/pairings").status() == 401
     expect choose_editor(log_in("chief"), "PUT", "ann") == 204
     for editor in [eda, ann] { expect editor.get("{pairing}/map").body == map }
   })
