@@ -1,5 +1,5 @@
 // These tests run the real server on a simulated network, disk and clock.
-import json
+import json { Json }
 import tasks
 import unicode
 import server/access_test { Customer }
@@ -96,8 +96,18 @@ test "a viewer can join and log in with a form as well as JSON" with scenarios {
 
 const ezel = `{"title":"Ezel","original":[600],"export":[250,250]}`
 
-// Returns the new pairing's path.
-fn create_pairing(editor: TestClient, body: Str = ezel) -> Text {
+data NewPairing is Json { title: Text, original: List<Int>, export: List<Int>, tolerance: Int? }
+
+// Returns the new pairing's path. Its episodes are those of `ezel` unless they're given, and a
+// tolerance is only sent if it's given.
+fn create_pairing(
+  editor: TestClient,
+  original: [Int] = [600],
+  export: [Int] = [250, 250],
+  tolerance: Int? = none,
+  title: Str = "Ezel",
+) -> Text {
+  body = json.encode(NewPairing { title, original, export, tolerance })
   "/pairings/{editor.post("/pairings", body).text_at("id")}"
 }
 
@@ -131,7 +141,7 @@ test "viewers see the pairings, a page at a time" with scenarios {
   with_server(() => {
     (admin, ann) = (log_in("admin"), sign_up("ann"))
     first = create_pairing(admin)
-    _ = create_pairing(admin, ezel.replace("Ezel", "Çukur"))
+    _ = create_pairing(admin, title: "Çukur")
 
     page = ann.get("/pairings?limit=1")
     expect page.int_at("pairings.size") == 1 and page.text_at("pairings.0.title") == "Ezel"
@@ -336,9 +346,8 @@ fn answer(viewer: TestClient, pairing: Str, second: Int, export: Str?) -> Text {
 test "answers with different shifts lead to a question between them" with scenarios {
   with_server(() => {
     (pairing, ann) = (create_pairing(log_in("admin")), sign_up("ann"))
-    expect answer(ann, pairing, 0, position(1, 0)) == "accepted"
-    expect answer(ann, pairing, 300, position(2, 50)) == "accepted"
-    expect answer(ann, pairing, 599, position(2, 249)) == "accepted"
+    find_all(ann, pairing, [(0, 0)])
+    find_all(ann, pairing, [(300, 50), (599, 249)], episode: 2)
 
     // The first two have the same shift, but lie in different episodes of the export.
     expect queue_of(ann, pairing) == [(150, "cut"), (450, "cut")]
@@ -353,7 +362,7 @@ test "answers with different shifts lead to a question between them" with scenar
 test "a cut is searched for across the episodes of both versions" with scenarios {
   with_server(() => {
     (admin, ann) = (log_in("admin"), sign_up("ann"))
-    pairing = create_pairing(admin, `{"title":"Ezel","original":[2,101],"export":[10,10,70]}`)
+    pairing = create_pairing(admin, original: [2, 101], export: [10, 10, 70])
     for (original, export) in [
       ((1, 0), (1, 5)),
       ((1, 1), (1, 6)),
@@ -573,7 +582,7 @@ test "an editor reads the answers, and has a moment looked at again" with scenar
 
     // Second 300 has an answer, and 270 is inside a matched stretch.
     for second in [300, 270] {
-      expect admin.post("{pairing}/questions", position(1, second)).status() == 204
+      add_moments(admin, pairing, [second])
       expect convert(admin, "{pairing}/to-export", 1, 280).text_at("status") == "uncertain"
       expect claim_next(ann, pairing) == position(1, second)
       finish_ezel(ann, admin, pairing)
@@ -586,9 +595,8 @@ test "an editor reads the answers, and has a moment looked at again" with scenar
 
 // A pairing of one episode each, in which Ann's answer for second 600 is held.
 fn start_dispute(admin: TestClient, ann: TestClient, held: Int? = 50) -> Text {
-  pairing = create_pairing(admin, `{"title":"Ezel","original":[601],"export":[1000]}`)
-  expect answer(ann, pairing, 0, position(1, 100)) == "accepted"
-  expect answer(ann, pairing, 300, position(1, 400)) == "accepted"
+  pairing = create_pairing(admin, original: [601], export: [1000])
+  find_all(ann, pairing, [(0, 100), (300, 400)])
   expect answer(ann, pairing, 600, held.map(found => position(1, found))) == "disputed"
   pairing
 }
@@ -642,13 +650,10 @@ test "a second viewer looks between the neighbors, or anywhere if those are out 
   })
 }
 
-const with_one_cut = `{"title":"Ezel","original":[601],"export":[501]}`
-
 // A pairing of one episode each, in which Ann finds both ends, and says that second 300 is missing.
 fn hold_missing(admin: TestClient, ann: TestClient) -> Text {
-  pairing = create_pairing(admin, with_one_cut)
-  expect answer(ann, pairing, 0, position(1, 0)) == "accepted"
-  expect answer(ann, pairing, 600, position(1, 500)) == "accepted"
+  pairing = create_pairing(admin, original: [601], export: [501])
+  find_all(ann, pairing, [(0, 0), (600, 500)])
   expect answer(ann, pairing, 300, none) == "disputed"
   pairing
 }
@@ -703,7 +708,7 @@ test "two viewers who find a moment outvote one who missed it" with scenarios {
 test "a viewer who says that everything is missing removes nothing" with scenarios {
   with_server(() => {
     (admin, ann) = (log_in("admin"), sign_up("ann"))
-    pairing = create_pairing(admin, with_one_cut)
+    pairing = create_pairing(admin, original: [601], export: [501])
     for _ in 0..3 {
       moment = claim_next(ann, pairing)
       expect send_answer(ann, pairing, moment, none).text_at("standing") == "disputed"
@@ -731,7 +736,7 @@ test "a missing answer that an older build accepted is in use until it's reopene
     expect_listed(admin, saved_pairing, 2, "accepted", [none])
     expect status_of(admin, saved_pairing, 300) == "removed"
 
-    expect admin.post("{saved_pairing}/questions", position(1, 300)).status() == 204
+    add_moments(admin, saved_pairing, [300])
     expect answer(ann, saved_pairing, 300, none) == "disputed"
     expect status_of(admin, saved_pairing, 300) == "uncertain"
   })
@@ -795,10 +800,7 @@ test "once the moment between them is missing, answers that cross need a second 
     expect answer(bo, pairing, 600, position(1, 50)) == "confirmed"
 
     // Second 300 is now in doubt. Two viewers miss it, whether or not an editor has reopened it.
-    if each(true, false) {
-      expect admin.post("{pairing}/questions", position(1, 300)).status() == 204
-    }
-
+    if each(true, false) { add_moments(admin, pairing, [300]) }
     expect answer(bo, pairing, 300, none) == "disputed"
     expect_listed(admin, pairing, 0, "accepted", [100])
     expect answer(sign_up("cem"), pairing, 300, none) == "confirmed"
@@ -813,9 +815,8 @@ test "once the moment between them is missing, answers that cross need a second 
 test "a claim is renewed even if its question has left the queue" with scenarios {
   with_server(() => {
     (admin, ann, cem) = (log_in("admin"), sign_up("ann"), sign_up("cem"))
-    pairing = create_pairing(admin, `{"title":"Ezel","original":[601],"export":[1000]}`)
-    expect answer(ann, pairing, 0, position(1, 100)) == "accepted"
-    expect answer(ann, pairing, 300, position(1, 350)) == "accepted"
+    pairing = create_pairing(admin, original: [601], export: [1000])
+    find_all(ann, pairing, [(0, 100), (300, 350)])
     moment = position(1, 150)
     expect cem.put("{pairing}/claim", moment).status() == 200
 
@@ -881,7 +882,7 @@ test "reopening a confirmed moment discards all of its answers" with scenarios {
     (admin, ann) = (log_in("admin"), sign_up("ann"))
     pairing = start_dispute(admin, ann)
     outvote_ann(pairing, sign_up("bo"), sign_up("cem"))
-    expect admin.post("{pairing}/questions", position(1, 600)).status() == 204
+    add_moments(admin, pairing, [600])
     expect_listed(admin, pairing, 2, "asked", [])
     expect answer(ann, pairing, 600, position(1, 700)) == "accepted"
     expect_listed(admin, pairing, 2, "accepted", [700])
@@ -942,8 +943,7 @@ fn take_step(edit ledger: Ledger, helpers: [TestClient], pairing: Str, step: Ste
       }
     }
     :reopen(sample) => {
-      admin = helpers[Int(Helper.admin)]
-      expect admin.post("{pairing}/questions", position(1, sample.second)).status() == 204
+      add_moments(helpers[Int(Helper.admin)], pairing, [sample.second])
       ledger[sample.second] = []
     }
     :set_tolerance(tolerance) => {
@@ -985,7 +985,7 @@ test "whatever others do, a viewer who renews in time keeps their moment and can
   with_server(() => {
     (helpers, eda) = (sign_up_helpers(), sign_up("eda"))
     (admin, ann) = (helpers[Int(Helper.admin)], helpers[Int(Helper.ann)])
-    pairing = create_pairing(admin, `{"title":"Ezel","original":[601],"export":[1000]}`)
+    pairing = create_pairing(admin, original: [601], export: [1000])
     var ledger = Ledger()
     for (second, guess) in [(0, first), (300, middle), (600, Guess.missing)] {
       _ = answer(ann, pairing, second, guess.second.map(found => position(1, found)))
@@ -1058,7 +1058,7 @@ test "a full pairing hands out no question that needs a new moment" with scenari
     expect queue_of(bo, saved_pairing) == [(150, "cut"), (450, "cut")]
 
     // The moments that it has can still be reopened, claimed and answered.
-    expect admin.post("{saved_pairing}/questions", position(1, 600)).status() == 204
+    add_moments(admin, saved_pairing, [600])
     expect claim_next(bo, saved_pairing) == position(1, 600)
     expect answer(bo, saved_pairing, 600, position(1, 580)) == "accepted"
   })
@@ -1101,7 +1101,8 @@ test "a claim's room goes with it when it's moved, given up or added by an edito
     expect bo.delete("{saved_pairing}/claim").status() == 204
 
     moment = claim_next(cem, saved_pairing)
-    expect admin.post("{saved_pairing}/questions", moment).status() == 204
+    expect moment == position(1, 150)
+    add_moments(admin, saved_pairing, [150])
     expect send_answer(cem, saved_pairing, moment, none).status() == 201
   })
 }
@@ -1112,10 +1113,7 @@ test "an expired claim loses its room for good, even if the clock is set back" w
     moment = claim_next(bo, saved_pairing)
     move_clock(31m)
     other = position(1, 450)
-    if each(true, false) {
-      expect admin.post("{saved_pairing}/questions", other).status() == 204
-    }
-
+    if each(true, false) { add_moments(admin, saved_pairing, [450]) }
     expect cem.put("{saved_pairing}/claim", other).status() == 200
 
     move_clock(-31m)
@@ -1154,16 +1152,6 @@ test "an editor deletes a pairing, even while a viewer holds one of its moments"
   })
 }
 
-// The body of a new pairing that has one episode in each version.
-fn tolerant(tolerance: Int, export_length: Int = 1000) -> Text {
-  json.object()
-    .put("title", "Ezel")
-    .put("original", [601])
-    .put("export", [export_length])
-    .put("tolerance", tolerance)
-    .finish()
-}
-
 fn set_tolerance(editor: TestClient, pairing: Str, tolerance: Int) -> Int {
   editor.put("{pairing}/tolerance", json.object().put("tolerance", tolerance).finish()).status()
 }
@@ -1171,8 +1159,8 @@ fn set_tolerance(editor: TestClient, pairing: Str, tolerance: Int) -> Int {
 test "a pairing shows its tolerance, which is 0 unless it's given one" with scenarios {
   with_server(() => {
     (admin, ann) = (log_in("admin"), sign_up("ann"))
-    (body, tolerance) = each((ezel, 0), (tolerant(0), 0), (tolerant(5), 5))
-    created = admin.post("/pairings", body)
+    (field, tolerance) = each(("", 0), (`,"tolerance":0`, 0), (`,"tolerance":5`, 5))
+    created = admin.post("/pairings", ezel.replace(`}`, field + `}`))
     expect created.int_at("tolerance") == tolerance
     expect ann.get("/pairings/{created.text_at("id")}").int_at("tolerance") == tolerance
     expect ann.get("/pairings").int_at("pairings.0.tolerance") == tolerance
@@ -1182,10 +1170,10 @@ test "a pairing shows its tolerance, which is 0 unless it's given one" with scen
 test "a tolerance is a whole number from 0 to 5" with scenarios {
   with_server(() => {
     admin = log_in("admin")
-    pairing = create_pairing(admin, tolerant(2))
+    pairing = create_pairing(admin, original: [601], export: [1000], tolerance: 2)
     for bad in ["6", "-1", "1.5", "null", `"1"`] {
       field = `"tolerance":` + bad
-      expect admin.post("/pairings", tolerant(2).replace(`"tolerance":2`, field)).status() == 400
+      expect admin.post("/pairings", ezel.replace(`}`, ",{field}\}")).status() == 400
       expect admin.put("{pairing}/tolerance", "\{{field}\}").status() == 400
     }
 
@@ -1251,10 +1239,11 @@ test "an answer that races with a new tolerance is ruled on by one or the other"
   })
 }
 
-// The viewer finds each of these seconds of the original at that one of the export.
-fn find_all(viewer: TestClient, pairing: Str, finds: [(Int, Int)]) {
+// The viewer finds each of these seconds of the original at that second of the export's `episode`,
+// and is believed at once.
+fn find_all(viewer: TestClient, pairing: Str, finds: [(Int, Int)], episode: Int = 1) {
   for (second, export) in finds {
-    expect answer(viewer, pairing, second, position(1, export)) == "accepted"
+    expect answer(viewer, pairing, second, position(episode, export)) == "accepted"
   }
 }
 
@@ -1269,7 +1258,7 @@ fn first_hint(viewer: TestClient, pairing: Str) -> (Int, Int) {
 
 // A pairing with a tolerance of 1, whose shift is 100. Two of Ann's three answers are a second off.
 fn slip_twice(admin: TestClient, ann: TestClient) -> Text {
-  pairing = create_pairing(admin, tolerant(1))
+  pairing = create_pairing(admin, original: [601], export: [1000], tolerance: 1)
   find_all(ann, pairing, [(0, 101), (300, 399), (600, 700)])
   pairing
 }
@@ -1323,7 +1312,7 @@ test "a moment lists its aligned time if that differs, even on a page of its own
 test "the later of two times that agree is in use, and is aligned like any other" with scenarios {
   with_server(() => {
     (admin, ann, bo) = (log_in("admin"), sign_up("ann"), sign_up("bo"))
-    pairing = create_pairing(admin, tolerant(1))
+    pairing = create_pairing(admin, original: [601], export: [1000], tolerance: 1)
     find_all(ann, pairing, [(0, 100), (600, 700)])
     expect answer(ann, pairing, 300, none) == "disputed"
     expect answer(bo, pairing, 300, position(1, 399)) == "disputed"
@@ -1335,7 +1324,7 @@ test "the later of two times that agree is in use, and is aligned like any other
     expect admin.get("{pairing}/moments").json_at("moments.1.aligned") == position(1, 401)
     expect queue_of(ann, pairing) == [] and export_of(admin, pairing, 0) == 101
 
-    expect admin.post("{pairing}/questions", position(1, 301)).status() == 204
+    add_moments(admin, pairing, [301])
     expect answer(bo, pairing, 301, position(1, 402)) == "disputed"
   })
 }
@@ -1368,7 +1357,7 @@ test "the map and the queue follow the tolerance at once, and a claim outlasts i
 test "a run reaches across an open moment, but not a missing one" with scenarios {
   with_server(() => {
     (admin, ann) = (log_in("admin"), sign_up("ann"))
-    pairing = create_pairing(admin, tolerant(2))
+    pairing = create_pairing(admin, original: [601], export: [1000], tolerance: 2)
     find_all(ann, pairing, [(0, 100), (600, 701)])
     expect export_of(admin, pairing, 600) == 700 and status_of(admin, pairing, 150) == "uncertain"
     expect queue_of(ann, pairing) == [(300, "sample")] and first_hint(ann, pairing) == (101, 699)
@@ -1384,10 +1373,11 @@ test "a run reaches across an open moment, but not a missing one" with scenarios
 test "shifts that are over twice the tolerance apart get a question between them" with scenarios {
   with_server(() => {
     (admin, ann) = (log_in("admin"), sign_up("ann"))
-    (near, far) = (create_pairing(admin, tolerant(2)), create_pairing(admin, tolerant(2)))
+    near = create_pairing(admin, original: [601], export: [1000], tolerance: 2)
     find_all(ann, near, [(0, 100), (300, 400), (600, 704)])
     expect queue_of(ann, near) == [] and export_of(admin, near, 0) == 102
 
+    far = create_pairing(admin, original: [601], export: [1000], tolerance: 2)
     find_all(ann, far, [(0, 100), (300, 400), (600, 705)])
     expect export_of(admin, far, 0) == 100
     expect queue_of(ann, far) == [(450, "cut")] and first_hint(ann, far) == (401, 704)
@@ -1397,7 +1387,7 @@ test "shifts that are over twice the tolerance apart get a question between them
 test "a run stays inside the export" with scenarios {
   with_server(() => {
     (admin, ann) = (log_in("admin"), sign_up("ann"))
-    equal = create_pairing(admin, tolerant(1, export_length: 601))
+    equal = create_pairing(admin, original: [601], export: [601], tolerance: 1)
     find_all(ann, equal, [(0, 1), (300, 301), (600, 600)])
     expect queue_of(ann, equal) == []
     for side in ["original", "export"] {
@@ -1405,12 +1395,13 @@ test "a run stays inside the export" with scenarios {
         == `[{"episode":1,"first":0,"last":600,"status":"matched","maps_to":{"episode":1,"second":0}}]`
     }
 
-    shorter = create_pairing(admin, tolerant(1, export_length: 600))
+    shorter = create_pairing(admin, original: [601], export: [600], tolerance: 1)
     find_all(ann, shorter, [(0, 0), (300, 300), (600, 599)])
     expect export_of(admin, shorter, 600) == 599 and queue_of(ann, shorter) == [(450, "cut")]
   })
 }
 
+// Puts these seconds of the first episode in the queue, and discards any answers that they had.
 fn add_moments(editor: TestClient, pairing: Str, seconds: [Int]) {
   for second in seconds {
     expect editor.post("{pairing}/questions", position(1, second)).status() == 204
@@ -1420,7 +1411,7 @@ fn add_moments(editor: TestClient, pairing: Str, seconds: [Int]) {
 // A pairing with a tolerance of 1. Ann finds seconds 300 and 310 in order, at 400 and 401, and both
 // are aligned to 401.
 fn overlap_two_runs(admin: TestClient, ann: TestClient) -> Text {
-  pairing = create_pairing(admin, tolerant(1))
+  pairing = create_pairing(admin, original: [601], export: [1000], tolerance: 1)
   add_moments(admin, pairing, [200, 310])
   find_all(ann, pairing, [(0, 101), (200, 301), (300, 400), (310, 401), (600, 691)])
   pairing
@@ -1475,7 +1466,7 @@ test "neighbors that cross by under four times the tolerance meet, and others do
     )
 
     (admin, ann) = (log_in("admin"), sign_up("ann"))
-    pairing = create_pairing(admin, tolerant(tolerance))
+    pairing = create_pairing(admin, original: [601], export: [1000], tolerance: tolerance)
     find_all(ann, pairing, [(0, 100), (300, 400)])
     expect answer(ann, pairing, 600, position(1, crossing)) == "disputed"
     expect answer(sign_up("bo"), pairing, 600, position(1, crossing)) == "confirmed"
@@ -1489,7 +1480,7 @@ test "neighbors that cross by under four times the tolerance meet, and others do
 test "a missing stretch where two runs overlap is removed, and isn't searched" with scenarios {
   with_server(() => {
     (admin, ann, bo) = (log_in("admin"), sign_up("ann"), sign_up("bo"))
-    pairing = create_pairing(admin, tolerant(1))
+    pairing = create_pairing(admin, original: [601], export: [1000], tolerance: 1)
     add_moments(admin, pairing, [200, 301, 399, 400])
     find_all(ann, pairing, [(0, 101), (200, 301), (300, 400), (400, 401), (600, 601)])
     for second in [301, 399] {
@@ -1506,7 +1497,7 @@ test "a missing stretch where two runs overlap is removed, and isn't searched" w
 test "where neighbors are a second apart, viewers look at both of them" with scenarios {
   with_server(() => {
     (admin, ann) = (log_in("admin"), sign_up("ann"))
-    pairing = create_pairing(admin, tolerant(0))
+    pairing = create_pairing(admin, original: [601], export: [1000])
     find_all(ann, pairing, [(0, 100), (300, 400), (600, 401)])
     expect queue_of(ann, pairing) == [(450, "cut")] and first_hint(ann, pairing) == (400, 401)
     for _ in 0..2 { expect claimed_hint(ann, pairing, 450) == (400, 401) }
@@ -1519,7 +1510,7 @@ test "where neighbors are a second apart, viewers look at both of them" with sce
 test "neighbors meet across the export's episodes" with scenarios {
   with_server(() => {
     (admin, ann) = (log_in("admin"), sign_up("ann"))
-    pairing = create_pairing(admin, `{"title":"Ezel","original":[601],"export":[401,599]}`)
+    pairing = create_pairing(admin, original: [601], export: [401, 599])
     find_all(ann, pairing, [(0, 100), (300, 400)])
     expect answer(ann, pairing, 600, position(2, 0)) == "accepted"
     expect queue_of(ann, pairing) == [(450, "cut")]
@@ -1534,7 +1525,7 @@ test "beyond a neighbor at either end of the export, viewers look at that second
   with_server(() => {
     (export, before, after) = each((0, (0, 0), (1, 999)), (999, (0, 998), (999, 999)))
     (admin, ann) = (log_in("admin"), sign_up("ann"))
-    pairing = create_pairing(admin, tolerant(0))
+    pairing = create_pairing(admin, original: [601], export: [1000])
     find_all(ann, pairing, [(300, export)])
     expect queue_of(ann, pairing) == [(0, "sample"), (600, "sample")]
     expect first_hint(ann, pairing) == before and claimed_hint(ann, pairing, 600) == after
@@ -1548,7 +1539,7 @@ test "the order is judged on the given times, and not the aligned ones" with sce
 
     // Second 300 was found at 399, and is aligned to 400.
     (second, export, standing) = each((299, 399, "disputed"), (301, 400, "accepted"))
-    expect admin.post("{pairing}/questions", position(1, second)).status() == 204
+    add_moments(admin, pairing, [second])
     expect answer(ann, pairing, second, position(1, export)) == standing
   })
 }
@@ -1556,8 +1547,7 @@ test "the order is judged on the given times, and not the aligned ones" with sce
 test "a run goes on across the episodes of both versions" with scenarios {
   with_server(() => {
     (admin, ann) = (log_in("admin"), sign_up("ann"))
-    pairing =
-      create_pairing(admin, `{"title":"Ezel","original":[11,11],"export":[20,20],"tolerance":1}`)
+    pairing = create_pairing(admin, original: [11, 11], export: [20, 20], tolerance: 1)
     for export in [position(1, 10), position(1, 19), position(2, 0), position(2, 11)] {
       expect send_answer(ann, pairing, claim_next(ann, pairing), export).status() == 201
     }
@@ -1600,11 +1590,10 @@ fn note_json(status: Str, places: [(Int, Int, Int)]) -> Text {
 // The export leaves out seconds 100 to 149, and its episodes open with 30 and 20 seconds of their
 // own. Returns the routes to the export and to the original.
 fn cut_and_split(admin: TestClient, ann: TestClient) -> (Text, Text) {
-  pairing = create_pairing(admin, `{"title":"Ezel","original":[601],"export":[300,400]}`)
+  pairing = create_pairing(admin, original: [601], export: [300, 400])
   add_moments(admin, pairing, [99, 100, 149, 150, 319, 320])
   find_all(ann, pairing, [(0, 30), (99, 129), (150, 130), (300, 280), (319, 299)])
-  expect answer(ann, pairing, 320, position(2, 20)) == "accepted"
-  expect answer(ann, pairing, 600, position(2, 300)) == "accepted"
+  find_all(ann, pairing, [(320, 20), (600, 300)], episode: 2)
 
   bo = sign_up("bo")
   for second in [100, 149] {
@@ -1665,7 +1654,7 @@ test "a note moves from the export to the original, without what was added" with
 test "a note's places are in its own order where scenes were moved" with scenarios {
   with_server(() => {
     (admin, ann) = (log_in("admin"), sign_up("ann"))
-    pairing = create_pairing(admin, tolerant(0, export_length: 601))
+    pairing = create_pairing(admin, original: [601], export: [601])
     add_moments(admin, pairing, [299])
     find_all(ann, pairing, [(0, 301), (299, 600)])
     expect answer(ann, pairing, 300, position(1, 0)) == "disputed"
@@ -1683,15 +1672,15 @@ test "a note's places are in its own order where scenes were moved" with scenari
 test "a note goes by the aligned times, and is split where an episode ends" with scenarios {
   with_server(() => {
     (admin, ann) = (log_in("admin"), sign_up("ann"))
-    pairing =
-      create_pairing(admin, `{"title":"Ezel","original":[601],"export":[300,301],"tolerance":1}`)
-    find_in_episodes(ann, pairing, [(0, 1, 0), (300, 2, 1), (600, 2, 300)])
+    pairing = create_pairing(admin, original: [601], export: [300, 301], tolerance: 1)
+    find_all(ann, pairing, [(0, 0)])
+    find_all(ann, pairing, [(300, 1), (600, 300)], episode: 2)
     expect queue_of(ann, pairing) == [(150, "cut")]
     expect move_note(admin, "{pairing}/to-export", 1, 290, 310).body
       == note_json("uncertain", [(2, 0, 10)])
 
     add_moments(admin, pairing, [299])
-    find_in_episodes(ann, pairing, [(299, 2, 0)])
+    find_all(ann, pairing, [(299, 0)], episode: 2)
     expect admin.get("{pairing}/moments").json_at("moments.1.aligned") == position(1, 299)
     expect queue_of(ann, pairing) == []
     expect move_note(admin, "{pairing}/to-export", 1, 290, 310).body
@@ -1744,20 +1733,14 @@ test "a note ends at or after its start, inside its episode, and only an editor 
   })
 }
 
-// The viewer finds each of these seconds of the original at that episode and second of the export.
-fn find_in_episodes(viewer: TestClient, pairing: Str, finds: [(Int, Int, Int)]) {
-  for (at, episode, second) in finds {
-    expect answer(viewer, pairing, at, position(episode, second)) == "accepted"
-  }
-}
-
 fn look_in_json(first: Str, last: Str) -> Text { "\{\"first\":{first},\"last\":{last}\}" }
 
 // The export cuts seconds 390 to 464, and has just as many of credits and titles in their place. So
 // all of Ann's answers have the same shift.
 fn cut_at_break(admin: TestClient, ann: TestClient) -> Text {
-  pairing = create_pairing(admin, `{"title":"Ezel","original":[900],"export":[420,480]}`)
-  find_in_episodes(ann, pairing, [(0, 1, 0), (300, 1, 300), (600, 2, 180), (899, 2, 479)])
+  pairing = create_pairing(admin, original: [900], export: [420, 480])
+  find_all(ann, pairing, [(0, 0), (300, 300)])
+  find_all(ann, pairing, [(600, 180), (899, 479)], episode: 2)
   pairing
 }
 
@@ -1785,7 +1768,7 @@ test "a cut that's as long as a break's credits and titles is searched for, and 
         expect answer(ann, pairing, at, none) == "disputed"
         expect answer(admin, pairing, at, none) == "confirmed"
       } else {
-        find_in_episodes(ann, pairing, [if at < 390 { (at, 1, at) } else { (at, 2, at - 420) }])
+        find_all(ann, pairing, [(at, at % 420)], episode: at / 420 + 1)
       }
     }
 
@@ -1817,8 +1800,9 @@ test "a match across a break that an older build took on trust is searched too" 
 test "a break with no edit at it is matched once both of its sides are found" with scenarios {
   with_server(() => {
     (admin, ann) = (log_in("admin"), sign_up("ann"))
-    pairing = create_pairing(admin, `{"title":"Ezel","original":[601],"export":[300,301]}`)
-    find_in_episodes(ann, pairing, [(0, 1, 0), (300, 2, 0), (600, 2, 300)])
+    pairing = create_pairing(admin, original: [601], export: [300, 301])
+    find_all(ann, pairing, [(0, 0)])
+    find_all(ann, pairing, [(300, 0), (600, 300)], episode: 2)
     for second in [150, 225, 263, 282, 291, 296, 298, 299] {
       expect queue_of(ann, pairing) == [(second, "cut")]
       find_all(ann, pairing, [(second, second)])
@@ -1833,9 +1817,9 @@ test "a break with no edit at it is matched once both of its sides are found" wi
 test "an answer's side of a break goes by its aligned time" with scenarios {
   with_server(() => {
     (admin, ann) = (log_in("admin"), sign_up("ann"))
-    pairing =
-      create_pairing(admin, `{"title":"Ezel","original":[601],"export":[301,300],"tolerance":1}`)
-    find_in_episodes(ann, pairing, [(0, 1, 0), (300, 2, 0), (600, 2, 299)])
+    pairing = create_pairing(admin, original: [601], export: [301, 300], tolerance: 1)
+    find_all(ann, pairing, [(0, 0)])
+    find_all(ann, pairing, [(300, 0), (600, 299)], episode: 2)
     expect move_note(admin, "{pairing}/to-export", 1, 0, 300).body
       == note_json("matched", [(1, 0, 300)])
     expect queue_of(ann, pairing) == [(450, "cut")]
