@@ -381,10 +381,10 @@ test "a cut is searched for across the episodes of both versions" with scenarios
     expect queue.json_at("questions.0.look_in.last") == position(3, 59)
 
     expect admin.get("{pairing}/moments").json_at("moments.3.original") == position(2, 100)
-    expect convert(admin, "{pairing}/to-export", 2, 100).json_at("maps_to") == position(3, 60)
-    expect convert(admin, "{pairing}/to-original", 3, 60).json_at("maps_to") == position(2, 100)
-    expect convert(admin, "{pairing}/to-export", 2, 99).body == `{"status":"uncertain"}`
-    expect convert(admin, "{pairing}/to-original", 2, 0).body == `{"status":"uncertain"}`
+    expect to_export(admin, pairing, 2, 100).json_at("maps_to") == position(3, 60)
+    expect to_original(admin, pairing, 3, 60).json_at("maps_to") == position(2, 100)
+    expect to_export(admin, pairing, 2, 99).body == `{"status":"uncertain"}`
+    expect to_original(admin, pairing, 2, 0).body == `{"status":"uncertain"}`
   })
 }
 
@@ -485,8 +485,30 @@ test "whatever fails, an acknowledged answer is kept and a retry doesn't confirm
   })
 }
 
-fn convert(editor: TestClient, route: Str, episode: Int, second: Int) -> Reply {
-  editor.get("{route}?episode={episode}&second={second}")
+// Converts a time by this route, or with `last` moves a scene note.
+fn convert(editor: TestClient, route: Str, episode: Int, second: Int, last: Int? = none) -> Reply {
+  rest = if last is some(end) { "&last={end}" } else { "" }
+  editor.get("{route}?episode={episode}&second={second}{rest}")
+}
+
+fn to_export(
+  editor: TestClient,
+  pairing: Str,
+  episode: Int,
+  second: Int,
+  last: Int? = none,
+) -> Reply {
+  convert(editor, "{pairing}/to-export", episode, second, last)
+}
+
+fn to_original(
+  editor: TestClient,
+  pairing: Str,
+  episode: Int,
+  second: Int,
+  last: Int? = none,
+) -> Reply {
+  convert(editor, "{pairing}/to-original", episode, second, last)
 }
 
 // Ezel's export opens with 20 seconds of titles, and leaves out seconds 400 to 519. The second
@@ -514,18 +536,17 @@ test "times are uncertain until the viewers settle them, and then convert both w
   with_server(() => {
     admin = log_in("admin")
     pairing = create_pairing(admin)
-    (there, back) = ("{pairing}/to-export", "{pairing}/to-original")
-    for route in [there, back] {
+    for route in ["{pairing}/to-export", "{pairing}/to-original"] {
       expect convert(admin, route, 1, 100).body == `{"status":"uncertain"}`
     }
 
     finish_ezel(sign_up("ann"), admin, pairing)
-    expect convert(admin, there, 1, 520).json_at("maps_to") == position(2, 170)
-    expect convert(admin, back, 2, 170).json_at("maps_to") == position(1, 520)
-    expect convert(admin, there, 1, 519).body == `{"status":"removed"}`
-    expect convert(admin, back, 1, 19).body == `{"status":"added"}`
-    expect convert(admin, there, 1, 600).status() == 400
-    expect convert(admin, back, 1, 250).status() == 400
+    expect to_export(admin, pairing, 1, 520).json_at("maps_to") == position(2, 170)
+    expect to_original(admin, pairing, 2, 170).json_at("maps_to") == position(1, 520)
+    expect to_export(admin, pairing, 1, 519).body == `{"status":"removed"}`
+    expect to_original(admin, pairing, 1, 19).body == `{"status":"added"}`
+    expect to_export(admin, pairing, 1, 600).status() == 400
+    expect to_original(admin, pairing, 1, 250).status() == 400
   })
 }
 
@@ -535,11 +556,11 @@ test "a held answer reaches the map only once it's confirmed" with scenarios {
     pairing = create_pairing(admin)
     _ = answer(ann, pairing, 300, position(2, 50))
     _ = answer(ann, pairing, 599, position(1, 77))
-    expect convert(admin, "{pairing}/to-export", 1, 599).text_at("status") == "uncertain"
-    expect convert(admin, "{pairing}/to-original", 1, 77).text_at("status") == "uncertain"
+    expect to_export(admin, pairing, 1, 599).text_at("status") == "uncertain"
+    expect to_original(admin, pairing, 1, 77).text_at("status") == "uncertain"
 
     _ = answer(sign_up("bo"), pairing, 599, position(1, 77))
-    expect convert(admin, "{pairing}/to-export", 1, 599).json_at("maps_to") == position(1, 77)
+    expect to_export(admin, pairing, 1, 599).json_at("maps_to") == position(1, 77)
   })
 }
 
@@ -583,10 +604,10 @@ test "an editor reads the answers, and has a moment looked at again" with scenar
     // Second 300 has an answer, and 270 is inside a matched stretch.
     for second in [300, 270] {
       add_moments(admin, pairing, [second])
-      expect convert(admin, "{pairing}/to-export", 1, 280).text_at("status") == "uncertain"
+      expect to_export(admin, pairing, 1, 280).text_at("status") == "uncertain"
       expect claim_next(ann, pairing) == position(1, second)
       finish_ezel(ann, admin, pairing)
-      expect convert(admin, "{pairing}/to-export", 1, 280).text_at("status") == "matched"
+      expect to_export(admin, pairing, 1, 280).text_at("status") == "matched"
     }
 
     expect admin.post("{pairing}/questions", position(1, 600)).status() == 400
@@ -666,17 +687,16 @@ fn queue_of(viewer: TestClient, pairing: Str) -> List<(Int, Text)> {
   })
 }
 
-fn status_of(editor: TestClient, pairing: Str, second: Int) -> Text {
-  convert(editor, "{pairing}/to-export", 1, second).text_at("status")
-}
-
 test "a missing answer is held, and the gaps beside it are uncertain" with scenarios {
   with_server(() => {
     (admin, ann) = (log_in("admin"), sign_up("ann"))
     pairing = hold_missing(admin, ann)
     expect_only_second_opinion(ann, pairing, 300, first: 1, last: 499)
-    for second in [150, 300, 450] { expect status_of(admin, pairing, second) == "uncertain" }
-    expect convert(admin, "{pairing}/to-original", 1, 250).text_at("status") == "uncertain"
+    for second in [150, 300, 450] {
+      expect to_export(admin, pairing, 1, second).text_at("status") == "uncertain"
+    }
+
+    expect to_original(admin, pairing, 1, 250).text_at("status") == "uncertain"
     expect ann.post("{pairing}/claim", "").status() == 204
   })
 }
@@ -687,7 +707,7 @@ test "a moment is removed once a second viewer says that it's missing" with scen
     pairing = hold_missing(admin, sign_up("ann"))
     expect answer(sign_up("bo"), pairing, 300, none) == "confirmed"
     expect_listed(admin, pairing, 1, "confirmed", [none, none])
-    expect status_of(admin, pairing, 300) == "removed"
+    expect to_export(admin, pairing, 1, 300).text_at("status") == "removed"
     expect queue_of(admin, pairing) == [(150, "cut"), (450, "cut")]
   })
 }
@@ -699,7 +719,7 @@ test "two viewers who find a moment outvote one who missed it" with scenarios {
     expect answer(sign_up("bo"), pairing, 300, position(1, 300)) == "disputed"
     expect answer(sign_up("cem"), pairing, 300, position(1, 300)) == "confirmed"
     expect_listed(admin, pairing, 1, "confirmed", [none, 300, 300])
-    expect convert(admin, "{pairing}/to-export", 1, 150).json_at("maps_to") == position(1, 150)
+    expect to_export(admin, pairing, 1, 150).json_at("maps_to") == position(1, 150)
     expect not admin.get("{pairing}/map").contains("removed")
     expect queue_of(admin, pairing) == [(450, "cut")]
   })
@@ -732,13 +752,13 @@ test "a missing answer that an older build accepted is in use until it's reopene
     (admin, ann) = (log_in("admin"), sign_up("ann"))
     expect queue_of(ann, saved_pairing) == [(150, "cut"), (450, "cut")]
     expect answer(ann, saved_pairing, 150, none) == "disputed"
-    expect status_of(admin, saved_pairing, 150) == "uncertain"
+    expect to_export(admin, saved_pairing, 1, 150).text_at("status") == "uncertain"
     expect_listed(admin, saved_pairing, 2, "accepted", [none])
-    expect status_of(admin, saved_pairing, 300) == "removed"
+    expect to_export(admin, saved_pairing, 1, 300).text_at("status") == "removed"
 
     add_moments(admin, saved_pairing, [300])
     expect answer(ann, saved_pairing, 300, none) == "disputed"
-    expect status_of(admin, saved_pairing, 300) == "uncertain"
+    expect to_export(admin, saved_pairing, 1, 300).text_at("status") == "uncertain"
   })
 }
 
@@ -757,9 +777,9 @@ test "an outvoted answer is listed, and stays out of the map" with scenarios {
     outvote_ann(pairing, sign_up("bo"), sign_up("cem"))
     expect_listed(admin, pairing, 2, "confirmed", [50, 700, 700])
     expect ann.get("{pairing}/questions").int_at("open") == 0
-    expect convert(admin, "{pairing}/to-export", 1, 450).json_at("maps_to") == position(1, 550)
-    expect convert(admin, "{pairing}/to-export", 1, 600).json_at("maps_to") == position(1, 700)
-    expect convert(admin, "{pairing}/to-original", 1, 50).text_at("status") == "added"
+    expect to_export(admin, pairing, 1, 450).json_at("maps_to") == position(1, 550)
+    expect to_export(admin, pairing, 1, 600).json_at("maps_to") == position(1, 700)
+    expect to_original(admin, pairing, 1, 50).text_at("status") == "added"
   })
 }
 
@@ -775,7 +795,7 @@ test "equal answers are listed twice, and one that's put in doubt only once" wit
     expect answer(bo, pairing, 300, none) == "disputed"
     expect answer(sign_up("cem"), pairing, 300, position(1, 400)) == "confirmed"
     expect_listed(admin, pairing, 1, "confirmed", [400, none, 400])
-    expect convert(admin, "{pairing}/to-export", 1, 300).json_at("maps_to") == position(1, 400)
+    expect to_export(admin, pairing, 1, 300).json_at("maps_to") == position(1, 400)
     expect_listed(admin, pairing, 2, "confirmed", [50, 50])
   })
 }
@@ -788,7 +808,7 @@ test "a moment that's confirmed as missing still lists where it was found" with 
     expect answer(sign_up("cem"), pairing, 600, position(1, 700)) == "disputed"
     expect answer(sign_up("dua"), pairing, 600, none) == "confirmed"
     expect_listed(admin, pairing, 2, "confirmed", [50, none, 700, none])
-    expect convert(admin, "{pairing}/to-export", 1, 600).text_at("status") == "removed"
+    expect to_export(admin, pairing, 1, 600).text_at("status") == "removed"
   })
 }
 
@@ -807,7 +827,7 @@ test "once the moment between them is missing, answers that cross need a second 
 
     // That leaves 0 at 100, on Ann's word alone, as the neighbor of 600 at 50.
     expect_listed(admin, pairing, 0, "disputed", [100])
-    expect convert(admin, "{pairing}/to-export", 1, 0).text_at("status") == "uncertain"
+    expect to_export(admin, pairing, 1, 0).text_at("status") == "uncertain"
     expect claim_next(bo, pairing) == position(1, 0)
   })
 }
@@ -1204,7 +1224,7 @@ test "times that are a second apart agree across the export's episodes" with sce
     expect answer(ann, pairing, 300, position(2, 50)) == "accepted"
     expect answer(ann, pairing, 599, position(1, 249)) == "disputed"
     expect answer(admin, pairing, 599, position(2, 0)) == "confirmed"
-    expect convert(admin, "{pairing}/to-export", 1, 599).json_at("maps_to") == position(2, 0)
+    expect to_export(admin, pairing, 1, 599).json_at("maps_to") == position(2, 0)
   })
 }
 
@@ -1247,10 +1267,6 @@ fn find_all(viewer: TestClient, pairing: Str, finds: [(Int, Int)], episode: Int 
   }
 }
 
-fn export_of(editor: TestClient, pairing: Str, second: Int) -> Int {
-  convert(editor, "{pairing}/to-export", 1, second).int_at("maps_to.second")
-}
-
 fn first_hint(viewer: TestClient, pairing: Str) -> (Int, Int) {
   page = viewer.get("{pairing}/questions")
   (page.int_at("questions.0.look_in.first.second"), page.int_at("questions.0.look_in.last.second"))
@@ -1270,9 +1286,9 @@ test "answers that are a second off make one stretch" with scenarios {
     expect queue_of(admin, pairing) == []
     expect admin.get("{pairing}/map").json_at("original")
       == `[{"episode":1,"first":0,"last":600,"status":"matched","maps_to":{"episode":1,"second":100}}]`
-    expect export_of(admin, pairing, 150) == 250
-    expect convert(admin, "{pairing}/to-original", 1, 250).json_at("maps_to") == position(1, 150)
-    expect convert(admin, "{pairing}/to-original", 1, 99).text_at("status") == "added"
+    expect to_export(admin, pairing, 1, 150).json_at("maps_to") == position(1, 250)
+    expect to_original(admin, pairing, 1, 250).json_at("maps_to") == position(1, 150)
+    expect to_original(admin, pairing, 1, 99).text_at("status") == "added"
   })
 }
 
@@ -1322,7 +1338,8 @@ test "the later of two times that agree is in use, and is aligned like any other
     expect answer(sign_up("dua"), pairing, 300, position(1, 402)) == "confirmed"
     expect_listed(admin, pairing, 1, "confirmed", [none, 399, 401, 402])
     expect admin.get("{pairing}/moments").json_at("moments.1.aligned") == position(1, 401)
-    expect queue_of(ann, pairing) == [] and export_of(admin, pairing, 0) == 101
+    expect queue_of(ann, pairing) == []
+    expect to_export(admin, pairing, 1, 0).json_at("maps_to") == position(1, 101)
 
     add_moments(admin, pairing, [301])
     expect answer(bo, pairing, 301, position(1, 402)) == "disputed"
@@ -1336,7 +1353,8 @@ test "the map and the queue follow the tolerance at once, and a claim outlasts i
     map = admin.get("{pairing}/map").body
     expect set_tolerance(admin, pairing, 0) == 204
     expect queue_of(bo, pairing) == [(150, "cut"), (450, "cut")]
-    expect status_of(admin, pairing, 150) == "uncertain" and export_of(admin, pairing, 300) == 399
+    expect to_export(admin, pairing, 1, 150).text_at("status") == "uncertain"
+    expect to_export(admin, pairing, 1, 300).json_at("maps_to") == position(1, 399)
 
     moment = claim_next(bo, pairing)
     expect moment == position(1, 150)
@@ -1350,7 +1368,7 @@ test "the map and the queue follow the tolerance at once, and a claim outlasts i
 
     receipt = send_answer(bo, pairing, moment, position(1, 251))
     expect receipt.status() == 201 and receipt.text_at("standing") == "accepted"
-    expect export_of(admin, pairing, 150) == 250
+    expect to_export(admin, pairing, 1, 150).json_at("maps_to") == position(1, 250)
   })
 }
 
@@ -1359,13 +1377,15 @@ test "a run reaches across an open moment, but not a missing one" with scenarios
     (admin, ann) = (log_in("admin"), sign_up("ann"))
     pairing = create_pairing(admin, original: [601], export: [1000], tolerance: 2)
     find_all(ann, pairing, [(0, 100), (600, 701)])
-    expect export_of(admin, pairing, 600) == 700 and status_of(admin, pairing, 150) == "uncertain"
-    expect queue_of(ann, pairing) == [(300, "sample")] and first_hint(ann, pairing) == (101, 699)
+    expect to_export(admin, pairing, 1, 600).json_at("maps_to") == position(1, 700)
+    expect to_export(admin, pairing, 1, 150).text_at("status") == "uncertain"
+    expect queue_of(ann, pairing) == [(300, "sample")]
+    expect first_hint(ann, pairing) == (101, 699)
 
     expect answer(ann, pairing, 300, none) == "disputed"
-    expect export_of(admin, pairing, 600) == 700
+    expect to_export(admin, pairing, 1, 600).json_at("maps_to") == position(1, 700)
     expect answer(sign_up("bo"), pairing, 300, none) == "confirmed"
-    expect export_of(admin, pairing, 600) == 701
+    expect to_export(admin, pairing, 1, 600).json_at("maps_to") == position(1, 701)
     expect queue_of(ann, pairing) == [(150, "cut"), (450, "cut")]
   })
 }
@@ -1375,12 +1395,14 @@ test "shifts that are over twice the tolerance apart get a question between them
     (admin, ann) = (log_in("admin"), sign_up("ann"))
     near = create_pairing(admin, original: [601], export: [1000], tolerance: 2)
     find_all(ann, near, [(0, 100), (300, 400), (600, 704)])
-    expect queue_of(ann, near) == [] and export_of(admin, near, 0) == 102
+    expect queue_of(ann, near) == []
+    expect to_export(admin, near, 1, 0).json_at("maps_to") == position(1, 102)
 
     far = create_pairing(admin, original: [601], export: [1000], tolerance: 2)
     find_all(ann, far, [(0, 100), (300, 400), (600, 705)])
-    expect export_of(admin, far, 0) == 100
-    expect queue_of(ann, far) == [(450, "cut")] and first_hint(ann, far) == (401, 704)
+    expect to_export(admin, far, 1, 0).json_at("maps_to") == position(1, 100)
+    expect queue_of(ann, far) == [(450, "cut")]
+    expect first_hint(ann, far) == (401, 704)
   })
 }
 
@@ -1397,7 +1419,8 @@ test "a run stays inside the export" with scenarios {
 
     shorter = create_pairing(admin, original: [601], export: [600], tolerance: 1)
     find_all(ann, shorter, [(0, 0), (300, 300), (600, 599)])
-    expect export_of(admin, shorter, 600) == 599 and queue_of(ann, shorter) == [(450, "cut")]
+    expect to_export(admin, shorter, 1, 600).json_at("maps_to") == position(1, 599)
+    expect queue_of(ann, shorter) == [(450, "cut")]
   })
 }
 
@@ -1421,15 +1444,15 @@ test "a second where two runs overlap is uncertain in both versions" with scenar
   with_server(() => {
     (admin, ann) = (log_in("admin"), sign_up("ann"))
     pairing = overlap_two_runs(admin, ann)
-    expect export_of(admin, pairing, 299) == 400 and export_of(admin, pairing, 311) == 402
-    for second in [300, 310] { expect status_of(admin, pairing, second) == "uncertain" }
-    expect convert(admin, "{pairing}/to-original", 1, 401).text_at("status") == "uncertain"
+    expect to_export(admin, pairing, 1, 299).json_at("maps_to") == position(1, 400)
+    expect to_export(admin, pairing, 1, 311).json_at("maps_to") == position(1, 402)
+    for second in [300, 310] {
+      expect to_export(admin, pairing, 1, second).text_at("status") == "uncertain"
+    }
+
+    expect to_original(admin, pairing, 1, 401).text_at("status") == "uncertain"
     expect queue_of(ann, pairing) == [(305, "cut")]
   })
-}
-
-fn export_status_of(editor: TestClient, pairing: Str, second: Int) -> Text {
-  convert(editor, "{pairing}/to-original", 1, second).text_at("status")
 }
 
 // The `look_in` in the reply to a claim on this second.
@@ -1444,15 +1467,15 @@ test "where two runs overlap, viewers look there, and the export's titles stay a
     (admin, ann) = (log_in("admin"), sign_up("ann"))
     pairing = overlap_two_runs(admin, ann)
     expect first_hint(ann, pairing) == (401, 401)
-    expect export_status_of(admin, pairing, 50) == "added"
-    expect status_of(admin, pairing, 305) == "uncertain"
+    expect to_original(admin, pairing, 1, 50).text_at("status") == "added"
+    expect to_export(admin, pairing, 1, 305).text_at("status") == "uncertain"
 
     // The second claim renews the first.
     for _ in 0..2 { expect claimed_hint(ann, pairing, 305) == (401, 401) }
 
     expect answer(ann, pairing, 305, each(some(position(1, 900)), none)) == "disputed"
     expect_only_second_opinion(ann, pairing, 305, first: 401, last: 401)
-    expect export_status_of(admin, pairing, 50) == "added"
+    expect to_original(admin, pairing, 1, 50).text_at("status") == "added"
   })
 }
 
@@ -1472,8 +1495,9 @@ test "neighbors that cross by under four times the tolerance meet, and others do
     expect answer(sign_up("bo"), pairing, 600, position(1, crossing)) == "confirmed"
     expect answer(sign_up("cem"), pairing, 300, position(1, 400)) == "confirmed"
 
-    expect queue_of(ann, pairing) == [(450, "cut")] and first_hint(ann, pairing) == hint
-    expect export_status_of(admin, pairing, 50) == titles
+    expect queue_of(ann, pairing) == [(450, "cut")]
+    expect first_hint(ann, pairing) == hint
+    expect to_original(admin, pairing, 1, 50).text_at("status") == titles
   })
 }
 
@@ -1488,9 +1512,12 @@ test "a missing stretch where two runs overlap is removed, and isn't searched" w
       expect answer(bo, pairing, second, none) == "confirmed"
     }
 
-    expect queue_of(ann, pairing) == [] and status_of(admin, pairing, 350) == "removed"
-    expect export_status_of(admin, pairing, 50) == "added"
-    for second in [300, 400] { expect status_of(admin, pairing, second) == "uncertain" }
+    expect queue_of(ann, pairing) == []
+    expect to_export(admin, pairing, 1, 350).text_at("status") == "removed"
+    expect to_original(admin, pairing, 1, 50).text_at("status") == "added"
+    for second in [300, 400] {
+      expect to_export(admin, pairing, 1, second).text_at("status") == "uncertain"
+    }
   })
 }
 
@@ -1499,11 +1526,13 @@ test "where neighbors are a second apart, viewers look at both of them" with sce
     (admin, ann) = (log_in("admin"), sign_up("ann"))
     pairing = create_pairing(admin, original: [601], export: [1000])
     find_all(ann, pairing, [(0, 100), (300, 400), (600, 401)])
-    expect queue_of(ann, pairing) == [(450, "cut")] and first_hint(ann, pairing) == (400, 401)
+    expect queue_of(ann, pairing) == [(450, "cut")]
+    expect first_hint(ann, pairing) == (400, 401)
     for _ in 0..2 { expect claimed_hint(ann, pairing, 450) == (400, 401) }
 
-    expect export_of(admin, pairing, 300) == 400 and status_of(admin, pairing, 450) == "uncertain"
-    expect convert(admin, "{pairing}/to-original", 1, 400).json_at("maps_to") == position(1, 300)
+    expect to_export(admin, pairing, 1, 300).json_at("maps_to") == position(1, 400)
+    expect to_export(admin, pairing, 1, 450).text_at("status") == "uncertain"
+    expect to_original(admin, pairing, 1, 400).json_at("maps_to") == position(1, 300)
   })
 }
 
@@ -1528,7 +1557,8 @@ test "beyond a neighbor at either end of the export, viewers look at that second
     pairing = create_pairing(admin, original: [601], export: [1000])
     find_all(ann, pairing, [(300, export)])
     expect queue_of(ann, pairing) == [(0, "sample"), (600, "sample")]
-    expect first_hint(ann, pairing) == before and claimed_hint(ann, pairing, 600) == after
+    expect first_hint(ann, pairing) == before
+    expect claimed_hint(ann, pairing, 600) == after
   })
 }
 
@@ -1553,7 +1583,7 @@ test "a run goes on across the episodes of both versions" with scenarios {
     }
 
     expect queue_of(ann, pairing) == []
-    expect convert(admin, "{pairing}/to-export", 2, 10).json_at("maps_to") == position(2, 10)
+    expect to_export(admin, pairing, 2, 10).json_at("maps_to") == position(2, 10)
   })
 }
 
@@ -1570,13 +1600,8 @@ test "a pairing that an older build saved has a tolerance of 0" with scenarios {
     admin = log_in("admin")
     expect admin.get(saved_pairing).int_at("tolerance") == 0
     expect queue_of(admin, saved_pairing) == [(150, "cut"), (450, "cut")]
-    expect convert(admin, "{saved_pairing}/to-export", 1, 300).json_at("maps_to")
-      == position(1, 399)
+    expect to_export(admin, saved_pairing, 1, 300).json_at("maps_to") == position(1, 399)
   })
-}
-
-fn move_note(editor: TestClient, route: Str, episode: Int, second: Int, last: Int) -> Reply {
-  editor.get("{route}?episode={episode}&second={second}&last={last}")
 }
 
 // The reply for a scene note. Each place is its episode, and its first and last second.
@@ -1588,8 +1613,8 @@ fn note_json(status: Str, places: [(Int, Int, Int)]) -> Text {
 }
 
 // The export leaves out seconds 100 to 149, and its episodes open with 30 and 20 seconds of their
-// own. Returns the routes to the export and to the original.
-fn cut_and_split(admin: TestClient, ann: TestClient) -> (Text, Text) {
+// own.
+fn cut_and_split(admin: TestClient, ann: TestClient) -> Text {
   pairing = create_pairing(admin, original: [601], export: [300, 400])
   add_moments(admin, pairing, [99, 100, 149, 150, 319, 320])
   find_all(ann, pairing, [(0, 30), (99, 129), (150, 130), (300, 280), (319, 299)])
@@ -1601,18 +1626,18 @@ fn cut_and_split(admin: TestClient, ann: TestClient) -> (Text, Text) {
     expect answer(bo, pairing, second, none) == "confirmed"
   }
 
-  ("{pairing}/to-export", "{pairing}/to-original")
+  pairing
 }
 
-test "a note that's all in the export is matched, and a single time converts as before"
+test "a note that's all in the export is matched, and a time with no `last` has no places"
     with scenarios {
   with_server(() => {
     admin = log_in("admin")
-    (there, _) = cut_and_split(admin, sign_up("ann"))
-    expect move_note(admin, there, 1, 10, 60).body
+    pairing = cut_and_split(admin, sign_up("ann"))
+    expect to_export(admin, pairing, 1, 10, last: 60).body
       == `{"status":"matched","places":[{"episode":1,"first":40,"last":90}]}`
-    expect move_note(admin, there, 1, 10, 10).body == note_json("matched", [(1, 40, 40)])
-    expect convert(admin, there, 1, 10).body
+    expect to_export(admin, pairing, 1, 10, last: 10).body == note_json("matched", [(1, 40, 40)])
+    expect to_export(admin, pairing, 1, 10).body
       == `{"status":"matched","maps_to":{"episode":1,"second":40}}`
   })
 }
@@ -1621,21 +1646,22 @@ test "a note with a cut in it is trimmed to one place, and one inside a cut is r
     with scenarios {
   with_server(() => {
     admin = log_in("admin")
-    (there, _) = cut_and_split(admin, sign_up("ann"))
-    expect move_note(admin, there, 1, 90, 160).body == note_json("trimmed", [(1, 120, 140)])
-    expect move_note(admin, there, 1, 120, 160).body == note_json("trimmed", [(1, 130, 140)])
-    expect move_note(admin, there, 1, 90, 120).body == note_json("trimmed", [(1, 120, 129)])
-    expect move_note(admin, there, 1, 100, 149).body == `{"status":"removed","places":[]}`
+    pairing = cut_and_split(admin, sign_up("ann"))
+    expect to_export(admin, pairing, 1, 90, last: 160).body == note_json("trimmed", [(1, 120, 140)])
+    expect to_export(admin, pairing, 1, 120, last: 160).body
+      == note_json("trimmed", [(1, 130, 140)])
+    expect to_export(admin, pairing, 1, 90, last: 120).body == note_json("trimmed", [(1, 120, 129)])
+    expect to_export(admin, pairing, 1, 100, last: 149).body == `{"status":"removed","places":[]}`
   })
 }
 
 test "a note has a place in each of the export's episodes that it plays in" with scenarios {
   with_server(() => {
     admin = log_in("admin")
-    (there, _) = cut_and_split(admin, sign_up("ann"))
-    expect move_note(admin, there, 1, 310, 330).body
+    pairing = cut_and_split(admin, sign_up("ann"))
+    expect to_export(admin, pairing, 1, 310, last: 330).body
       == note_json("matched", [(1, 290, 299), (2, 20, 30)])
-    expect move_note(admin, there, 1, 0, 600).body
+    expect to_export(admin, pairing, 1, 0, last: 600).body
       == note_json("trimmed", [(1, 30, 299), (2, 20, 300)])
   })
 }
@@ -1643,11 +1669,12 @@ test "a note has a place in each of the export's episodes that it plays in" with
 test "a note moves from the export to the original, without what was added" with scenarios {
   with_server(() => {
     admin = log_in("admin")
-    (_, back) = cut_and_split(admin, sign_up("ann"))
-    expect move_note(admin, back, 1, 120, 140).body
+    pairing = cut_and_split(admin, sign_up("ann"))
+    expect to_original(admin, pairing, 1, 120, last: 140).body
       == note_json("matched", [(1, 90, 99), (1, 150, 160)])
-    expect move_note(admin, back, 2, 10, 30).body == note_json("trimmed", [(1, 320, 330)])
-    expect move_note(admin, back, 2, 0, 19).body == `{"status":"added","places":[]}`
+    expect to_original(admin, pairing, 2, 10, last: 30).body
+      == note_json("trimmed", [(1, 320, 330)])
+    expect to_original(admin, pairing, 2, 0, last: 19).body == `{"status":"added","places":[]}`
   })
 }
 
@@ -1662,9 +1689,9 @@ test "a note's places are in its own order where scenes were moved" with scenari
     expect answer(sign_up("cem"), pairing, 299, position(1, 600)) == "confirmed"
     find_all(ann, pairing, [(600, 300)])
 
-    expect move_note(admin, "{pairing}/to-export", 1, 290, 310).body
+    expect to_export(admin, pairing, 1, 290, last: 310).body
       == note_json("matched", [(1, 591, 600), (1, 0, 10)])
-    expect move_note(admin, "{pairing}/to-export", 1, 0, 600).body
+    expect to_export(admin, pairing, 1, 0, last: 600).body
       == note_json("matched", [(1, 301, 600), (1, 0, 300)])
   })
 }
@@ -1676,17 +1703,15 @@ test "a note goes by the aligned times, and is split where an episode ends" with
     find_all(ann, pairing, [(0, 0)])
     find_all(ann, pairing, [(300, 1), (600, 300)], episode: 2)
     expect queue_of(ann, pairing) == [(150, "cut")]
-    expect move_note(admin, "{pairing}/to-export", 1, 290, 310).body
-      == note_json("uncertain", [(2, 0, 10)])
+    expect to_export(admin, pairing, 1, 290, last: 310).body == note_json("uncertain", [(2, 0, 10)])
 
     add_moments(admin, pairing, [299])
     find_all(ann, pairing, [(299, 0)], episode: 2)
     expect admin.get("{pairing}/moments").json_at("moments.1.aligned") == position(1, 299)
     expect queue_of(ann, pairing) == []
-    expect move_note(admin, "{pairing}/to-export", 1, 290, 310).body
+    expect to_export(admin, pairing, 1, 290, last: 310).body
       == note_json("matched", [(1, 290, 299), (2, 0, 10)])
-    expect move_note(admin, "{pairing}/to-original", 2, 0, 10).body
-      == note_json("matched", [(1, 300, 310)])
+    expect to_original(admin, pairing, 2, 0, last: 10).body == note_json("matched", [(1, 300, 310)])
   })
 }
 
@@ -1694,14 +1719,16 @@ test "a note that reaches into an unresolved gap is uncertain, and has the place
     with scenarios {
   with_server(() => {
     admin = log_in("admin")
-    (there, back) = cut_and_split(admin, sign_up("ann"))
-    add_moments(admin, there.trim_suffix("/to-export"), [200])  // This opens 151 to 299.
-    expect move_note(admin, there, 1, 160, 170).body == `{"status":"uncertain","places":[]}`
-    expect move_note(admin, there, 1, 90, 150).body == note_json("trimmed", [(1, 120, 130)])
-    expect move_note(admin, there, 1, 90, 151).body == note_json("uncertain", [(1, 120, 130)])
-    expect move_note(admin, there, 1, 150, 310).body
+    pairing = cut_and_split(admin, sign_up("ann"))
+    add_moments(admin, pairing, [200])  // This opens 151 to 299.
+    expect to_export(admin, pairing, 1, 160, last: 170).body == `{"status":"uncertain","places":[]}`
+    expect to_export(admin, pairing, 1, 90, last: 150).body == note_json("trimmed", [(1, 120, 130)])
+    expect to_export(admin, pairing, 1, 90, last: 151).body
+      == note_json("uncertain", [(1, 120, 130)])
+    expect to_export(admin, pairing, 1, 150, last: 310).body
       == note_json("uncertain", [(1, 130, 130), (1, 280, 290)])
-    expect move_note(admin, back, 1, 270, 290).body == note_json("uncertain", [(1, 300, 310)])
+    expect to_original(admin, pairing, 1, 270, last: 290).body
+      == note_json("uncertain", [(1, 300, 310)])
   })
 }
 
@@ -1709,27 +1736,27 @@ test "a note ends at or after its start, inside its episode, and only an editor 
     with scenarios {
   with_server(() => {
     (admin, ann) = (log_in("admin"), sign_up("ann"))
-    (there, back) = cut_and_split(admin, ann)
-    for route in [there, back] {
+    pairing = cut_and_split(admin, ann)
+    for route in ["{pairing}/to-export", "{pairing}/to-original"] {
       for last in ["9", "-1", "x", "10.5", ""] {
         refused = admin.get("{route}?episode=1&second=10&last={last}")
         expect refused.status() == 400 and refused.text_at("error") != "no_such_time"
       }
 
-      expect move_note(ann, route, 1, 10, 60).status() == 403
+      expect convert(ann, route, 1, 10, last: 60).status() == 403
     }
 
     for refused in [
-      move_note(admin, there, 1, 10, 601),
-      move_note(admin, there, 1, 10, Int.max_value()),
-      move_note(admin, there, 1, -1, 10),
-      move_note(admin, there, 2, 0, 10),
-      move_note(admin, back, 1, 290, 300),
+      to_export(admin, pairing, 1, 10, last: 601),
+      to_export(admin, pairing, 1, 10, last: Int.max_value()),
+      to_export(admin, pairing, 1, -1, last: 10),
+      to_export(admin, pairing, 2, 0, last: 10),
+      to_original(admin, pairing, 1, 290, last: 300),
     ] {
       expect refused.status() == 400 and refused.text_at("error") == "no_such_time"
     }
 
-    expect move_note(admin, "/pairings/unknown/to-export", 1, 10, 60).status() == 404
+    expect to_export(admin, "/pairings/unknown", 1, 10, last: 60).status() == 404
   })
 }
 
@@ -1745,11 +1772,10 @@ fn cut_at_break(admin: TestClient, ann: TestClient) -> Text {
 }
 
 fn expect_break_is_searched(admin: TestClient, pairing: Str) {
-  there = "{pairing}/to-export"
-  expect move_note(admin, there, 1, 390, 464).body == note_json("uncertain", [])
-  expect export_status_of(admin, pairing, 400) == "uncertain"
-  expect move_note(admin, there, 1, 0, 300).body == note_json("matched", [(1, 0, 300)])
-  expect move_note(admin, there, 1, 600, 899).body == note_json("matched", [(2, 180, 479)])
+  expect to_export(admin, pairing, 1, 390, last: 464).body == note_json("uncertain", [])
+  expect to_original(admin, pairing, 1, 400).text_at("status") == "uncertain"
+  expect to_export(admin, pairing, 1, 0, last: 300).body == note_json("matched", [(1, 0, 300)])
+  expect to_export(admin, pairing, 1, 600, last: 899).body == note_json("matched", [(2, 180, 479)])
 
   expect queue_of(admin, pairing) == [(450, "cut")]
   expect admin.get("{pairing}/questions").json_at("questions.0.look_in")
@@ -1772,12 +1798,11 @@ test "a cut that's as long as a break's credits and titles is searched for, and 
       }
     }
 
-    (there, back) = ("{pairing}/to-export", "{pairing}/to-original")
-    expect move_note(admin, there, 1, 390, 464).body == note_json("removed", [])
-    expect move_note(admin, there, 1, 380, 470).body
+    expect to_export(admin, pairing, 1, 390, last: 464).body == note_json("removed", [])
+    expect to_export(admin, pairing, 1, 380, last: 470).body
       == note_json("trimmed", [(1, 380, 389), (2, 45, 50)])
-    expect move_note(admin, back, 1, 390, 419).body == note_json("added", [])
-    expect move_note(admin, back, 2, 0, 44).body == note_json("added", [])
+    expect to_original(admin, pairing, 1, 390, last: 419).body == note_json("added", [])
+    expect to_original(admin, pairing, 2, 0, last: 44).body == note_json("added", [])
   })
 }
 
@@ -1809,7 +1834,7 @@ test "a break with no edit at it is matched once both of its sides are found" wi
     }
 
     expect queue_of(ann, pairing) == []
-    expect move_note(admin, "{pairing}/to-export", 1, 0, 600).body
+    expect to_export(admin, pairing, 1, 0, last: 600).body
       == note_json("matched", [(1, 0, 299), (2, 0, 300)])
   })
 }
@@ -1820,8 +1845,7 @@ test "an answer's side of a break goes by its aligned time" with scenarios {
     pairing = create_pairing(admin, original: [601], export: [301, 300], tolerance: 1)
     find_all(ann, pairing, [(0, 0)])
     find_all(ann, pairing, [(300, 0), (600, 299)], episode: 2)
-    expect move_note(admin, "{pairing}/to-export", 1, 0, 300).body
-      == note_json("matched", [(1, 0, 300)])
+    expect to_export(admin, pairing, 1, 0, last: 300).body == note_json("matched", [(1, 0, 300)])
     expect queue_of(ann, pairing) == [(450, "cut")]
     expect ann.get("{pairing}/questions").json_at("questions.0.look_in")
       == look_in_json(position(2, 0), position(2, 298))
@@ -1840,7 +1864,7 @@ fn set_up_viewer(name: Str) -> Customer {
   _ = set_tolerance(admin, pairing, 1)
   for route in ["to-export", "to-original"] {
     _ = convert(admin, "{pairing}/{route}", 1, 2)
-    _ = move_note(admin, "{pairing}/{route}", 1, 2, 20)
+    _ = convert(admin, "{pairing}/{route}", 1, 2, last: 20)
   }
 
   // This one has the viewer's password, so that the request works for the viewer too.
