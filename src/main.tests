@@ -275,7 +275,7 @@ test "a new pairing starts with samples in its queue" with scenarios {
     expect page.int_at("open") == 3 and page.int_at("questions.size") == 1
     expect page.json_at("questions.0.original") == position(1, 300)
     expect page.text_at("questions.0.reason") == "sample"
-    expect page.json_at("questions.0.look_in.last") == position(2, 249)
+    expect look_in(page) == "1:0 to 2:249"
     expect ann.get("{pairing}/questions?skip=9").int_at("questions.size") == 0
     expect ann.get("/pairings/unknown/questions").status() == 404
   })
@@ -377,8 +377,8 @@ test "a cut is searched for across the episodes of both versions" with scenarios
     queue = ann.get("{pairing}/questions")
     expect queue.int_at("open") == 1 and queue.text_at("questions.0.reason") == "cut"
     expect queue.json_at("questions.0.original") == position(2, 50)
-    expect queue.json_at("questions.0.look_in.first") == position(1, 8)
-    expect queue.json_at("questions.0.look_in.last") == position(3, 59)
+    expect queue.json_at("questions.0.look_in")
+      == `{"first":{"episode":1,"second":8},"last":{"episode":3,"second":59}}`
 
     expect admin.get("{pairing}/moments").json_at("moments.3.original") == position(2, 100)
     expect to_export(admin, pairing, 2, 100).json_at("maps_to") == position(3, 60)
@@ -429,7 +429,7 @@ test "an answer that breaks the order goes to a second viewer" with scenarios {
     claimed = bo.post("{pairing}/claim", "")
     expect claimed.json_at("question.original") == position(1, 599)
     expect claimed.text_at("question.reason") == "second_opinion"
-    expect claimed.json_at("question.look_in.first") == position(2, 51)
+    expect look_in(claimed) == "2:51 to 2:249"
     expect not claimed.json_at("question").contains("77")
     expect answer(bo, pairing, 599, position(1, 77)) == "confirmed"
 
@@ -645,29 +645,16 @@ fn expect_listed(admin: TestClient, pairing: Str, index: Int, standing: Str, ans
   expect page.json_at("moments.{index}.answers") == answers_json(answers)
 }
 
-// Expects the queue to have just this question, with that part of the export to look in.
-fn expect_only_second_opinion(
-  viewer: TestClient,
-  pairing: Str,
-  second: Int,
-  first: Int,
-  last: Int,
-) {
-  queue = viewer.get("{pairing}/questions")
-  expect queue.int_at("open") == 1 and queue.text_at("questions.0.reason") == "second_opinion"
-  expect queue.json_at("questions.0.original") == position(1, second)
-  expect queue.json_at("questions.0.look_in.first") == position(1, first)
-  expect queue.json_at("questions.0.look_in.last") == position(1, last)
-}
-
 test "a second viewer looks between the neighbors, or anywhere if those are out of order"
     with scenarios {
   with_server(() => {
     bo = sign_up("bo")
     pairing = start_dispute(log_in("admin"), sign_up("ann"))
-    expect_only_second_opinion(bo, pairing, 600, first: 401, last: 999)
+    expect queue_of(bo, pairing) == [(600, "second_opinion")]
+    expect look_in(bo.get("{pairing}/questions")) == "1:401 to 1:999"
     expect answer(bo, pairing, 600, position(1, 50)) == "confirmed"
-    expect_only_second_opinion(bo, pairing, 300, first: 0, last: 999)
+    expect queue_of(bo, pairing) == [(300, "second_opinion")]
+    expect look_in(bo.get("{pairing}/questions")) == "1:0 to 1:999"
   })
 }
 
@@ -679,10 +666,11 @@ fn hold_missing(admin: TestClient, ann: TestClient) -> Text {
   pairing
 }
 
-// Each question's second and reason.
+// Each question's second and reason. They all have to be in the original's first episode.
 fn queue_of(viewer: TestClient, pairing: Str) -> List<(Int, Text)> {
   page = viewer.get("{pairing}/questions")
   List.filled_by(page.int_at("open"), i => {
+    expect page.int_at("questions.{i}.original.episode") == 1
     (page.int_at("questions.{i}.original.second"), page.text_at("questions.{i}.reason"))
   })
 }
@@ -691,7 +679,8 @@ test "a missing answer is held, and the gaps beside it are uncertain" with scena
   with_server(() => {
     (admin, ann) = (log_in("admin"), sign_up("ann"))
     pairing = hold_missing(admin, ann)
-    expect_only_second_opinion(ann, pairing, 300, first: 1, last: 499)
+    expect queue_of(ann, pairing) == [(300, "second_opinion")]
+    expect look_in(ann.get("{pairing}/questions")) == "1:1 to 1:499"
     for second in [150, 300, 450] {
       expect to_export(admin, pairing, 1, second).text_at("status") == "uncertain"
     }
@@ -1267,9 +1256,14 @@ fn find_all(viewer: TestClient, pairing: Str, finds: [(Int, Int)], episode: Int 
   }
 }
 
-fn first_hint(viewer: TestClient, pairing: Str) -> (Int, Int) {
-  page = viewer.get("{pairing}/questions")
-  (page.int_at("questions.0.look_in.first.second"), page.int_at("questions.0.look_in.last.second"))
+data LookIn is Json { first: Position, last: Position }
+
+// Where the first question of a queue, or the question of a claim, says to look. "1:401 to 2:0" is
+// from second 401 of the export's first episode to the start of its second.
+fn look_in(reply: Reply) -> Text {
+  question = if reply.contains(`"questions":`) { "questions.0" } else { "question" }
+  LookIn { first, last } = json.decode_strict<LookIn>(reply.json_at("{question}.look_in"))
+  "{first.episode}:{first.second} to {last.episode}:{last.second}"
 }
 
 // A pairing with a tolerance of 1, whose shift is 100. Two of Ann's three answers are a second off.
@@ -1362,8 +1356,7 @@ test "the map and the queue follow the tolerance at once, and a claim outlasts i
     expect admin.get("{pairing}/map").body == map and queue_of(bo, pairing) == []
 
     if each(true, false) {
-      hint = bo.post("{pairing}/claim", "").json_at("question.look_in")
-      expect hint == "\{\"first\":{position(1, 101)},\"last\":{position(1, 399)}\}"
+      expect look_in(bo.post("{pairing}/claim", "")) == "1:101 to 1:399"
     }
 
     receipt = send_answer(bo, pairing, moment, position(1, 251))
@@ -1380,7 +1373,7 @@ test "a run reaches across an open moment, but not a missing one" with scenarios
     expect to_export(admin, pairing, 1, 600).json_at("maps_to") == position(1, 700)
     expect to_export(admin, pairing, 1, 150).text_at("status") == "uncertain"
     expect queue_of(ann, pairing) == [(300, "sample")]
-    expect first_hint(ann, pairing) == (101, 699)
+    expect look_in(ann.get("{pairing}/questions")) == "1:101 to 1:699"
 
     expect answer(ann, pairing, 300, none) == "disputed"
     expect to_export(admin, pairing, 1, 600).json_at("maps_to") == position(1, 700)
@@ -1402,7 +1395,7 @@ test "shifts that are over twice the tolerance apart get a question between them
     find_all(ann, far, [(0, 100), (300, 400), (600, 705)])
     expect to_export(admin, far, 1, 0).json_at("maps_to") == position(1, 100)
     expect queue_of(ann, far) == [(450, "cut")]
-    expect first_hint(ann, far) == (401, 704)
+    expect look_in(ann.get("{far}/questions")) == "1:401 to 1:704"
   })
 }
 
@@ -1455,26 +1448,23 @@ test "a second where two runs overlap is uncertain in both versions" with scenar
   })
 }
 
-// The `look_in` in the reply to a claim on this second.
-fn claimed_hint(viewer: TestClient, pairing: Str, second: Int) -> (Int, Int) {
-  reply = viewer.put("{pairing}/claim", position(1, second))
-  (reply.int_at("question.look_in.first.second"), reply.int_at("question.look_in.last.second"))
-}
-
 test "where two runs overlap, viewers look there, and the export's titles stay added"
     with scenarios {
   with_server(() => {
     (admin, ann) = (log_in("admin"), sign_up("ann"))
     pairing = overlap_two_runs(admin, ann)
-    expect first_hint(ann, pairing) == (401, 401)
+    expect look_in(ann.get("{pairing}/questions")) == "1:401 to 1:401"
     expect to_original(admin, pairing, 1, 50).text_at("status") == "added"
     expect to_export(admin, pairing, 1, 305).text_at("status") == "uncertain"
 
     // The second claim renews the first.
-    for _ in 0..2 { expect claimed_hint(ann, pairing, 305) == (401, 401) }
+    for _ in 0..2 {
+      expect look_in(ann.put("{pairing}/claim", position(1, 305))) == "1:401 to 1:401"
+    }
 
     expect answer(ann, pairing, 305, each(some(position(1, 900)), none)) == "disputed"
-    expect_only_second_opinion(ann, pairing, 305, first: 401, last: 401)
+    expect queue_of(ann, pairing) == [(305, "second_opinion")]
+    expect look_in(ann.get("{pairing}/questions")) == "1:401 to 1:401"
     expect to_original(admin, pairing, 1, 50).text_at("status") == "added"
   })
 }
@@ -1483,9 +1473,9 @@ test "neighbors that cross by under four times the tolerance meet, and others do
     with scenarios {
   with_server(() => {
     (tolerance, crossing, hint, titles) = each(
-      (1, 397, (397, 400), "added"),
-      (1, 396, (0, 999), "uncertain"),
-      (0, 400, (0, 999), "uncertain"),
+      (1, 397, "1:397 to 1:400", "added"),
+      (1, 396, "1:0 to 1:999", "uncertain"),
+      (0, 400, "1:0 to 1:999", "uncertain"),
     )
 
     (admin, ann) = (log_in("admin"), sign_up("ann"))
@@ -1496,7 +1486,7 @@ test "neighbors that cross by under four times the tolerance meet, and others do
     expect answer(sign_up("cem"), pairing, 300, position(1, 400)) == "confirmed"
 
     expect queue_of(ann, pairing) == [(450, "cut")]
-    expect first_hint(ann, pairing) == hint
+    expect look_in(ann.get("{pairing}/questions")) == hint
     expect to_original(admin, pairing, 1, 50).text_at("status") == titles
   })
 }
@@ -1527,8 +1517,10 @@ test "where neighbors are a second apart, viewers look at both of them" with sce
     pairing = create_pairing(admin, original: [601], export: [1000])
     find_all(ann, pairing, [(0, 100), (300, 400), (600, 401)])
     expect queue_of(ann, pairing) == [(450, "cut")]
-    expect first_hint(ann, pairing) == (400, 401)
-    for _ in 0..2 { expect claimed_hint(ann, pairing, 450) == (400, 401) }
+    expect look_in(ann.get("{pairing}/questions")) == "1:400 to 1:401"
+    for _ in 0..2 {
+      expect look_in(ann.put("{pairing}/claim", position(1, 450))) == "1:400 to 1:401"
+    }
 
     expect to_export(admin, pairing, 1, 300).json_at("maps_to") == position(1, 400)
     expect to_export(admin, pairing, 1, 450).text_at("status") == "uncertain"
@@ -1543,22 +1535,21 @@ test "neighbors meet across the export's episodes" with scenarios {
     find_all(ann, pairing, [(0, 100), (300, 400)])
     expect answer(ann, pairing, 600, position(2, 0)) == "accepted"
     expect queue_of(ann, pairing) == [(450, "cut")]
-
-    queue = ann.get("{pairing}/questions")
-    expect queue.json_at("questions.0.look_in.first") == position(1, 400)
-    expect queue.json_at("questions.0.look_in.last") == position(2, 0)
+    expect look_in(ann.get("{pairing}/questions")) == "1:400 to 2:0"
   })
 }
 
 test "beyond a neighbor at either end of the export, viewers look at that second" with scenarios {
   with_server(() => {
-    (export, before, after) = each((0, (0, 0), (1, 999)), (999, (0, 998), (999, 999)))
+    (export, before, after) =
+      each((0, "1:0 to 1:0", "1:1 to 1:999"), (999, "1:0 to 1:998", "1:999 to 1:999"))
+
     (admin, ann) = (log_in("admin"), sign_up("ann"))
     pairing = create_pairing(admin, original: [601], export: [1000])
     find_all(ann, pairing, [(300, export)])
     expect queue_of(ann, pairing) == [(0, "sample"), (600, "sample")]
-    expect first_hint(ann, pairing) == before
-    expect claimed_hint(ann, pairing, 600) == after
+    expect look_in(ann.get("{pairing}/questions")) == before
+    expect look_in(ann.put("{pairing}/claim", position(1, 600))) == after
   })
 }
 
@@ -1760,8 +1751,6 @@ test "a note ends at or after its start, inside its episode, and only an editor 
   })
 }
 
-fn look_in_json(first: Str, last: Str) -> Text { "\{\"first\":{first},\"last\":{last}\}" }
-
 // The export cuts seconds 390 to 464, and has just as many of credits and titles in their place. So
 // all of Ann's answers have the same shift.
 fn cut_at_break(admin: TestClient, ann: TestClient) -> Text {
@@ -1778,8 +1767,7 @@ fn expect_break_is_searched(admin: TestClient, pairing: Str) {
   expect to_export(admin, pairing, 1, 600, last: 899).body == note_json("matched", [(2, 180, 479)])
 
   expect queue_of(admin, pairing) == [(450, "cut")]
-  expect admin.get("{pairing}/questions").json_at("questions.0.look_in")
-    == look_in_json(position(1, 301), position(2, 179))
+  expect look_in(admin.get("{pairing}/questions")) == "1:301 to 2:179"
 }
 
 test "a cut that's as long as a break's credits and titles is searched for, and removed"
@@ -1847,8 +1835,7 @@ test "an answer's side of a break goes by its aligned time" with scenarios {
     find_all(ann, pairing, [(300, 0), (600, 299)], episode: 2)
     expect to_export(admin, pairing, 1, 0, last: 300).body == note_json("matched", [(1, 0, 300)])
     expect queue_of(ann, pairing) == [(450, "cut")]
-    expect ann.get("{pairing}/questions").json_at("questions.0.look_in")
-      == look_in_json(position(2, 0), position(2, 298))
+    expect look_in(ann.get("{pairing}/questions")) == "2:0 to 2:298"
   })
 }
 
