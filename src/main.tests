@@ -48,9 +48,16 @@ fn version_of(length: Int) -> Version {
 
 const saved_pairing = "/pairings/saved"
 
-// Saves that pairing with these marks, before the server starts. Its original ends at the last one,
-// and the admin holds any second that's `claimed`.
-fn save_pairing(marks: [Mark], export: Version, claimed: Second? = none) {
+// Runs the scene on a server that starts with that pairing, which has these marks. Its original
+// ends at the last one, and the admin has a claim on any second that's `claimed`.
+fn with_saved_pairing(marks: [Mark], export: Version, claimed: Second? = none, scene: fn()) {
+  scenarios.run(() => {
+    save_pairing(marks, export, claimed) catch _ { return 1 }
+    main()
+  }, settings: admin_settings, scene)
+}
+
+fn save_pairing(marks: [Mark], export: Version, claimed: Second?) {
   unruled = saved_state.Database<Unruled>.new()
   with saved_state.Store = unruled.open() {
     members.add_admin_from_env("ADMIN_NAME", "ADMIN_PASSWORD", unruled, role: admin_role)
@@ -730,14 +737,9 @@ test "a viewer who says that everything is missing removes nothing" with scenari
   })
 }
 
-fn main_with_accepted_missing() -> u8 {
-  missed = Mark { at: 300, standing: :accepted(Report { viewer: "ann", answer: :missing }) }
-  save_pairing([found(0, 0), missed, found(600, 500)], version_of(501)) catch _ { return 1 }
-  main()
-}
-
 test "a missing answer that an older build accepted is in use until it's reopened" with scenarios {
-  scenarios.run(main_with_accepted_missing, settings: admin_settings, () => {
+  missed = Mark { at: 300, standing: :accepted(Report { viewer: "ann", answer: :missing }) }
+  with_saved_pairing([found(0, 0), missed, found(600, 500)], version_of(501), () => {
     (admin, ann) = (log_in("admin"), sign_up("ann"))
     expect queue_of(ann, saved_pairing) == [(150, "cut"), (450, "cut")]
     expect answer(ann, saved_pairing, 150, none) == "disputed"
@@ -1050,17 +1052,16 @@ test "a tolerance that's changed and set back leaves everything as it was" (
   })
 }
 
-// Saves a pairing that has room for this many more moments, and two cuts in its queue, at seconds
-// 150 and 450. Then it runs the server.
-fn main_with_room_for(room: Int, claimed: Second? = none) -> u8 {
+// Runs the scene with a saved pairing that has room for this many more moments, and two cuts in its
+// queue, at seconds 150 and 450.
+fn with_room_for(room: Int, claimed: Second? = none, scene: fn()) {
   rest = List.filled_by(100_000 - room - 2, i => found(600 + i, 580 + i))
   marks = [found(0, 0), found(300, 290)] + rest
-  save_pairing(marks, version_of(580 + rest.size), claimed) catch _ { return 1 }
-  main()
+  with_saved_pairing(marks, version_of(580 + rest.size), claimed, scene)
 }
 
 test "a full pairing hands out no question that needs a new moment" with scenarios {
-  scenarios.run(() => main_with_room_for(0), settings: admin_settings, () => {
+  with_room_for(0, () => {
     (admin, bo) = (log_in("admin"), sign_up("bo"))
     expect bo.post("{saved_pairing}/claim", "").status() == 204
     expect bo.put("{saved_pairing}/claim", position(1, 150)).status() == 409
@@ -1074,7 +1075,7 @@ test "a full pairing hands out no question that needs a new moment" with scenari
 }
 
 test "a live claim keeps the last moment's room for its answer" with scenarios {
-  scenarios.run(() => main_with_room_for(1), settings: admin_settings, () => {
+  with_room_for(1, () => {
     (admin, bo, cem) = (log_in("admin"), sign_up("bo"), sign_up("cem"))
     moment = position(1, 150)
     expect claim_next(bo, saved_pairing) == moment
@@ -1090,7 +1091,7 @@ test "a live claim keeps the last moment's room for its answer" with scenarios {
 
 test "viewers and an editor who go for the last room at the same time don't all get it"
     with scenarios {
-  scenarios.run(() => main_with_room_for(1), settings: admin_settings, () => {
+  with_room_for(1, () => {
     (admin, bo, cem) = (log_in("admin"), sign_up("bo"), sign_up("cem"))
     statuses = tasks.map_index(3, i => match i {
       0 => bo.put("{saved_pairing}/claim", position(1, 150)).status()
@@ -1103,7 +1104,7 @@ test "viewers and an editor who go for the last room at the same time don't all 
 }
 
 test "a claim's room goes with it when it's moved, given up or added by an editor" with scenarios {
-  scenarios.run(() => main_with_room_for(1), settings: admin_settings, () => {
+  with_room_for(1, () => {
     (admin, bo, cem) = (log_in("admin"), sign_up("bo"), sign_up("cem"))
     expect claim_next(bo, saved_pairing) == position(1, 150)
     expect bo.put("{saved_pairing}/claim", position(1, 450)).status() == 200
@@ -1117,7 +1118,7 @@ test "a claim's room goes with it when it's moved, given up or added by an edito
 }
 
 test "an expired claim loses its room for good, even if the clock is set back" with scenarios {
-  scenarios.run(() => main_with_room_for(1), settings: admin_settings, () => {
+  with_room_for(1, () => {
     (admin, bo, cem) = (log_in("admin"), sign_up("bo"), sign_up("cem"))
     moment = claim_next(bo, saved_pairing)
     move_clock(31m)
@@ -1133,7 +1134,7 @@ test "an expired claim loses its room for good, even if the clock is set back" w
 }
 
 test "a claim that an older build gave with no room for its answer isn't renewed" with scenarios {
-  scenarios.run(() => main_with_room_for(0, claimed: 150), settings: admin_settings, () => {
+  with_room_for(0, claimed: 150, () => {
     (admin, moment) = (log_in("admin"), position(1, 150))
     expect send_answer(admin, saved_pairing, moment, none).contains("too many moments")
     expect admin.put("{saved_pairing}/claim", moment).status() == 409
@@ -1578,16 +1579,8 @@ test "a run goes on across the episodes of both versions" with scenarios {
   })
 }
 
-fn main_with_slips() -> u8 {
-  save_pairing([found(0, 101), found(300, 399), found(600, 700)], version_of(1000)) catch _ {
-    return 1
-  }
-
-  main()
-}
-
 test "a pairing that an older build saved has a tolerance of 0" with scenarios {
-  scenarios.run(main_with_slips, settings: admin_settings, () => {
+  with_saved_pairing([found(0, 101), found(300, 399), found(600, 700)], version_of(1000), () => {
     admin = log_in("admin")
     expect admin.get(saved_pairing).int_at("tolerance") == 0
     expect queue_of(admin, saved_pairing) == [(150, "cut"), (450, "cut")]
@@ -1794,15 +1787,10 @@ test "a cut that's as long as a break's credits and titles is searched for, and 
   })
 }
 
-// Saves the answers of `cut_at_break`, and a claim that the admin has on second 450.
-fn main_with_cut_at_break() -> u8 {
-  marks = [found(0, 0), found(300, 300), found(600, 600), found(899, 899)]
-  save_pairing(marks, Version { episodes: [420, 480] }, claimed: 450) catch _ { return 1 }
-  main()
-}
-
 test "a match across a break that an older build took on trust is searched too" with scenarios {
-  scenarios.run(main_with_cut_at_break, settings: admin_settings, () => {
+  // These are the answers of `cut_at_break`.
+  marks = [found(0, 0), found(300, 300), found(600, 600), found(899, 899)]
+  with_saved_pairing(marks, Version { episodes: [420, 480] }, claimed: 450, () => {
     admin = log_in("admin")
     expect_break_is_searched(admin, saved_pairing)
     expect_listed(admin, saved_pairing, 1, "accepted", [300])
