@@ -1,19 +1,24 @@
 // These tests run the real server on a simulated network, disk and clock.
-import json { Json }
 import tasks
 import unicode
 import server/access_test { Customer }
 import server/request_search
-import server/scenarios {
-  Reply, TestClient, anonymous, as_user, day, kill, move_clock, power_loss, start, wait,
-}
 import server/rules
+import server/scenarios {
+  anonymous, as_user, day, kill, move_clock, power_loss, start, TestClient, wait,
+}
 import server/store
 import server/two_worlds
 import ./examples { found }
 import ./mark { Mark, Report, Standing, Tolerance }
 import ./state { Claim, ClaimIndexes, MomentKey }
-import ./version { EpisodeLength, Position, Second, Version }
+import ./version { EpisodeLength, Second, Version }
+import ./scenes/requests {
+  add_moments, answer, answers_json, choose_editor, claim_next, convert, create_pairing,
+  expect_listed, ezel, find_all, leave, log_in, look_in, note_json, position, queue_of, send_answer,
+  send_credentials, set_tolerance, sign_up, to_export, to_original,
+}
+import ./scenes/setups { cut_at_break, finish_ezel, outvote_ann, slip_twice, start_dispute }
 
 const admin_settings: List<Text> = ["ADMIN_NAME=admin", "ADMIN_PASSWORD=admin password"]
 
@@ -74,24 +79,6 @@ fn save_pairing(marks: [Mark], export: Version, claimed: Second?) {
   }
 }
 
-// Everyone's password is their name and then " password". `password_of` borrows another's.
-fn send_credentials(route: Str, name: Str, password_of: Str? = none) -> Reply {
-  body = json.object().put("name", name).put("password", "{password_of else name} password")
-  anonymous().post(route, body.finish())
-}
-
-fn sign_up(name: Str, password_of: Str? = none) -> TestClient {
-  as_user(name).with_login(send_credentials("/join", name, password_of))
-}
-
-fn log_in(name: Str) -> TestClient { as_user(name).with_login(send_credentials("/login", name)) }
-
-// Asks to delete the member's account.
-fn leave(member: TestClient, password_of: Str? = none) -> Reply {
-  body = json.object().put("password", "{password_of else member.name} password")
-  member.call("DELETE", "/me", body.finish())
-}
-
 test "a viewer can join and log in with a form as well as JSON" with scenarios {
   with_server(() => {
     for route in ["/join", "/login"] {
@@ -100,25 +87,6 @@ test "a viewer can join and log in with a form as well as JSON" with scenarios {
     }
   })
 }
-
-const ezel = `{"title":"Ezel","original":[600],"export":[250,250]}`
-
-data NewPairing is Json { title: Text, original: List<Int>, export: List<Int>, tolerance: Int? }
-
-// Returns the new pairing's path. Its episodes are those of `ezel` unless they're given, and a
-// tolerance is only sent if it's given.
-fn create_pairing(
-  editor: TestClient,
-  original: [Int] = [600],
-  export: [Int] = [250, 250],
-  tolerance: Int? = none,
-  title: Str = "Ezel",
-) -> Text {
-  body = json.encode(NewPairing { title, original, export, tolerance })
-  "/pairings/{editor.post("/pairings", body).text_at("id")}"
-}
-
-fn position(episode: Int, second: Int) -> Text { json.encode(Position { episode, second }) }
 
 test "only an editor creates a pairing" with scenarios {
   with_server(() => {
@@ -172,11 +140,6 @@ test "only the admin appoints and dismisses editors" with scenarios {
     expect choose_editor(admin, "DELETE", "eda") == 204
     expect eda.post("/pairings", ezel).status() == 403
   })
-}
-
-// PUT appoints the member, and DELETE dismisses them. Returns the status.
-fn choose_editor(caller: TestClient, method: Str, name: Str) -> Int {
-  caller.call(method, "/editors/{name.percent_encode()}", "").status()
 }
 
 // What each of them gets for the pairing's map, which only an editor may read.
@@ -288,11 +251,6 @@ test "a new pairing starts with samples in its queue" with scenarios {
   })
 }
 
-// Returns the position that the viewer is given.
-fn claim_next(viewer: TestClient, pairing: Str) -> Text {
-  viewer.post("{pairing}/claim", "").json_at("question.original")
-}
-
 test "viewers who claim at the same time get different moments" with scenarios {
   with_server(() => {
     pairing = create_pairing(log_in("admin"))
@@ -336,18 +294,6 @@ test "a moment is free again once its claim expires, is released or loses its vi
     wait(1m)
     expect claim_next(bo, pairing) == first
   })
-}
-
-// With no `export`, the viewer says that the moment is missing.
-fn send_answer(viewer: TestClient, pairing: Str, original: Str, export: Str?) -> Reply {
-  rest = if export is some(found) { `"export":` + found } else { `"missing":true` }
-  viewer.post("{pairing}/answers", "\{\"original\":{original},{rest}\}")
-}
-
-// Claims this second of the first episode and answers it. Returns the answer's standing.
-fn answer(viewer: TestClient, pairing: Str, second: Int, export: Str?) -> Text {
-  expect viewer.put("{pairing}/claim", position(1, second)).status() == 200
-  send_answer(viewer, pairing, position(1, second), export).text_at("standing")
 }
 
 test "answers with different shifts lead to a question between them" with scenarios {
@@ -492,52 +438,6 @@ test "whatever fails, an acknowledged answer is kept and a retry doesn't confirm
   })
 }
 
-// Converts a time by this route, or with `last` moves a scene note.
-fn convert(editor: TestClient, route: Str, episode: Int, second: Int, last: Int? = none) -> Reply {
-  rest = if last is some(end) { "&last={end}" } else { "" }
-  editor.get("{route}?episode={episode}&second={second}{rest}")
-}
-
-fn to_export(
-  editor: TestClient,
-  pairing: Str,
-  episode: Int,
-  second: Int,
-  last: Int? = none,
-) -> Reply {
-  convert(editor, "{pairing}/to-export", episode, second, last)
-}
-
-fn to_original(
-  editor: TestClient,
-  pairing: Str,
-  episode: Int,
-  second: Int,
-  last: Int? = none,
-) -> Reply {
-  convert(editor, "{pairing}/to-original", episode, second, last)
-}
-
-// Ezel's export opens with 20 seconds of titles, and leaves out seconds 400 to 519. The second
-// viewer confirms each of those.
-fn finish_ezel(viewer: TestClient, second_viewer: TestClient, pairing: Str) {
-  loop {
-    claimed = viewer.post("{pairing}/claim", "")
-    if claimed.status() == 204 { return }
-
-    at = claimed.int_at("question.original.second")
-    if 400 <= at < 520 {
-      expect send_answer(viewer, pairing, position(1, at), none).text_at("standing") == "disputed"
-      expect answer(second_viewer, pairing, at, none) == "confirmed"
-      continue
-    }
-
-    second = if at < 400 { at + 20 } else { at - 100 }
-    export = position(second / 250 + 1, second % 250)
-    expect send_answer(viewer, pairing, position(1, at), export).text_at("standing") == "accepted"
-  }
-}
-
 test "times are uncertain until the viewers settle them, and then convert both ways"
     with scenarios {
   with_server(() => {
@@ -621,37 +521,6 @@ test "an editor reads the answers, and has a moment looked at again" with scenar
   })
 }
 
-// A pairing of one episode each, in which Ann's answer for second 600 is held.
-fn start_dispute(admin: TestClient, ann: TestClient, held: Int? = 50) -> Text {
-  pairing = create_pairing(admin, original: [601], export: [1000])
-  find_all(ann, pairing, [(0, 100), (300, 400)])
-  expect answer(ann, pairing, 600, held.map(found => position(1, found))) == "disputed"
-  pairing
-}
-
-// Bo and Cem agree on second 600, against Ann.
-fn outvote_ann(pairing: Str, bo: TestClient, cem: TestClient) {
-  expect answer(bo, pairing, 600, position(1, 700)) == "disputed"
-  expect answer(cem, pairing, 600, position(1, 700)) == "confirmed"
-}
-
-// A moment's `answers`, from seconds of the export's first episode. A none is "missing".
-fn answers_json(seconds: [Int?]) -> Text {
-  entries = seconds.map(second => match second {
-    some(found) => "\{\"found\":{position(1, found)}\}"
-    none => json.quote("missing")
-  })
-
-  "[{entries.join(",")}]"
-}
-
-// Expects this of the moment that an editor's list has at `index`.
-fn expect_listed(admin: TestClient, pairing: Str, index: Int, standing: Str, answers: [Int?]) {
-  page = admin.get("{pairing}/moments")
-  expect page.text_at("moments.{index}.standing") == standing
-  expect page.json_at("moments.{index}.answers") == answers_json(answers)
-}
-
 test "a second viewer looks between the neighbors, or anywhere if those are out of order"
     with scenarios {
   with_server(() => {
@@ -671,15 +540,6 @@ fn hold_missing(admin: TestClient, ann: TestClient) -> Text {
   find_all(ann, pairing, [(0, 0), (600, 500)])
   expect answer(ann, pairing, 300, none) == "disputed"
   pairing
-}
-
-// Each question's second and reason. They all have to be in the original's first episode.
-fn queue_of(viewer: TestClient, pairing: Str) -> List<(Int, Text)> {
-  page = viewer.get("{pairing}/questions")
-  List.filled_by(page.int_at("open"), i => {
-    expect page.int_at("questions.{i}.original.episode") == 1
-    (page.int_at("questions.{i}.original.second"), page.text_at("questions.{i}.reason"))
-  })
 }
 
 test "a missing answer is held, and the gaps beside it are uncertain" with scenarios {
@@ -1162,10 +1022,6 @@ test "an editor deletes a pairing, even while a viewer holds one of its moments"
   })
 }
 
-fn set_tolerance(editor: TestClient, pairing: Str, tolerance: Int) -> Int {
-  editor.put("{pairing}/tolerance", json.object().put("tolerance", tolerance).finish()).status()
-}
-
 test "a pairing shows its tolerance, which is 0 unless it's given one" with scenarios {
   with_server(() => {
     (admin, ann) = (log_in("admin"), sign_up("ann"))
@@ -1247,31 +1103,6 @@ test "an answer that races with a new tolerance is ruled on by one or the other"
     expect_listed(admin, pairing, 2, replies[0].text_at("standing"), [50, 51])
     expect admin.get(pairing).int_at("tolerance") == 1
   })
-}
-
-// The viewer finds each of these seconds of the original at that second of the export's `episode`,
-// and is believed at once.
-fn find_all(viewer: TestClient, pairing: Str, finds: [(Int, Int)], episode: Int = 1) {
-  for (second, export) in finds {
-    expect answer(viewer, pairing, second, position(episode, export)) == "accepted"
-  }
-}
-
-data LookIn is Json { first: Position, last: Position }
-
-// Where the first question of a queue, or the question of a claim, says to look. "1:401 to 2:0" is
-// from second 401 of the export's first episode to the start of its second.
-fn look_in(reply: Reply) -> Text {
-  question = if reply.contains(`"questions":`) { "questions.0" } else { "question" }
-  LookIn { first, last } = json.decode_strict<LookIn>(reply.json_at("{question}.look_in"))
-  "{first.episode}:{first.second} to {last.episode}:{last.second}"
-}
-
-// A pairing with a tolerance of 1, whose shift is 100. Two of Ann's three answers are a second off.
-fn slip_twice(admin: TestClient, ann: TestClient) -> Text {
-  pairing = create_pairing(admin, original: [601], export: [1000], tolerance: 1)
-  find_all(ann, pairing, [(0, 101), (300, 399), (600, 700)])
-  pairing
 }
 
 test "answers that are a second off make one stretch" with scenarios {
@@ -1416,13 +1247,6 @@ test "a run stays inside the export" with scenarios {
     expect to_export(admin, shorter, 1, 600).json_at("maps_to") == position(1, 599)
     expect queue_of(ann, shorter) == [(450, "cut")]
   })
-}
-
-// Puts these seconds of the first episode in the queue, and discards any answers that they had.
-fn add_moments(editor: TestClient, pairing: Str, seconds: [Int]) {
-  for second in seconds {
-    expect editor.post("{pairing}/questions", position(1, second)).status() == 204
-  }
 }
 
 // A pairing with a tolerance of 1. Ann finds seconds 300 and 310 in order, at 400 and 401, and both
@@ -1588,14 +1412,6 @@ test "a pairing that an older build saved has a tolerance of 0" with scenarios {
   })
 }
 
-// The reply for a scene note. Each place is its episode, and its first and last second.
-fn note_json(status: Str, places: [(Int, Int, Int)]) -> Text {
-  listed = places.map(
-    ((episode, first, last)) => "\{\"episode\":{episode},\"first\":{first},\"last\":{last}\}"
-  )
-  "\{\"status\":\"{status}\",\"places\":[{listed.join(",")}]\}"
-}
-
 // The export leaves out seconds 100 to 149, and its episodes open with 30 and 20 seconds of their
 // own.
 fn cut_and_split(admin: TestClient, ann: TestClient) -> Text {
@@ -1742,15 +1558,6 @@ test "a note ends at or after its start, inside its episode, and only an editor 
 
     expect to_export(admin, "/pairings/unknown", 1, 10, last: 60).status() == 404
   })
-}
-
-// The export cuts seconds 390 to 464, and has just as many of credits and titles in their place. So
-// all of Ann's answers have the same shift.
-fn cut_at_break(admin: TestClient, ann: TestClient) -> Text {
-  pairing = create_pairing(admin, original: [900], export: [420, 480])
-  find_all(ann, pairing, [(0, 0), (300, 300)])
-  find_all(ann, pairing, [(600, 180), (899, 479)], episode: 2)
-  pairing
 }
 
 fn expect_break_is_searched(admin: TestClient, pairing: Str) {
