@@ -1,12 +1,9 @@
 // These tests run the real server on a simulated network, disk and clock.
 import tasks
-import unicode
 import server/access_test { Customer }
 import server/request_search
 import server/rules
-import server/scenarios {
-  anonymous, as_user, day, kill, move_clock, power_loss, start, TestClient, wait,
-}
+import server/scenarios { anonymous, kill, move_clock, power_loss, start, TestClient, wait }
 import server/store
 import server/two_worlds
 import ./examples { found }
@@ -14,15 +11,15 @@ import ./mark { Mark, Report, Standing, Tolerance }
 import ./state { Claim, ClaimIndexes, MomentKey }
 import ./version { EpisodeLength, Second, Version }
 import ./scenes/requests {
-  add_moments, answer, answers_json, choose_editor, claim_next, convert, create_pairing,
-  expect_listed, ezel, find_all, leave, log_in, look_in, note_json, position, queue_of, send_answer,
-  send_credentials, set_tolerance, sign_up, to_export, to_original,
+  add_moments, answer, answers_json, claim_next, convert, create_pairing, expect_listed, ezel,
+  find_all, leave, log_in, look_in, note_json, position, queue_of, send_answer, set_tolerance,
+  sign_up, to_export, to_original,
 }
 import ./scenes/setups { cut_at_break, finish_ezel, outvote_ann, slip_twice, start_dispute }
 
 const admin_settings: List<Text> = ["ADMIN_NAME=admin", "ADMIN_PASSWORD=admin password"]
 
-fn with_server(scenario: fn()) { scenarios.run(main, settings: admin_settings, scenario) }
+pub fn with_server(scenario: fn()) { scenarios.run(main, settings: admin_settings, scenario) }
 
 // A pairing as it was saved before it had a tolerance.
 data OldPairing { title: Text, original: Version, export: Version }
@@ -77,165 +74,6 @@ fn save_pairing(marks: [Mark], export: Version, claimed: Second?) {
 
     unruled.close()
   }
-}
-
-test "a viewer can join and log in with a form as well as JSON" with scenarios {
-  with_server(() => {
-    for route in ["/join", "/login"] {
-      reply = anonymous().post(route, "name=ann&password=ann+password", :form)
-      expect as_user("ann").with_login(reply).get("/pairings").status() == 200
-    }
-  })
-}
-
-test "only an editor creates a pairing" with scenarios {
-  with_server(() => {
-    expect anonymous().post("/pairings", ezel).status() == 401
-    expect sign_up("ann").post("/pairings", ezel).status() == 403
-    created = log_in("admin").post("/pairings", ezel)
-    expect created.status() == 201 and created.json_at("export") == "[250,250]"
-  })
-}
-
-test "a pairing needs a title, and episodes of a possible length" with scenarios {
-  with_server(() => {
-    admin = log_in("admin")
-    for (good, bad) in [
-      ("Ezel", ""),
-      ("600", ""),
-      ("600", "0"),
-      ("600", "21601"),
-      ("250,", "-1,"),
-    ] {
-      expect admin.post("/pairings", ezel.replace(good, bad)).status() == 400
-    }
-  })
-}
-
-test "viewers see the pairings, a page at a time" with scenarios {
-  with_server(() => {
-    (admin, ann) = (log_in("admin"), sign_up("ann"))
-    first = create_pairing(admin)
-    _ = create_pairing(admin, title: "Çukur")
-
-    page = ann.get("/pairings?limit=1")
-    expect page.int_at("pairings.size") == 1 and page.text_at("pairings.0.title") == "Ezel"
-    expect ann.get("/pairings?from={page.text_at("next")}").text_at("pairings.0.title") == "Çukur"
-    expect ann.get(first).json_at("original") == "[600]"
-    expect ann.get("/pairings/unknown").status() == 404
-  })
-}
-
-test "only the admin appoints and dismisses editors" with scenarios {
-  with_server(() => {
-    (admin, eda, ann) = (log_in("admin"), sign_up("eda"), sign_up("ann"))
-    expect choose_editor(admin, "PUT", "eda") == 204
-    expect eda.post("/pairings", ezel).status() == 201
-
-    expect choose_editor(ann, "PUT", "ann") == 403
-    expect choose_editor(eda, "PUT", "ann") == 403
-    expect choose_editor(admin, "PUT", "nobody") == 404
-    expect choose_editor(admin, "DELETE", "admin") == 403
-
-    expect choose_editor(admin, "DELETE", "eda") == 204
-    expect eda.post("/pairings", ezel).status() == 403
-  })
-}
-
-// What each of them gets for the pairing's map, which only an editor may read.
-fn map_statuses(people: [TestClient], pairing: Str) -> List<Int> {
-  people.map(person => person.get("{pairing}/map").status())
-}
-
-test "an editor is appointed and dismissed only by their exact name" with scenarios {
-  with_server(() => {
-    admin = log_in("admin")
-    pairing = create_pairing(admin)
-    people = ["ılgın", "ilgın", "Bo"].map(name => sign_up(name))
-    for name in ["Ilgın", "bo"] { expect choose_editor(admin, "PUT", name) == 404 }
-    expect map_statuses(people, pairing) == [403, 403, 403]
-
-    for name in ["ılgın", "Bo"] { expect choose_editor(admin, "PUT", name) == 204 }
-    expect choose_editor(admin, "DELETE", "BO") == 404
-    expect map_statuses(people, pairing) == [200, 403, 200]
-    expect send_credentials("/login", "bo", password_of: "Bo").status() == 200
-  })
-}
-
-test "a member who's named by an email address is chosen like any other" with scenarios {
-  with_server(() => {
-    admin = log_in("admin")
-    pairing = create_pairing(admin)
-    people = ["ılgın", "ilgın", "Bo", "ayse@example.com", "ayse@"].map(name => sign_up(name))
-    if each(false, true) {
-      kill()
-      start([])
-    }
-
-    expect choose_editor(admin, "PUT", "Ayse@example.com") == 404
-    expect map_statuses(people, pairing) == [403, 403, 403, 403, 403]
-
-    for name in ["ılgın", "Bo", "ayse@example.com", "ayse@"] {
-      expect choose_editor(admin, "PUT", name) == 204
-    }
-
-    expect map_statuses(people, pairing) == [200, 403, 200, 200, 200]
-
-    // The @ needn't be escaped.
-    expect admin.delete("/editors/ayse@example.com").status() == 204
-    expect map_statuses(people, pairing) == [200, 403, 200, 403, 200]
-  })
-}
-
-// Names made of these are often alike, and have what a path has to escape.
-table NamePart | text: Str {
-  small_i      | "i"
-  capital_i    | "I"
-  dotless_i    | "ı"
-  dotted_i     | "İ"
-  cedilla      | "ş"
-  space        | " "
-  dot          | "."
-  escape       | "%2F"
-  slash        | "/"
-  backslash    | "\\"
-  query        | "?"
-}
-
-type NameParts = List<NamePart> where 1 <= it.size <= 4
-type FewNames = List<NameParts> where it.size <= 2
-
-fn spellings(name: Str) -> List<Text> {
-  [unicode.upper(name), unicode.lower(name), unicode.nfd(name), "{name} ", name]
-}
-
-test "whoever can join is chosen by their exact name, and nobody else's role changes" (
-  wanted: FewNames,
-) with scenarios {
-  with_server(() => {
-    admin = log_in("admin")
-    pairing = create_pairing(admin)
-    var names = List<Text>(), people = List<TestClient>()
-    for parts in wanted {
-      word = parts.map(part => part.text).join("")
-      for name in [word, "@{word}", "{word}@", "{word}@example.com"] {
-        // The password is a plain one, so only the name can be refused.
-        joined = send_credentials("/join", name, password_of: "ann")
-        if joined.status() is 400 | 409 { continue }
-        people.push(as_user(name).with_login(joined))
-        names.push(name)
-      }
-    }
-
-    var statuses = List.filled(names.size, 403)
-    for (method, map_status) in [("PUT", 200), ("DELETE", 403)] {
-      for spelled in names.flat_map(name => spellings(name)) {
-        expect choose_editor(admin, method, spelled) == if names.has(spelled) { 204 } else { 404 }
-        if names.find(spelled) is some(i) { statuses[i] = map_status }
-        expect map_statuses(people, pairing) == statuses
-      }
-    }
-  })
 }
 
 test "a new pairing starts with samples in its queue" with scenarios {
@@ -1011,17 +849,6 @@ fn send_and_note(edit ledger: Ledger, viewer: TestClient, pairing: Str, second: 
   if status == 201 { ledger.get_or_insert(second, []).push(guess.second) }
 }
 
-test "an editor deletes a pairing, even while a viewer holds one of its moments" with scenarios {
-  with_server(() => {
-    (admin, ann) = (log_in("admin"), sign_up("ann"))
-    pairing = create_pairing(admin)
-    moment = claim_next(ann, pairing)
-    expect admin.delete(pairing).status() == 204
-    expect admin.delete(pairing).status() == 404
-    expect send_answer(ann, pairing, moment, none).status() == 404
-  })
-}
-
 test "a pairing shows its tolerance, which is 0 unless it's given one" with scenarios {
   with_server(() => {
     (admin, ann) = (log_in("admin"), sign_up("ann"))
@@ -1678,98 +1505,4 @@ test "a viewer can't use an editor's routes" with scenarios {
 
 test "no sequence of requests breaks a rule" (seed: request_search.Seed) with scenarios {
   request_search.run(with_server, seed, set_up_viewer)
-}
-
-test "a day after signing in, deleting the account needs its password" with scenarios {
-  with_server(() => {
-    ann = sign_up("ann")
-    wait(day)
-    expect ann.delete("/me").status() == 403
-    expect leave(ann).status() == 204
-  })
-}
-
-test "a session needs the right password to delete the account, however new it is" with scenarios {
-  with_server(() => {
-    (pairing, ann) = (create_pairing(log_in("admin")), sign_up("ann"))
-    moment = claim_next(ann, pairing)
-    move_clock(each(0s, 9m, 11m, -1m))
-    for body in ["", `{}`, `{"password":""}`, `{"password":"admin password"}`] {
-      refused = ann.call("DELETE", "/me", body)
-      expect refused.status() == 403 and refused.text_at("error") == "bad_password"
-    }
-
-    expect send_answer(ann, pairing, moment, none).status() == 201
-    expect leave(ann).status() == 204
-  })
-}
-
-test "the only admin is refused for a wrong password first, even just after logging in"
-    with scenarios {
-  with_server(() => {
-    admin = log_in("admin")
-    expect leave(admin, password_of: "nobody").status() == 403
-    expect leave(admin).status() == 409
-  })
-}
-
-test "the only admin can't delete their account, and everyone else can" with scenarios {
-  with_server(() => {
-    (admin, bo) = (log_in("admin"), sign_up("bo"))
-    pairing = create_pairing(admin)
-    moment = claim_next(admin, pairing)
-    expect admin.delete("/me").status() == 403
-    refused = leave(admin)
-    expect refused.status() == 409 and refused.text_at("error") == "only_admin"
-
-    // An editor is no substitute for the admin.
-    expect choose_editor(admin, "PUT", "bo") == 204
-    wait(20m)
-    expect leave(admin, password_of: "nobody").status() == 403
-    expect leave(admin).status() == 409
-    expect send_answer(admin, pairing, moment, none).status() == 201
-
-    expect leave(bo).status() == 204
-    expect bo.get("/pairings").status() == 401
-  })
-}
-
-test "when both admins leave at the same time, one has to stay" with scenarios {
-  with_server(() => {
-    kill()
-    start(["ADMIN_NAME=ada", "ADMIN_PASSWORD=ada password"])
-    admins = [log_in("admin"), log_in("ada")]
-    statuses = simulate(only: [], () => tasks.map_index(2, i => leave(admins[i]).status()))
-    expect statuses.sorted() == [204, 409]
-    for i, admin in admins {
-      expect admin.post("/pairings", ezel).status() == if statuses[i] == 409 { 201 } else { 401 }
-    }
-  })
-}
-
-test "a leaked admin password works until a new admin is added and the old one leaves"
-    with scenarios {
-  with_server(() => {
-    (admin, leaked, eda, ann) = (log_in("admin"), log_in("admin"), sign_up("eda"), sign_up("ann"))
-    pairing = cut_at_break(admin, ann)
-    expect choose_editor(admin, "PUT", "eda") == 204
-    map = admin.get("{pairing}/map").body
-
-    // A new password alone changes nothing, and nor does a name that's taken.
-    for name in ["admin", "ann"] {
-      kill()
-      start(["ADMIN_NAME={name}", "ADMIN_PASSWORD=chief password"])
-      expect send_credentials("/login", name).status() == 200
-      expect send_credentials("/login", name, password_of: "chief").status() == 401
-      expect leave(admin).status() == 409
-    }
-
-    kill()
-    start(["ADMIN_NAME=chief", "ADMIN_PASSWORD=chief password"])
-    expect leave(admin).status() == 204
-    expect send_credentials("/login", "admin").status() == 401
-    expect leaked.get("/pairings").status() == 401
-    expect choose_editor(log_in("chief"), "PUT", "ann") == 204
-    for editor in [eda, ann] { expect editor.get("{pairing}/map").body == map }
-  })
 }
