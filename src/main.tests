@@ -3,11 +3,10 @@ import tasks
 import server/access_test { Customer }
 import server/request_search
 import server/rules
-import server/scenarios { anonymous, kill, move_clock, power_loss, start, TestClient, wait }
+import server/scenarios { kill, move_clock, power_loss, start, TestClient, wait }
 import server/store
-import server/two_worlds
 import ./examples { found }
-import ./mark { Mark, Report, Standing, Tolerance }
+import ./mark { Mark, Standing, Tolerance }
 import ./state { Claim, ClaimIndexes, MomentKey }
 import ./version { EpisodeLength, Second, Version }
 import ./scenes/requests {
@@ -39,7 +38,7 @@ Unruled is saved_state.Stored {
 }
 
 // It has as few episodes as it can.
-fn version_of(length: Int) -> Version {
+pub fn version_of(length: Int) -> Version {
   Version {
     episodes: List.filled_by(
       length.ceil_div(21_600),
@@ -48,11 +47,11 @@ fn version_of(length: Int) -> Version {
   }
 }
 
-const saved_pairing = "/pairings/saved"
+pub const saved_pairing = "/pairings/saved"
 
 // Runs the scene on a server that starts with that pairing, which has these marks. Its original
 // ends at the last one, and the admin has a claim on any second that's `claimed`.
-fn with_saved_pairing(marks: [Mark], export: Version, claimed: Second? = none, scene: fn()) {
+pub fn with_saved_pairing(marks: [Mark], export: Version, claimed: Second? = none, scene: fn()) {
   scenarios.run(() => {
     save_pairing(marks, export, claimed) catch _ { return 1 }
     main()
@@ -74,183 +73,6 @@ fn save_pairing(marks: [Mark], export: Version, claimed: Second?) {
 
     unruled.close()
   }
-}
-
-test "a new pairing starts with samples in its queue" with scenarios {
-  with_server(() => {
-    (pairing, ann) = (create_pairing(log_in("admin")), sign_up("ann"))
-    page = ann.get("{pairing}/questions?skip=1&limit=1")
-    expect page.int_at("open") == 3 and page.int_at("questions.size") == 1
-    expect page.json_at("questions.0.original") == position(1, 300)
-    expect page.text_at("questions.0.reason") == "sample"
-    expect look_in(page) == "1:0 to 2:249"
-    expect ann.get("{pairing}/questions?skip=9").int_at("questions.size") == 0
-    expect ann.get("/pairings/unknown/questions").status() == 404
-  })
-}
-
-test "viewers who claim at the same time get different moments" with scenarios {
-  with_server(() => {
-    pairing = create_pairing(log_in("admin"))
-    viewers = ["ann", "bo", "cem"].map(name => sign_up(name))
-    moments = simulate(only: [], () => tasks.map_index(3, i => claim_next(viewers[i], pairing)))
-    expect moments.sorted() == [position(1, 0), position(1, 300), position(1, 599)]
-    expect sign_up("deniz").post("{pairing}/claim", "").status() == 204
-  })
-}
-
-test "a viewer can choose a free question, and holds one at a time" with scenarios {
-  with_server(() => {
-    (pairing, ann, bo) = (create_pairing(log_in("admin")), sign_up("ann"), sign_up("bo"))
-    expect claim_next(ann, pairing) == position(1, 0)
-    expect ann.put("{pairing}/claim", position(1, 300)).status() == 200
-    expect claim_next(ann, pairing) == position(1, 300)
-
-    expect claim_next(bo, pairing) == position(1, 0)
-    expect bo.put("{pairing}/claim", position(1, 300)).text_at("error") == "claimed"
-    expect bo.put("{pairing}/claim", position(1, 301)).text_at("error") == "not_asked"
-    expect bo.put("{pairing}/claim", position(2, 0)).text_at("error") == "no_such_time"
-    expect ann.put("{pairing}/claim", position(1, 0)).text_at("error") == "claimed"
-  })
-}
-
-test "a moment is free again once its claim expires, is released or loses its viewer"
-    with scenarios {
-  with_server(() => {
-    (pairing, ann, bo) = (create_pairing(log_in("admin")), sign_up("ann"), sign_up("bo"))
-    first = claim_next(ann, pairing)
-    wait(29m)
-    expect bo.put("{pairing}/claim", first).status() == 409
-    wait(1m)
-    expect claim_next(bo, pairing) == first
-
-    expect ann.delete("{pairing}/claim").status() == 404
-    expect bo.delete("{pairing}/claim").status() == 204
-    expect claim_next(ann, pairing) == first
-
-    expect leave(ann).status() == 204
-    wait(1m)
-    expect claim_next(bo, pairing) == first
-  })
-}
-
-test "answers with different shifts lead to a question between them" with scenarios {
-  with_server(() => {
-    (pairing, ann) = (create_pairing(log_in("admin")), sign_up("ann"))
-    find_all(ann, pairing, [(0, 0)])
-    find_all(ann, pairing, [(300, 50), (599, 249)], episode: 2)
-
-    // The first two have the same shift, but lie in different episodes of the export.
-    expect queue_of(ann, pairing) == [(150, "cut"), (450, "cut")]
-    expect claim_next(ann, pairing) == position(1, 150)
-
-    expect answer(ann, pairing, 450, none) == "disputed"
-    expect answer(sign_up("bo"), pairing, 450, none) == "confirmed"
-    expect queue_of(ann, pairing) == [(150, "cut"), (375, "cut"), (525, "cut")]
-  })
-}
-
-test "a cut is searched for across the episodes of both versions" with scenarios {
-  with_server(() => {
-    (admin, ann) = (log_in("admin"), sign_up("ann"))
-    pairing = create_pairing(admin, original: [2, 101], export: [10, 10, 70])
-    for (original, export) in [
-      ((1, 0), (1, 5)),
-      ((1, 1), (1, 6)),
-      ((2, 0), (1, 7)),
-      ((2, 100), (3, 60)),
-    ] {
-      moment = position(original.0, original.1)
-      expect claim_next(ann, pairing) == moment
-      expect send_answer(ann, pairing, moment, position(export.0, export.1)).status() == 201
-    }
-
-    queue = ann.get("{pairing}/questions")
-    expect queue.int_at("open") == 1 and queue.text_at("questions.0.reason") == "cut"
-    expect queue.json_at("questions.0.original") == position(2, 50)
-    expect queue.json_at("questions.0.look_in")
-      == `{"first":{"episode":1,"second":8},"last":{"episode":3,"second":59}}`
-
-    expect admin.get("{pairing}/moments").json_at("moments.3.original") == position(2, 100)
-    expect to_export(admin, pairing, 2, 100).json_at("maps_to") == position(3, 60)
-    expect to_original(admin, pairing, 3, 60).json_at("maps_to") == position(2, 100)
-    expect to_export(admin, pairing, 2, 99).body == `{"status":"uncertain"}`
-    expect to_original(admin, pairing, 2, 0).body == `{"status":"uncertain"}`
-  })
-}
-
-test "only a live claim's holder can answer, and only once" with scenarios {
-  with_server(() => {
-    (pairing, ann, bo) = (create_pairing(log_in("admin")), sign_up("ann"), sign_up("bo"))
-    moment = claim_next(ann, pairing)
-    expect send_answer(bo, pairing, moment, none).text_at("error") == "not_claimed"
-    expect send_answer(ann, pairing, position(1, 300), none).text_at("error") == "not_claimed"
-    wait(30m)
-    expect send_answer(ann, pairing, moment, none).text_at("error") == "not_claimed"
-
-    expect claim_next(ann, pairing) == moment
-    statuses = simulate(
-      only: [],
-      () => tasks.map_index(2, _ => send_answer(ann, pairing, moment, none).status()),
-    )
-    expect statuses.has(201) and statuses.has(409)
-  })
-}
-
-test "an answer is either a time in the export or missing" with scenarios {
-  with_server(() => {
-    (pairing, ann) = (create_pairing(log_in("admin")), sign_up("ann"))
-    moment = claim_next(ann, pairing)
-    for export in ["null", position(1, 250), position(3, 0), position(1, 0) + `,"missing":true`] {
-      expect send_answer(ann, pairing, moment, export).status() == 400
-    }
-
-    expect send_answer(ann, pairing, moment, position(1, 249)).status() == 201
-  })
-}
-
-test "an answer that breaks the order goes to a second viewer" with scenarios {
-  with_server(() => {
-    (pairing, ann, bo) = (create_pairing(log_in("admin")), sign_up("ann"), sign_up("bo"))
-    expect answer(ann, pairing, 300, position(2, 50)) == "accepted"
-    expect answer(ann, pairing, 599, position(1, 77)) == "disputed"
-    expect ann.put("{pairing}/claim", position(1, 599)).text_at("error") == "already_answered"
-    expect claim_next(ann, pairing) == position(1, 0)
-
-    claimed = bo.post("{pairing}/claim", "")
-    expect claimed.json_at("question.original") == position(1, 599)
-    expect claimed.text_at("question.reason") == "second_opinion"
-    expect look_in(claimed) == "2:51 to 2:249"
-    expect not claimed.json_at("question").contains("77")
-    expect answer(bo, pairing, 599, position(1, 77)) == "confirmed"
-
-    // Now it's Ann's first answer that stands alone against the order.
-    expect claim_next(bo, pairing) == position(1, 300)
-  })
-}
-
-test "a second viewer can't tell what the first one answered" with scenarios {
-  set_time_limit(5m)
-  two_worlds.run(with_server, worlds => {
-    // The first answer is the admin's, since only an editor can read it back.
-    (admin, bo) = (log_in("admin"), sign_up("bo"))
-    pairing = create_pairing(admin)
-    expect answer(admin, pairing, 300, position(2, 50)) == "accepted"
-    expect claim_next(admin, pairing) == position(1, 0)
-    held = worlds.secretly_either(
-      owner: admin,
-      outsiders: [bo, anonymous()],
-      () => send_answer(admin, pairing, position(1, 0), position(2, 77)),
-      () => send_answer(admin, pairing, position(1, 0), position(2, 199)),
-    )
-
-    expect held.text_at("standing") == "disputed"
-    expect claim_next(bo, pairing) == position(1, 0)
-
-    // Bo disagrees with both, so the answer stays held. His refusal is compared too.
-    expect answer(bo, pairing, 0, none) == "disputed"
-    expect bo.put("{pairing}/claim", position(1, 0)).text_at("error") == "already_answered"
-  })
 }
 
 test "whatever fails, an acknowledged answer is kept and a retry doesn't confirm it"
@@ -292,20 +114,6 @@ test "times are uncertain until the viewers settle them, and then convert both w
     expect to_original(admin, pairing, 1, 19).body == `{"status":"added"}`
     expect to_export(admin, pairing, 1, 600).status() == 400
     expect to_original(admin, pairing, 1, 250).status() == 400
-  })
-}
-
-test "a held answer reaches the map only once it's confirmed" with scenarios {
-  with_server(() => {
-    (admin, ann) = (log_in("admin"), sign_up("ann"))
-    pairing = create_pairing(admin)
-    _ = answer(ann, pairing, 300, position(2, 50))
-    _ = answer(ann, pairing, 599, position(1, 77))
-    expect to_export(admin, pairing, 1, 599).text_at("status") == "uncertain"
-    expect to_original(admin, pairing, 1, 77).text_at("status") == "uncertain"
-
-    _ = answer(sign_up("bo"), pairing, 599, position(1, 77))
-    expect to_export(admin, pairing, 1, 599).json_at("maps_to") == position(1, 77)
   })
 }
 
@@ -372,93 +180,6 @@ test "a second viewer looks between the neighbors, or anywhere if those are out 
   })
 }
 
-// A pairing of one episode each, in which Ann finds both ends, and says that second 300 is missing.
-fn hold_missing(admin: TestClient, ann: TestClient) -> Text {
-  pairing = create_pairing(admin, original: [601], export: [501])
-  find_all(ann, pairing, [(0, 0), (600, 500)])
-  expect answer(ann, pairing, 300, none) == "disputed"
-  pairing
-}
-
-test "a missing answer is held, and the gaps beside it are uncertain" with scenarios {
-  with_server(() => {
-    (admin, ann) = (log_in("admin"), sign_up("ann"))
-    pairing = hold_missing(admin, ann)
-    expect queue_of(ann, pairing) == [(300, "second_opinion")]
-    expect look_in(ann.get("{pairing}/questions")) == "1:1 to 1:499"
-    for second in [150, 300, 450] {
-      expect to_export(admin, pairing, 1, second).text_at("status") == "uncertain"
-    }
-
-    expect to_original(admin, pairing, 1, 250).text_at("status") == "uncertain"
-    expect ann.post("{pairing}/claim", "").status() == 204
-  })
-}
-
-test "a moment is removed once a second viewer says that it's missing" with scenarios {
-  with_server(() => {
-    admin = log_in("admin")
-    pairing = hold_missing(admin, sign_up("ann"))
-    expect answer(sign_up("bo"), pairing, 300, none) == "confirmed"
-    expect_listed(admin, pairing, 1, "confirmed", [none, none])
-    expect to_export(admin, pairing, 1, 300).text_at("status") == "removed"
-    expect queue_of(admin, pairing) == [(150, "cut"), (450, "cut")]
-  })
-}
-
-test "two viewers who find a moment outvote one who missed it" with scenarios {
-  with_server(() => {
-    admin = log_in("admin")
-    pairing = hold_missing(admin, sign_up("ann"))
-    expect answer(sign_up("bo"), pairing, 300, position(1, 300)) == "disputed"
-    expect answer(sign_up("cem"), pairing, 300, position(1, 300)) == "confirmed"
-    expect_listed(admin, pairing, 1, "confirmed", [none, 300, 300])
-    expect to_export(admin, pairing, 1, 150).json_at("maps_to") == position(1, 150)
-    expect not admin.get("{pairing}/map").contains("removed")
-    expect queue_of(admin, pairing) == [(450, "cut")]
-  })
-}
-
-test "a viewer who says that everything is missing removes nothing" with scenarios {
-  with_server(() => {
-    (admin, ann) = (log_in("admin"), sign_up("ann"))
-    pairing = create_pairing(admin, original: [601], export: [501])
-    for _ in 0..3 {
-      moment = claim_next(ann, pairing)
-      expect send_answer(ann, pairing, moment, none).text_at("standing") == "disputed"
-    }
-
-    expect ann.post("{pairing}/claim", "").status() == 204
-    map = admin.get("{pairing}/map")
-    expect map.json_at("original") == `[{"episode":1,"first":0,"last":600,"status":"uncertain"}]`
-    expect map.json_at("export") == `[{"episode":1,"first":0,"last":500,"status":"uncertain"}]`
-  })
-}
-
-test "a missing answer that an older build accepted is in use until it's reopened" with scenarios {
-  missed = Mark { at: 300, standing: :accepted(Report { viewer: "ann", answer: :missing }) }
-  with_saved_pairing([found(0, 0), missed, found(600, 500)], version_of(501), () => {
-    (admin, ann) = (log_in("admin"), sign_up("ann"))
-    expect queue_of(ann, saved_pairing) == [(150, "cut"), (450, "cut")]
-    expect answer(ann, saved_pairing, 150, none) == "disputed"
-    expect to_export(admin, saved_pairing, 1, 150).text_at("status") == "uncertain"
-    expect_listed(admin, saved_pairing, 2, "accepted", [none])
-    expect to_export(admin, saved_pairing, 1, 300).text_at("status") == "removed"
-
-    add_moments(admin, saved_pairing, [300])
-    expect answer(ann, saved_pairing, 300, none) == "disputed"
-    expect to_export(admin, saved_pairing, 1, 300).text_at("status") == "uncertain"
-  })
-}
-
-test "the questions are the same whether a held answer is a time or missing" with scenarios {
-  with_server(() => {
-    (admin, ann) = (log_in("admin"), sign_up("ann"))
-    (timed, missed) = (start_dispute(admin, ann), start_dispute(admin, ann, none))
-    expect ann.get("{timed}/questions").body == ann.get("{missed}/questions").body
-  })
-}
-
 test "an outvoted answer is listed, and stays out of the map" with scenarios {
   with_server(() => {
     (admin, ann) = (log_in("admin"), sign_up("ann"))
@@ -498,58 +219,6 @@ test "a moment that's confirmed as missing still lists where it was found" with 
     expect answer(sign_up("dua"), pairing, 600, none) == "confirmed"
     expect_listed(admin, pairing, 2, "confirmed", [50, none, 700, none])
     expect to_export(admin, pairing, 1, 600).text_at("status") == "removed"
-  })
-}
-
-test "once the moment between them is missing, answers that cross need a second viewer"
-    with scenarios {
-  with_server(() => {
-    (admin, bo) = (log_in("admin"), sign_up("bo"))
-    pairing = start_dispute(admin, sign_up("ann"))
-    expect answer(bo, pairing, 600, position(1, 50)) == "confirmed"
-
-    // Second 300 is now in doubt. Two viewers miss it, whether or not an editor has reopened it.
-    if each(true, false) { add_moments(admin, pairing, [300]) }
-    expect answer(bo, pairing, 300, none) == "disputed"
-    expect_listed(admin, pairing, 0, "accepted", [100])
-    expect answer(sign_up("cem"), pairing, 300, none) == "confirmed"
-
-    // That leaves 0 at 100, on Ann's word alone, as the neighbor of 600 at 50.
-    expect_listed(admin, pairing, 0, "disputed", [100])
-    expect to_export(admin, pairing, 1, 0).text_at("status") == "uncertain"
-    expect claim_next(bo, pairing) == position(1, 0)
-  })
-}
-
-test "a claim is renewed even if its question has left the queue" with scenarios {
-  with_server(() => {
-    (admin, ann, cem) = (log_in("admin"), sign_up("ann"), sign_up("cem"))
-    pairing = create_pairing(admin, original: [601], export: [1000])
-    find_all(ann, pairing, [(0, 100), (300, 350)])
-    moment = position(1, 150)
-    expect cem.put("{pairing}/claim", moment).status() == 200
-
-    // While Cem looks, second 300 is put in doubt, so the gap before it has to wait.
-    expect answer(ann, pairing, 600, position(1, 200)) == "disputed"
-    expect answer(admin, pairing, 600, position(1, 200)) == "confirmed"
-    expect admin.put("{pairing}/claim", moment).text_at("error") == "not_asked"
-
-    wait(29m)
-    renewed = if each(true, false) {
-      cem.post("{pairing}/claim", "")
-    } else {
-      cem.put("{pairing}/claim", moment)
-    }
-
-    expect renewed.status() == 200 and renewed.json_at("question.original") == moment
-    wait(29m)
-    if each(true, false) {
-      expect send_answer(cem, pairing, moment, position(1, 180)).text_at("standing") == "accepted"
-    } else {
-      wait(1m)  // Once it has expired, only the queue's questions are on offer.
-      expect cem.put("{pairing}/claim", moment).text_at("error") == "not_asked"
-      expect claim_next(cem, pairing) == position(1, 300)
-    }
   })
 }
 
