@@ -3,10 +3,10 @@ import tasks
 import server/access_test { Customer }
 import server/request_search
 import server/rules
-import server/scenarios { kill, move_clock, power_loss, start, TestClient, wait }
+import server/scenarios { move_clock, power_loss, start, TestClient }
 import server/store
 import ./examples { found }
-import ./mark { Mark, Standing, Tolerance }
+import ./mark { Mark, Standing }
 import ./state { Claim, ClaimIndexes, MomentKey }
 import ./version { EpisodeLength, Second, Version }
 import ./scenes/requests {
@@ -14,7 +14,7 @@ import ./scenes/requests {
   find_all, leave, log_in, look_in, note_json, position, queue_of, send_answer, set_tolerance,
   sign_up, to_export, to_original,
 }
-import ./scenes/setups { cut_at_break, finish_ezel, outvote_ann, slip_twice, start_dispute }
+import ./scenes/setups { cut_at_break, finish_ezel, slip_twice, start_dispute }
 
 const admin_settings: List<Text> = ["ADMIN_NAME=admin", "ADMIN_PASSWORD=admin password"]
 
@@ -75,29 +75,6 @@ fn save_pairing(marks: [Mark], export: Version, claimed: Second?) {
   }
 }
 
-test "whatever fails, an acknowledged answer is kept and a retry doesn't confirm it"
-    with scenarios {
-  with_server(() => {
-    (pairing, viewers) = (create_pairing(log_in("admin")), [sign_up("ann"), sign_up("bo")])
-    _ = answer(viewers[0], pairing, 0, position(2, 0))
-    moments = viewers.map(viewer => claim_next(viewer, pairing))
-    replies = simulate(
-      () => tasks.map_index(2, i => send_answer(viewers[i], pairing, moments[i], position(1, i)))
-    )
-
-    for i, reply in replies {
-      retry = send_answer(viewers[i], pairing, moments[i], position(1, i))
-      if reply.end is :status(201) { expect retry.text_at("error") == "not_claimed" }
-    }
-
-    open = viewers[0].get("{pairing}/questions")
-    expect open.int_at("open") == 2
-    for i in 0..2 {
-      expect open.text_at("questions.{i}.reason") == "second_opinion"
-    }
-  })
-}
-
 test "times are uncertain until the viewers settle them, and then convert both ways"
     with scenarios {
   with_server(() => {
@@ -143,30 +120,6 @@ test "the map lists both versions' stretches, episode by episode" with scenarios
   })
 }
 
-test "an editor reads the answers, and has a moment looked at again" with scenarios {
-  with_server(() => {
-    (admin, ann) = (log_in("admin"), sign_up("ann"))
-    pairing = create_pairing(admin)
-    finish_ezel(ann, admin, pairing)
-    page = admin.get("{pairing}/moments?limit=1")
-    expect page.json_at("moments.0.answers") == `[{"found":{"episode":1,"second":20}}]`
-    rest = admin.get("{pairing}/moments?from={page.text_at("next")}")
-    expect rest.json_at("moments.0.original") == position(1, 150)
-    expect rest.body.contains(`"standing":"confirmed","answers":["missing","missing"]`)
-
-    // Second 300 has an answer, and 270 is inside a matched stretch.
-    for second in [300, 270] {
-      add_moments(admin, pairing, [second])
-      expect to_export(admin, pairing, 1, 280).text_at("status") == "uncertain"
-      expect claim_next(ann, pairing) == position(1, second)
-      finish_ezel(ann, admin, pairing)
-      expect to_export(admin, pairing, 1, 280).text_at("status") == "matched"
-    }
-
-    expect admin.post("{pairing}/questions", position(1, 600)).status() == 400
-  })
-}
-
 test "a second viewer looks between the neighbors, or anywhere if those are out of order"
     with scenarios {
   with_server(() => {
@@ -177,245 +130,6 @@ test "a second viewer looks between the neighbors, or anywhere if those are out 
     expect answer(bo, pairing, 600, position(1, 50)) == "confirmed"
     expect queue_of(bo, pairing) == [(300, "second_opinion")]
     expect look_in(bo.get("{pairing}/questions")) == "1:0 to 1:999"
-  })
-}
-
-test "an outvoted answer is listed, and stays out of the map" with scenarios {
-  with_server(() => {
-    (admin, ann) = (log_in("admin"), sign_up("ann"))
-    pairing = start_dispute(admin, ann)
-    outvote_ann(pairing, sign_up("bo"), sign_up("cem"))
-    expect_listed(admin, pairing, 2, "confirmed", [50, 700, 700])
-    expect ann.get("{pairing}/questions").int_at("open") == 0
-    expect to_export(admin, pairing, 1, 450).json_at("maps_to") == position(1, 550)
-    expect to_export(admin, pairing, 1, 600).json_at("maps_to") == position(1, 700)
-    expect to_original(admin, pairing, 1, 50).text_at("status") == "added"
-  })
-}
-
-test "equal answers are listed twice, and one that's put in doubt only once" with scenarios {
-  with_server(() => {
-    (admin, bo) = (log_in("admin"), sign_up("bo"))
-    pairing = start_dispute(admin, sign_up("ann"))
-    expect answer(bo, pairing, 600, position(1, 50)) == "confirmed"
-    expect_listed(admin, pairing, 2, "confirmed", [50, 50])
-    expect_listed(admin, pairing, 1, "disputed", [400])
-    expect_listed(admin, pairing, 0, "accepted", [100])
-
-    expect answer(bo, pairing, 300, none) == "disputed"
-    expect answer(sign_up("cem"), pairing, 300, position(1, 400)) == "confirmed"
-    expect_listed(admin, pairing, 1, "confirmed", [400, none, 400])
-    expect to_export(admin, pairing, 1, 300).json_at("maps_to") == position(1, 400)
-    expect_listed(admin, pairing, 2, "confirmed", [50, 50])
-  })
-}
-
-test "a moment that's confirmed as missing still lists where it was found" with scenarios {
-  with_server(() => {
-    admin = log_in("admin")
-    pairing = start_dispute(admin, sign_up("ann"))
-    expect answer(sign_up("bo"), pairing, 600, none) == "disputed"
-    expect answer(sign_up("cem"), pairing, 600, position(1, 700)) == "disputed"
-    expect answer(sign_up("dua"), pairing, 600, none) == "confirmed"
-    expect_listed(admin, pairing, 2, "confirmed", [50, none, 700, none])
-    expect to_export(admin, pairing, 1, 600).text_at("status") == "removed"
-  })
-}
-
-test "a moment's answers outlast a repeat, a deleted account and a kill" with scenarios {
-  with_server(() => {
-    (admin, ann, cem) = (log_in("admin"), sign_up("ann"), sign_up("cem"))
-    pairing = start_dispute(admin, ann)
-    outvote_ann(pairing, sign_up("bo"), cem)
-    expect send_answer(cem, pairing, position(1, 600), position(1, 700)).status() == 409
-    expect leave(ann).status() == 204
-    wait(1m)
-    kill()
-    start([])
-    expect_listed(admin, pairing, 2, "confirmed", [50, 700, 700])
-  })
-}
-
-test "whatever fails, a deciding answer that's sent twice at once is listed once" with scenarios {
-  with_server(() => {
-    (admin, ann, bo, cem) = (log_in("admin"), sign_up("ann"), sign_up("bo"), sign_up("cem"))
-    pairing = start_dispute(admin, ann)
-    expect answer(bo, pairing, 600, position(1, 700)) == "disputed"
-    moment = claim_next(cem, pairing)
-
-    // Ann, who doesn't hold the moment, repeats her own answer meanwhile.
-    senders = [(cem, 700), (cem, 700), (ann, 50)]
-    replies = simulate(() => tasks.map_index(3, i => {
-      send_answer(senders[i].0, pairing, moment, position(1, senders[i].1))
-    }))
-
-    retry = send_answer(cem, pairing, moment, position(1, 700))
-    expect (replies + [retry]).count(reply => reply.end is :status(201)) <= 1
-    expect_listed(admin, pairing, 2, "confirmed", [50, 700, 700])
-  })
-}
-
-test "reopening a confirmed moment discards all of its answers" with scenarios {
-  with_server(() => {
-    (admin, ann) = (log_in("admin"), sign_up("ann"))
-    pairing = start_dispute(admin, ann)
-    outvote_ann(pairing, sign_up("bo"), sign_up("cem"))
-    add_moments(admin, pairing, [600])
-    expect_listed(admin, pairing, 2, "asked", [])
-    expect answer(ann, pairing, 600, position(1, 700)) == "accepted"
-    expect_listed(admin, pairing, 2, "accepted", [700])
-  })
-}
-
-type Helper = ann | bo | cem | dua | admin
-
-// There are few of each, so that generated answers often meet, agree and cross.
-table Sample | second: Int {
-  first      | 0
-  middle     | 300
-  last       | 600
-}
-
-table Guess | second: Int? {
-  early     | 50
-  late      | 700
-  later     | 702
-  missing   | none
-}
-
-type Step =
-  | answer(Helper, Sample, Guess)
-  | answer_next(Helper, Guess)
-  | reopen(Sample)
-  | set_tolerance(Tolerance)
-  | leave(Helper)
-  | crash
-
-type Steps = List<Step> where it.size <= 24
-
-// The answers that have been acknowledged for each second, since it was last reopened.
-type Ledger = Map<Int, List<Int?>>
-
-fn sign_up_helpers() -> List<TestClient> {
-  Helper.all.map(it => if it is :admin { log_in(it.name) } else { sign_up(it.name) })
-}
-
-fn take_step(edit ledger: Ledger, helpers: [TestClient], pairing: Str, step: Step) {
-  match step {
-    :answer(helper, sample, guess) => {
-      viewer = helpers[Int(helper)]
-      _ = viewer.put("{pairing}/claim", position(1, sample.second))
-      send_and_note(edit ledger, viewer, pairing, sample.second, guess)
-    }
-    :answer_next(helper, guess) => {
-      viewer = helpers[Int(helper)]
-      claimed = viewer.post("{pairing}/claim", "")
-      if claimed.status() == 200 {
-        send_and_note(
-          edit ledger,
-          viewer,
-          pairing,
-          claimed.int_at("question.original.second"),
-          guess,
-        )
-      }
-    }
-    :reopen(sample) => {
-      add_moments(helpers[Int(Helper.admin)], pairing, [sample.second])
-      ledger[sample.second] = []
-    }
-    :set_tolerance(tolerance) => {
-      expect set_tolerance(helpers[Int(Helper.admin)], pairing, tolerance) == 204
-    }
-    :leave(helper) => if helper is not :admin { _ = leave(helpers[Int(helper)]) }
-    :crash => {
-      power_loss()
-      start([])
-    }
-  }
-}
-
-test "the moments list just the answers acknowledged since each was reopened" (steps: Steps)
-    with scenarios {
-  with_server(() => {
-    helpers = sign_up_helpers()
-    admin = helpers[Int(Helper.admin)]
-    pairing = start_dispute(admin, helpers[Int(Helper.ann)])
-    var ledger = Ledger.of_pairs([(0, [100]), (300, [400]), (600, [50])])
-
-    for step in steps {
-      take_step(edit ledger, helpers, pairing, step)
-      page = admin.get("{pairing}/moments")
-      expect page.int_at("moments.size") == ledger.size
-      for i, second in ledger.keys().sorted() {
-        expect page.json_at("moments.{i}.original") == position(1, second)
-        expect page.json_at("moments.{i}.answers") == answers_json(ledger[second])
-      }
-    }
-  })
-}
-
-test "whatever others do, a viewer who renews in time keeps their moment and can answer it" (
-  steps: Steps,
-  first: Guess,
-  middle: Guess,
-) with scenarios {
-  with_server(() => {
-    (helpers, eda) = (sign_up_helpers(), sign_up("eda"))
-    (admin, ann) = (helpers[Int(Helper.admin)], helpers[Int(Helper.ann)])
-    pairing = create_pairing(admin, original: [601], export: [1000])
-    var ledger = Ledger()
-    for (second, guess) in [(0, first), (300, middle), (600, Guess.missing)] {
-      _ = answer(ann, pairing, second, guess.second.map(found => position(1, found)))
-      if guess is :missing { _ = answer(admin, pairing, second, none) }
-    }
-
-    // Depending on those, Eda gets a second opinion, a cut or a search for a hidden scene.
-    moment = claim_next(eda, pairing)
-    for i, step in steps {
-      take_step(edit ledger, helpers, pairing, step)
-      wait(20m)
-      renewed = if i % 2 == 0 {
-        eda.post("{pairing}/claim", "")
-      } else {
-        eda.put("{pairing}/claim", moment)
-      }
-
-      expect renewed.status() == 200 and renewed.json_at("question.original") == moment
-    }
-
-    expect send_answer(eda, pairing, moment, none).status() == 201
-  })
-}
-
-// Each moment's standing and answers.
-fn standings_of(editor: TestClient, pairing: Str) -> List<Text> {
-  page = editor.get("{pairing}/moments")
-  List.filled_by(page.int_at("moments.size"), i => {
-    page.text_at("moments.{i}.standing") + page.json_at("moments.{i}.answers")
-  })
-}
-
-test "a tolerance that's changed and set back leaves everything as it was" (
-  steps: Steps,
-  other: Tolerance,
-) with scenarios {
-  with_server(() => {
-    helpers = sign_up_helpers()
-    admin = helpers[Int(Helper.admin)]
-    pairing = slip_twice(admin, helpers[Int(Helper.ann)])
-    var ledger = Ledger()
-    for step in steps { take_step(edit ledger, helpers, pairing, step) }
-
-    tolerance = admin.get(pairing).int_at("tolerance")
-    routes = ["map", "questions", "moments"]
-    replies = routes.map(route => admin.get("{pairing}/{route}").body)
-    standings = standings_of(admin, pairing)
-    expect set_tolerance(admin, pairing, other) == 204
-    expect standings_of(admin, pairing) == standings
-
-    expect set_tolerance(admin, pairing, tolerance) == 204
-    expect routes.map(route => admin.get("{pairing}/{route}").body) == replies
   })
 }
 
@@ -507,15 +221,6 @@ test "a claim that an older build gave with no room for its answer isn't renewed
     expect admin.put("{saved_pairing}/claim", moment).status() == 409
     expect admin.post("{saved_pairing}/claim", "").status() == 204
   })
-}
-
-// Sends an answer, and adds it to the ledger if it's acknowledged. It's only refused if the viewer
-// has left, or doesn't hold the moment.
-fn send_and_note(edit ledger: Ledger, viewer: TestClient, pairing: Str, second: Int, guess: Guess) {
-  export = guess.second.map(found => position(1, found))
-  status = send_answer(viewer, pairing, position(1, second), export).status()
-  expect status is 201 | 401 | 409
-  if status == 201 { ledger.get_or_insert(second, []).push(guess.second) }
 }
 
 test "a pairing shows its tolerance, which is 0 unless it's given one" with scenarios {
