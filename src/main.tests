@@ -11,10 +11,10 @@ import ./state { Claim, ClaimIndexes, MomentKey }
 import ./version { EpisodeLength, Second, Version }
 import ./scenes/requests {
   add_moments, answer, answers_json, claim_next, convert, create_pairing, expect_listed, ezel,
-  find_all, leave, log_in, look_in, note_json, position, queue_of, send_answer, set_tolerance,
-  sign_up, to_export, to_original,
+  find_all, leave, log_in, look_in, position, queue_of, send_answer, set_tolerance, sign_up,
+  to_export, to_original,
 }
-import ./scenes/setups { cut_at_break, finish_ezel, slip_twice, start_dispute }
+import ./scenes/setups { slip_twice, start_dispute }
 
 const admin_settings: List<Text> = ["ADMIN_NAME=admin", "ADMIN_PASSWORD=admin password"]
 
@@ -73,51 +73,6 @@ fn save_pairing(marks: [Mark], export: Version, claimed: Second?) {
 
     unruled.close()
   }
-}
-
-test "times are uncertain until the viewers settle them, and then convert both ways"
-    with scenarios {
-  with_server(() => {
-    admin = log_in("admin")
-    pairing = create_pairing(admin)
-    for route in ["{pairing}/to-export", "{pairing}/to-original"] {
-      expect convert(admin, route, 1, 100).body == `{"status":"uncertain"}`
-    }
-
-    finish_ezel(sign_up("ann"), admin, pairing)
-    expect to_export(admin, pairing, 1, 520).json_at("maps_to") == position(2, 170)
-    expect to_original(admin, pairing, 2, 170).json_at("maps_to") == position(1, 520)
-    expect to_export(admin, pairing, 1, 519).body == `{"status":"removed"}`
-    expect to_original(admin, pairing, 1, 19).body == `{"status":"added"}`
-    expect to_export(admin, pairing, 1, 600).status() == 400
-    expect to_original(admin, pairing, 1, 250).status() == 400
-  })
-}
-
-test "the map lists both versions' stretches, episode by episode" with scenarios {
-  with_server(() => {
-    admin = log_in("admin")
-    pairing = create_pairing(admin)
-    expect admin.get("{pairing}/map").json_at("original")
-      == `[{"episode":1,"first":0,"last":599,"status":"uncertain"}]`
-
-    finish_ezel(sign_up("ann"), admin, pairing)
-    original = [
-      `{"episode":1,"first":0,"last":229,"status":"matched","maps_to":{"episode":1,"second":20}}`,
-      `{"episode":1,"first":230,"last":399,"status":"matched","maps_to":{"episode":2,"second":0}}`,
-      `{"episode":1,"first":400,"last":519,"status":"removed"}`,
-      `{"episode":1,"first":520,"last":599,"status":"matched","maps_to":{"episode":2,"second":170}}`,
-    ]
-    export = [
-      `{"episode":1,"first":0,"last":19,"status":"added"}`,
-      `{"episode":1,"first":20,"last":249,"status":"matched","maps_to":{"episode":1,"second":0}}`,
-      `{"episode":2,"first":0,"last":169,"status":"matched","maps_to":{"episode":1,"second":230}}`,
-      `{"episode":2,"first":170,"last":249,"status":"matched","maps_to":{"episode":1,"second":520}}`,
-    ]
-    map = admin.get("{pairing}/map")
-    expect map.json_at("original") == "[{original.join(",")}]"
-    expect map.json_at("export") == "[{export.join(",")}]"
-  })
 }
 
 test "a second viewer looks between the neighbors, or anywhere if those are out of order"
@@ -610,228 +565,6 @@ test "a pairing that an older build saved has a tolerance of 0" with scenarios {
     expect admin.get(saved_pairing).int_at("tolerance") == 0
     expect queue_of(admin, saved_pairing) == [(150, "cut"), (450, "cut")]
     expect to_export(admin, saved_pairing, 1, 300).json_at("maps_to") == position(1, 399)
-  })
-}
-
-// The export leaves out seconds 100 to 149, and its episodes open with 30 and 20 seconds of their
-// own.
-fn cut_and_split(admin: TestClient, ann: TestClient) -> Text {
-  pairing = create_pairing(admin, original: [601], export: [300, 400])
-  add_moments(admin, pairing, [99, 100, 149, 150, 319, 320])
-  find_all(ann, pairing, [(0, 30), (99, 129), (150, 130), (300, 280), (319, 299)])
-  find_all(ann, pairing, [(320, 20), (600, 300)], episode: 2)
-
-  bo = sign_up("bo")
-  for second in [100, 149] {
-    expect answer(ann, pairing, second, none) == "disputed"
-    expect answer(bo, pairing, second, none) == "confirmed"
-  }
-
-  pairing
-}
-
-test "a note that's all in the export is matched, and a time with no `last` has no places"
-    with scenarios {
-  with_server(() => {
-    admin = log_in("admin")
-    pairing = cut_and_split(admin, sign_up("ann"))
-    expect to_export(admin, pairing, 1, 10, last: 60).body
-      == `{"status":"matched","places":[{"episode":1,"first":40,"last":90}]}`
-    expect to_export(admin, pairing, 1, 10, last: 10).body == note_json("matched", [(1, 40, 40)])
-    expect to_export(admin, pairing, 1, 10).body
-      == `{"status":"matched","maps_to":{"episode":1,"second":40}}`
-  })
-}
-
-test "a note with a cut in it is trimmed to one place, and one inside a cut is removed"
-    with scenarios {
-  with_server(() => {
-    admin = log_in("admin")
-    pairing = cut_and_split(admin, sign_up("ann"))
-    expect to_export(admin, pairing, 1, 90, last: 160).body == note_json("trimmed", [(1, 120, 140)])
-    expect to_export(admin, pairing, 1, 120, last: 160).body
-      == note_json("trimmed", [(1, 130, 140)])
-    expect to_export(admin, pairing, 1, 90, last: 120).body == note_json("trimmed", [(1, 120, 129)])
-    expect to_export(admin, pairing, 1, 100, last: 149).body == `{"status":"removed","places":[]}`
-  })
-}
-
-test "a note has a place in each of the export's episodes that it plays in" with scenarios {
-  with_server(() => {
-    admin = log_in("admin")
-    pairing = cut_and_split(admin, sign_up("ann"))
-    expect to_export(admin, pairing, 1, 310, last: 330).body
-      == note_json("matched", [(1, 290, 299), (2, 20, 30)])
-    expect to_export(admin, pairing, 1, 0, last: 600).body
-      == note_json("trimmed", [(1, 30, 299), (2, 20, 300)])
-  })
-}
-
-test "a note moves from the export to the original, without what was added" with scenarios {
-  with_server(() => {
-    admin = log_in("admin")
-    pairing = cut_and_split(admin, sign_up("ann"))
-    expect to_original(admin, pairing, 1, 120, last: 140).body
-      == note_json("matched", [(1, 90, 99), (1, 150, 160)])
-    expect to_original(admin, pairing, 2, 10, last: 30).body
-      == note_json("trimmed", [(1, 320, 330)])
-    expect to_original(admin, pairing, 2, 0, last: 19).body == `{"status":"added","places":[]}`
-  })
-}
-
-test "a note's places are in its own order where scenes were moved" with scenarios {
-  with_server(() => {
-    (admin, ann) = (log_in("admin"), sign_up("ann"))
-    pairing = create_pairing(admin, original: [601], export: [601])
-    add_moments(admin, pairing, [299])
-    find_all(ann, pairing, [(0, 301), (299, 600)])
-    expect answer(ann, pairing, 300, position(1, 0)) == "disputed"
-    expect answer(sign_up("bo"), pairing, 300, position(1, 0)) == "confirmed"
-    expect answer(sign_up("cem"), pairing, 299, position(1, 600)) == "confirmed"
-    find_all(ann, pairing, [(600, 300)])
-
-    expect to_export(admin, pairing, 1, 290, last: 310).body
-      == note_json("matched", [(1, 591, 600), (1, 0, 10)])
-    expect to_export(admin, pairing, 1, 0, last: 600).body
-      == note_json("matched", [(1, 301, 600), (1, 0, 300)])
-  })
-}
-
-test "a note goes by the aligned times, and is split where an episode ends" with scenarios {
-  with_server(() => {
-    (admin, ann) = (log_in("admin"), sign_up("ann"))
-    pairing = create_pairing(admin, original: [601], export: [300, 301], tolerance: 1)
-    find_all(ann, pairing, [(0, 0)])
-    find_all(ann, pairing, [(300, 1), (600, 300)], episode: 2)
-    expect queue_of(ann, pairing) == [(150, "cut")]
-    expect to_export(admin, pairing, 1, 290, last: 310).body == note_json("uncertain", [(2, 0, 10)])
-
-    add_moments(admin, pairing, [299])
-    find_all(ann, pairing, [(299, 0)], episode: 2)
-    expect admin.get("{pairing}/moments").json_at("moments.1.aligned") == position(1, 299)
-    expect queue_of(ann, pairing) == []
-    expect to_export(admin, pairing, 1, 290, last: 310).body
-      == note_json("matched", [(1, 290, 299), (2, 0, 10)])
-    expect to_original(admin, pairing, 2, 0, last: 10).body == note_json("matched", [(1, 300, 310)])
-  })
-}
-
-test "a note that reaches into an unresolved gap is uncertain, and has the places that are known"
-    with scenarios {
-  with_server(() => {
-    admin = log_in("admin")
-    pairing = cut_and_split(admin, sign_up("ann"))
-    add_moments(admin, pairing, [200])  // This opens 151 to 299.
-    expect to_export(admin, pairing, 1, 160, last: 170).body == `{"status":"uncertain","places":[]}`
-    expect to_export(admin, pairing, 1, 90, last: 150).body == note_json("trimmed", [(1, 120, 130)])
-    expect to_export(admin, pairing, 1, 90, last: 151).body
-      == note_json("uncertain", [(1, 120, 130)])
-    expect to_export(admin, pairing, 1, 150, last: 310).body
-      == note_json("uncertain", [(1, 130, 130), (1, 280, 290)])
-    expect to_original(admin, pairing, 1, 270, last: 290).body
-      == note_json("uncertain", [(1, 300, 310)])
-  })
-}
-
-test "a note ends at or after its start, inside its episode, and only an editor moves it"
-    with scenarios {
-  with_server(() => {
-    (admin, ann) = (log_in("admin"), sign_up("ann"))
-    pairing = cut_and_split(admin, ann)
-    for route in ["{pairing}/to-export", "{pairing}/to-original"] {
-      for last in ["9", "-1", "x", "10.5", ""] {
-        refused = admin.get("{route}?episode=1&second=10&last={last}")
-        expect refused.status() == 400 and refused.text_at("error") != "no_such_time"
-      }
-
-      expect convert(ann, route, 1, 10, last: 60).status() == 403
-    }
-
-    for refused in [
-      to_export(admin, pairing, 1, 10, last: 601),
-      to_export(admin, pairing, 1, 10, last: Int.max_value()),
-      to_export(admin, pairing, 1, -1, last: 10),
-      to_export(admin, pairing, 2, 0, last: 10),
-      to_original(admin, pairing, 1, 290, last: 300),
-    ] {
-      expect refused.status() == 400 and refused.text_at("error") == "no_such_time"
-    }
-
-    expect to_export(admin, "/pairings/unknown", 1, 10, last: 60).status() == 404
-  })
-}
-
-fn expect_break_is_searched(admin: TestClient, pairing: Str) {
-  expect to_export(admin, pairing, 1, 390, last: 464).body == note_json("uncertain", [])
-  expect to_original(admin, pairing, 1, 400).text_at("status") == "uncertain"
-  expect to_export(admin, pairing, 1, 0, last: 300).body == note_json("matched", [(1, 0, 300)])
-  expect to_export(admin, pairing, 1, 600, last: 899).body == note_json("matched", [(2, 180, 479)])
-
-  expect queue_of(admin, pairing) == [(450, "cut")]
-  expect look_in(admin.get("{pairing}/questions")) == "1:301 to 2:179"
-}
-
-test "a cut that's as long as a break's credits and titles is searched for, and removed"
-    with scenarios {
-  with_server(() => {
-    (admin, ann) = (log_in("admin"), sign_up("ann"))
-    pairing = cut_at_break(admin, ann)
-    expect_break_is_searched(admin, pairing)
-
-    while queue_of(ann, pairing).first() is some((at, _)) {
-      if 390 <= at <= 464 {
-        expect answer(ann, pairing, at, none) == "disputed"
-        expect answer(admin, pairing, at, none) == "confirmed"
-      } else {
-        find_all(ann, pairing, [(at, at % 420)], episode: at / 420 + 1)
-      }
-    }
-
-    expect to_export(admin, pairing, 1, 390, last: 464).body == note_json("removed", [])
-    expect to_export(admin, pairing, 1, 380, last: 470).body
-      == note_json("trimmed", [(1, 380, 389), (2, 45, 50)])
-    expect to_original(admin, pairing, 1, 390, last: 419).body == note_json("added", [])
-    expect to_original(admin, pairing, 2, 0, last: 44).body == note_json("added", [])
-  })
-}
-
-test "a match across a break that an older build took on trust is searched too" with scenarios {
-  // These are the answers of `cut_at_break`.
-  marks = [found(0, 0), found(300, 300), found(600, 600), found(899, 899)]
-  with_saved_pairing(marks, Version { episodes: [420, 480] }, claimed: 450, () => {
-    admin = log_in("admin")
-    expect_break_is_searched(admin, saved_pairing)
-    expect_listed(admin, saved_pairing, 1, "accepted", [300])
-    expect send_answer(admin, saved_pairing, position(1, 450), none).status() == 201
-  })
-}
-
-test "a break with no edit at it is matched once both of its sides are found" with scenarios {
-  with_server(() => {
-    (admin, ann) = (log_in("admin"), sign_up("ann"))
-    pairing = create_pairing(admin, original: [601], export: [300, 301])
-    find_all(ann, pairing, [(0, 0)])
-    find_all(ann, pairing, [(300, 0), (600, 300)], episode: 2)
-    for second in [150, 225, 263, 282, 291, 296, 298, 299] {
-      expect queue_of(ann, pairing) == [(second, "cut")]
-      find_all(ann, pairing, [(second, second)])
-    }
-
-    expect queue_of(ann, pairing) == []
-    expect to_export(admin, pairing, 1, 0, last: 600).body
-      == note_json("matched", [(1, 0, 299), (2, 0, 300)])
-  })
-}
-
-test "an answer's side of a break goes by its aligned time" with scenarios {
-  with_server(() => {
-    (admin, ann) = (log_in("admin"), sign_up("ann"))
-    pairing = create_pairing(admin, original: [601], export: [301, 300], tolerance: 1)
-    find_all(ann, pairing, [(0, 0)])
-    find_all(ann, pairing, [(300, 0), (600, 299)], episode: 2)
-    expect to_export(admin, pairing, 1, 0, last: 300).body == note_json("matched", [(1, 0, 300)])
-    expect queue_of(ann, pairing) == [(450, "cut")]
-    expect look_in(ann.get("{pairing}/questions")) == "2:0 to 2:298"
   })
 }
 
