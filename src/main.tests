@@ -1,9 +1,9 @@
 // Starts the real server on a simulated network, disk and clock, for the scenes in src/scenes/. The
-// tests here are the ones that cover every route.
+// tests here are about the server as a whole.
 import server/access_test { Customer }
 import server/request_search
 import server/rules
-import server/scenarios
+import server/scenarios { anonymous }
 import server/store
 import ./mark { Mark, Standing }
 import ./state { Claim, ClaimIndexes, MomentKey }
@@ -69,6 +69,10 @@ fn save_pairing(marks: [Mark], export: Version, claimed: Second?) {
 
     unruled.close()
   }
+}
+
+test "the health check needs no token" with scenarios {
+  with_server(() => { expect anonymous().get("/healthz").status() == 200 })
 }
 
 // The next two tests find each route by themselves. This gives them a viewer, and one request that

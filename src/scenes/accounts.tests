@@ -3,8 +3,8 @@ import tasks
 import server/scenarios { anonymous, as_user, day, kill, move_clock, start, wait }
 import ../main { with_server }
 import ./requests {
-  choose_editor, claim_next, create_pairing, ezel, leave, log_in, send_answer, send_credentials,
-  sign_up,
+  choose_editor, claim_next, create_pairing, ezel, leave, log_in, position, send_answer,
+  send_credentials, sign_up,
 }
 import ./setups { cut_at_break }
 
@@ -16,6 +16,22 @@ test "a viewer can join and log in with a form as well as JSON" {
       reply = anonymous().post(route, "name=ann&password=ann+password", :form)
       expect as_user("ann").with_login(reply).get("/pairings").status() == 200
     }
+  })
+}
+
+test "logging out ends one session, and leaves the viewer's claim and other sessions" {
+  with_server(() => {
+    pairing = create_pairing(log_in("admin"), original: [601], export: [601])
+    (ann, bo) = (sign_up("ann"), sign_up("bo"))
+    expect claim_next(ann, pairing) == position(1, 0)
+    ann_elsewhere = log_in("ann")
+    expect ann.post("/logout", "").status() == 204
+    expect ann.get("/pairings").status() == 401
+
+    refused = bo.put("{pairing}/claim", position(1, 0))
+    expect refused.status() == 409 and refused.text_at("error") == "claimed"
+    receipt = send_answer(ann_elsewhere, pairing, position(1, 0), position(1, 0))
+    expect receipt.text_at("standing") == "accepted"
   })
 }
 

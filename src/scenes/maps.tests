@@ -4,8 +4,8 @@ import ../examples { found }
 import ../main { saved_pairing, with_saved_pairing, with_server }
 import ../version { Version }
 import ./requests {
-  answer, convert, create_pairing, expect_listed, find_all, log_in, look_in, note_json, position,
-  queue_of, send_answer, sign_up, to_export, to_original,
+  answer, claim_next, convert, create_pairing, expect_listed, find_all, log_in, look_in, note_json,
+  position, queue_of, send_answer, sign_up, to_export, to_original,
 }
 import ./setups { cut_at_break, finish_ezel }
 
@@ -52,6 +52,31 @@ test "the map lists both versions' stretches, episode by episode" {
     map = admin.get("{pairing}/map")
     expect map.json_at("original") == "[{original.join(",")}]"
     expect map.json_at("export") == "[{export.join(",")}]"
+  })
+}
+
+test "two episodes of the original that became one are listed apart, and a note spans them" {
+  with_server(() => {
+    (admin, ann) = (log_in("admin"), sign_up("ann"))
+    pairing = create_pairing(admin, original: [300, 301], export: [601])
+    samples = [position(1, 0), position(1, 299), position(2, 0), position(2, 300)]
+    queue = ann.get("{pairing}/questions")
+    expect List.filled_by(queue.int_at("open"), i => queue.json_at("questions.{i}.original"))
+      == samples
+
+    for i, export in [0, 299, 300, 600] {
+      expect claim_next(ann, pairing) == samples[i]
+      expect send_answer(ann, pairing, samples[i], position(1, export)).status() == 201
+    }
+
+    expect queue_of(ann, pairing) == []
+    expect to_original(admin, pairing, 1, 290, last: 310).body
+      == note_json("matched", [(1, 290, 299), (2, 0, 10)])
+    stretches = [
+      `{"episode":1,"first":0,"last":299,"status":"matched","maps_to":{"episode":1,"second":0}}`,
+      `{"episode":1,"first":300,"last":600,"status":"matched","maps_to":{"episode":2,"second":0}}`,
+    ]
+    expect admin.get("{pairing}/map").json_at("export") == "[{stretches.join(",")}]"
   })
 }
 
@@ -113,6 +138,29 @@ test "a break with no edit at it is matched once both of its sides are found" {
     expect queue_of(ann, pairing) == []
     expect to_export(admin, pairing, 1, 0, last: 600).body
       == note_json("matched", [(1, 0, 299), (2, 0, 300)])
+  })
+}
+
+test "both breaks around an export episode of one second are found" {
+  with_server(() => {
+    (admin, ann) = (log_in("admin"), sign_up("ann"))
+    pairing = create_pairing(admin, original: [601], export: [100, 1, 500])
+    find_all(ann, pairing, [(0, 0)])
+    find_all(ann, pairing, [(300, 199), (600, 499)], episode: 3)
+    for second in [150, 75, 113, 94, 104, 99, 102, 101, 100] {
+      expect queue_of(ann, pairing) == [(second, "cut")]
+      export = match second {
+        0..=99 => position(1, second)
+        100 => position(2, 0)
+        else => position(3, second - 101)
+      }
+
+      expect answer(ann, pairing, second, export) == "accepted"
+    }
+
+    expect queue_of(ann, pairing) == []
+    expect to_export(admin, pairing, 1, 95, last: 105).body
+      == note_json("matched", [(1, 95, 99), (2, 0, 0), (3, 0, 4)])
   })
 }
 

@@ -102,6 +102,32 @@ test "a moment's answers outlast a repeat, a deleted account and a kill" {
   })
 }
 
+test "an answer that's repeated with its key gets the same reply, even after a kill" {
+  with_server(() => {
+    (admin, ann) = (log_in("admin"), sign_up("ann"))
+    pairing = create_pairing(admin, original: [601], export: [601])
+    moment = claim_next(ann, pairing)
+    expect moment == position(1, 0)
+    keyed = ann.with_header("Idempotency-Key", "a")
+    first = send_answer(keyed, pairing, moment, none)
+    expect first.status() == 201 and first.text_at("standing") == "disputed"
+
+    for restarts in [false, true] {
+      if restarts {
+        kill()
+        start([])
+      }
+
+      repeat = send_answer(keyed, pairing, moment, none)
+      expect repeat.status() == 201 and repeat.body == first.body
+    }
+
+    refused = send_answer(ann.with_header("Idempotency-Key", "b"), pairing, moment, none)
+    expect refused.status() == 409 and refused.text_at("error") == "not_claimed"
+    expect_listed(admin, pairing, 0, "disputed", [none])
+  })
+}
+
 test "whatever fails, an acknowledged answer is kept and a retry doesn't confirm it" {
   with_server(() => {
     (pairing, viewers) = (create_pairing(log_in("admin")), [sign_up("ann"), sign_up("bo")])

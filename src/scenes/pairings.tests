@@ -1,4 +1,5 @@
 // Creating, listing and deleting pairings.
+import json
 import server/scenarios { anonymous }
 import ../main { with_server }
 import ./requests { claim_next, create_pairing, ezel, log_in, send_answer, sign_up }
@@ -29,6 +30,22 @@ test "a pairing needs a title, and episodes of a possible length" {
   })
 }
 
+test "a title has up to 200 letters, and a version up to 200 episodes" {
+  with_server(() => {
+    admin = log_in("admin")
+    for (count, status) in [(200, 201), (201, 400)] {
+      episodes = json.encode(List.filled(count, 601))
+      for body in [
+        ezel.replace("Ezel", "ş".repeat(count)),
+        ezel.replace("[600]", episodes),
+        ezel.replace("[250,250]", episodes),
+      ] {
+        expect admin.post("/pairings", body).status() == status
+      }
+    }
+  })
+}
+
 test "viewers see the pairings, a page at a time" {
   with_server(() => {
     (admin, ann) = (log_in("admin"), sign_up("ann"))
@@ -40,6 +57,15 @@ test "viewers see the pairings, a page at a time" {
     expect ann.get("/pairings?from={page.text_at("next")}").text_at("pairings.0.title") == "Çukur"
     expect ann.get(first).json_at("original") == "[600]"
     expect ann.get("/pairings/unknown").status() == 404
+  })
+}
+
+test "a page has 1 to 200 pairings" {
+  with_server(() => {
+    ann = sign_up("ann")
+    for (limit, status) in [(0, 400), (1, 200), (200, 200), (201, 400)] {
+      expect ann.get("/pairings?limit={limit}").status() == status
+    }
   })
 }
 

@@ -3,8 +3,8 @@ import tasks
 import server/scenarios { wait }
 import ../main { with_server }
 import ./requests {
-  answer, claim_next, create_pairing, find_all, leave, log_in, look_in, position, queue_of,
-  send_answer, sign_up, to_export, to_original,
+  answer, claim_next, create_pairing, find_all, leave, log_in, look_in, note_json, position,
+  queue_of, send_answer, sign_up, to_export, to_original,
 }
 
 with scenarios
@@ -67,6 +67,32 @@ test "a cut is searched for across the episodes of both versions" {
   })
 }
 
+test "the queue is in the order of its reasons, and a viewer is given the first that they may answer" {
+  with_server(() => {
+    (admin, ann, bo) = (log_in("admin"), sign_up("ann"), sign_up("bo"))
+    pairing = create_pairing(admin, original: [1501], export: [1000])
+    find_all(ann, pairing, [(0, 0), (900, 400)])
+    for second in [300, 600, 1500] { expect answer(ann, pairing, second, none) == "disputed" }
+    for second in [300, 600] { expect answer(bo, pairing, second, none) == "confirmed" }
+
+    expect queue_of(ann, pairing) == [
+      (1500, "second_opinion"),
+      (1200, "sample"),
+      (150, "cut"),
+      (750, "cut"),
+      (450, "hidden_scene"),
+    ]
+    for i in 0..5 {
+      expected = if i < 2 { "1:401 to 1:999" } else { "1:1 to 1:399" }
+      expect look_in(ann.get("{pairing}/questions?skip={i}")) == expected
+    }
+
+    expect to_export(admin, pairing, 1, 300, last: 600).body == note_json("uncertain", [])
+    expect claim_next(ann, pairing) == position(1, 1200)
+    expect claim_next(bo, pairing) == position(1, 1500)
+  })
+}
+
 test "viewers who claim at the same time get different moments" {
   with_server(() => {
     pairing = create_pairing(log_in("admin"))
@@ -89,6 +115,20 @@ test "a viewer can choose a free question, and holds one at a time" {
     expect bo.put("{pairing}/claim", position(1, 301)).text_at("error") == "not_asked"
     expect bo.put("{pairing}/claim", position(2, 0)).text_at("error") == "no_such_time"
     expect ann.put("{pairing}/claim", position(1, 0)).text_at("error") == "claimed"
+  })
+}
+
+test "a viewer has a claim in each pairing, and giving one up leaves the other" {
+  with_server(() => {
+    (admin, ann, bo) = (log_in("admin"), sign_up("ann"), sign_up("bo"))
+    first = create_pairing(admin, original: [601], export: [601])
+    second = create_pairing(admin, original: [601], export: [601])
+    for pairing in [first, second] { expect claim_next(ann, pairing) == position(1, 0) }
+    expect ann.delete("{second}/claim").status() == 204
+
+    expect claim_next(bo, first) == position(1, 300)
+    expect claim_next(bo, second) == position(1, 0)
+    expect send_answer(ann, first, position(1, 0), position(1, 0)).status() == 201
   })
 }
 
