@@ -6,7 +6,7 @@ import json { Json }
 import server/http { Reply, Request, Response, Staff }
 import server/verbs { Verbs }
 import ./implied
-import ./pairings { second_in }
+import ./inputs { second_in }
 import ./proofs/conversions
 import ./scene_notes { MovedNote }
 import ./span { Span }

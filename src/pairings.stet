@@ -3,9 +3,10 @@ import error
 import json { Json }
 import server/http { Created, Reply, Request, Response, SignedIn, Staff }
 import server/verbs { Verbs }
+import ./inputs { WantedPage }
 import ./mark { Tolerance }
 import ./state { database, Pairing, Title }
-import ./version { EpisodeLengths, Position, Second, Version }
+import ./version { EpisodeLengths, Version }
 
 pub fn add_routes(edit router: http.Router<Text>) {
   router.write("POST /pairings", create)
@@ -15,12 +16,6 @@ pub fn add_routes(edit router: http.Router<Text>) {
 
   // Deleting a full pairing takes about a second, which is all that a change usually gets.
   router.with(http.Options { cpu: 10s }, group => group.write("DELETE /pairings/:id", delete))
-}
-
-// Reads a position that a caller sent.
-pub fn second_in(version: Version, position: Position) -> Second {
-  version.second_at(position)
-    else fail error.bad_request("that version has no such episode and second", code: "no_such_time")
 }
 
 data NewPairing is Json {
@@ -62,9 +57,6 @@ fn create(editor: Staff<Text>, request: Request, new: NewPairing) -> Response {
     Created(view(id, pairing)).respond()
   })
 }
-
-pub type PageSize = Int where 1 <= it <= 200
-pub data WantedPage is http.Query { from: Text = "", limit: PageSize = 50 }
 
 data PairingPage { pairings: List<PairingView>, next: Text? }
 PairingPage is Json { writes_null = true }

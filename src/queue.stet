@@ -4,8 +4,8 @@ import json { Json }
 import server/http { Request, Response, SignedIn }
 import server/saved_state { Tx }
 import server/verbs { Verbs }
+import ./inputs { PageSize, second_in }
 import ./mark { Answer, Report, Standing }
-import ./pairings { PageSize, second_in }
 import ./pieces { Reason }
 import ./questions { Question }
 import ./state { Claim, database, no_room, Pairing, State }

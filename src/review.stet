@@ -2,8 +2,8 @@
 import json { Json }
 import server/http { Request, Response, Staff }
 import server/verbs { Verbs }
+import ./inputs { second_in, WantedPage }
 import ./mark { Standing }
-import ./pairings { second_in, WantedPage }
 import ./state { database, no_room }
 import ./survey { Survey }
 import ./version { Position, Second, Version }
