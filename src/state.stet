@@ -1,6 +1,6 @@
 // The stored data, and the rules that it follows. Rows are kept in memory, and each change is
 // synced to a log on disk before its response is sent.
-part proofs/crossings, proofs/room
+part state/neighbors, proofs/crossings, proofs/room
 
 import error
 import server/saved_state { Tx }
@@ -277,67 +277,6 @@ fn State.is_vouched_for(self, key: MomentKey, was: Standing, now: Standing, view
   }
 }
 
-spec fn State.found_at(self, id: Text, at: Second) -> Second? { @marks.row((id, at))?.found() }
-
-// Whether nothing was found strictly between these two seconds of a pairing's original.
-spec fn State.is_clear(self, id: Text, from: Int, to: Int) -> Bool {
-  every at: Second {
-    if from < at < to { @found_at(id, at) is none }
-  }
-}
-
-// Whether the answer falls strictly between those of the nearest found moments on each side.
-spec fn State.keeps_order(self, id: Text, at: Second, answer: Answer) -> Bool {
-  :found(second) = answer else return true
-  every other: Second {
-    if @found_at(id, other) is some(its) {
-      (if other < at and @is_clear(id, other, at) { its < second })
-        and (if at < other and @is_clear(id, at, other) { second < its })
-    }
-  }
-}
-
-fn State.is_in_order(self, key: MomentKey, answer: Answer) -> Bool {
-  claim result == @keeps_order(key.0, key.1, answer)
-
-  :found(second) = answer else return true
-  if @found_before(key) is some(earlier) and earlier.export >= second { return false }
-  if @found_after(key) is some(later) and later.export <= second { return false }
-  true
-}
-
-data Neighbor { at: Second, export: Second }
-
-fn State.found_before(self, key: MomentKey) -> Neighbor? {
-  claim if result is some(it) { it.at < key.1 and @found_at(key.0, it.at) == it.export }
-  claim @is_clear(key.0, if result is some(it) { Int(it.at) } else { -1 }, key.1)
-
-  for row in @marks.all().under(key.0).before(key).reversed() {
-    invariant every at: Second {
-      if at < key.1 and _rest.rows_left().get((key.0, at)) is none { @found_at(key.0, at) is none }
-    }
-
-    if row.value().found() is some(export) { return Neighbor { at: row.key().1, export } }
-  }
-
-  none
-}
-
-fn State.found_after(self, key: MomentKey) -> Neighbor? {
-  claim if result is some(it) { key.1 < it.at and @found_at(key.0, it.at) == it.export }
-  claim @is_clear(key.0, key.1, if result is some(it) { Int(it.at) } else { Int.max_value() })
-
-  for row in @marks.all().under(key.0).after(key) {
-    invariant every at: Second {
-      if key.1 < at and _rest.rows_left().get((key.0, at)) is none { @found_at(key.0, at) is none }
-    }
-
-    if row.value().found() is some(export) { return Neighbor { at: row.key().1, export } }
-  }
-
-  none
-}
-
 // Putting an accepted answer in doubt adds nothing to what viewers have said.
 fn adds_report(was: Standing?, now: Standing?) -> Bool {
   match now {
@@ -393,40 +332,6 @@ spec fn State.has_answerable_claims(self) -> Bool {
 }
 
 pub proof fn starts_with_answerable_claims() { claim State {}.has_answerable_claims() }
-
-// Whether all the moments strictly between these two seconds have been settled as missing.
-spec fn State.is_missing_between(self, id: Text, from: Int, to: Int) -> Bool {
-  every at: Second {
-    if from < at < to and @marks.row((id, at)) is some(standing) {
-      standing.in_use() is some(:missing)
-    }
-  }
-}
-
-// Whether these two moments are neighbors that pass or tie, with no open moment between them.
-spec fn State.is_crossing(self, id: Text, left: Second, right: Second) -> Bool {
-  left < right
-    and @found_at(id, left) is some(earlier)
-    and @found_at(id, right) is some(later)
-    and earlier >= later
-    and @is_missing_between(id, left, right)
-}
-
-spec fn State.are_confirmed(self, id: Text, left: Second, right: Second) -> Bool {
-  @standing((id, left)) is :confirmed(_) and @standing((id, right)) is :confirmed(_)
-}
-
-spec fn State.has_confirmed_crossings(self) -> Bool {
-  every id: Text {
-    every left: Second {
-      every right: Second {
-        if @is_crossing(id, left, right) { @are_confirmed(id, left, right) }
-      }
-    }
-  }
-}
-
-pub proof fn starts_with_confirmed_crossings() { claim State {}.has_confirmed_crossings() }
 
 pub State is saved_state.Stored {
   keeps_members = true

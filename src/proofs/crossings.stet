@@ -1,6 +1,40 @@
 // Proves that saving a ruling leaves no answer out of order on one viewer's word.
 part of state
 
+// Whether all the moments strictly between these two seconds have been settled as missing.
+spec fn State.is_missing_between(self, id: Text, from: Int, to: Int) -> Bool {
+  every at: Second {
+    if from < at < to and @marks.row((id, at)) is some(standing) {
+      standing.in_use() is some(:missing)
+    }
+  }
+}
+
+// Whether these two moments are neighbors that pass or tie, with no open moment between them.
+spec fn State.is_crossing(self, id: Text, left: Second, right: Second) -> Bool {
+  left < right
+    and @found_at(id, left) is some(earlier)
+    and @found_at(id, right) is some(later)
+    and earlier >= later
+    and @is_missing_between(id, left, right)
+}
+
+spec fn State.are_confirmed(self, id: Text, left: Second, right: Second) -> Bool {
+  @standing((id, left)) is :confirmed(_) and @standing((id, right)) is :confirmed(_)
+}
+
+spec fn State.has_confirmed_crossings(self) -> Bool {
+  every id: Text {
+    every left: Second {
+      every right: Second {
+        if @is_crossing(id, left, right) { @are_confirmed(id, left, right) }
+      }
+    }
+  }
+}
+
+pub proof fn starts_with_confirmed_crossings() { claim State {}.has_confirmed_crossings() }
+
 // Whether `after` is `before` with a ruling on the moment `at` saved.
 spec fn is_ruled(before: State, after: State, id: Text, at: Second) -> Bool {
   before.standing((id, at)) is :asked | :disputed(_)
