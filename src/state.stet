@@ -1,6 +1,6 @@
 // The stored data, and the rules that it follows. Rows are kept in memory, and each change is
 // synced to a log on disk before its response is sent.
-part state/neighbors, proofs/crossings, proofs/room
+part state/neighbors, state/room, proofs/crossings, proofs/room
 
 import error
 import server/saved_state { Tx }
@@ -15,9 +15,6 @@ pub const viewer_role = 0
 pub const editor_role = 1
 pub const admin_role = 2
 
-// A long season takes about 20,000.
-const max_marks = 100_000
-
 pub type Title = Text where 1 <= it.char_count() <= 200
 
 // The two versions of a series, or of one season, that are to be matched.
@@ -26,7 +23,8 @@ pub data Pairing { title: Title, original: Version, export: Version, tolerance: 
 // A pairing's id, and a second of its original.
 pub type MomentKey = (Text, Second)
 
-// An expired claim stays until its moment is claimed again, or its viewer claims another.
+// An expired claim stays until someone claims its moment, `make_room` needs its room, or its viewer
+// claims another, gives it up or leaves. Any claim goes with its pairing.
 pub data Claim { viewer: Text, expires: Moment }
 
 pub fn Claim.is_live(self, now: Moment) -> Bool { now < @expires }
@@ -201,44 +199,6 @@ pub fn State.release(edit self, id: Str, viewer: Str) -> Second? {
   at
 }
 
-// How many moments the pairing would have if all of its claims were answered. Expired ones count
-// for as long as they're saved, since setting the clock back would bring them to life.
-fn State.booked(self, id: Str) -> Int {
-  claim result == @booked_count(id)
-
-  claimed = @claims.keys_in(:under(id))
-  proof counts_reserved(self, id, claimed)
-  @marks.count_under(id) + claimed.count(key => not @marks.has(key))
-}
-
-// Returns whether the pairing can take one more moment. If it's full, this first ends its expired
-// claims on new moments, so that none can come back for room that has gone to someone else.
-pub fn State.make_room(edit self, id: Str, now: Moment) -> Bool {
-  claim result == (@booked_count(id) < max_marks)
-  claim identical(self, State { ..old self, claims: @claims })
-    and @lacks_only_expired(old self, now)
-
-  // Only live claims keep anyone out.
-  claim result or every at: Second {
-    if @marks.row((id, at)) is none and @claims.row((id, at)) is some(held) { now < held.expires }
-  }
-
-  if @booked(id) < max_marks { return true }
-  keys = @claims.keys_in(:under(id))
-  for done, key in keys {
-    invariant @lacks_only_expired(old self, now)
-    invariant every i in 0..done {
-      if @marks.row(keys[i]) is none and @claims.row(keys[i]) is some(held) { now < held.expires }
-    }
-
-    if not @marks.has(key) and @holder(key, now) is none { @claims.remove(key) }
-  }
-
-  @booked(id) < max_marks
-}
-
-pub fn no_room() -> error.Error { error.conflict("This pairing has too many moments.") }
-
 pub fn State.hold(edit self, id: Str, at: Second, held: Claim) {
   claim @booked_count(id) <= (old self).booked_count(id) + 1
   claim @claims.differs_only_at((old self).claims, (id, at)) and @claims.row((id, at)) == held
@@ -311,17 +271,6 @@ fn names_viewers(was: Standing, now: Standing, viewer: Str) -> Bool {
 fn keeps_marks_and_claims(before: State, after: State) -> Bool {
   after.marks.all_changes(before.marks, (_, _, _) => false)
     and after.claims.all_changes(before.claims, (_, _, _) => false)
-}
-
-// Whether the pairing has room for each new moment that a change claims, renews or adds unclaimed.
-fn keeps_room(before: State, after: State) -> Bool {
-  claims_fit = after.claims.all_changes(before.claims, (key, _, now) => {
-    now is none or after.marks.has(key) or after.booked(key.0) <= max_marks
-  })
-
-  claims_fit and after.marks.all_changes(before.marks, (key, was, _) => {
-    was is not none or before.claims.has(key) or after.booked(key.0) <= max_marks
-  })
 }
 
 // Whether each claim, even an expired one, is on a moment that its viewer may still answer.
@@ -417,24 +366,19 @@ pub State is saved_state.Stored {
     kept_only_adds = tx.keeps_rule("a moment keeps its answers, and gains one at a time", only_adds)
     proved require kept_only_adds
 
+    // state/room.stet says how these three fit together.
     kept_room =
       tx.keeps_rule("a pairing has room for each claim's answer", keeps_room(before, after))
     proved require kept_room
 
-    // This is the same rule, in the terms that `always_has_room` needs.
     if not tx.skips_proof {
       proved require books_within_limit(before, after)
     }
 
-    // Given that rule, only a claim from an older build can break this one.
-    within_limit = marks.all_changes(before.marks, ((id, _), was, _) => {
-      was is not none or marks.count_under(id) <= max_marks
-    })
-
     tx.guard_rule(
       "a pairing has at most 100,000 moments",
-      within_limit,
-      message: "This pairing has too many moments.",
+      keeps_moment_limit(before, after),
+      message: too_many_moments,
     )
   }
 }

@@ -93,8 +93,14 @@ test "an expired claim loses its room for good, even if the clock is set back" {
 test "a claim that an older build gave with no room for its answer isn't renewed" {
   with_room_for(0, claimed: 150, () => {
     (admin, moment) = (log_in("admin"), position(1, 150))
-    expect send_answer(admin, saved_pairing, moment, none).contains("too many moments")
-    expect admin.put("{saved_pairing}/claim", moment).status() == 409
+    for refused in [
+      send_answer(admin, saved_pairing, moment, none),
+      admin.put("{saved_pairing}/claim", moment),
+    ] {
+      expect refused.status() == 409
+      expect refused.text_at("message") == "This pairing has too many moments."
+    }
+
     expect admin.post("{saved_pairing}/claim", "").status() == 204
   })
 }
