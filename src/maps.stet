@@ -8,12 +8,12 @@ import server/verbs { Verbs }
 import ./implied
 import ./inputs { second_in }
 import ./proofs/conversions
-import ./scene_notes { MovedNote }
+import ./scene_notes { MovedNote, Status }
 import ./span { Span }
 import ./state { database, State }
 import ./stretches { Stretch }
 import ./survey { Survey }
-import ./time_map { Conversion }
+import ./time_map { Conversion, TimeMap }
 import ./version { Position, Version }
 
 pub fn add_routes(edit router: http.Router<Text>) {
@@ -29,12 +29,20 @@ Wanted is http.Query { null_is_none = false }
 
 fn Wanted.position(self) -> Position { Position { episode: @episode, second: @second } }
 
-fn status_of(conversion: Conversion) -> Text {
+// The pairing's map, which goes by its aligned times.
+fn map_of(state: State, id: Str) -> TimeMap {
+  claim succeeds == (state.pairings.row(id) is not none)
+  claim if succeeds { result == time_map.of(state.survey(id).aligned()) }
+
+  time_map.of(state.survey(id).aligned())
+}
+
+fn status_of(conversion: Conversion) -> Status {
   match conversion {
-    :matched(_) => "matched"
-    :removed => "removed"
-    :added => "added"
-    :uncertain => "uncertain"
+    :matched(_) => :matched
+    :removed => :removed
+    :added => :added
+    :uncertain => :uncertain
   }
 }
 
@@ -42,7 +50,7 @@ fn target_of(conversion: Conversion, other: Version) -> Position? {
   if conversion is :matched(second) { other.position_of(second) } else { none }
 }
 
-data Converted is Json { status: Text, maps_to: Position? }
+data Converted is Json { status: Status, maps_to: Position? }
 
 fn converted(conversion: Conversion, other: Version) -> Converted {
   claim result.reports(conversion, other)
@@ -54,10 +62,10 @@ fn converted(conversion: Conversion, other: Version) -> Converted {
 spec fn Converted.reports(self, conversion: Conversion, other: Version) -> Bool {
   match conversion {
     :matched(second) =>
-      @status == "matched" and @maps_to is some(position) and other.is_at(position, second)
-    :removed => @status == "removed" and @maps_to is none
-    :added => @status == "added" and @maps_to is none
-    :uncertain => @status == "uncertain" and @maps_to is none
+      @status is :matched and @maps_to is some(position) and other.is_at(position, second)
+    :removed => @status is :removed and @maps_to is none
+    :added => @status is :added and @maps_to is none
+    :uncertain => @status is :uncertain and @maps_to is none
   }
 }
 
@@ -66,12 +74,12 @@ fn in_export(state: State, id: Str, position: Position) -> Converted {
   claim if succeeds {
     state.pairings.row(id) is some(pairing)
       and pairing.original.second_at(position) is some(second)
-      and result.reports(time_map.of(state.survey(id).aligned()).to_export(second), pairing.export)
+      and result.reports(map_of(state, id).to_export(second), pairing.export)
   }
 
   pairing = state.pairing(id)
   second = second_in(pairing.original, position)
-  converted(time_map.of(state.survey(id).aligned()).to_export(second), pairing.export)
+  converted(map_of(state, id).to_export(second), pairing.export)
 }
 
 fn in_original(state: State, id: Str, position: Position) -> Converted {
@@ -79,15 +87,12 @@ fn in_original(state: State, id: Str, position: Position) -> Converted {
   claim if succeeds {
     state.pairings.row(id) is some(pairing)
       and pairing.export.second_at(position) is some(second)
-      and result.reports(
-        time_map.of(state.survey(id).aligned()).to_original(second),
-        pairing.original,
-      )
+      and result.reports(map_of(state, id).to_original(second), pairing.original)
   }
 
   pairing = state.pairing(id)
   second = second_in(pairing.export, position)
-  converted(time_map.of(state.survey(id).aligned()).to_original(second), pairing.original)
+  converted(map_of(state, id).to_original(second), pairing.original)
 }
 
 spec fn has_note(version: Version, first: Position, last: Int) -> Bool {
@@ -111,7 +116,7 @@ fn note_in(version: Version, first: Position, last: Int) -> Span {
 fn note_in_export(state: State, id: Str, first: Position, last: Int) -> MovedNote {
   claim succeeds == (state.pairings.row(id) is some(it) and has_note(it.original, first, last))
   claim if succeeds {
-    map = time_map.of(state.survey(id).aligned())
+    map = map_of(state, id)
     state.pairings.row(id) is some(it)
       and it.original.second_at(first) is some(start)
       and result.reports(
@@ -122,7 +127,7 @@ fn note_in_export(state: State, id: Str, first: Position, last: Int) -> MovedNot
 
   pairing = state.pairing(id)
   note = note_in(pairing.original, first, last)
-  map = time_map.of(state.survey(id).aligned())
+  map = map_of(state, id)
   all = stretches.of_original(map, pairing.original, pairing.export)
   scene_notes.moved(stretches.conversions_in(all, note), pairing.export)
 }
@@ -130,7 +135,7 @@ fn note_in_export(state: State, id: Str, first: Position, last: Int) -> MovedNot
 fn note_in_original(state: State, id: Str, first: Position, last: Int) -> MovedNote {
   claim succeeds == (state.pairings.row(id) is some(it) and has_note(it.export, first, last))
   claim if succeeds {
-    map = time_map.of(state.survey(id).aligned())
+    map = map_of(state, id)
     state.pairings.row(id) is some(it)
       and it.export.second_at(first) is some(start)
       and result.reports(
@@ -141,7 +146,7 @@ fn note_in_original(state: State, id: Str, first: Position, last: Int) -> MovedN
 
   pairing = state.pairing(id)
   note = note_in(pairing.export, first, last)
-  map = time_map.of(state.survey(id).aligned())
+  map = map_of(state, id)
   all = stretches.of_export(map, pairing.original, pairing.export)
   scene_notes.moved(stretches.conversions_in(all, note), pairing.original)
 }
@@ -162,7 +167,7 @@ fn to_original(_: Staff<Text>, request: Request, id: Str, wanted: Wanted) -> Res
 
 // `first` and `last` are seconds of the episode, and `maps_to` is where `first` is in the other
 // version.
-data StretchView { episode: Int, first: Int, last: Int, status: Text, maps_to: Position? }
+data StretchView { episode: Int, first: Int, last: Int, status: Status, maps_to: Position? }
 data MapView is Json { original: List<StretchView>, export: List<StretchView> }
 
 // Whether it's this stretch, in positions that both versions have.
@@ -195,7 +200,7 @@ spec fn show_all(views: [StretchView], all: [Stretch], own: Version, other: Vers
 fn listing(state: State, id: Str) -> MapView {
   claim succeeds == (state.pairings.row(id) is not none)
   claim if succeeds and state.pairings.row(id) is some(it) {
-    map = time_map.of(state.survey(id).aligned())
+    map = map_of(state, id)
     show_all(
       result.original,
       stretches.of_original(map, it.original, it.export),
@@ -212,7 +217,7 @@ fn listing(state: State, id: Str) -> MapView {
 
   pairing = state.pairing(id)
   (original, export) = (pairing.original, pairing.export)
-  map = time_map.of(state.survey(id).aligned())
+  map = map_of(state, id)
   MapView {
     original: stretches.of_original(map, original, export).map(it => view(it, original, export)),
     export: stretches.of_export(map, original, export).map(it => view(it, export, original)),

@@ -3,6 +3,7 @@ import json { Json }
 import ./time_map { Conversion }
 import ./version { Position, Version }
 
+// A single time has one of these too, but is never `trimmed`.
 pub type Status = matched | trimmed | removed | added | uncertain
 
 // Seconds of one episode, with both ends included.

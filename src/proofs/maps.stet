@@ -3,14 +3,14 @@ part of maps
 
 // A matched position converts there and back to itself, from either version.
 pub proof fn there_and_back(state: State, id: Str, position: Position) {
-  claim if in_export(state, id, position) returns there and there.status == "matched" {
+  claim if in_export(state, id, position) returns there and there.status is :matched {
     there.maps_to is some(target)
       and state.pairings.row(id) is some(pairing)
       and pairing.export.has(target)
       and if in_original(state, id, target) returns back { back.is_match(position) }
   }
 
-  claim if in_original(state, id, position) returns there and there.status == "matched" {
+  claim if in_original(state, id, position) returns there and there.status is :matched {
     there.maps_to is some(target)
       and state.pairings.row(id) is some(pairing)
       and pairing.original.has(target)
@@ -38,7 +38,7 @@ pub proof fn there_and_back(state: State, id: Str, position: Position) {
 }
 
 spec fn Converted.is_match(self, position: Position) -> Bool {
-  @status == "matched" and @maps_to == position
+  @status is :matched and @maps_to == position
 }
 
 spec fn StretchView.has(self, position: Position) -> Bool {
@@ -146,14 +146,14 @@ pub proof fn note_stays_on_its_scene(
   claim if note_in_export(state, id, first, last) returns note
       and state.pairings.row(id) is some(it)
       and note.plays_at(there, it.export) {
-    time_map.of(state.survey(id).aligned()).to_original(there) is :matched(back)
+    map_of(state, id).to_original(there) is :matched(back)
       and is_in_note(it.original, first, last, back)
   }
 
   claim if note_in_original(state, id, first, last) returns note
       and state.pairings.row(id) is some(it)
       and note.plays_at(there, it.original) {
-    time_map.of(state.survey(id).aligned()).to_export(there) is :matched(back)
+    map_of(state, id).to_export(there) is :matched(back)
       and is_in_note(it.export, first, last, back)
   }
 }
