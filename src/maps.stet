@@ -5,12 +5,13 @@ import error
 import json { Json }
 import server/http { Reply, Request, Response, Staff }
 import server/verbs { Verbs }
+import ./direction { Direction }
 import ./implied
 import ./inputs { second_in }
 import ./proofs/conversions
 import ./scene_notes { MovedNote, Status }
 import ./span { Span }
-import ./state { database, State }
+import ./state { database, Pairing, State }
 import ./stretches { Stretch }
 import ./survey { Survey }
 import ./time_map { Conversion, TimeMap }
@@ -69,30 +70,17 @@ spec fn Converted.reports(self, conversion: Conversion, other: Version) -> Bool 
   }
 }
 
-fn in_export(state: State, id: Str, position: Position) -> Converted {
-  claim succeeds == (state.pairings.row(id) is some(pairing) and pairing.original.has(position))
+fn convert_time(state: State, id: Str, direction: Direction, position: Position) -> Converted {
+  claim succeeds == (state.pairings.row(id) is some(it) and direction.source(it).has(position))
   claim if succeeds {
-    state.pairings.row(id) is some(pairing)
-      and pairing.original.second_at(position) is some(second)
-      and result.reports(map_of(state, id).to_export(second), pairing.export)
+    state.pairings.row(id) is some(it)
+      and direction.source(it).second_at(position) is some(second)
+      and result.reports(direction.convert(map_of(state, id), second), direction.target(it))
   }
 
   pairing = state.pairing(id)
-  second = second_in(pairing.original, position)
-  converted(map_of(state, id).to_export(second), pairing.export)
-}
-
-fn in_original(state: State, id: Str, position: Position) -> Converted {
-  claim succeeds == (state.pairings.row(id) is some(pairing) and pairing.export.has(position))
-  claim if succeeds {
-    state.pairings.row(id) is some(pairing)
-      and pairing.export.second_at(position) is some(second)
-      and result.reports(map_of(state, id).to_original(second), pairing.original)
-  }
-
-  pairing = state.pairing(id)
-  second = second_in(pairing.export, position)
-  converted(map_of(state, id).to_original(second), pairing.original)
+  second = second_in(direction.source(pairing), position)
+  converted(direction.convert(map_of(state, id), second), direction.target(pairing))
 }
 
 spec fn has_note(version: Version, first: Position, last: Int) -> Bool {
@@ -113,56 +101,38 @@ fn note_in(version: Version, first: Position, last: Int) -> Span {
   Span { start, end: second_in(version, Position { episode: first.episode, second: last }) + 1 }
 }
 
-fn note_in_export(state: State, id: Str, first: Position, last: Int) -> MovedNote {
-  claim succeeds == (state.pairings.row(id) is some(it) and has_note(it.original, first, last))
+fn move_note(state: State, id: Str, direction: Direction, first: Position, last: Int) -> MovedNote {
+  claim succeeds
+    == (state.pairings.row(id) is some(it) and has_note(direction.source(it), first, last))
   claim if succeeds {
     map = map_of(state, id)
     state.pairings.row(id) is some(it)
-      and it.original.second_at(first) is some(start)
+      and direction.source(it).second_at(first) is some(start)
       and result.reports(
-        List.filled_by(last - first.second + 1, i => map.to_export(start + i)),
-        it.export,
+        List.filled_by(last - first.second + 1, i => direction.convert(map, start + i)),
+        direction.target(it),
       )
   }
 
   pairing = state.pairing(id)
-  note = note_in(pairing.original, first, last)
-  map = map_of(state, id)
-  all = stretches.of_original(map, pairing.original, pairing.export)
-  scene_notes.moved(stretches.conversions_in(all, note), pairing.export)
+  note = note_in(direction.source(pairing), first, last)
+  all = direction.stretches(map_of(state, id), pairing)
+  scene_notes.moved(stretches.conversions_in(all, note), direction.target(pairing))
 }
 
-fn note_in_original(state: State, id: Str, first: Position, last: Int) -> MovedNote {
-  claim succeeds == (state.pairings.row(id) is some(it) and has_note(it.export, first, last))
-  claim if succeeds {
-    map = map_of(state, id)
-    state.pairings.row(id) is some(it)
-      and it.export.second_at(first) is some(start)
-      and result.reports(
-        List.filled_by(last - first.second + 1, i => map.to_original(start + i)),
-        it.original,
-      )
-  }
-
-  pairing = state.pairing(id)
-  note = note_in(pairing.export, first, last)
-  map = map_of(state, id)
-  all = stretches.of_export(map, pairing.original, pairing.export)
-  scene_notes.moved(stretches.conversions_in(all, note), pairing.original)
+fn convert(request: Request, id: Str, direction: Direction, wanted: Wanted) -> Response {
+  database.read(request, state => match wanted.last {
+    some(last) => Reply.respond(move_note(state, id, direction, wanted.position(), last))
+    none => Reply.respond(convert_time(state, id, direction, wanted.position()))
+  })
 }
 
 fn to_export(_: Staff<Text>, request: Request, id: Str, wanted: Wanted) -> Response {
-  database.read(request, state => match wanted.last {
-    some(last) => Reply.respond(note_in_export(state, id, wanted.position(), last))
-    none => Reply.respond(in_export(state, id, wanted.position()))
-  })
+  convert(request, id, :to_export, wanted)
 }
 
 fn to_original(_: Staff<Text>, request: Request, id: Str, wanted: Wanted) -> Response {
-  database.read(request, state => match wanted.last {
-    some(last) => Reply.respond(note_in_original(state, id, wanted.position(), last))
-    none => Reply.respond(in_original(state, id, wanted.position()))
-  })
+  convert(request, id, :to_original, wanted)
 }
 
 // `first` and `last` are seconds of the episode, and `maps_to` is where `first` is in the other
@@ -197,30 +167,33 @@ spec fn show_all(views: [StretchView], all: [Stretch], own: Version, other: Vers
   views.size == all.size and every i, stretch in all { views[i].shows(stretch, own, other) }
 }
 
+// The stretches of the direction's source.
+fn views_of(map: TimeMap, pairing: Pairing, direction: Direction) -> List<StretchView> {
+  (own, other) = (direction.source(pairing), direction.target(pairing))
+  direction.stretches(map, pairing).map(stretch => view(stretch, own, other))
+}
+
+spec fn MapView.side(self, direction: Direction) -> [StretchView] {
+  match direction {
+    :to_export => @original
+    :to_original => @export
+  }
+}
+
 fn listing(state: State, id: Str) -> MapView {
   claim succeeds == (state.pairings.row(id) is not none)
   claim if succeeds and state.pairings.row(id) is some(it) {
     map = map_of(state, id)
-    show_all(
-      result.original,
-      stretches.of_original(map, it.original, it.export),
-      it.original,
-      it.export,
-    )
-      and show_all(
-        result.export,
-        stretches.of_export(map, it.original, it.export),
-        it.export,
-        it.original,
-      )
+    every direction: Direction {
+      all = direction.stretches(map, it)
+      show_all(result.side(direction), all, direction.source(it), direction.target(it))
+    }
   }
 
-  pairing = state.pairing(id)
-  (original, export) = (pairing.original, pairing.export)
-  map = map_of(state, id)
+  (pairing, map) = (state.pairing(id), map_of(state, id))
   MapView {
-    original: stretches.of_original(map, original, export).map(it => view(it, original, export)),
-    export: stretches.of_export(map, original, export).map(it => view(it, export, original)),
+    original: views_of(map, pairing, :to_export),
+    export: views_of(map, pairing, :to_original),
   }
 }
 

@@ -2,37 +2,22 @@
 part of maps
 
 // A matched position converts there and back to itself, from either version.
-pub proof fn there_and_back(state: State, id: Str, position: Position) {
-  claim if in_export(state, id, position) returns there and there.status is :matched {
+pub proof fn there_and_back(state: State, id: Str, direction: Direction, position: Position) {
+  claim if convert_time(state, id, direction, position) returns there and there.status is :matched {
     there.maps_to is some(target)
       and state.pairings.row(id) is some(pairing)
-      and pairing.export.has(target)
-      and if in_original(state, id, target) returns back { back.is_match(position) }
-  }
-
-  claim if in_original(state, id, position) returns there and there.status is :matched {
-    there.maps_to is some(target)
-      and state.pairings.row(id) is some(pairing)
-      and pairing.original.has(target)
-      and if in_export(state, id, target) returns back { back.is_match(position) }
+      and direction.target(pairing).has(target)
+      and if convert_time(state, id, direction.reversed(), target) returns back {
+        back.is_match(position)
+      }
   }
 
   if state.pairings.row(id) is some(pairing)
-      and state.survey(id) returns given
-      and given.aligned() returns survey
-      and time_map.of(survey) returns map {
-    if pairing.original.second_at(position) is some(second) {
-      time_map.there_and_back(map, second)
-      prove every other: Position {
-        if pairing.original.is_at(other, second) { other == position }
-      }
-    }
-
-    if pairing.export.second_at(position) is some(second) {
-      time_map.there_and_back(map, second)
-      prove every other: Position {
-        if pairing.export.is_at(other, second) { other == position }
-      }
+      and map_of(state, id) returns map
+      and direction.source(pairing).second_at(position) is some(second) {
+    time_map.there_and_back(map, second)
+    prove every other: Position {
+      if direction.source(pairing).is_at(other, second) { other == position }
     }
   }
 }
@@ -63,49 +48,28 @@ spec fn agree(views: [StretchView], position: Position, reply: Converted) -> Boo
 }
 
 // The listed map has every position of both versions, and says of it just what converting it does.
-pub proof fn listing_agrees(state: State, id: Str, position: Position) {
-  claim if listing(state, id) returns listed and in_export(state, id, position) returns reply {
-    agree(listed.original, position, reply)
-  }
-
-  claim if listing(state, id) returns listed and in_original(state, id, position) returns reply {
-    agree(listed.export, position, reply)
+pub proof fn listing_agrees(state: State, id: Str, direction: Direction, position: Position) {
+  claim if listing(state, id) returns listed
+      and convert_time(state, id, direction, position) returns reply {
+    agree(listed.side(direction), position, reply)
   }
 
   if listing(state, id) returns listed
+      and convert_time(state, id, direction, position) returns reply
       and state.pairings.row(id) is some(it)
-      and state.survey(id) returns given
-      and given.aligned() returns survey
-      and time_map.of(survey) returns map {
-    if in_export(state, id, position) returns reply
-        and it.original.second_at(position) is some(second)
-        and stretches.of_original(map, it.original, it.export) returns all {
-      side_agrees(
-        listed.original,
-        all,
-        it.original,
-        it.export,
-        position,
-        second,
-        map.to_export(second),
-        reply,
-      )
-    }
-
-    if in_original(state, id, position) returns reply
-        and it.export.second_at(position) is some(second)
-        and stretches.of_export(map, it.original, it.export) returns all {
-      side_agrees(
-        listed.export,
-        all,
-        it.export,
-        it.original,
-        position,
-        second,
-        map.to_original(second),
-        reply,
-      )
-    }
+      and map_of(state, id) returns map
+      and direction.source(it).second_at(position) is some(second)
+      and direction.stretches(map, it) returns all {
+    side_agrees(
+      listed.side(direction),
+      all,
+      direction.source(it),
+      direction.target(it),
+      position,
+      second,
+      direction.convert(map, second),
+      reply,
+    )
   }
 }
 
@@ -139,22 +103,16 @@ spec fn is_in_note(version: Version, first: Position, last: Int, second: Int) ->
 pub proof fn note_stays_on_its_scene(
   state: State,
   id: Str,
+  direction: Direction,
   first: Position,
   last: Int,
   there: Int,
 ) {
-  claim if note_in_export(state, id, first, last) returns note
+  claim if move_note(state, id, direction, first, last) returns note
       and state.pairings.row(id) is some(it)
-      and note.plays_at(there, it.export) {
-    map_of(state, id).to_original(there) is :matched(back)
-      and is_in_note(it.original, first, last, back)
-  }
-
-  claim if note_in_original(state, id, first, last) returns note
-      and state.pairings.row(id) is some(it)
-      and note.plays_at(there, it.original) {
-    map_of(state, id).to_export(there) is :matched(back)
-      and is_in_note(it.export, first, last, back)
+      and note.plays_at(there, direction.target(it)) {
+    direction.reversed().convert(map_of(state, id), there) is :matched(back)
+      and is_in_note(direction.source(it), first, last, back)
   }
 }
 
@@ -167,7 +125,7 @@ pub proof fn note_in_gap_is_uncertain(
   i: Int,
   second: Int,
 ) {
-  claim if note_in_export(state, id, first, last) returns note
+  claim if move_note(state, id, :to_export, first, last) returns note
       and state.pairings.row(id) is some(it)
       and is_in_note(it.original, first, last, second)
       and implied.gap_is_unresolved(state.survey(id).aligned(), i)
@@ -175,7 +133,7 @@ pub proof fn note_in_gap_is_uncertain(
     note.status is :uncertain
   }
 
-  if note_in_export(state, id, first, last) returns note
+  if move_note(state, id, :to_export, first, last) returns note
       and state.pairings.row(id) is some(it)
       and it.original.second_at(first) is some(start)
       and is_in_note(it.original, first, last, second)
@@ -213,8 +171,8 @@ pub proof fn no_match_crosses_a_break_on_trust(
       and it.original.second_at(earlier) is some(second)
       and it.original.second_at(later) is some(next)
       and next == second + 1
-      and in_export(state, id, earlier) returns before
-      and in_export(state, id, later) returns after
+      and convert_time(state, id, :to_export, earlier) returns before
+      and convert_time(state, id, :to_export, later) returns after
       and before.maps_to is some(end)
       and after.maps_to is some(start)
       and is_break(it.export, end, start) {
@@ -226,8 +184,8 @@ pub proof fn no_match_crosses_a_break_on_trust(
       and it.original.second_at(earlier) is some(second)
       and it.original.second_at(later) is some(next)
       and next == second + 1
-      and in_export(state, id, earlier) returns before
-      and in_export(state, id, later) returns after
+      and convert_time(state, id, :to_export, earlier) returns before
+      and convert_time(state, id, :to_export, later) returns after
       and before.maps_to is some(end)
       and after.maps_to is some(start)
       and is_break(it.export, end, start)
