@@ -80,30 +80,17 @@ fn may_hide_scene(gap: Span, window: Span, tolerance: Tolerance) -> Bool {
 }
 
 pub fn of(survey: Survey) -> List<Piece> {
-  claim result == of_first(survey, survey.marks.size)
+  // There's a piece for each mark and each gap, which says what the answers imply, and no other.
   claim cover_first(result, survey, survey.marks.size)
-  claim are_in_order(result) and every piece in result { piece.is_in_range() }
-  claim every i in 1..survey.marks.size {
-    if survey.marks[i - 1].at + 1 < survey.marks[i].at {
-      any piece in result { piece.is_gap_before(survey.marks, i) }
-    }
-  }
 
-  claim every mark in survey.marks {
-    if mark.is_open() {
-      any piece in result { piece.span.has(mark.at) and piece.finding is :open(_) }
-    }
-  }
+  // These two are just steps of other proofs: the map's, and that of proofs/unused_answers.stet.
+  claim are_in_order(result) and every piece in result { piece.is_in_range() }
+  claim result == of_first(survey, survey.marks.size)
 
   windows = survey.windows()
   var pieces = List<Piece>()
   for i, mark in survey.marks {
     invariant cover_first(pieces, survey, i)
-    invariant every j in 1..i {
-      if survey.marks[j - 1].at + 1 < survey.marks[j].at {
-        any piece in pieces { piece.is_gap_before(survey.marks, j) }
-      }
-    }
 
     window = windows[i]
     if i > 0 {
@@ -111,11 +98,13 @@ pub fn of(survey: Survey) -> List<Piece> {
       gap = Span { start: left.at + 1, end: mark.at }
       if not gap.is_empty() {
         finding = finding_between(left, mark, gap, window, survey)
+        prove Piece { span: gap, finding, window }.is_gap(survey, i)
         pieces.push(Piece { span: gap, finding, window })
       }
     }
 
     moment = Span { start: mark.at, end: mark.at + 1 }
+    prove Piece { span: moment, finding: finding_at(mark), window }.is_mark(survey, i)
     pieces.push(Piece { span: moment, finding: finding_at(mark), window })
   }
 

@@ -113,9 +113,8 @@ pub fn TimeMap.to_original(self, second: Int) -> Conversion {
 }
 
 pub fn of(survey: Survey) -> TimeMap {
-  spec marks = survey.marks
-
-  // It matches, removes and adds all that the answers imply, and nothing else.
+  // It matches, removes and adds all that the answers imply, and nothing else. So the rest is
+  // uncertain, as proofs/conversions.stet shows of each unresolved gap and open mark.
   claim every second: Int {
     every there: Int {
       result.links(second, there) == implied.matches(survey, second, there)
@@ -130,25 +129,9 @@ pub fn of(survey: Survey) -> TimeMap {
     result.calls_added(there) == implied.adds(survey, there)
   }
 
-  // The original is uncertain at an open mark, beside one, and between answers that differ.
-  claim every mark in marks {
-    if mark.is_open() { result.leaves_open(mark.at) }
-  }
-
-  claim every i in 1..marks.size {
-    if marks[i - 1].is_open() or marks[i].is_open() or marks[i - 1].differs_from(marks[i]) {
-      every second in marks[i - 1].at + 1..marks[i].at { result.leaves_open(second) }
-    }
-  }
-
-  // The export's side of a gap between different shifts is never written off as added.
-  claim every i in 1..marks.size {
-    if marks[i - 1].differs_from(marks[i])
-        and marks[i - 1].at + 1 < marks[i].at
-        and marks[i - 1].standing.found() is some(from)
-        and marks[i].standing.found() is some(to) {
-      every second in from + 1..to { not result.calls_added(second) }
-    }
+  // An answer could lie past the export's end, and even then nothing is wrongly added.
+  claim every there: Int {
+    if result.calls_added(there) { implied.adds(survey, there) }
   }
 
   all = pieces.of(survey)
@@ -162,7 +145,7 @@ pub fn of(survey: Survey) -> TimeMap {
     pieces.remove(all, second) == implied.removes(survey, second)
   }
 
-  prove every there in 0..survey.export_length {
+  prove every there: Int {
     pieces.add(all, there, survey.export_length, survey.tolerance) == implied.adds(survey, there)
   } by {
     pieces.add_what_is_implied(all, survey, there)
@@ -171,6 +154,7 @@ pub fn of(survey: Survey) -> TimeMap {
   of_pieces(all, survey.export_length, survey.tolerance)
 }
 
+// Its claims are steps of the proof of `of`, and say the same in terms of the pieces.
 fn of_pieces(all: [Piece], export_length: Second, tolerance: Tolerance) -> TimeMap {
   proved require are_in_order(all), every piece in all { piece.is_in_range() }
   claim every second: Int {
@@ -186,16 +170,8 @@ fn of_pieces(all: [Piece], export_length: Second, tolerance: Tolerance) -> TimeM
     result.calls_added(there) == pieces.add(all, there, export_length, tolerance)
   }
 
-  claim every piece in all {
-    if piece.finding is :open(_) | :waiting {
-      every second in piece.span.start..piece.span.end { result.leaves_open(second) }
-    }
-  }
-
-  claim every piece in all {
-    if piece.finding is :open(_) | :waiting {
-      every second in piece.window.start..piece.window.end { not result.calls_added(second) }
-    }
+  claim every there: Int {
+    if result.calls_added(there) { pieces.add(all, there, export_length, tolerance) }
   }
 
   var matches = List<Match>(), removed = List<Span>()

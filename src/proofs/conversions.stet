@@ -27,6 +27,12 @@ pub proof fn stays_near_answer(survey: Survey, i: Int, given: Second, there: Int
   }
 }
 
+// An unanswered or held moment is uncertain in the original.
+pub proof fn open_mark_is_uncertain(survey: Survey, i: Int) {
+  require 0 <= i < survey.marks.size, survey.marks[i].is_open()
+  claim time_map.of(survey).to_export(survey.marks[i].at) is :uncertain
+}
+
 // Every kind of unresolved gap is uncertain in the original, even one between two missing answers.
 pub proof fn original_side_is_uncertain(survey: Survey, i: Int, second: Int) {
   require implied.gap_is_unresolved(survey, i), implied.is_in_gap(survey, i, second)

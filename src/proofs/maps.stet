@@ -139,13 +139,13 @@ pub proof fn note_in_gap_is_uncertain(
       and is_in_note(it.original, first, last, second)
       and state.survey(id) returns given
       and given.aligned() returns survey
-      and time_map.of(survey) returns map
+      and map_of(state, id) returns map
       and implied.gap_is_unresolved(survey, i)
       and implied.is_in_gap(survey, i, second) {
     // Without this lemma, the next step takes a long search.
     conversions.original_side_is_uncertain(survey, i, second)
     prove map.to_export(second) is :uncertain
-    all = List.filled_by(last - first.second + 1, k => map.to_export(start + k))
+    all = List.filled_by(last - first.second + 1, k => Direction.to_export.convert(map, start + k))
     prove all[second - start] is :uncertain
     prove note.reports(all, it.export)
   }

@@ -15,18 +15,6 @@ pub spec fn Piece.is_in_range(self) -> Bool {
     }
 }
 
-// Whether a piece is the whole gap before mark i, and says what its two ends imply.
-pub spec fn Piece.is_gap_before(self, marks: [Mark], i: Int) -> Bool {
-  if not (1 <= i < marks.size) { return false }
-  (left, right) = (marks[i - 1], marks[i])
-  @span.start == left.at + 1
-    and @span.end == right.at
-    and (if left.differs_from(right) { @finding is :open(:cut) })
-    and (if left.is_open() or right.is_open() { @finding is :waiting })
-    and (if left.standing.found() is some(second) { @window.start == second + 1 })
-    and (if right.standing.found() is some(second) { @window.end == second })
-}
-
 spec fn Piece.has_window(self, survey: Survey, i: Int) -> Bool {
   @window.start == survey.window_start(i) and @window.end == survey.window_end(i)
 }
@@ -47,14 +35,18 @@ spec fn Piece.is_mark(self, survey: Survey, i: Int) -> Bool {
 
 spec fn Piece.is_gap(self, survey: Survey, i: Int) -> Bool {
   if not implied.has_gap(survey, i) { return false }
-  @span.start == survey.marks[i - 1].at + 1
-    and @span.end == survey.marks[i].at
+  (left, right) = (survey.marks[i - 1], survey.marks[i])
+  has_open_end = left.is_open() or right.is_open()
+  @span.start == left.at + 1
+    and @span.end == right.at
     and @has_window(survey, i)
     and match @finding {
       :matched(shift) => implied.gap_has_shift(survey, i, shift)
       :removed => implied.gap_is_removed(survey, i)
-      :open(_) => implied.gap_is_unresolved(survey, i)
-      :waiting => survey.marks[i - 1].is_open() or survey.marks[i].is_open()
+      :open(reason) => implied.gap_is_unresolved(survey, i)
+        and not has_open_end
+        and if left.differs_from(right) { reason is :cut }
+      :waiting => has_open_end
     }
 }
 
