@@ -30,6 +30,8 @@ pub data Piece { span: Span, finding: Finding, window: Span }
 // slips can explain. A viewer can be off by the tolerance, and an aligned time that far from the
 // viewer.
 fn neighbors_meet(window: Span, tolerance: Tolerance) -> Bool {
+  // The window starts a second after the earlier neighbor, so this difference is one more than they
+  // cross by. That makes `<=` the rule's "less than", and 0 is for consecutive seconds.
   0 <= window.start - window.end <= 4 * tolerance
 }
 

@@ -37,8 +37,8 @@ spec fn Stretch.is_part_of(self, whole: Stretch) -> Bool {
 pub spec fn Stretch.is_in_one_episode(self, own: Version, other: Version) -> Bool {
   count = @span.end - @span.start
   count >= 1
-    and own.has_run(@span.start, count)
-    and if @conversion is :matched(first) { other.has_run(first, count) }
+    and own.stays_in_episode(@span.start, count)
+    and if @conversion is :matched(first) { other.stays_in_episode(first, count) }
 }
 
 pub spec fn have(stretches: [Stretch], second: Int) -> Bool {

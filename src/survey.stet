@@ -66,6 +66,8 @@ pub fn Survey.aligned(take self) -> Survey {
 
 // The moments to ask about first: both ends of each episode, and regular samples between them.
 pub fn samples(original: Version) -> List<Second> {
+  // The longest episode has 72 five-minute samples in its six hours, and then its last second. This
+  // is a step of the proof that a new pairing is within the limit on moments.
   claim result.size <= 73 * original.episodes.size
 
   var seconds = List<Second>(), start = 0

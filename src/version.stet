@@ -77,7 +77,7 @@ pub fn Version.position_of(self, second: Second) -> Position {
 }
 
 // Whether `count` seconds from this one on are all in its episode.
-pub spec fn Version.has_run(self, second: Int, count: Int) -> Bool {
+pub spec fn Version.stays_in_episode(self, second: Int, count: Int) -> Bool {
   every position: Position {
     if @is_at(position, second) { position.second + count <= @episodes[position.episode - 1] }
   }
@@ -85,7 +85,7 @@ pub spec fn Version.has_run(self, second: Int, count: Int) -> Bool {
 
 // How many seconds its episode has from this one on.
 pub fn Version.left_in_episode(self, second: Second) -> Int {
-  claim result >= 1 and @has_run(second, result)
+  claim result >= 1 and @stays_in_episode(second, result)
 
   position = @position_of(second)
   @episodes[position.episode - 1] - position.second

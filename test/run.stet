@@ -24,6 +24,14 @@ data TimeMap is Json { original: List<Converted> }
 data Listed { aligned: Position? }
 data MomentPage is Json { moments: List<Listed> }
 
+// A version of the largest pairing has 200 episodes of six hours. Each has a sample every five
+// minutes, and one at its last second.
+const episode_count = 200
+const episode_length = 21_600
+const sample_spacing = 300
+const samples_per_episode = episode_length / sample_spacing + 1
+const max_moments = 100_000
+
 const admin = Login { name: "admin", password: "a long password" }
 
 // Starts the server, and waits until it says that it's ready.
@@ -63,19 +71,27 @@ fn answer_in_next_episode(api: web.Client, id: Str, original: Position, second: 
   _ = api.post_json<Receipt>("/pairings/{id}/answers", json.encode(answer))
 }
 
-// Fills a pairing that has only its 14,600 samples, and has a claim take the last room.
-fn fill(api: web.Client, id: Str) {
-  added = tasks.map_index(99_999 - 14_600, max_tasks: 64, i => {
-    add(api, id, Position { episode: 200 - i / 299 % 100, second: i / 29_900 * 300 + i % 299 + 1 })
-  })
+// The moments that fill the pairing. They lie between samples, so each is new, and they're in the
+// last 100 episodes, since the other checks use the first few. They fill the first gap of each of
+// those episodes, then the second gap of each, and so on.
+fn filler(i: Int) -> Position {
+  gap_length = sample_spacing - 1
+  (gap, offset) = (i / gap_length, i % gap_length)
+  Position { episode: episode_count - gap % 100, second: gap / 100 * sample_spacing + 1 + offset }
+}
 
+// Fills a pairing that has only its samples, and has a claim take the last room.
+fn fill(api: web.Client, id: Str) {
+  room = max_moments - episode_count * samples_per_episode
+  added = tasks.map_index(room - 1, max_tasks: 64, i => add(api, id, filler(i)))
   if added.any(status => status != 204) { panic("a moment wasn't added") }
 
-  // These leave cuts to look for at seconds 150 and 450.
+  // Each of these is found 10 seconds earlier than the last one's shift would put it, which leaves
+  // cuts to look for at seconds 150 and 450.
   for i in 0..3 {
-    sample = Position { episode: 3, second: i * 300 }
+    sample = Position { episode: 3, second: i * sample_spacing }
     if choose(api, id, sample) != 200 { panic("a sample wasn't claimed") }
-    answer_in_next_episode(api, id, sample, i * 290)
+    answer_in_next_episode(api, id, sample, i * (sample_spacing - 10))
   }
 
   (first, second) = (Position { episode: 3, second: 150 }, Position { episode: 3, second: 450 })
@@ -116,19 +132,20 @@ fn main() {
   token = api.post_json<Joined>("/login", json.encode(admin)).token
   api.auth = web.bearer_from_secret(copy token, url)
 
-  episodes = List.filled(200, 21_600)
+  episodes = List.filled(episode_count, episode_length)
   largest = NewPairing { title: "ş".repeat(200), original: episodes, export: episodes }
   id = api.post_json<Pairing>("/pairings", json.encode(largest)).id
 
-  // The first episode's 73 samples are all found in the export's second episode.
-  for _ in 0..73 {
+  // The first episode's samples are all found in the export's second episode.
+  for _ in 0..samples_per_episode {
     original = api.post_json<Claim>("/pairings/{id}/claim", `{}`).question.original
     answer_in_next_episode(api, id, original, original.second)
   }
 
   _ = exec.stop(server, :kill, 0s)
   server = start()
-  if api.get_json<Queue>("/pairings/{id}/questions").open != 199 * 73 { panic("answers were lost") }
+  open = api.get_json<Queue>("/pairings/{id}/questions").open
+  if open != (episode_count - 1) * samples_per_episode { panic("answers were lost") }
 
   there = api.get_json<Converted>("/pairings/{id}/to-export?episode=1&second=12345")
   back = api.get_json<Converted>("/pairings/{id}/to-original?episode=2&second=12345")
