@@ -80,23 +80,25 @@ fn with_neighbors(question: Question, marks: [Mark]) -> Asked {
 // The survey is aligned.
 data Outcome { survey: Survey, history: List<Asked> }
 
+// A question as Ann meets it: how many answers came before, its second, and what a careful viewer
+// would say.
+data Turn { number: Int, at: Second, careful: Answer }
+
+fn take_care(turn: Turn) -> Answer { turn.careful }
+
 // Answers one of the first few questions, as viewers who work side by side would, until none is
-// left. Ann is off by each of `slips` in turn. If she `overlooks_cuts`, she puts a moment that was
-// cut at its own second of the export, and if she `misses_scenes`, she says that half of her
-// moments are missing. The other viewers are right, but everyone pauses up to `tolerance` seconds
-// early or late.
+// left. A careful viewer is right, but pauses up to `tolerance` seconds early or late. Ann answers
+// first, with whatever `ann_says`, and the others are careful.
 fn work_through(
   recut: Recut,
   seed: u64,
-  slips: [Int] = [],
-  overlooks_cuts: Bool = false,
-  misses_scenes: Bool = false,
   tolerance: Tolerance = 0,
+  ann_says: fn(Turn) -> Answer = take_care,
 ) -> Outcome {
   opening = samples(Version { episodes: [recut.truth.size] })
   var marks = opening.map(at => asked(at)), rng = random.new(seed)
   var history = List<Asked>()
-  for answers in 0..10_000 {
+  for number in 0..10_000 {
     survey = Survey(marks, recut.export(), tolerance)
     aligned = survey.aligned()
     queue = questions.of(aligned)
@@ -114,13 +116,7 @@ fn work_through(
       answer = :found(paused.clamp(0, recut.export_length - 1))
     }
 
-    if viewer == "ann" and slips.get(answers) is some(slip) and recut.truth[at] is :found(second) {
-      answer = :found((second + slip).floor_mod(recut.export_length))
-    }
-
-    if viewer == "ann" and overlooks_cuts and answer is :missing { answer = :found(at) }
-    if viewer == "ann" and misses_scenes and rng.below(2) == 0 { answer = :missing }
-
+    if viewer == "ann" { answer = ann_says(Turn { number, at, careful: answer }) }
     save(edit marks, at, ruling.on(survey, at, Report { viewer, answer }))
   }
 
@@ -201,23 +197,41 @@ type Slip = Int where -200 <= it <= 200
 
 test "a careless viewer's wrong times are all put right" (slips: List<Slip>, seed: u64) {
   recut = recut_of([:kept(350), :cut(120), :kept(400), :cut(7), :kept(300)])
-  expect_exact_map(recut, work_through(recut, seed, slips.map(slip => Int(slip))).survey)
+  outcome = work_through(recut, seed, ann_says: turn => {
+    :found(second) = turn.careful else return turn.careful
+    slip = slips.get(turn.number) else return turn.careful
+    :found((Int(second) + slip).floor_mod(recut.export_length))
+  })
+
+  expect_exact_map(recut, outcome.survey)
+}
+
+// Puts a moment that was cut at its own second of the export.
+fn overlook_cuts(turn: Turn) -> Answer {
+  if turn.careful is :missing { :found(turn.at) } else { turn.careful }
 }
 
 test "times that a viewer gave for a scene that was cut are all put right" (seed: u64) {
   recut = recut_of([:kept(350), :cut(38), :kept(400)])
-  expect_exact_map(recut, work_through(recut, seed, overlooks_cuts: true).survey)
+  expect_exact_map(recut, work_through(recut, seed, ann_says: overlook_cuts).survey)
 }
 
 test "a viewer who overlooks a cut of any length is put right" (length: CutLength, seed: u64) {
   recut = recut_of([:kept(350), :cut(length), :kept(400)])
-  expect_exact_map(recut, work_through(recut, seed, overlooks_cuts: true).survey)
+  expect_exact_map(recut, work_through(recut, seed, ann_says: overlook_cuts).survey)
 }
 
 test "a viewer who misses scenes gets none of them removed" (scenes: FewScenes, seed: u64) {
   recut = recut_of(scenes)
   if recut.truth.is_empty() or recut.export_length == 0 or has_even_swap(scenes) { return }
-  expect_exact_map(recut, work_through(recut, seed, misses_scenes: true).survey)
+
+  // She says that half of her moments are missing. Her seed isn't the one that picks the questions.
+  var coin = random.new(~seed)
+  outcome = work_through(recut, seed, ann_says: turn => {
+    if coin.below(2) == 0 { :missing } else { turn.careful }
+  })
+
+  expect_exact_map(recut, outcome.survey)
 }
 
 // A 130-minute episode with 12 cuts.
