@@ -43,6 +43,7 @@ None.
 
 ### The map
 - The stretch between two missing answers is removed once it's under 10 seconds long, or its neighbors meet, or leave under 10 seconds of the export between them. Until then it's uncertain, and is searched.
+- A second of the export is added if no second of the original is put on it, and it isn't in the `look_in` of an unanswered or held moment, or of an unresolved gap. Such a gap stays uncertain in the original even if its neighbors meet.
 - A moved scene that lands in the export's side of an unresolved gap is matched there, and the rest of that gap stays uncertain.
 - If two stretches of the original land on the same seconds of the export, those seconds are uncertain in both versions. Nothing more is asked about them until an editor reopens a moment.
 - A scene note's places are joined wherever one picks up on the next second of the same episode, even if the note has uncertain seconds between them.
