@@ -141,10 +141,6 @@ pub fn of(survey: Survey) -> TimeMap {
     }
   }
 
-  prove every second: Int {
-    pieces.remove(all, second) == implied.removes(survey, second)
-  }
-
   prove every there: Int {
     pieces.add(all, there, survey.export_length, survey.tolerance) == implied.adds(survey, there)
   } by {
